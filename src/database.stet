@@ -1,0 +1,24 @@
+// The tables.
+import server/db
+import server/idempotency_sql
+
+pub type Migrations {}
+
+// At startup the server runs any of these that it hasn't run before. To change a table, add a step
+// at the end, and never edit one that has run.
+pub Migrations is db.Schema {
+  steps = [
+    db.app_id("68b16176b966fdcd"),
+    idempotency_sql.create_table,
+    db.step(
+      "create_leg",
+      """
+        create table leg (
+          id bigserial primary key,
+          name text not null,
+          name_key text not null unique,
+          kind text not null check (kind in ('depot', 'carrier')))
+        """,
+    ),
+  ]
+}
