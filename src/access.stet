@@ -1,8 +1,9 @@
 // Who is calling, and which rows they may reach. A statement takes each table from one of these
 // functions, so a handler can only write what its caller may.
 
+import json { Json }
 import keys
-import sql
+import sql { Row }
 import server/auth
 import server/http { Staff }
 import server/row_ids
@@ -12,20 +13,49 @@ import server/tables
 
 // In order of rank, since the library knows a role by its number.
 pub type Role = packer | handler | event_staff | manager
+pub Role is Json
+pub Role is Row
 
 pub type Manager = Staff<Text>
 
-const admin_id: Str = "1"
+// A migration adds this account, which is a manager.
+pub const admin_id = 1
 
+data TokenOwner is Row { id: Int, role: Role }
+
+// The admin's token is a setting. Every other is stored, as its hash.
 pub fn sign_in(request: http.SignInRequest, admin_token: keys.Key) -> auth.SignIn<Text> {
   proof = auth.verify_key("ADMIN_TOKEN", request.bearer(), admin_token) catch e {
     return auth.key_unavailable(e)
   }
 
-  auth.by_proof_lookup(proof, _ => :found(copy admin_id, Int(Role.manager)))
+  if proof is not none {
+    return auth.by_proof_lookup(proof, _ => :found("{admin_id}", Int(Role.manager)))
+  }
+
+  auth.by_hash(request.bearer(), hash => {
+    owner = Accounts.whole().find_by_token<TokenOwner>("token_hash", hash) else return :unknown
+    :found("{owner.id}", Int(owner.role))
+  })
 }
 
 // ## Tables
+
+pub type Accounts {}
+
+Accounts is tables.OfMember {
+  name = "account"
+  member_column = "id"
+}
+
+pub Accounts is row_ids.Table {
+  Key = Int
+  fn column() -> row_ids.Column { Accounts.whole().ids_in("id") }
+}
+
+pub fn accounts_to_manage(manager: Manager) -> sql.Writable<Accounts, sql.Everyone> {
+  Accounts.whole().for_staff(manager)
+}
 
 pub type Legs {}
 Legs is tables.Shared { name = "leg" }
@@ -35,4 +65,5 @@ pub Legs is row_ids.Table {
   fn column() -> row_ids.Column { Legs.whole().ids_in("id") }
 }
 
+pub fn legs() -> sql.Rows<Legs> { Legs.rows().read_only() }
 pub fn legs_to_manage(_: Manager) -> sql.Writable<Legs, sql.Everyone> { Legs.rows() }

@@ -20,5 +20,18 @@ pub Migrations is db.Schema {
           kind text not null check (kind in ('depot', 'carrier')))
         """,
     ),
+    db.step(
+      "create_account",
+      """
+        create table account (
+          id bigserial primary key,
+          name text not null,
+          role text not null check (role in ('packer', 'handler', 'event_staff', 'manager')),
+          leg_id bigint references leg,
+          token_hash bytea unique,
+          constraint handlers_have_a_leg check ((role = 'handler') = (leg_id is not null)));
+        insert into account (name, role) values ('admin', 'manager')
+        """,
+    ),
   ]
 }

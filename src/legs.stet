@@ -3,14 +3,18 @@ import error
 import json { Json }
 import sql { Row }
 import unicode
-import server/db { Tx }
-import server/http { Created }
+import server/db { Page, Tx }
+import server/http { Created, SignedIn }
+import server/owned
 import server/row
 import server/row_ids { Id }
 import server/verbs { Verbs }
 import ./access { Legs, Manager }
 
-pub fn add_routes(edit router: http.Router<Text>) { router.change("POST /legs", add_leg) }
+pub fn add_routes(edit router: http.Router<Text>) {
+  router.read("GET /legs", list_legs)
+  router.change("POST /legs", add_leg)
+}
 
 // The report's time grows with the fourth power of the number of legs.
 const max_legs = 200
@@ -23,6 +27,16 @@ pub type Name = Text where 1 <= it.char_count() <= 100 and not it.is_blank()
 
 pub data Leg is Json, Row { id: Id<Legs>, name: Text, kind: Kind }
 data NewLeg is Json { name: Name, kind: Kind }
+
+fn list_legs(_: SignedIn<Text>, paging: owned.Wanted<200>) -> Page<Leg> {
+  db.page<Leg>(access.legs(), "id", paging.page())
+}
+
+pub fn check_exists(edit tx: Tx, leg_id: Int) {
+  if tx.find<Leg>(access.legs(), leg_id) is none {
+    fail error.bad_request("No leg has that leg_id.", code: "unknown_leg")
+  }
+}
 
 // Two spellings of one name would split a leg's evidence, so they count as the same name.
 fn add_leg(manager: Manager, edit tx: Tx, new: NewLeg) -> Created<Leg> {

@@ -47,3 +47,62 @@ test "there's room for 200 legs" {
     expect post_leg(admin(), "South").text_at("code") == "too_many_legs"
   })
 }
+
+fn add_leg(name: Str) -> Int { post_leg(admin(), name).int_at("id") }
+
+// ## Accounts
+
+fn add_account(name: Str, role: Str, leg_id: Int? = none) -> TestClient {
+  body = json.object().text("name", name).text("role", role).put("leg_id", leg_id).finish()
+  id = admin().post("/accounts", body).int_at("id")
+  with_token(name, admin().post("/accounts/{id}/token", "").text_at("token"))
+}
+
+test "only a manager manages accounts and legs" {
+  with_server(() => {
+    staff = [
+      add_account("pat", "packer"),
+      add_account("hal", "handler", add_leg("North")),
+      add_account("eve", "event_staff"),
+    ]
+
+    for client in staff {
+      expect client.get("/legs").text_at("items.0.name") == "North"
+      expect post_leg(client, "South").status() == 403
+      expect client.get("/accounts").status() == 403
+      expect client.post("/accounts", `{"name":"me","role":"manager"}`).status() == 403
+      expect client.post("/accounts/2/token", "").status() == 403
+      expect client.delete("/accounts/2/token").status() == 403
+    }
+
+    expect add_account("max", "manager").get("/accounts").int_at("items.size") == 5
+  })
+}
+
+test "a token ends when it's replaced or revoked" {
+  with_server(() => {
+    first = add_account("pat", "packer")
+    second = with_token("pat again", admin().post("/accounts/2/token", "").text_at("token"))
+    expect first.get("/legs").status() == 401 and second.get("/legs").status() == 200
+
+    expect admin().delete("/accounts/2/token").status() == 204
+    expect second.get("/legs").status() == 401
+
+    expect admin().delete("/accounts/1/token").text_at("code") == "admin_account"
+    expect admin().post("/accounts/1/token", "").text_at("code") == "admin_account"
+    expect admin().delete("/accounts/9/token").status() == 404
+  })
+}
+
+test "a handler works for a leg, and nobody else does" {
+  with_server(() => {
+    _ = add_leg("North")
+    for body in [
+      `{"name":"a","role":"handler"}`,
+      `{"name":"a","role":"handler","leg_id":2}`,
+      `{"name":"a","role":"packer","leg_id":1}`,
+    ] {
+      expect admin().post("/accounts", body).status() == 400
+    }
+  })
+}
