@@ -1,0 +1,85 @@
+// One shipment's counts and custody, and how its shortage divides between the counts.
+
+pub type Units = Int where 0 <= it <= 1_000_000
+
+// A leg's custody of the shipment. `counted` is what it found as it took the shipment over.
+pub data Stop { leg: Int, counted: Units? = none }
+
+// `arrived` is none while the shipment is traveling.
+pub data Journey { sent: Units, stops: List<Stop>, arrived: Units? }
+
+// The legs between one count and the next. There are none if the first leg counted, or if no
+// custody was recorded.
+pub data Stretch { legs: List<Int>, entered: Units, left: Units }
+
+pub fn Stretch.lost(self) -> Int { @entered - @left }
+
+pub fn Journey.shortage(self) -> Int? { @sent - (try @arrived) }
+
+// No count is higher than any that came before it.
+pub spec fn never_gains(journey: Journey) -> Bool {
+  (journey.arrived else 0) <= journey.sent and every i, stop in journey.stops {
+    if stop.counted is some(count) {
+      (journey.arrived else 0) <= count <= journey.sent
+        and every j in 0..i { count <= (journey.stops[j].counted else count) }
+    }
+  }
+}
+
+pub fn Journey.is_possible(self) -> Bool {
+  claim result == never_gains(self)
+
+  var latest = @sent
+  for at, stop in @stops {
+    invariant latest == @sent or any j in 0..at { @stops[j].counted == latest }
+    invariant latest <= @sent and every i in 0..at {
+      if @stops[i].counted is some(earlier) {
+        latest <= earlier <= @sent
+          and every j in 0..i { earlier <= (@stops[j].counted else earlier) }
+      }
+    }
+
+    count = stop.counted else continue
+    if count > latest { return false }
+    latest = count
+  }
+
+  (@arrived else 0) <= latest
+}
+
+// Cuts the route at each count. A shipment that's still traveling has no stretches, so whatever is
+// worked out from them leaves it out.
+pub fn Journey.stretches(self) -> List<Stretch> {
+  claim result.is_empty() == (@arrived is none)
+  claim if @arrived is some(arrived) {
+    result.sum(stretch => stretch.entered - stretch.left) == @sent - arrived
+  }
+
+  claim if never_gains(self) {
+    every stretch in result { stretch.left <= stretch.entered }
+  }
+
+  // Each stop is in exactly one stretch, in order.
+  claim if @arrived is not none {
+    result.flat_map(stretch => stretch.legs) == @stops.map(stop => stop.leg)
+  }
+
+  arrived = @arrived else return []
+  var stretches = List<Stretch>(), legs = List<Int>(), entered = @sent
+  for at, stop in @stops {
+    invariant entered == @sent or any j in 0..at { @stops[j].counted == entered }
+    invariant if never_gains(self) {
+      every stretch in stretches { stretch.left <= stretch.entered }
+    }
+
+    if stop.counted is some(count) {
+      stretches.push(Stretch { legs: replace(edit legs, []), entered, left: count })
+      entered = count
+    }
+
+    legs.push(stop.leg)
+  }
+
+  stretches.push(Stretch { legs, entered, left: arrived })
+  stretches
+}
