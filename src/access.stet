@@ -1,13 +1,15 @@
 // Who is calling, and which rows they may reach. A statement takes each table from one of these
 // functions, so a handler can only write what its caller may.
 
+import error
 import json { Json }
 import keys
 import sql { Row }
 import server/auth
-import server/http { Staff }
+import server/http { SignedIn, Staff }
 import server/row_ids
 import server/tables
+import server/verbs
 
 // ## Callers
 
@@ -39,6 +41,30 @@ pub fn sign_in(request: http.SignInRequest, admin_token: keys.Key) -> auth.SignI
   })
 }
 
+// A manager may do anyone's job, so each of these admits one too.
+pub check Packer { pub id: Int }
+pub check EventStaff { pub id: Int, pub is_manager: Bool }
+
+pub Packer is verbs.Caller<Text> {
+  checks = ["not handler", "not event_staff"]
+  fn admit(take by: SignedIn<Text>, _given: (), edit _tx: verbs.NoDatabase) -> Packer {
+    Packer { id: admit_as(by, :packer) }
+  }
+}
+
+pub EventStaff is verbs.Caller<Text> {
+  checks = ["not packer", "not handler"]
+  fn admit(take by: SignedIn<Text>, _given: (), edit _tx: verbs.NoDatabase) -> EventStaff {
+    EventStaff { id: admit_as(by, :event_staff), is_manager: by.role == Int(Role.manager) }
+  }
+}
+
+// Returns the caller's account id.
+fn admit_as(caller: SignedIn<Text>, role: Role) -> Int {
+  if caller.role != Int(role) and caller.role != Int(Role.manager) { fail error.forbidden() }
+  caller.id.to_int() else panic("sign_in only gives numbers as ids")
+}
+
 // ## Tables
 
 pub type Accounts {}
@@ -67,3 +93,18 @@ pub Legs is row_ids.Table {
 
 pub fn legs() -> sql.Rows<Legs> { Legs.rows().read_only() }
 pub fn legs_to_manage(_: Manager) -> sql.Writable<Legs, sql.Everyone> { Legs.rows() }
+
+pub type Shipments {}
+Shipments is tables.Shared { name = "shipment" }
+
+pub Shipments is row_ids.Table {
+  Key = Int
+  fn column() -> row_ids.Column { Shipments.whole().ids_in("id") }
+}
+
+pub fn shipments() -> sql.Rows<Shipments> { Shipments.rows().read_only() }
+pub fn shipments_to_pack(_: Packer) -> sql.Writable<Shipments, sql.Everyone> { Shipments.rows() }
+
+pub fn shipments_to_receive(_: EventStaff) -> sql.Writable<Shipments, sql.Everyone> {
+  Shipments.rows()
+}

@@ -33,5 +33,20 @@ pub Migrations is db.Schema {
         insert into account (name, role) values ('admin', 'manager')
         """,
     ),
+    db.step(
+      "create_shipment",
+      """
+        create table shipment (
+          id bigserial primary key,
+          reference text not null unique,
+          sent integer not null check (sent between 1 and 1000000),
+          packed_by bigint not null references account,
+          packed_at timestamptz not null default now(),
+          arrived integer check (arrived between 0 and 1000000),
+          received_by bigint references account,
+          arrived_at timestamptz,
+          constraint arrival_is_whole check (num_nulls(arrived, received_by, arrived_at) in (0, 3)))
+        """,
+    ),
   ]
 }

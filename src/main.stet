@@ -12,10 +12,12 @@ import ./access { Role }
 import ./accounts
 import ./database
 import ./legs
+import ./shipments
 
 fn add_routes(edit router: http.Router<Text>) {
   accounts.add_routes(edit router)
   legs.add_routes(edit router)
+  shipments.add_routes(edit router)
   router.health("/healthz", () => true)
 }
 

@@ -1,0 +1,112 @@
+// Packers record what they send, and event staff count what arrives.
+import error
+import format
+import json { Json }
+import sql { Row }
+import server/db { Page, Tx }
+import server/http { Created, SignedIn }
+import server/owned
+import server/row_ids { Id }
+import server/verbs { Verbs }
+import ./access { EventStaff, Packer, Shipments }
+import ./journey { Journey, Units }
+import ./legs { Name }
+
+pub fn add_routes(edit router: http.Router<Text>) {
+  router.read("GET /shipments", list_shipments)
+  router.query("GET /shipments/:id", show_shipment)
+  router.change("POST /shipments", pack)
+  router.change("PUT /shipments/:id/arrival", count_arrival)
+}
+
+pub data Shipment {
+  id: Id<Shipments>,
+  reference: Text,
+  sent: Units,
+  packed_by: Int,
+  packed_at: Moment,
+  arrived: Units?,
+  received_by: Int?,
+  arrived_at: Moment?,
+}
+
+pub Shipment is Json { writes_null = true }
+pub Shipment is Row
+
+// ## Reading
+
+pub data Details { shipment: format.Flat<Shipment>, shortage: Int? }
+pub Details is Json { writes_null = true }
+
+pub fn find(edit tx: Tx, id: Int) -> Shipment {
+  error.found(tx.find<Shipment>(access.shipments(), id))
+}
+
+// Every write ends with this, so one that would make the shipment gain units is rolled back.
+pub fn checked_details(edit tx: Tx, id: Int) -> Details {
+  shipment = find(edit tx, id)
+  trip = Journey { sent: shipment.sent, stops: [], arrived: shipment.arrived }
+  if not trip.is_possible() {
+    fail error.conflict(
+      "A count can't be higher than one before it. A manager can correct whichever is wrong.",
+      code: "count_rises",
+    )
+  }
+
+  Details { shipment: format.Flat(shipment), shortage: trip.shortage() }
+}
+
+fn show_shipment(_: SignedIn<Text>, edit tx: Tx, id: Int) -> Details {
+  checked_details(edit tx, id)
+}
+
+data Filter is http.Query { reference: Text? = none, traveling: Bool? = none }
+
+fn list_shipments(_: SignedIn<Text>, filter: Filter, paging: owned.Wanted<100>) -> Page<Shipment> {
+  var rows = access.shipments()
+  if filter.reference is some(reference) { rows = rows.where("reference = {reference}") }
+  if filter.traveling is some(traveling) { rows = rows.where("(arrived is null) = {traveling}") }
+  db.page<Shipment>(rows, "id", paging.page())
+}
+
+// ## Writing
+
+type UnitsSent = Units where it >= 1
+
+data NewShipment is Json { reference: Name, sent: UnitsSent }
+pub data Count is Json { units: Units }
+
+fn pack(packer: Packer, edit tx: Tx, new: NewShipment) -> Created<Details> {
+  id = tx.execute_one<Int>("""
+    insert into {access.shipments_to_pack(packer)} (reference, sent, packed_by)
+    values ({new.reference}, {new.sent}, {packer.id})
+    on conflict (reference) do nothing returning id
+    """)
+    else fail error.conflict("Another shipment has that reference.", code: "reference_taken")
+
+  Created(checked_details(edit tx, id))
+}
+
+// Whether a count has to be saved. Anyone may repeat one, but only a manager may change it.
+pub fn is_new_count(recorded: Units?, count: Count, is_manager: Bool) -> Bool {
+  claim if recorded is not none and not is_manager { fails or not result }
+
+  if recorded == count.units { return false }
+  if recorded is not none and not is_manager {
+    fail error.conflict("Only a manager can change a count.", code: "already_counted")
+  }
+
+  true
+}
+
+fn count_arrival(staff: EventStaff, edit tx: Tx, id: Int, count: Count) -> Details {
+  if is_new_count(find(edit tx, id).arrived, count, staff.is_manager) {
+    tx.must_change("""
+      update {access.shipments_to_receive(staff)}
+      set arrived = {count.units}, received_by = {staff.id}, arrived_at = coalesce(arrived_at, now())
+      where id = {id}
+      """)
+  }
+
+  checked_details(edit tx, id)
+}
