@@ -6,7 +6,9 @@ import json { Json }
 import keys
 import sql { Row }
 import server/auth
+import server/db { Tx }
 import server/http { SignedIn, Staff }
+import server/row
 import server/row_ids
 import server/tables
 import server/verbs
@@ -44,6 +46,7 @@ pub fn sign_in(request: http.SignInRequest, admin_token: keys.Key) -> auth.SignI
 // A manager may do anyone's job, so each of these admits one too.
 pub check Packer { pub id: Int }
 pub check EventStaff { pub id: Int, pub is_manager: Bool }
+pub check Handler { pub id: Int, leg_id: Int? }  // A manager has no leg of their own.
 
 pub Packer is verbs.Caller<Text> {
   checks = ["not handler", "not event_staff"]
@@ -56,6 +59,24 @@ pub EventStaff is verbs.Caller<Text> {
   checks = ["not packer", "not handler"]
   fn admit(take by: SignedIn<Text>, _given: (), edit _tx: verbs.NoDatabase) -> EventStaff {
     EventStaff { id: admit_as(by, :event_staff), is_manager: by.role == Int(Role.manager) }
+  }
+}
+
+pub Handler is verbs.Caller<Text> {
+  checks = ["not packer", "not event_staff"]
+  fn admit(take by: SignedIn<Text>, _given: (), edit tx: Tx) -> Handler {
+    id = admit_as(by, :handler)
+    leg_id = row.required(tx.one<Int?>("select leg_id from {Accounts.readable(by.owner())}"))
+    Handler { id, leg_id }
+  }
+}
+
+pub fn Handler.is_manager(self) -> Bool { @leg_id is none }
+
+// Handlers are the suspects, so none may speak for another's leg.
+pub fn Handler.check_works_for(self, leg_id: Int) {
+  if not @is_manager() and @leg_id != leg_id {
+    fail error.forbidden("You can only record for your own leg.", code: "other_leg")
   }
 }
 
@@ -108,3 +129,13 @@ pub fn shipments_to_pack(_: Packer) -> sql.Writable<Shipments, sql.Everyone> { S
 pub fn shipments_to_receive(_: EventStaff) -> sql.Writable<Shipments, sql.Everyone> {
   Shipments.rows()
 }
+
+pub type Stops {}
+
+Stops is tables.Shared {
+  name = "stop"
+  fixed = ["shipment_id", "leg_id"]
+}
+
+pub fn stops() -> sql.Rows<Stops> { Stops.rows().read_only() }
+pub fn stops_to_record(_: Handler) -> sql.Writable<Stops, sql.Everyone> { Stops.rows() }

@@ -1,5 +1,6 @@
 // The tables.
 import server/db
+import server/db_rules
 import server/idempotency_sql
 
 pub type Migrations {}
@@ -46,6 +47,36 @@ pub Migrations is db.Schema {
           received_by bigint references account,
           arrived_at timestamptz,
           constraint arrival_is_whole check (num_nulls(arrived, received_by, arrived_at) in (0, 3)))
+        """,
+    ),
+    db.step(
+      "create_stop",
+      """
+        create table stop (
+          id bigserial primary key,
+          shipment_id bigint not null references shipment,
+          leg_id bigint not null references leg,
+          taken_at timestamptz not null,
+          recorded_by bigint not null references account,
+          counted integer check (counted between 0 and 1000000),
+          counted_by bigint references account,
+          constraint count_is_whole check ((counted is null) = (counted_by is null)));
+        create index stop_on_route on stop (shipment_id, taken_at, id)
+        """,
+    ),
+    db_rules.always(
+      "counts_never_rise",
+      "shipment",
+      """
+        coalesce(arrived, 0) <= sent
+        and not exists (
+          select 1 from stop where stop.shipment_id = shipment.id
+            and stop.counted not between coalesce(shipment.arrived, 0) and shipment.sent)
+        and not exists (
+          select 1 from stop earlier, stop later
+          where earlier.shipment_id = shipment.id and later.shipment_id = shipment.id
+            and (earlier.taken_at, earlier.id) < (later.taken_at, later.id)
+            and earlier.counted < later.counted)
         """,
     ),
   ]

@@ -10,6 +10,7 @@ import server/db { Db }
 import server/http
 import ./access { Role }
 import ./accounts
+import ./custody
 import ./database
 import ./legs
 import ./shipments
@@ -18,6 +19,7 @@ fn add_routes(edit router: http.Router<Text>) {
   accounts.add_routes(edit router)
   legs.add_routes(edit router)
   shipments.add_routes(edit router)
+  custody.add_routes(edit router)
   router.health("/healthz", () => true)
 }
 

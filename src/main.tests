@@ -4,7 +4,7 @@ import keys { FakeKeys }
 import sql
 import tasks
 import server/db { Schema }
-import server/scenarios { Reply, TestClient, anonymous, as_user, kill, start }
+import server/scenarios { Reply, TestClient, anonymous, as_user, kill, move_clock, start }
 import server/test_db
 
 with scenarios
@@ -189,6 +189,124 @@ test "shipments are found by reference, and by whether they're traveling" {
     ] {
       found = admin().get("/shipments?{query}")
       expect found.int_at("items.size") == 1 and found.text_at("items.0.reference") == reference
+    }
+  })
+}
+
+// ## Custody
+
+fn take_over(
+  client: TestClient,
+  id: Int,
+  leg_id: Int,
+  counted: Int? = none,
+  taken_at: Str? = none,
+) -> Reply {
+  body = json.object().int("leg_id", leg_id).put("counted", counted).put("taken_at", taken_at)
+  client.post("/shipments/{id}/stops", body.finish())
+}
+
+test "a count on the way divides the shortage, once the shipment has arrived" {
+  with_server(() => {
+    (north, swift, south) = (add_leg("North"), add_leg("Swift"), add_leg("South"))
+    id = pack(admin(), "A-1").int_at("id")
+    _ = take_over(admin(), id, north)
+    _ = take_over(admin(), id, swift)
+    traveling = take_over(admin(), id, south, counted: 93)
+    expect traveling.json_at("shortage") == "null" and traveling.json_at("parts") == "[]"
+
+    arrived = arrive(admin(), id, 90)
+    expect arrived.int_at("shortage") == 10 and arrived.int_at("parts.size") == 2
+    expect arrived.json_at("parts.0") == `{"leg_ids":[1,2],"entered":100,"left":93,"lost":7}`
+    expect arrived.json_at("parts.1") == `{"leg_ids":[3],"entered":93,"left":90,"lost":3}`
+  })
+}
+
+test "a handler only records for their own leg, and can't change a count" {
+  with_server(() => {
+    (north, swift) = (add_leg("North"), add_leg("Swift"))
+    (nan, sam) = (add_account("nan", "handler", north), add_account("sam", "handler", swift))
+    (id, other) = (pack(admin(), "A-1").int_at("id"), pack(admin(), "A-2").int_at("id"))
+    expect pack(nan, "A-3").status() == 403 and arrive(nan, id, 100).status() == 403
+    expect take_over(sam, id, north).text_at("code") == "other_leg"
+    expect take_over(admin(), id, 99).text_at("code") == "unknown_leg"
+
+    stop_id = take_over(nan, id, north).int_at("stops.0.id")
+    count = "/shipments/{id}/stops/{stop_id}/count"
+    for client in [sam, add_account("pat", "packer"), add_account("eve", "event_staff")] {
+      expect take_over(client, id, north).status() == 403
+      expect put_count(client, count, 99).status() == 403
+    }
+
+    expect put_count(nan, "/shipments/{other}/stops/{stop_id}/count", 99).status() == 404
+    expect put_count(nan, count, 99).int_at("stops.0.counted_by") == 2
+    expect put_count(nan, count, 98).text_at("code") == "already_counted"
+    expect put_count(admin(), count, 98).int_at("stops.0.counted_by") == 1
+  })
+}
+
+// The clock starts on 2027-03-01.
+test "a late record takes its place on the route, if it's from before the arrival" {
+  with_server(() => {
+    (north, swift) = (add_leg("North"), add_leg("Swift"))
+    id = pack(admin(), "A-1").int_at("id")
+    expect take_over(admin(), id, north, taken_at: "2999-01-01T00:00:00Z").status() == 400
+    _ = take_over(admin(), id, swift, counted: 95)
+    _ = arrive(admin(), id, 90)
+
+    move_clock(48h)
+    for taken_at in [none, some("2027-03-02T00:00:00Z")] {
+      expect take_over(admin(), id, north, taken_at: taken_at).text_at("code") == "already_arrived"
+    }
+
+    earlier = "2027-03-01T08:00:00Z"
+    expect take_over(admin(), id, north, 94, earlier).text_at("code") == "count_rises"
+    late = take_over(admin(), id, north, taken_at: earlier)
+    expect late.json_at("parts.0") == `{"leg_ids":[1],"entered":100,"left":95,"lost":5}`
+    expect take_over(admin(), id, north, taken_at: "0000-01-01T00:00:00Z").status() == 201
+  })
+}
+
+test "of two counts that contradict each other and race, one is refused" {
+  with_server(() => {
+    id = pack(admin(), "A-1").int_at("id")
+    stop_id = take_over(admin(), id, add_leg("North")).int_at("stops.0.id")
+    (on_the_way, at_the_end) = simulate(
+      only: [],
+      () => tasks.all(
+        () => put_count(admin(), "/shipments/{id}/stops/{stop_id}/count", 80).status(),
+        () => arrive(admin(), id, 90).status(),
+      ),
+    )
+
+    expect (on_the_way, at_the_end) is (200, 409) | (409, 200)
+  })
+}
+
+test "a shipment has room for 50 stops" {
+  with_server(() => {
+    (id, north) = (pack(admin(), "A-1").int_at("id"), add_leg("North"))
+    for _ in 0..50 { expect take_over(admin(), id, north).status() == 201 }
+    expect take_over(admin(), id, north).text_at("code") == "too_many_stops"
+  })
+}
+
+fn force_count(stop_id: Int, units: Int) {
+  db.transaction(tx => tx.must_change("update stop set counted = {units} where id = {stop_id}"))
+}
+
+test "the database itself refuses a count that rises" {
+  with_server(() => {
+    id = pack(admin(), "A-1").int_at("id")
+    _ = take_over(admin(), id, add_leg("North"), counted: 98)
+    _ = take_over(admin(), id, add_leg("Swift"), counted: 95)
+    _ = arrive(admin(), id, 90)
+
+    with db.Pool = db.new_pool(), db.Db = test_db.of_scene() {
+      force_count(2, 96)
+      expect force_count(1, 101) fails _
+      expect force_count(2, 99) fails _
+      expect force_count(2, 89) fails _
     }
   })
 }

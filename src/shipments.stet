@@ -33,19 +33,61 @@ pub data Shipment {
 pub Shipment is Json { writes_null = true }
 pub Shipment is Row
 
+pub data Stop {
+  id: Int,
+  leg_id: Int,
+  taken_at: Moment,
+  recorded_by: Int,
+  counted: Units?,
+  counted_by: Int?,
+}
+
+pub Stop is Json { writes_null = true }
+pub Stop is Row
+
 // ## Reading
 
-pub data Details { shipment: format.Flat<Shipment>, shortage: Int? }
+// The share of a shortage that arose between two counts.
+pub data Part is Json { leg_ids: List<Int>, entered: Units, left: Units, lost: Int }
+
+pub data Details {
+  shipment: format.Flat<Shipment>,
+  stops: List<Stop>,
+  shortage: Int?,
+  parts: List<Part>,
+}
+
 pub Details is Json { writes_null = true }
 
 pub fn find(edit tx: Tx, id: Int) -> Shipment {
   error.found(tx.find<Shipment>(access.shipments(), id))
 }
 
+pub fn stops_of(edit tx: Tx, id: Int) -> List<Stop> {
+  tx.all<Stop>("select * from {access.stops()} where shipment_id = {id} order by taken_at, id")
+}
+
 // Every write ends with this, so one that would make the shipment gain units is rolled back.
 pub fn checked_details(edit tx: Tx, id: Int) -> Details {
-  shipment = find(edit tx, id)
-  trip = Journey { sent: shipment.sent, stops: [], arrived: shipment.arrived }
+  details(find(edit tx, id), stops_of(edit tx, id))
+}
+
+fn details(shipment: Shipment, stops: [Stop]) -> Details {
+  claim if succeeds {
+    match shipment.arrived {
+      some(arrived) => result.shortage == shipment.sent - arrived
+        and result.parts.sum(part => part.lost) == shipment.sent - arrived
+        and every part in result.parts { part.lost >= 0 }
+      none => result.shortage is none and result.parts.is_empty()
+    }
+  }
+
+  trip = Journey {
+    sent: shipment.sent,
+    stops: stops.map(stop => journey.Stop { leg: stop.leg_id, counted: stop.counted }),
+    arrived: shipment.arrived,
+  }
+
   if not trip.is_possible() {
     fail error.conflict(
       "A count can't be higher than one before it. A manager can correct whichever is wrong.",
@@ -53,7 +95,14 @@ pub fn checked_details(edit tx: Tx, id: Int) -> Details {
     )
   }
 
-  Details { shipment: format.Flat(shipment), shortage: trip.shortage() }
+  parts = trip.stretches().map(stretch => Part {
+    leg_ids: stretch.legs,
+    entered: stretch.entered,
+    left: stretch.left,
+    lost: stretch.lost(),
+  })
+
+  Details { shipment: format.Flat(shipment), stops, shortage: trip.shortage(), parts }
 }
 
 fn show_shipment(_: SignedIn<Text>, edit tx: Tx, id: Int) -> Details {

@@ -1,0 +1,64 @@
+// Handlers record that their leg took a shipment over, and may count it as they do.
+import error
+import json { Json }
+import server/db { Tx }
+import server/http { Created }
+import server/row
+import server/verbs { Verbs }
+import ./access { Handler }
+import ./journey { Units }
+import ./legs
+import ./shipments { Count, Details, Stop }
+
+pub fn add_routes(edit router: http.Router<Text>) {
+  router.change("POST /shipments/:id/stops", take_custody)
+  router.change("PUT /shipments/:id/stops/:stop_id/count", count_on_the_way)
+}
+
+const max_stops = 50
+
+// A record that's sent late gives `taken_at`, which puts it in its place on the route.
+data NewStop is Json { leg_id: Int, taken_at: Moment? = none, counted: Units? = none }
+
+fn take_custody(handler: Handler, edit tx: Tx, id: Int, new: NewStop) -> Created<Details> {
+  shipment = shipments.find(edit tx, id)
+  handler.check_works_for(new.leg_id)
+  legs.check_exists(edit tx, new.leg_id)
+
+  // The database's clock stamps arrivals too, so copies of the server agree on the order.
+  now = row.required(tx.one<Moment>("select now()"))
+  if (new.taken_at else now) > now { fail error.bad_request("taken_at is in the future.") }
+  if shipment.arrived_at is some(arrived_at)
+      and not (new.taken_at is some(at) and at <= arrived_at) {
+    fail error.conflict(
+      "This shipment has arrived, so give a taken_at from before then.",
+      code: "already_arrived",
+    )
+  }
+
+  if shipments.stops_of(edit tx, id).size >= max_stops {
+    fail error.conflict("This shipment has no room for more stops.", code: "too_many_stops")
+  }
+
+  counted_by = new.counted.map(_ => handler.id)
+  tx.execute("""
+    insert into {access.stops_to_record(handler)}
+      (shipment_id, leg_id, taken_at, recorded_by, counted, counted_by)
+    values ({id}, {new.leg_id}, {new.taken_at else now}, {handler.id}, {new.counted}, {counted_by})
+    """)
+
+  Created(shipments.checked_details(edit tx, id))
+}
+
+fn count_on_the_way(handler: Handler, edit tx: Tx, id: Int, stop_id: Int, count: Count) -> Details {
+  stop = error.found(tx.find<Stop>(access.stops().where("shipment_id = {id}"), stop_id))
+  handler.check_works_for(stop.leg_id)
+  if shipments.is_new_count(stop.counted, count, handler.is_manager()) {
+    tx.must_change("""
+      update {access.stops_to_record(handler)}
+      set counted = {count.units}, counted_by = {handler.id} where id = {stop_id}
+      """)
+  }
+
+  shipments.checked_details(edit tx, id)
+}
