@@ -130,6 +130,10 @@ pub fn shipments_to_receive(_: EventStaff) -> sql.Writable<Shipments, sql.Everyo
   Shipments.rows()
 }
 
+pub fn shipments_to_correct(_: Manager) -> sql.Writable<Shipments, sql.Everyone> {
+  Shipments.rows()
+}
+
 pub type Stops {}
 
 Stops is tables.Shared {
@@ -139,3 +143,4 @@ Stops is tables.Shared {
 
 pub fn stops() -> sql.Rows<Stops> { Stops.rows().read_only() }
 pub fn stops_to_record(_: Handler) -> sql.Writable<Stops, sql.Everyone> { Stops.rows() }
+pub fn stops_to_correct(_: Manager) -> sql.Writable<Stops, sql.Everyone> { Stops.rows() }

@@ -10,6 +10,7 @@ import server/db { Db }
 import server/http
 import ./access { Role }
 import ./accounts
+import ./corrections
 import ./custody
 import ./database
 import ./legs
@@ -20,6 +21,7 @@ fn add_routes(edit router: http.Router<Text>) {
   legs.add_routes(edit router)
   shipments.add_routes(edit router)
   custody.add_routes(edit router)
+  corrections.add_routes(edit router)
   router.health("/healthz", () => true)
 }
 

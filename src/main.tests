@@ -3,7 +3,9 @@ import json
 import keys { FakeKeys }
 import sql
 import tasks
+import server/access_test { Customer }
 import server/db { Schema }
+import server/request_search
 import server/scenarios { Reply, TestClient, anonymous, as_user, kill, move_clock, start }
 import server/test_db
 
@@ -309,4 +311,60 @@ test "the database itself refuses a count that rises" {
       expect force_count(2, 89) fails _
     }
   })
+}
+
+// ## Corrections
+
+test "only a manager corrects a record" {
+  with_server(() => {
+    north = add_leg("North")
+    (id, other) = (pack(admin(), "A-1").int_at("id"), pack(admin(), "A-2").int_at("id"))
+    stop_id = take_over(admin(), id, north, counted: 95).int_at("stops.0.id")
+    _ = arrive(admin(), id, 90)
+    (shipment, stop) = ("/shipments/{id}", "/shipments/{id}/stops/{stop_id}")
+
+    for client in [
+      add_account("pat", "packer"),
+      add_account("hal", "handler", north),
+      add_account("eve", "event_staff"),
+    ] {
+      expect put_count(client, "{shipment}/sent", 96).status() == 403
+      expect client.delete("{shipment}/arrival").status() == 403
+      expect client.delete(stop).status() == 403 and client.delete("{stop}/count").status() == 403
+    }
+
+    expect admin().delete("/shipments/{other}/stops/{stop_id}").status() == 404
+    expect admin().delete("/shipments/{other}/stops/{stop_id}/count").status() == 404
+    expect put_count(admin(), "{shipment}/sent", 94).text_at("code") == "count_rises"
+
+    expect put_count(admin(), "{shipment}/sent", 96).int_at("shortage") == 6
+    expect admin().delete("{stop}/count").json_at("parts")
+      == `[{"leg_ids":[1],"entered":96,"left":90,"lost":6}]`
+    expect admin().delete(stop).json_at("parts.0.leg_ids") == "[]"
+    expect admin().delete("{shipment}/arrival").json_at("shortage") == "null"
+  })
+}
+
+// ## Every route
+
+fn set_up_agency(name: Str) -> Customer {
+  (depot, carrier) = (add_leg("{name} depot"), add_leg("{name} carrier"))
+  packer = add_account("{name} packer", "packer")
+  handler = add_account("{name} handler", "handler", depot)
+  staff = add_account("{name} staff", "event_staff")
+  for reference in ["{name} 1", "{name} 2"] {
+    id = pack(packer, reference, 5).int_at("id")
+    _ = take_over(admin(), id, carrier)
+    stop_id = take_over(handler, id, depot).int_at("stops.1.id")
+    _ = put_count(handler, "/shipments/{id}/stops/{stop_id}/count", 4)
+    _ = arrive(staff, id, 3)
+  }
+
+  _ = pack(packer, "{name} 3", 5)
+  Customer { people: [admin(), packer, handler, staff] }
+}
+
+test "no sequence of requests breaks a rule or gets a 500" (seed: request_search.Seed) {
+  set_time_limit(5m)
+  request_search.run(with_server, seed, set_up_agency)
 }

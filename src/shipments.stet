@@ -120,7 +120,7 @@ fn list_shipments(_: SignedIn<Text>, filter: Filter, paging: owned.Wanted<100>) 
 
 // ## Writing
 
-type UnitsSent = Units where it >= 1
+pub type UnitsSent = Units where it >= 1
 
 data NewShipment is Json { reference: Name, sent: UnitsSent }
 pub data Count is Json { units: Units }
