@@ -3,7 +3,7 @@
 // No hazard may be negative, so a search adds a barrier, which is minus the logarithm of each. It
 // finds the minimum, weakens the barrier, and repeats. The barrier treats all groups alike, so the
 // answer doesn't depend on their order.
-import ./model { Model }
+import ./model { Model, loss_rate }
 import ./newton { Matrix }
 
 // How much the barrier weakens each time.
@@ -24,6 +24,66 @@ pub fn best(model: Model) -> List<F64> {
   }
 
   hazards
+}
+
+// Returns hazards in the middle of those whose misfit is under `ceiling`, as `inside`'s has to be.
+pub fn middle(model: Model, inside: [F64], ceiling: F64) -> List<F64> {
+  var hazards = copy inside
+  settle(model, edit hazards, ceiling, List.filled(model.size, 0.0))
+  hazards
+}
+
+pub table Direction | sign: F64 {
+  down              | -1.0
+  up                | 1.0
+}
+
+// `best` is the group's most likely hazard.
+pub data Search { group: Int, ceiling: F64, best: F64 }
+
+// Returns the hazards that take one group's as far as it can go with the misfit under the ceiling.
+// `start` has to be the `middle` for that ceiling. The search stops a little short, so that hazard
+// is then moved on by the most that may be left.
+pub fn extreme(model: Model, start: [F64], search: Search, direction: Direction) -> List<F64> {
+  var hazards = copy start, pull = List.filled(model.size, 0.0), force = 1.0 / start[search.group]
+  loop {
+    force *= growth
+    pull[search.group] = direction.sign * force
+    settle(model, edit hazards, search.ceiling, pull)
+
+    reached = hazards[search.group]
+    gap = (F64(model.size) + ceiling_weight) / force
+    limit = max(0.0, reached + direction.sign * gap)
+    distance = (loss_rate(reached) - loss_rate(search.best)).abs()
+    if (loss_rate(limit) - loss_rate(reached)).abs() <= max(2e-5, 0.02 * distance) {
+      hazards[search.group] = limit
+      return hazards
+    }
+  }
+}
+
+// The ceiling has a barrier too. It's stronger than the others, since a search that gets too near
+// such a curved edge can only creep along it.
+const ceiling_weight = 20.0
+
+// Moves the hazards to where the barriers balance `pull`.
+fn settle(model: Model, edit hazards: List<F64>, ceiling: F64, pull: [F64]) {
+  newton.minimize(
+    edit hazards,
+    at => {
+      room = ceiling - model.misfit(at)
+      if room <= 0.0 { return none }
+      var slope = barrier_slope(at, model.slope(at), ceiling_weight / room)
+      newton.add_scaled(edit slope, pull, -1.0)
+      slope
+    },
+    at => {
+      room = ceiling - model.misfit(at)
+      var curvature = model.curvature(at, ceiling_weight / room)
+      curvature.add_outer(model.slope(at), ceiling_weight / (room * room))
+      barrier_curvature(at, curvature)
+    },
+  )
 }
 
 // The barrier's gradient, plus `weight` times `slope`.

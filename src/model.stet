@@ -14,6 +14,8 @@ data Term { group: Int, visits: F64 }
 // One lane, whose terms are in order of group.
 pub type Row { terms: List<Term>, kept: F64, lost: F64 }
 
+pub fn Row.groups(self) -> List<Int> { @terms.map(term => term.group) }
+
 pub fn Row.hazard(self, hazards: [F64]) -> F64 {
   @terms.sum(term => term.visits * hazards[term.group])
 }

@@ -51,7 +51,7 @@ fn Matrix.solve(take self, right: [F64]) -> List<F64> {
   x
 }
 
-// A step that promises less than this is the last. The callers' functions are scaled so that 1 is
+// A step that promises less than this isn't taken. The callers' functions are scaled so that 1 is
 // a small difference.
 const tolerance = 0.01
 const max_steps = 1000

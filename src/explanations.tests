@@ -1,0 +1,119 @@
+import random
+import ./examples { cartons }
+import ./journey { Stretch }
+
+fn estimates(stretches: [Stretch]) -> List<Estimate> {
+  evidence = Evidence.of(stretches)
+  found = Explanations.of(evidence)
+  List.filled_by(evidence.groups.size, group => found.estimate(group))
+}
+
+// The likelihood interval for 100 in 1,000 is 0.0824 to 0.1196, and for 0 it ends at 0.00192.
+test "with one leg and single units, the range is the textbook one" {
+  [lossy] = estimates(cartons([1], 1, 1, times: 100) + cartons([1], 0, 1, times: 900))
+    else panic("not one group")
+  expect 0.0820 < lossy.low < 0.0825 and 0.1195 < lossy.high < 0.1201
+  expect 0.00191 < estimates(cartons([1], 0, 1, times: 1000))[0].high < 0.00197
+}
+
+test "a shared leg isn't certain to be at fault until its partners are cleared" {
+  lossy = cartons([1, 2], 10) + cartons([1, 3], 10)
+  for estimate in estimates(lossy) { expect estimate.low == 0.0 and estimate.high > 0.1 }
+
+  cleared = estimates(lossy + cartons([2], 0) + cartons([3], 0))
+  expect cleared[0].low > 0.08 and cleared[1].high < 0.01 and cleared[2].high < 0.01
+}
+
+test "one small clean carton doesn't clear a leg" {
+  expect estimates(cartons([1, 2], 10) + cartons([2], 0, entered: 1, times: 1))[0].low == 0.0
+}
+
+test "one vanished carton isn't conclusive, however steady the losses are elsewhere" {
+  vanished =
+    cartons([1, 2], 100, times: 1) + cartons([1, 2], 0, times: 2) + cartons([2], 0, times: 3)
+  expect estimates(vanished + cartons([3], 1, times: 1000))[0].low == 0.0
+}
+
+// The plain version, which tries every pair of rates in steps of 0.002 and keeps those that stand.
+test "the ranges of two legs agree with a search of every pair of rates" {
+  (alone, paired) = each((2, 12), (9, 4), (0, 7))
+  fits = List.filled_by(200 * 200, i => {
+    (a, b) = (0.002 * F64(i / 200) + 1e-9, 0.002 * F64(i % 200) + 1e-9)
+    (a, b, log_likelihood(alone, a) + log_likelihood(paired, 1.0 - (1.0 - a) * (1.0 - b)))
+  })
+
+  top = fits.max_by(fit => fit.2) else panic("the grid isn't empty")
+  standing = fits.filter(fit => fit.2 >= top.2 - 1.92)
+  found = estimates(singles([1], alone) + singles([1, 2], paired))
+  for leg, rates in [standing.map(fit => fit.0), standing.map(fit => fit.1)] {
+    expect found[leg].rate.is_near([top.0, top.1][leg], 0.004)
+    expect found[leg].low.is_near(rates.min() else -1.0, 0.004)
+    expect found[leg].high.is_near(rates.max() else -1.0, 0.004)
+  }
+}
+
+fn singles(legs: [Int], lost: Int) -> List<Stretch> {
+  cartons(legs, 1, 1, times: lost) + cartons(legs, 0, 1, times: 100 - lost)
+}
+
+fn log_likelihood(lost: Int, rate: F64) -> F64 {
+  F64(lost) * rate.ln() + F64(100 - lost) * (1.0 - rate).ln()
+}
+
+// Three depots and four carriers, of which each carton takes one of each or just a carrier.
+fn simulated(edit rng: random.Rng, rates: [F64], handful: Int) -> List<Stretch> {
+  List.filled_by(400, _ => {
+    carrier = 3 + rng.below(4)
+    legs: List<Int> = if rng.chance(0.2) { [carrier] } else { [rng.below(3), carrier] }
+    var left = 40
+    for leg in legs {
+      for _ in 0..left / handful {
+        if rng.chance(rates[leg]) { left -= handful }
+      }
+    }
+
+    Stretch { legs, entered: 40, left }
+  })
+}
+
+test "the range holds the true rate 19 times in 20, whether units go singly or by the carton" {
+  (rates, handful) = ([0.01, 0.0, 0.15, 0.02, 0.0, 0.04, 0.01], each(1, 8, 40))
+  var rng = random.new(handful), misses = 0, width = 0.0
+  for _ in 0..100 {
+    for leg, estimate in estimates(simulated(edit rng, rates, handful)) {
+      if not (estimate.low <= rates[leg] <= estimate.high) { misses += 1 }
+      width += (estimate.high - estimate.low) / 700.0
+    }
+  }
+
+  expect misses <= 35
+  expect width < 0.02 * F64(handful).sqrt()
+}
+
+// Mixes the tiny with the huge, and clean cartons with empty ones, to strain the arithmetic.
+fn awkward(edit rng: random.Rng) -> List<Stretch> {
+  var stretches = List<Stretch>()
+  leg_count = rng.between(1, 12)
+  for _ in 0..rng.between(1, 15) {
+    legs = List.filled_by(rng.between(1, 6), _ => rng.below(leg_count))
+    entered = [1, 2, 100, 1_000_000][rng.below(4)]
+    lost = [0, 1, entered / 10, rng.below(entered), entered - 1, entered][rng.below(6)]
+    stretches.append(cartons(legs, lost, entered, times: [1, 1, 3, 1000][rng.below(4)]))
+  }
+
+  stretches
+}
+
+fn check_awkward(seed: Int) {
+  var rng = random.new(seed)
+  for estimate in estimates(awkward(edit rng)) {
+    expect 0.0 <= estimate.low <= estimate.rate <= estimate.high <= 1.0
+  }
+}
+
+test "every search ends, with the rate inside its range" (seed: u32) { check_awkward(seed) }
+
+// These once jammed, since a search began from the middle for another group's ceiling.
+test "groups with very different scatter" {
+  check_awkward(each(2783, 33110, 89051, 143992, 247220, 247850, 251796))
+}

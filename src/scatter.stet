@@ -1,0 +1,63 @@
+// How much more the losses scatter than they would if each unit took its own chances.
+//
+// Thieves take handfuls, and whole cartons go astray. A hundred units that vanished together are
+// one piece of evidence and not a hundred, so the ranges widen by this factor. It's Pearson's
+// estimate of dispersion.
+import ./evidence { Evidence }
+import ./model { Model }
+
+type Tally {
+  squared_errors: F64 = 0.0,
+  freedom: F64 = 0.0,
+  lost: F64 = 0.0,
+  lost_squared: F64 = 0.0,
+}
+
+fn Tally.add(edit self, other: Tally) {
+  @squared_errors += other.squared_errors
+  @freedom += other.freedom
+  @lost += other.lost
+  @lost_squared += other.lost_squared
+}
+
+// Until there are enough cartons to compare, each shortage is taken to be a single event.
+fn Tally.factor(self) -> F64 {
+  if @lost == 0.0 { return 1.0 }
+  typical_shortage = @lost_squared / @lost
+  max(1.0, (@squared_errors + typical_shortage) / (@freedom + 1.0))
+}
+
+// Returns a factor of at least 1 for each group. It's that of the group's own lanes or of all
+// lanes, whichever is more, so steady losses elsewhere don't make one lost carton look conclusive.
+pub fn by_group(evidence: Evidence, fitted: Model, best: [F64]) -> List<F64> {
+  var overall = Tally {}, own = List.filled(fitted.size, Tally {})
+
+  // The fit has used up one degree of freedom for each group, which the lanes share.
+  used = min(1.0, F64(fitted.size) / F64(evidence.lanes.size))
+  for i, lane in evidence.lanes {
+    row = fitted.rows[i]
+    tally = tally_of(lane, model.loss_rate(row.hazard(best)), used)
+    overall.add(tally)
+    for group in row.groups() { own[group].add(tally) }
+  }
+
+  own.map(tally => max(tally.factor(), overall.factor()))
+}
+
+fn tally_of(lane: evidence.Lane, rate: F64, freedom_used: F64) -> Tally {
+  var tally = Tally {
+    lost: F64(lane.lost()),
+    lost_squared: lane.samples.sum(sample => F64(sample.lost).powi(2)),
+  }
+
+  // A lane that's expected to lose nothing, or everything, shows nothing about scatter.
+  if F64(lane.entered()) * min(rate, 1.0 - rate) < 0.5 { return tally }
+
+  tally.freedom = F64(lane.samples.size) - freedom_used
+  for sample in lane.samples {
+    expected = F64(sample.entered) * rate
+    tally.squared_errors += (F64(sample.lost) - expected).powi(2) / (expected * (1.0 - rate))
+  }
+
+  tally
+}
