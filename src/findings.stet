@@ -1,0 +1,65 @@
+// The whole analysis, from shipments to a ranked list.
+import ./evidence { Evidence }
+import ./explanations { Explanations }
+import ./journey { Journey, Stretch }
+
+// A share of the units, to a hundredth of a percent.
+pub type Rate = Decimal(4)
+
+pub fn rounded(rate: F64) -> Rate {
+  Rate.units((rate * 10_000.0).round().to_int(0, 10_000) else panic("a rate is from 0 to 1"))
+}
+
+// One leg, or several that are indistinguishable, whose rates are then for all of them together.
+pub data Suspect { legs: List<Int>, rate: Rate, low: Rate, high: Rate, units_handled: Int }
+
+// `units_unattributed` is the part of `units_lost` that went while no leg had custody.
+pub data Findings { units_lost: Int, units_unattributed: Int, ranking: List<Suspect> }
+
+pub fn Findings.of(journeys: [Journey]) -> Findings {
+  stretches = stretches_of(journeys)
+  evidence = Evidence.of(stretches)
+  Findings {
+    units_lost: stretches.sum(stretch => stretch.lost()),
+    units_unattributed: stretches
+      .filter(stretch => stretch.legs.is_empty())
+      .sum(stretch => stretch.lost()),
+    ranking: ranked(evidence, Explanations.of(evidence)),
+  }
+}
+
+// This is all that the analysis sees of the shipments.
+fn stretches_of(journeys: [Journey]) -> List<Stretch> {
+  // Those that are traveling add nothing.
+  claim result
+    == journeys.filter(trip => trip.arrived is not none).flat_map(trip => trip.stretches())
+
+  journeys.flat_map(trip => trip.stretches())
+}
+
+fn ranked(evidence: Evidence, found: Explanations) -> List<Suspect> {
+  claim is_permutation(result.map(suspect => suspect.legs), evidence.groups)
+  claim every i in 1..result.size { result[i - 1].rate >= result[i].rate }
+
+  suspects = List.filled_by(evidence.groups.size, group => {
+    (legs, estimate) = (evidence.groups[group], found.estimate(group))
+    Suspect {
+      legs,
+      rate: rounded(estimate.rate),
+      low: rounded(estimate.low),
+      high: rounded(estimate.high),
+      units_handled: evidence.lanes.sum(lane => if lane.legs.has(legs[0]) {
+        lane.entered()
+      } else {
+        0
+      }),
+    }
+  })
+
+  suspects.sorted_by(suspect => -suspect.rate.units)
+}
+
+// Equal rates share a rank, so the order in which legs were added never singles one out.
+pub fn Findings.rank_of(self, suspect: Suspect) -> Int {
+  1 + @ranking.count(other => other.rate > suspect.rate)
+}

@@ -1,0 +1,88 @@
+import ./journey { Stop }
+
+fn trips(legs: [Int], arrived: Int?, times: Int = 20) -> List<Journey> {
+  stops = legs.map(leg => Stop { leg })
+  List.filled(times, Journey {
+    sent: 100,
+    stops,
+    arrived: arrived.map(units => journey.Units(units)),
+  })
+}
+
+fn summary(journeys: [Journey]) -> List<Text> {
+  findings = Findings.of(journeys)
+  findings.ranking.map(suspect => "{findings.rank_of(suspect)}. {suspect.legs} {suspect.rate}")
+}
+
+test "the worst leg comes first, and equal ones share a rank" {
+  expect summary(trips([1, 3], 90) + trips([2, 3], 90) + trips([1, 4], 100) + trips([2], 100)) == [
+    "1. [3] 0.1000",
+    "2. [1] 0.0000",
+    "2. [2] 0.0000",
+    "2. [4] 0.0000",
+  ]
+}
+
+test "legs that the routes treat alike aren't ranked by their ids" {
+  square = trips([1, 3], 81) + trips([1, 4], 81) + trips([2, 3], 81) + trips([2, 4], 81)
+  expect summary(square) == ["1. [1] 0.1000", "1. [2] 0.1000", "1. [3] 0.1000", "1. [4] 0.1000"]
+}
+
+test "legs that always appear together share one entry, until a count comes between them" {
+  together = trips([1, 2, 3], 90) + trips([3], 100)
+  expect summary(together) == ["1. [1, 2] 0.1000", "2. [3] 0.0000"]
+
+  counted = Journey {
+    sent: 100,
+    stops: [Stop { leg: 1 }, Stop { leg: 2, counted: 100 }],
+    arrived: 90,
+  }
+
+  expect summary(together + [counted]) == ["1. [2] 0.1000", "2. [1] 0.0000", "2. [3] 0.0000"]
+
+  // The count only tells once its shipment has arrived.
+  expect summary(together + [Journey { ..counted, arrived: none }]) == summary(together)
+}
+
+test "what no leg had custody of is lost, but isn't blamed on one" {
+  short_packed = Journey { sent: 100, stops: [Stop { leg: 1, counted: 95 }], arrived: 95 }
+  findings = Findings.of(trips([], 98, times: 1) + [short_packed])
+  expect findings.units_lost == 7 and findings.units_unattributed == 7
+  expect findings.ranking[0].rate == 0 and findings.ranking[0].units_handled == 95
+}
+
+type SmallLeg = Int where 1 <= it <= 5
+type Taken = Int where 0 <= it <= 10
+
+// Each visit is a leg, what it takes, and whether it counts first.
+data Plan { visits: List<(SmallLeg, Taken, Bool)>, has_arrived: Bool }
+
+fn Plan.journey(self) -> Journey {
+  var left = 30, stops = List<Stop>()
+  for (leg, taken, counts) in @visits {
+    stops.push(Stop { leg, counted: if counts { left } else { none } })
+    left -= min(taken, left)
+  }
+
+  Journey { sent: 30, stops, arrived: if @has_arrived { left } else { none } }
+}
+
+test "traveling shipments change nothing, and the rest add up" (plans: List<Plan>) {
+  journeys = plans.map(plan => plan.journey())
+  arrived = journeys.filter(trip => trip.arrived is not none)
+  findings = Findings.of(journeys)
+  expect findings == Findings.of(arrived)
+  expect findings.units_lost == arrived.sum(trip => 30 - (trip.arrived else 0))
+}
+
+test "no leg is singled out from one that always follows it" (plans: List<Plan>) {
+  var journeys = plans.map(plan => plan.journey())
+  for edit trip in journeys {
+    trip.stops = trip.stops.flat_map(stop => {
+      followed: List<Stop> = if stop.leg == 1 { [stop, Stop { leg: 6 }] } else { [stop] }
+      followed
+    })
+  }
+
+  for suspect in Findings.of(journeys).ranking { expect suspect.legs.has(1) == suspect.legs.has(6) }
+}
