@@ -14,6 +14,7 @@ import ./corrections
 import ./custody
 import ./database
 import ./legs
+import ./report
 import ./shipments
 
 fn add_routes(edit router: http.Router<Text>) {
@@ -22,6 +23,7 @@ fn add_routes(edit router: http.Router<Text>) {
   shipments.add_routes(edit router)
   custody.add_routes(edit router)
   corrections.add_routes(edit router)
+  report.add_routes(edit router)
   router.health("/healthz", () => true)
 }
 

@@ -6,7 +6,7 @@ import tasks
 import server/access_test { Customer }
 import server/db { Schema }
 import server/request_search
-import server/scenarios { Reply, TestClient, anonymous, as_user, kill, move_clock, start }
+import server/scenarios { Reply, TestClient, anonymous, as_user, day, kill, move_clock, start }
 import server/test_db
 
 with scenarios
@@ -342,6 +342,88 @@ test "only a manager corrects a record" {
       == `[{"leg_ids":[1],"entered":96,"left":90,"lost":6}]`
     expect admin().delete(stop).json_at("parts.0.leg_ids") == "[]"
     expect admin().delete("{shipment}/arrival").json_at("shortage") == "null"
+  })
+}
+
+// ## The report
+
+// Sends a carton of 100 along these legs, and returns its id. It's still traveling.
+fn send(reference: Str, legs: [Int]) -> Int {
+  id = pack(admin(), reference).int_at("id")
+  for leg in legs { expect take_over(admin(), id, leg).status() == 201 }
+  id
+}
+
+test "only a manager sees the report, which starts empty" {
+  with_server(() => {
+    for client in [
+      add_account("pat", "packer"),
+      add_account("hal", "handler", add_leg("North")),
+      add_account("eve", "event_staff"),
+    ] {
+      expect client.get("/report").status() == 403
+    }
+
+    report = admin().get("/report")
+    expect report.json_at("ranking") == "[]"
+    expect report.text_at("legs_without_evidence.0.name") == "North"
+  })
+}
+
+test "the report finds the leg that loses things, and ignores what's traveling" {
+  with_server(() => {
+    (north, south, swift, steady) =
+      (add_leg("North"), add_leg("South"), add_leg("Swift"), add_leg("Steady"))
+    for round in 0..3 {
+      for depot in [north, south] {
+        _ = arrive(admin(), send("{round} {depot} swift", [depot, swift]), 90)
+        _ = arrive(admin(), send("{round} {depot} steady", [depot, steady]), 100)
+      }
+    }
+
+    before = admin().get("/report")
+    expect before.int_at("shipments_arrived") == 12 and before.int_at("units_lost") == 60
+    expect before.text_at("ranking.0.legs.0.name") == "Swift"
+    expect before.json_at("ranking.0.loss_rate") == "0.1000"
+    expect before.json_at("ranking.0.indistinguishable") == "false"
+    expect before.int_at("ranking.0.units_handled") == 600
+    expect before.json_at("ranking.0.low") != "0.0000"
+    expect before.int_at("ranking.3.rank") == 2 and before.json_at("ranking.3.low") == "0.0000"
+
+    _ = take_over(admin(), send("light", [north]), add_leg("Ferry"), counted: 10)
+    move_clock(day * 400)
+    after = admin().get("/report")
+    expect after.int_at("shipments_traveling") == 1 and after.int_at("units_lost") == 60
+    expect after.json_at("ranking") == before.json_at("ranking")
+    expect after.text_at("legs_without_evidence.0.name") == "Ferry"
+  })
+}
+
+test "the report can leave out old shipments" {
+  with_server(() => {
+    north = add_leg("North")
+    _ = arrive(admin(), send("old", [north]), 50)
+    move_clock(day)
+    _ = arrive(admin(), send("new", [north]), 99)
+    expect admin().get("/report?since=2027-03-01").int_at("units_lost") == 51
+    expect admin().get("/report?since=2027-03-02").int_at("units_lost") == 1
+    expect admin().get("/report?since=soon").status() == 400
+  })
+}
+
+test "the report puts a late record in its place on the route" {
+  with_server(() => {
+    (north, swift) = (add_leg("North"), add_leg("Swift"))
+    id = send("A-1", [])
+    _ = take_over(admin(), id, swift, counted: 80)
+    _ = arrive(admin(), id, 80)
+    expect admin().get("/report").int_at("units_unattributed") == 20
+
+    _ = take_over(admin(), id, north, taken_at: "2027-03-01T08:00:00Z")
+    report = admin().get("/report")
+    expect report.int_at("units_unattributed") == 0
+    expect report.text_at("ranking.0.legs.0.name") == "North"
+    expect report.json_at("ranking.0.loss_rate") == "0.2000"
   })
 }
 

@@ -1,0 +1,114 @@
+// The manager's report, which is worked out afresh from the records each time.
+import json { Json }
+import sql { Row }
+import time { Date }
+import server/db { Tx }
+import server/http
+import server/verbs { Verbs }
+import ./access { Manager }
+import ./findings { Findings, Rate }
+import ./journey { Journey, Stop, Units }
+import ./legs { Leg }
+
+pub fn add_routes(edit router: http.Router<Text>) {
+  options = http.Options { time_limit: 5m, memory: 2 << 30, cpu: 2s }
+  router.with(options, group => group.read("GET /report", show_report))
+}
+
+// `since` leaves out shipments that were packed before that day, in UTC.
+data Period is http.Query { since: Date? = none }
+
+data Report {
+  shipments_arrived: Int,
+  shipments_traveling: Int,
+  units_lost: Int,
+  units_unattributed: Int,
+  ranking: List<Entry>,
+  legs_without_evidence: List<Leg>,
+}
+
+Report is Json { writes_null = true }
+
+data Entry is Json {
+  rank: Int,
+  legs: List<Leg>,
+  indistinguishable: Bool,
+  loss_rate: Rate,
+  low: Rate,
+  high: Rate,
+  units_handled: Int,
+}
+
+fn show_report(_: Manager, request: http.Request, period: Period) -> Report {
+  (known, journeys) = db.snapshot(
+    tx => (
+      tx.all<Leg>("select id, name, kind from {access.legs()} order by id"),
+      read_journeys(edit tx, period),
+    )
+  )
+
+  request.compute(() => report_on(journeys, known))
+}
+
+fn report_on(journeys: [Journey], known: [Leg]) -> Report {
+  found = Findings.of(journeys)
+  Report {
+    shipments_arrived: journeys.count(trip => trip.arrived is not none),
+    shipments_traveling: journeys.count(trip => trip.arrived is none),
+    units_lost: found.units_lost,
+    units_unattributed: found.units_unattributed,
+    ranking: found.ranking.map(suspect => Entry {
+      rank: found.rank_of(suspect),
+      legs: suspect.legs.map(id => leg_with_id(known, id)),
+      indistinguishable: suspect.legs.size > 1,
+      loss_rate: suspect.rate,
+      low: suspect.low,
+      high: suspect.high,
+      units_handled: suspect.units_handled,
+    }),
+    legs_without_evidence: known.filter(
+      leg => not found.ranking.any(suspect => suspect.legs.has(leg.id.value))
+    ),
+  }
+}
+
+fn leg_with_id(known: [Leg], id: Int) -> Leg {
+  known.first_where(leg => leg.id.value == id) else panic("a foreign key ties each stop to a leg")
+}
+
+// `legs` and `counts` have an item for each stop.
+data JourneyRow is Row {
+  id: Int,
+  sent: Units,
+  arrived: Units?,
+  legs: List<Int>,
+  counts: List<Units?>,
+}
+
+fn JourneyRow.journey(self) -> Journey {
+  stops = List.filled_by(@legs.size, i => Stop { leg: @legs[i], counted: @counts[i] })
+  Journey { sent: @sent, stops, arrived: @arrived }
+}
+
+// Reads in batches, so that other requests get their turns.
+fn read_journeys(edit tx: Tx, period: Period) -> List<Journey> {
+  var shipments = access.shipments()
+  if period.since is some(day) {
+    shipments = shipments.where("(packed_at at time zone 'UTC')::date >= {day}")
+  }
+
+  var journeys = List<Journey>(), last_id = 0
+  loop {
+    batch = tx.all<JourneyRow>("""
+      select id, sent, arrived,
+        array(select leg_id from {access.stops()} where shipment_id = shipment.id
+          order by taken_at, stop.id) as legs,
+        array(select counted from {access.stops()} where shipment_id = shipment.id
+          order by taken_at, stop.id) as counts
+      from {shipments} where id > {last_id} order by id limit 1000
+      """)
+
+    last_id = batch.last()?.id else return journeys
+    for each in batch { journeys.push(each.journey()) }
+  }
+}
