@@ -1,7 +1,8 @@
-// The whole analysis, from shipments to a ranked list.
+// The whole analysis, from shipments to a ranked list and the place for the next count.
 import ./evidence { Evidence }
 import ./explanations { Explanations }
 import ./journey { Journey, Stretch }
+import ./next_count { Place }
 
 // A share of the units, to a hundredth of a percent.
 pub type Rate = Decimal(4)
@@ -14,17 +15,24 @@ pub fn rounded(rate: F64) -> Rate {
 pub data Suspect { legs: List<Int>, rate: Rate, low: Rate, high: Rate, units_handled: Int }
 
 // `units_unattributed` is the part of `units_lost` that went while no leg had custody.
-pub data Findings { units_lost: Int, units_unattributed: Int, ranking: List<Suspect> }
+pub data Findings {
+  units_lost: Int,
+  units_unattributed: Int,
+  ranking: List<Suspect>,
+  next_count: Place?,
+}
 
 pub fn Findings.of(journeys: [Journey]) -> Findings {
   stretches = stretches_of(journeys)
   evidence = Evidence.of(stretches)
+  found = Explanations.of(evidence)
   Findings {
     units_lost: stretches.sum(stretch => stretch.lost()),
     units_unattributed: stretches
       .filter(stretch => stretch.legs.is_empty())
       .sum(stretch => stretch.lost()),
-    ranking: ranked(evidence, Explanations.of(evidence)),
+    ranking: ranked(evidence, found),
+    next_count: next_count.best_place(evidence, found),
   }
 }
 

@@ -86,3 +86,21 @@ test "no leg is singled out from one that always follows it" (plans: List<Plan>)
 
   for suspect in Findings.of(journeys).ranking { expect suspect.legs.has(1) == suspect.legs.has(6) }
 }
+
+test "a suggested count is at a handover that a short shipment made uncounted" (plans: List<Plan>) {
+  journeys = plans.map(plan => plan.journey())
+  findings = Findings.of(journeys)
+  place = findings.next_count else {
+    // Then there's no group left to separate, unless it loses nothing.
+    expect findings.ranking.all(suspect => suspect.legs.size == 1 or suspect.rate == 0)
+    return
+  }
+
+  expect place.loss_before.low < place.loss_before.high
+  expect journeys.any(
+    trip => (trip.shortage() else 0) > 0 and any i in 1..trip.stops.size {
+      trip.stops[i - 1].leg == place.before.last()
+        and trip.stops[i] == Stop { leg: place.after[0], counted: none }
+    }
+  )
+}

@@ -365,7 +365,7 @@ test "only a manager sees the report, which starts empty" {
     }
 
     report = admin().get("/report")
-    expect report.json_at("ranking") == "[]"
+    expect report.json_at("ranking") == "[]" and report.json_at("next_count") == "null"
     expect report.text_at("legs_without_evidence.0.name") == "North"
   })
 }
@@ -396,6 +396,30 @@ test "the report finds the leg that loses things, and ignores what's traveling" 
     expect after.int_at("shipments_traveling") == 1 and after.int_at("units_lost") == 60
     expect after.json_at("ranking") == before.json_at("ranking")
     expect after.text_at("legs_without_evidence.0.name") == "Ferry"
+  })
+}
+
+test "the suggested count tells two indistinguishable legs apart" {
+  with_server(() => {
+    (north, swift, south) = (add_leg("North"), add_leg("Swift"), add_leg("South"))
+    for round in 0..3 {
+      _ = arrive(admin(), send("long {round}", [south, north, swift]), 90)
+      _ = arrive(admin(), send("short {round}", [south]), 100)
+    }
+
+    before = admin().get("/report")
+    expect before.json_at("ranking.0.indistinguishable") == "true"
+    expect before.int_at("ranking.0.legs.size") == 2 and before.int_at("ranking.size") == 2
+    expect before.int_at("next_count.from.id") == north
+      and before.int_at("next_count.to.id") == swift
+    expect before.int_at("next_count.legs_before.size") == 2
+
+    id = send("counted", [south, north])
+    _ = take_over(admin(), id, swift, counted: 90)
+    _ = arrive(admin(), id, 90)
+    after = admin().get("/report")
+    expect after.json_at("ranking.0.indistinguishable") == "false"
+    expect after.int_at("ranking.0.legs.0.id") == north and after.int_at("ranking.size") == 3
   })
 }
 

@@ -34,11 +34,7 @@ fn Row.misfit(self, hazard: F64) -> F64 {
 pub type Model { pub readonly size: Size, pub readonly rows: List<Row>, pub readonly thrift: F64 }
 
 pub fn Model.new(evidence: Evidence) -> Model {
-  var group_of = Map<Int, Int>()
-  for index, group in evidence.groups {
-    for leg in group { group_of[leg] = index }
-  }
-
+  group_of = evidence.group_indexes()
   rows = evidence.lanes.map(lane => {
     var visits = Map<Int, Int>()
     for leg in lane.legs {

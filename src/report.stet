@@ -25,6 +25,7 @@ data Report {
   units_unattributed: Int,
   ranking: List<Entry>,
   legs_without_evidence: List<Leg>,
+  next_count: NextCount?,
 }
 
 Report is Json { writes_null = true }
@@ -37,6 +38,17 @@ data Entry is Json {
   low: Rate,
   high: Rate,
   units_handled: Int,
+}
+
+// `to` should count as it takes over from `from`. On the route where that tells most, the legs
+// before it lose between `low` and `high`, depending on which explanation is right.
+data NextCount is Json {
+  from: Leg,
+  to: Leg,
+  legs_before: List<Leg>,
+  legs_after: List<Leg>,
+  low: Rate,
+  high: Rate,
 }
 
 fn show_report(_: Manager, request: http.Request, period: Period) -> Report {
@@ -69,6 +81,14 @@ fn report_on(journeys: [Journey], known: [Leg]) -> Report {
     legs_without_evidence: known.filter(
       leg => not found.ranking.any(suspect => suspect.legs.has(leg.id.value))
     ),
+    next_count: found.next_count.map(place => NextCount {
+      from: leg_with_id(known, place.before[place.before.size - 1]),
+      to: leg_with_id(known, place.after[0]),
+      legs_before: place.before.map(id => leg_with_id(known, id)),
+      legs_after: place.after.map(id => leg_with_id(known, id)),
+      low: findings.rounded(place.loss_before.low),
+      high: findings.rounded(place.loss_before.high),
+    }),
   }
 }
 

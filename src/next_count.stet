@@ -1,0 +1,105 @@
+// Finds the handover where an extra count would best separate the remaining explanations.
+//
+// A count tells the loss before it from the loss after it. So it's worth most where the
+// explanations disagree about both, where many units pass, and where it cuts the suspects into even
+// halves.
+import ./evidence { Evidence }
+import ./explanations { Explanations }
+import ./model
+
+// The least and the most that the explanations lose on some legs, as rates.
+pub data Range { low: F64, high: F64 }
+
+// The count goes between `before` and `after`, which make up the lane where it tells most.
+pub data Place { before: List<Int>, after: List<Int>, loss_before: Range }
+
+// A difference that the report's rates are too coarse to show.
+const negligible = 1e-4
+
+data Cut { lane: Int, at: Int, loss_before: Range, worth: F64 }
+
+// Returns none if no handover divides a loss that's in doubt.
+pub fn best_place(evidence: Evidence, found: Explanations) -> Place? {
+  // A count at one handover serves every lane that passes it.
+  var cuts_at = Map<(Int, Int), List<Cut>>()
+  doubts = Doubts { evidence, found, group_of: evidence.group_indexes() }
+  for index, lane in evidence.lanes {
+    if lane.lost() == 0 { continue }
+    for cut in doubts.cuts_of(index) {
+      cuts_at.get_or_insert((lane.legs[cut.at - 1], lane.legs[cut.at]), []).push(cut)
+    }
+  }
+
+  handovers = cuts_at.values()
+  cuts = try handovers.max_by(each => each.sum(cut => cut.worth))
+  cut = try cuts.max_by(each => each.worth)
+  legs = evidence.lanes[cut.lane].legs
+  Place { before: legs[..cut.at], after: legs[cut.at..], loss_before: cut.loss_before }
+}
+
+type Doubts { evidence: read Evidence, found: read Explanations, group_of: Map<Int, Int> }
+
+fn Doubts.group(self, leg: Int) -> Int { @group_of.get(leg) else panic("each leg has a group") }
+
+fn Doubts.cuts_of(self, index: Int) -> List<Cut> {
+  lane = @evidence.lanes[index]
+  (from_start, from_end) = (@running_losses(lane.legs), @running_losses(lane.legs.reversed()))
+  doubts = lane.legs.map(leg => @doubt_about(leg))
+  units = F64(lane.entered())
+
+  var cuts = List<Cut>()
+  for at in 1..lane.legs.size {
+    (before, after) = (from_start[at - 1], from_end[lane.legs.size - at - 1])
+    if min(before.high - before.low, after.high - after.low) < negligible { continue }
+
+    share = doubts[..at].sum() / doubts.sum()
+    worth = units * min(before.contrast(), after.contrast()) * share * (1.0 - share)
+    cuts.push(Cut { lane: index, at, loss_before: before, worth })
+  }
+
+  cuts
+}
+
+// How well one counted unit tells the range's ends apart. Chance has the same spread everywhere on
+// this scale, so that 0% against 2% counts for more than 40% against 42%.
+fn Range.contrast(self) -> F64 { (@high.sqrt().asin() - @low.sqrt().asin()).powi(2) }
+
+// How much of a leg's loss rate is undecided. One of a group may have none of the group's, or all.
+fn Doubts.doubt_about(self, leg: Int) -> F64 {
+  group = @group(leg)
+  estimate = @found.estimate(group)
+  if @evidence.groups[group].size > 1 { estimate.high } else { estimate.high - estimate.low }
+}
+
+// The range of the loss on the first leg, on the first two, and so on, over the explanations that
+// blame each of these legs least and most.
+fn Doubts.running_losses(self, legs: [Int]) -> List<Range> {
+  groups = Set.of(legs.map(leg => @group(leg))).keys()
+  var visits = Map<Int, Int>()
+  var lows = List.filled(2 * groups.size, 0.0), highs = List.filled(2 * groups.size, 0.0)
+  var ranges = List<Range>()
+  for leg in legs {
+    // A group's loss may all be on any one of its legs, such as the least or the most visited.
+    group = @group(leg)
+    others =
+      @evidence.groups[group].filter(other => other != leg).map(other => visits.get(other) else 0)
+    so_far = visits.get(leg) else 0
+    visits.increment(leg)
+    (raises_low, raises_high) =
+      (others.all(count => count > so_far), others.all(count => count <= so_far))
+
+    for i, blamed in groups {
+      for side, hazard in [@found.least[blamed][group], @found.most[blamed][group]] {
+        if raises_low { lows[2 * i + side] += hazard }
+        if raises_high { highs[2 * i + side] += hazard }
+      }
+    }
+
+    ranges.push(Range {
+      low: model.loss_rate(lows.min() else panic("there's a leg")),
+      high: model.loss_rate(highs.max() else panic("there's a leg")),
+    })
+  }
+
+  ranges
+}

@@ -1,0 +1,70 @@
+import ./examples { cartons }
+import ./journey { Stretch }
+
+fn place_for(stretches: [Stretch]) -> Place? {
+  evidence = Evidence.of(stretches)
+  best_place(evidence, Explanations.of(evidence))
+}
+
+fn handover(stretches: [Stretch]) -> (Int, Int)? {
+  place = try place_for(stretches)
+  (try place.before.last(), try place.after.first())
+}
+
+test "there's no place if nothing is lost, or if each loss has one leg" {
+  expect place_for([]) is none
+  expect place_for(cartons([1, 2], 0)) is none
+  expect place_for(cartons([1], 10) + cartons([2, 3], 0)) is none
+}
+
+test "the count goes between two legs that always appear together" {
+  place = place_for(cartons([1, 2, 3, 4], 10) + cartons([1], 0) + cartons([4], 0))
+    else panic("there's no place")
+  expect place.before == [1, 2] and place.after == [3, 4]
+  expect place.loss_before.low < 0.001 and 0.1 < place.loss_before.high < 0.13
+}
+
+test "a long chain of suspects is cut in the middle" {
+  expect handover(cartons([1, 2, 3, 4, 5, 6], 10)) == (3, 4)
+  expect handover(cartons([7, 8, 1, 2, 3, 4], 10) + cartons([7], 0) + cartons([8], 0)) == (2, 3)
+}
+
+test "it prefers the larger loss, and the busier handover" {
+  expect handover(cartons([1, 2], 2) + cartons([3, 4], 10)) == (3, 4)
+  expect handover(cartons([1, 2], 10, times: 50) + cartons([3, 4], 10)) == (1, 2)
+}
+
+test "lanes that share a handover add up" {
+  apart = cartons([5, 6], 10, times: 30) + cartons([3], 0) + cartons([4], 0)
+  expect handover(apart + cartons([1, 2, 3], 10)) == (5, 6)
+  expect handover(apart + cartons([1, 2, 3], 10) + cartons([1, 2, 4], 10)) == (1, 2)
+}
+
+test "a loss that's already pinned on one leg gives way to a smaller one that isn't" {
+  pinned = cartons([1, 2], 30, times: 1000) + cartons([2], 0, times: 1000)
+  expect handover(pinned + cartons([3, 4], 3)) == (3, 4)
+}
+
+test "it separates a depot from its carriers, though no two always appear together" {
+  expect handover(cartons([1, 2], 10, times: 30) + cartons([1, 3], 10)) == (1, 2)
+}
+
+test "a route that returns to a leg is cut where its legs differ" {
+  expect handover(cartons([1, 2, 1, 2], 10)) == (1, 2)
+}
+
+type Position = Int where 0 <= it < 8
+
+test "following the advice finds one thief among eight legs in three counts" (thief: Position) {
+  var route = List.filled_by(8, leg => leg), stretches = cartons(route, 10)
+  for _ in 0..3 {
+    place = place_for(stretches) else panic("there's no place")
+    expect place.before + place.after == route
+    for side in [place.before, place.after] {
+      stretches.append(cartons(side, if side.has(thief) { 10 } else { 0 }))
+      if side.has(thief) { route = side }
+    }
+  }
+
+  expect route == [thief]
+}
