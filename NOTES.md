@@ -4,6 +4,7 @@
 - **What if a carton arrives with more than was sent?** The spec only speaks of shortages. A count that would make a shipment grow is refused, so one of the counts has to be corrected first. If cartons really do gain units, as when two are mixed up, that needs a rule.
 - **Should a carton that never turns up be written off?** The spec says that a traveling shipment is never a loss, so nothing times out. Someone has to record an arrival of 0.
 - **Does a shipment hold several products?** Here it's one number of like units. Send a mixed carton as one shipment for each product.
+- **Should counts be blind?** Every account, including a carrier's handler, can read every shipment and its counts. Counts are taken on trust, so a handler who under-reports what they received shifts the blame to the leg before.
 
 ## What must always hold
 1. A shipment that's still traveling never counts as a loss, even if a count on the way found it short.
@@ -12,3 +13,12 @@
 4. A leg isn't called certain to lose things while the counts can be explained without it.
 5. The suggested count is at a real handover, where the remaining explanations disagree.
 6. Nobody records what isn't their job, and only a manager changes what was recorded.
+
+## Other rules
+- "Together" means between the same two counts, on shipments that have arrived. So a count between two legs tells them apart, which is what the suggested count is for.
+- A shipment's route is its custody records, in order of `taken_at` and then of recording. `taken_at` can't be in the future, and once the arrival is recorded it has to be given, and be no later than that.
+- Two records in a row by one leg, with no count between them, are one visit. A leg that's really visited twice gets two chances to lose things.
+- Legs that a carton passes after it was counted empty get no credit for it.
+- Equal rates share a rank. Rates are rounded to 0.0001.
+- Repeating a count changes nothing, and a different one gets 409 unless a manager sends it. A correction replaces the old value, and no history is kept.
+- References are unique as they're spelled. Legs' names are unique whatever their case or outer spaces. Legs and shipments can't be renamed or deleted.

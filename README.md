@@ -1,3 +1,75 @@
 # The Leg That Loses Things
 
-An HTTP service on Postgres that compares losses across overlapping shipping routes, to find the depot or carrier responsible.
+An HTTP service on Postgres that compares losses across overlapping shipping routes, to find the depot or carrier responsible. Packers record what's sent, handlers record custody, and event staff count what arrives. The logistics manager gets a ranked list of *legs* (depots and carriers), and the handover where an extra count would tell most.
+
+## Running it
+Postgres 14 or later has to be installed.
+
+    export ADMIN_TOKEN=$(openssl rand -hex 16)
+    stet run        # serves http://127.0.0.1:8080, on a development database
+
+`stet release` builds it into out/. That program needs ADMIN_TOKEN and DATABASE_URL, and also reads HOST, PORT and HOSTS (the names that it answers to).
+
+With the same ADMIN_TOKEN in another shell, send some cartons along two routes:
+
+    api() { curl -s -X "$1" "127.0.0.1:8080$2" -H "Authorization: Bearer $ADMIN_TOKEN" ${3:+--json} ${3:+"$3"}; echo; }
+    api POST /legs '{"name": "North", "kind": "depot"}'
+    api POST /legs '{"name": "Swift", "kind": "carrier"}'
+    api POST /legs '{"name": "Harbor", "kind": "depot"}'
+    for n in 1 2 3 4 5 6; do
+      api POST /shipments "{\"reference\": \"C-$n\", \"sent\": 100}"
+      api POST /shipments/$n/stops '{"leg_id": 1}'
+    done
+    for n in 1 2 3; do
+      api POST /shipments/$n/stops '{"leg_id": 2}'
+      api POST /shipments/$n/stops '{"leg_id": 3}'
+      api PUT /shipments/$n/arrival '{"units": 90}'
+    done
+    for n in 4 5 6; do api PUT /shipments/$n/arrival '{"units": 100}'; done
+    api GET /report
+
+The report ranks Swift and Harbor first, as one indistinguishable entry that loses 10%, and suggests a count as Harbor takes over from Swift.
+
+## Routes
+Each takes a bearer token, apart from `GET /healthz`. ADMIN_TOKEN is the first manager's, and a manager may do anyone's job.
+
+| Route | Who | Body or query |
+|-|-|-|
+| `POST /legs` | manager | `name`, `kind` (`depot` or `carrier`) |
+| `POST /accounts` | manager | `name`, `role` (`packer`, `handler`, `event_staff` or `manager`), and a handler's `leg_id` |
+| `POST` or `DELETE /accounts/:id/token` | manager | Issues a token in place of the last, or revokes it |
+| `POST /shipments` | packer | `reference`, `sent` |
+| `POST /shipments/:id/stops` | that leg's handler | `leg_id`, and optionally `counted` and `taken_at` (for a late record) |
+| `PUT /shipments/:id/stops/:stop_id/count` | that leg's handler | `units`, as found when the leg took over |
+| `PUT /shipments/:id/arrival` | event staff | `units` |
+| `PUT /shipments/:id/sent` | manager | `units` |
+| `DELETE` a stop, its count or an arrival | manager | At the paths above |
+| `GET /shipments/:id` | any account | Has its `stops`, its `shortage`, and the `parts` of that between counts |
+| `GET /shipments`, `GET /legs` | any account | Shipments can be filtered by `reference` or `traveling` |
+| `GET /accounts` | manager | |
+| `GET /report` | manager | `since=2027-01-31` leaves out what was packed earlier |
+
+Lists take `limit`, and a page's `next` as `after`. A write can be retried safely under an `Idempotency-Key` header. There's room for 200 legs, and a shipment may have 1,000,000 units and 50 stops.
+
+## Reading the report
+- **`ranking`** has an entry for each leg, worst first. Legs that always appear together share one entry, marked `indistinguishable`, whose figures are for all of them together.
+- **`loss_rate`** is the most likely share of units lost on one pass, so 0.1 is 10%. If the routes allow several explanations equally, it's from the one that needs the least loss.
+- **`low` and `high`** are a 95% range, which covers both chance and what the routes can't tell apart. **If `low` is 0, the counts can be explained without that leg,** however high it ranks.
+- **`next_count`** says that the leg `to` should count as it takes over from `from`. Its `low` and `high` are what the explanations expect to be missing by then, over `legs_before`. It's null if no handover divides a loss that's in doubt.
+- **`units_unattributed`** went missing before the first leg's count, or with no custody recorded. **`legs_without_evidence`** haven't yet carried anything that has been counted at both ends of its trip.
+
+The estimate is a maximum likelihood fit, and the ranges are profile likelihood intervals, widened where losses come in clumps. It assumes that a leg loses at the same rate on every route, and that the records are honest and complete. With 200 legs on 1,000 routes and 400,000 shipments, an unoptimized build took 16 s and 160 MB for a report.
+
+## What's proved, and what's tested
+Proved, for every input:
+- A shipment that's still traveling shows no shortage, and adds nothing to the stretches between counts that the analysis works from.
+- The parts that are shown for an arrived shipment are whole, never negative, and add up to its shortage. Each stop is in exactly one stretch.
+- The check on a shipment's counts accepts them exactly when none is higher than an earlier one.
+- Two legs are in the same group exactly when they're on the same lanes (routes between two counts). The ranking has one entry for each group, in order of rate. Pooling stretches into lanes is only tested.
+
+Checked on every write, by the database too: a shipment never gains units.
+
+Only tested:
+- The rates and ranges: against a search of every pair of rates for two legs, against simulated losses with known rates, and on extreme data. A search that didn't converge would fail the report with a 500.
+- The suggested count: on examples and generated routes, and by following it to a thief. It's a heuristic, and isn't claimed to be optimal.
+- Who may do what, races, retries, the SQL and the JSON.
