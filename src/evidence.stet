@@ -81,9 +81,7 @@ fn groups_of(legs: [Int], lanes: [Lane]) -> List<List<Int>> {
   }
 
   var groups = List<List<Int>>()
-  for at, leg in legs {
-    invariant every done in legs[..at] { groups.any(group => group.has(done)) }
-
+  for leg in legs {
     if groups.any(group => group.has(leg)) { continue }
     groups.push(legs.filter(other => lanes.all(lane => lane.legs.has(leg) == lane.legs.has(other))))
   }

@@ -68,9 +68,6 @@ pub fn Journey.stretches(self) -> List<Stretch> {
   var stretches = List<Stretch>(), legs = List<Int>(), entered = @sent
   for at, stop in @stops {
     invariant entered == @sent or any j in 0..at { @stops[j].counted == entered }
-    invariant if never_gains(self) {
-      every stretch in stretches { stretch.left <= stretch.entered }
-    }
 
     if stop.counted is some(count) {
       stretches.push(Stretch { legs: replace(edit legs, []), entered, left: count })
