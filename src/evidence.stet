@@ -35,16 +35,6 @@ pub fn Evidence.of(stretches: [Stretch]) -> Evidence {
   Evidence { lanes, groups }
 }
 
-// Maps each leg to the position of its group.
-pub fn Evidence.group_indexes(self) -> Map<Int, Int> {
-  var indexes = Map<Int, Int>()
-  for index, group in @groups {
-    for leg in group { indexes[leg] = index }
-  }
-
-  indexes
-}
-
 fn lanes_of(stretches: [Stretch]) -> List<Lane> {
   var samples = Map<List<Int>, List<Sample>>()
   for stretch in stretches {

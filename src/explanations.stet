@@ -11,35 +11,57 @@ import ./scatter
 // Half the 95th percentile of chi-squared with one degree of freedom.
 const allowed_misfit = 1.92
 
-// Each explanation is a hazard for every group. `least` and `most` have one for each group.
-pub data Explanations { best: List<F64>, least: List<List<F64>>, most: List<List<F64>> }
+pub data Estimate { rate: F64, low: F64, high: F64 }
+
+// `least` and `most` are the standing explanations that blame some legs least and most. Each is a
+// hazard for every unknown.
+pub data Extremes { estimate: Estimate, least: List<F64>, most: List<F64> }
+
+// `extremes` has an item for each of the model's `unknowns`, and `estimates` one for each group.
+pub data Explanations {
+  unknowns: List<List<Int>>,
+  extremes: List<Extremes>,
+  estimates: List<Estimate>,
+}
 
 pub fn Explanations.of(evidence: Evidence) -> Explanations {
   fitted = Model(evidence)
   best = fit.best(fitted)
-  factors = scatter.by_group(evidence, fitted, best)
-  var found = Explanations { best, least: [], most: [] }
-  smallest_factor = factors.min() else return found
-
-  // The middle of the narrowest region is well inside all the others, and so a quick way to theirs.
   best_misfit = fitted.misfit(best)
-  core = fit.middle(fitted, best, best_misfit + allowed_misfit * smallest_factor)
-  for group, factor in factors {
-    search = fit.Search { group, ceiling: best_misfit + allowed_misfit * factor, best: best[group] }
-    start = fit.middle(fitted, core, search.ceiling)
-    found.least.push(fit.extreme(fitted, start, search, :down))
-    found.most.push(fit.extreme(fitted, start, search, :up))
-  }
+  ceilings =
+    scatter.by_unknown(evidence, fitted, best).map(factor => best_misfit + allowed_misfit * factor)
+  lowest = ceilings.min() else return Explanations { unknowns: [], extremes: [], estimates: [] }
 
-  found
+  region = Region { fitted, best, ceilings, core: fit.middle(fitted, best, lowest) }
+  extremes = List.filled_by(fitted.size(), unknown => region.extremes_of([unknown]))
+  estimates = evidence.groups.map(group => {
+    unknowns = fitted.unknowns_in(group)
+    if unknowns is [only] { extremes[only].estimate } else { region.extremes_of(unknowns).estimate }
+  })
+
+  Explanations { unknowns: fitted.unknowns, extremes, estimates }
 }
 
-pub data Estimate { rate: F64, low: F64, high: F64 }
+// Where explanations stand, which is under each unknown's own ceiling. `core` is the middle for the
+// lowest ceiling. It's well inside all the others, and so a quick way to their middles.
+type Region { fitted: read Model, best: [F64], ceilings: [F64], core: List<F64> }
 
-pub fn Explanations.estimate(self, group: Int) -> Estimate {
-  Estimate {
-    rate: model.loss_rate(@best[group]),
-    low: model.loss_rate(@least[group][group]),
-    high: model.loss_rate(@most[group][group]),
+// The unknowns have to be of one group, so that they share their lanes and their ceiling.
+fn Region.extremes_of(self, unknowns: [Int]) -> Extremes {
+  search = fit.Search {
+    unknowns,
+    ceiling: @ceilings[unknowns[0]],
+    best: fit.total(@best, unknowns),
   }
+
+  start = fit.middle(@fitted, @core, search.ceiling)
+  least = fit.extreme(@fitted, start, search, :down)
+  most = fit.extreme(@fitted, start, search, :up)
+  estimate = Estimate {
+    rate: model.loss_rate(search.best),
+    low: model.loss_rate(least.limit),
+    high: model.loss_rate(most.limit),
+  }
+
+  Extremes { estimate, least: least.hazards, most: most.hazards }
 }

@@ -3,9 +3,7 @@ import ./examples { cartons }
 import ./journey { Stretch }
 
 fn estimates(stretches: [Stretch]) -> List<Estimate> {
-  evidence = Evidence.of(stretches)
-  found = Explanations.of(evidence)
-  List.filled_by(evidence.groups.size, group => found.estimate(group))
+  Explanations.of(Evidence.of(stretches)).estimates
 }
 
 // The likelihood interval for 100 in 1,000 is 0.0824 to 0.1196, and for 0 it ends at 0.00192.
@@ -22,6 +20,18 @@ test "a shared leg isn't certain to be at fault until its partners are cleared" 
 
   cleared = estimates(lossy + cartons([2], 0) + cartons([3], 0))
   expect cleared[0].low > 0.08 and cleared[1].high < 0.01 and cleared[2].high < 0.01
+}
+
+// Leg 2 alone explains both lanes, by losing 10% on each visit.
+test "a leg isn't blamed for what one of a group may have lost on its second visit" {
+  [pair, third] = estimates(cartons([1, 2], 10, times: 200) + cartons([2, 1, 2, 3], 19, times: 200))
+    else panic("not two groups")
+  expect third.low == 0.0 and pair.low < 0.1 < pair.high
+}
+
+test "a group's range allows for the loss being on its most visited leg, or its least" {
+  [pair] = estimates(cartons([1, 2, 1], 19, times: 2000)) else panic("not one group")
+  expect pair.rate.is_near(0.1, 0.0001) and 0.098 < pair.low < 0.1 and 0.19 < pair.high < 0.195
 }
 
 test "one small clean carton doesn't clear a leg" {

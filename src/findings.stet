@@ -50,7 +50,7 @@ fn ranked(evidence: Evidence, found: Explanations) -> List<Suspect> {
   claim every i in 1..result.size { result[i - 1].rate >= result[i].rate }
 
   suspects = List.filled_by(evidence.groups.size, group => {
-    (legs, estimate) = (evidence.groups[group], found.estimate(group))
+    (legs, estimate) = (evidence.groups[group], found.estimates[group])
     Suspect {
       legs,
       rate: rounded(estimate.rate),

@@ -1,17 +1,17 @@
 // Searches for the hazards that explain the counts.
 //
 // No hazard may be negative, so a search adds a barrier, which is minus the logarithm of each. It
-// finds the minimum, weakens the barrier, and repeats. The barrier treats all groups alike, so the
-// answer doesn't depend on their order.
+// finds the minimum, weakens the barrier, and repeats. The barrier treats all unknowns alike, so
+// the answer doesn't depend on their order.
 import ./model { Model, loss_rate }
 import ./newton { Matrix }
 
 // How much the barrier weakens each time.
 const growth = 16.0
 
-// Returns the most likely hazard of each group.
+// Returns the most likely hazard of each unknown.
 pub fn best(model: Model) -> List<F64> {
-  var hazards = List.filled(model.size, 0.1), weight = 1e-8 / model.thrift
+  var hazards = List.filled(model.size(), 0.1), weight = 1e-8 / model.thrift
 
   // At the end, a hazard that only `thrift` holds down is under 1e-5.
   while weight < 1e5 / model.thrift {
@@ -29,7 +29,7 @@ pub fn best(model: Model) -> List<F64> {
 // Returns hazards in the middle of those whose misfit is under `ceiling`, as `inside`'s has to be.
 pub fn middle(model: Model, inside: [F64], ceiling: F64) -> List<F64> {
   var hazards = copy inside
-  settle(model, edit hazards, ceiling, List.filled(model.size, 0.0))
+  settle(model, edit hazards, ceiling, List.filled(model.size(), 0.0))
   hazards
 }
 
@@ -38,26 +38,31 @@ pub table Direction | sign: F64 {
   up                | 1.0
 }
 
-// `best` is the group's most likely hazard.
-pub data Search { group: Int, ceiling: F64, best: F64 }
+// A search moves the total hazard of these unknowns, whose most likely value is `best`.
+pub data Search { unknowns: List<Int>, ceiling: F64, best: F64 }
 
-// Returns the hazards that take one group's as far as it can go with the misfit under the ceiling.
-// `start` has to be the `middle` for that ceiling. The search stops a little short, so that hazard
-// is then moved on by the most that may be left.
-pub fn extreme(model: Model, start: [F64], search: Search, direction: Direction) -> List<F64> {
-  var hazards = copy start, pull = List.filled(model.size, 0.0), force = 1.0 / start[search.group]
+pub fn total(hazards: [F64], unknowns: [Int]) -> F64 { unknowns.sum(unknown => hazards[unknown]) }
+
+// A search stops a little short. So `hazards` are under the ceiling, and `limit` is their total
+// moved on by the most that may be left.
+pub data Extreme { hazards: List<F64>, limit: F64 }
+
+// Takes the total as far as it can go with the misfit under the ceiling. `start` has to be the
+// `middle` for that ceiling.
+pub fn extreme(model: Model, start: [F64], search: Search, direction: Direction) -> Extreme {
+  var hazards = copy start, pull = List.filled(model.size(), 0.0)
+  var force = 1.0 / total(start, search.unknowns)
   loop {
     force *= growth
-    pull[search.group] = direction.sign * force
+    for unknown in search.unknowns { pull[unknown] = direction.sign * force }
     settle(model, edit hazards, search.ceiling, pull)
 
-    reached = hazards[search.group]
-    gap = (F64(model.size) + ceiling_weight) / force
+    reached = total(hazards, search.unknowns)
+    gap = (F64(model.size()) + ceiling_weight) / force
     limit = max(0.0, reached + direction.sign * gap)
     distance = (loss_rate(reached) - loss_rate(search.best)).abs()
     if (loss_rate(limit) - loss_rate(reached)).abs() <= max(2e-5, 0.02 * distance) {
-      hazards[search.group] = limit
-      return hazards
+      return Extreme { hazards, limit }
     }
   }
 }
@@ -93,7 +98,7 @@ fn barrier_slope(hazards: [F64], slope: [F64], weight: F64) -> List<F64> {
 
 // The barrier's second derivatives, plus `curvature`.
 fn barrier_curvature(hazards: [F64], take curvature: Matrix) -> Matrix {
-  var total = curvature
-  for i, hazard in hazards { total.add(i, i, 1.0 / (hazard * hazard)) }
-  total
+  var sum = curvature
+  for i, hazard in hazards { sum.add(i, i, 1.0 / (hazard * hazard)) }
+  sum
 }

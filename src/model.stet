@@ -1,23 +1,26 @@
 // How well a guess at the legs' losses explains the counts.
 //
-// Each unit survives each visit to a leg with that leg's own probability. A guess gives each group
-// a hazard, which is minus the logarithm of that probability, so hazards add up along a lane. The
-// misfit is then convex, and has no false minimum to get stuck in.
-import ./evidence { Evidence }
+// Each unit survives each visit to a leg with that leg's own probability. Its hazard is minus the
+// logarithm of that, so hazards add up along a lane. The misfit is then convex, and has no false
+// minimum to get stuck in.
+//
+// A guess gives a hazard to each unknown, which is one leg, or several that every lane visits
+// equally often. Only their total matters to any count. A group isn't always one unknown: if a lane
+// returns to one of its legs, it matters which of them has the loss.
+import ./evidence { Evidence, Lane }
 import ./newton { Matrix }
 
 pub fn loss_rate(hazard: F64) -> F64 { -(-hazard).expm1() }
 
-// For a group of several legs, `visits` is the average of theirs.
-data Term { group: Int, visits: F64 }
+data Term { unknown: Int, visits: F64 }
 
-// One lane, whose terms are in order of group.
+// One lane, whose terms are in order of unknown.
 pub type Row { terms: List<Term>, kept: F64, lost: F64 }
 
-pub fn Row.groups(self) -> List<Int> { @terms.map(term => term.group) }
+pub fn Row.unknowns(self) -> List<Int> { @terms.map(term => term.unknown) }
 
 pub fn Row.hazard(self, hazards: [F64]) -> F64 {
-  @terms.sum(term => term.visits * hazards[term.group])
+  @terms.sum(term => term.visits * hazards[term.unknown])
 }
 
 // Minus the log likelihood, counted from its least possible value so that the total stays small.
@@ -28,33 +31,45 @@ fn Row.misfit(self, hazard: F64) -> F64 {
   of_kept + of_lost
 }
 
-// `rows` matches the evidence's lanes. `thrift` is a slight cost on all hazard. Among guesses that
-// fit equally well, it prefers the one that needs the least loss, such as one shared depot to each
-// of its carriers. It also keeps the hazard finite for a leg that lost everything.
-pub type Model { pub readonly size: Size, pub readonly rows: List<Row>, pub readonly thrift: F64 }
+// `unknowns` has the legs of each, and `rows` matches the evidence's lanes.
+//
+// `thrift` is a slight cost on all hazard. Among guesses that fit equally well, it prefers the one
+// that needs the least loss, such as one shared depot to each of its carriers. It also keeps the
+// hazard finite for a leg that lost everything.
+pub type Model {
+  pub readonly unknowns: List<List<Int>>,
+  pub readonly rows: List<Row>,
+  pub readonly thrift: F64,
+}
 
 pub fn Model.new(evidence: Evidence) -> Model {
-  group_of = evidence.group_indexes()
+  unknowns = evidence.groups.flat_map(group => split_by_visits(group, evidence.lanes))
   rows = evidence.lanes.map(lane => {
-    var visits = Map<Int, Int>()
-    for leg in lane.legs {
-      visits.increment(group_of.get(leg) else panic("each leg has a group"))
+    var terms = List<Term>()
+    for unknown, legs in unknowns {
+      visits = visits_to(legs[0], lane)
+      if visits > 0 { terms.push(Term { unknown, visits: F64(visits) }) }
     }
 
-    terms = visits.map((group, count) => {
-      Term { group, visits: F64(count) / F64(evidence.groups[group].size) }
-    })
-
-    Row {
-      terms: terms.sorted_by(term => term.group),
-      kept: F64(lane.entered() - lane.lost()),
-      lost: F64(lane.lost()),
-    }
+    Row { terms, kept: F64(lane.entered() - lane.lost()), lost: F64(lane.lost()) }
   })
 
   // It has to stay clear of the rounding error in the gradient, which grows with the units.
   thrift = max(1e-5, 1e-11 * rows.sum(row => row.kept + row.lost))
-  Model { size: evidence.groups.size, rows, thrift }
+  Model { unknowns, rows, thrift }
+}
+
+fn split_by_visits(group: [Int], lanes: [Lane]) -> List<List<Int>> {
+  group.group_by(leg => lanes.map(lane => visits_to(leg, lane))).values()
+}
+
+fn visits_to(leg: Int, lane: Lane) -> Int { lane.legs.count(each => each == leg) }
+
+pub fn Model.size(self) -> Size { @unknowns.size }
+
+// The positions of the unknowns that make up a group.
+pub fn Model.unknowns_in(self, group: [Int]) -> List<Int> {
+  List.filled_by(@size(), unknown => unknown).filter(unknown => group.has(@unknowns[unknown][0]))
 }
 
 pub fn Model.misfit(self, hazards: [F64]) -> F64 {
@@ -63,10 +78,10 @@ pub fn Model.misfit(self, hazards: [F64]) -> F64 {
 
 // The gradient of `misfit`.
 pub fn Model.slope(self, hazards: [F64]) -> List<F64> {
-  var slope = List.filled(@size, @thrift)
+  var slope = List.filled(@size(), @thrift)
   for row in @rows {
     row_slope = row.kept - row.lost / row.hazard(hazards).expm1()
-    for term in row.terms { slope[term.group] += term.visits * row_slope }
+    for term in row.terms { slope[term.unknown] += term.visits * row_slope }
   }
 
   slope
@@ -74,13 +89,15 @@ pub fn Model.slope(self, hazards: [F64]) -> List<F64> {
 
 // The second derivatives of `misfit`, times `weight`.
 pub fn Model.curvature(self, hazards: [F64], weight: F64) -> Matrix {
-  var curvature = Matrix(@size)
+  var curvature = Matrix(@size())
   for row in @rows {
     if row.lost == 0.0 { continue }
     odds = 1.0 / row.hazard(hazards).expm1()
     bend = weight * row.lost * odds * (1.0 + odds)
     for i, a in row.terms {
-      for b in row.terms[i..] { curvature.add(a.group, b.group, bend * a.visits * b.visits) }
+      for b in row.terms[i..] {
+        curvature.add(a.unknown, b.unknown, bend * a.visits * b.visits)
+      }
     }
   }
 

@@ -22,7 +22,7 @@ data Cut { lane: Int, at: Int, loss_before: Range, worth: F64 }
 pub fn best_place(evidence: Evidence, found: Explanations) -> Place? {
   // A count at one handover serves every lane that passes it.
   var cuts_at = Map<(Int, Int), List<Cut>>()
-  doubts = Doubts { evidence, found, group_of: evidence.group_indexes() }
+  doubts = Doubts(evidence, found)
   for index, lane in evidence.lanes {
     if lane.lost() == 0 { continue }
     for cut in doubts.cuts_of(index) {
@@ -37,9 +37,20 @@ pub fn best_place(evidence: Evidence, found: Explanations) -> Place? {
   Place { before: legs[..cut.at], after: legs[cut.at..], loss_before: cut.loss_before }
 }
 
-type Doubts { evidence: read Evidence, found: read Explanations, group_of: Map<Int, Int> }
+type Doubts { evidence: read Evidence, found: read Explanations, unknown_of: Map<Int, Int> }
 
-fn Doubts.group(self, leg: Int) -> Int { @group_of.get(leg) else panic("each leg has a group") }
+fn Doubts.new(evidence: Evidence, found: Explanations) -> Doubts {
+  var unknown_of = Map<Int, Int>()
+  for unknown, legs in found.unknowns {
+    for leg in legs { unknown_of[leg] = unknown }
+  }
+
+  Doubts { evidence, found, unknown_of }
+}
+
+fn Doubts.unknown(self, leg: Int) -> Int {
+  @unknown_of.get(leg) else panic("each leg is in an unknown")
+}
 
 fn Doubts.cuts_of(self, index: Int) -> List<Cut> {
   lane = @evidence.lanes[index]
@@ -64,32 +75,33 @@ fn Doubts.cuts_of(self, index: Int) -> List<Cut> {
 // this scale, so that 0% against 2% counts for more than 40% against 42%.
 fn Range.contrast(self) -> F64 { (@high.sqrt().asin() - @low.sqrt().asin()).powi(2) }
 
-// How much of a leg's loss rate is undecided. One of a group may have none of the group's, or all.
+// How much of a leg's loss rate is undecided. One that shares an unknown may have none, or all.
 fn Doubts.doubt_about(self, leg: Int) -> F64 {
-  group = @group(leg)
-  estimate = @found.estimate(group)
-  if @evidence.groups[group].size > 1 { estimate.high } else { estimate.high - estimate.low }
+  unknown = @unknown(leg)
+  estimate = @found.extremes[unknown].estimate
+  if @found.unknowns[unknown].size > 1 { estimate.high } else { estimate.high - estimate.low }
 }
 
 // The range of the loss on the first leg, on the first two, and so on, over the explanations that
 // blame each of these legs least and most.
 fn Doubts.running_losses(self, legs: [Int]) -> List<Range> {
-  groups = Set.of(legs.map(leg => @group(leg))).keys()
+  unknowns = Set.of(legs.map(leg => @unknown(leg))).keys()
   var visits = Map<Int, Int>()
-  var lows = List.filled(2 * groups.size, 0.0), highs = List.filled(2 * groups.size, 0.0)
+  var lows = List.filled(2 * unknowns.size, 0.0), highs = List.filled(2 * unknowns.size, 0.0)
   var ranges = List<Range>()
   for leg in legs {
-    // A group's loss may all be on any one of its legs, such as the least or the most visited.
-    group = @group(leg)
+    // An unknown's loss may all be on any one of its legs, such as the most visited so far.
+    unknown = @unknown(leg)
     others =
-      @evidence.groups[group].filter(other => other != leg).map(other => visits.get(other) else 0)
+      @found.unknowns[unknown].filter(other => other != leg).map(other => visits.get(other) else 0)
     so_far = visits.get(leg) else 0
     visits.increment(leg)
     (raises_low, raises_high) =
       (others.all(count => count > so_far), others.all(count => count <= so_far))
 
-    for i, blamed in groups {
-      for side, hazard in [@found.least[blamed][group], @found.most[blamed][group]] {
+    for i, blamed in unknowns {
+      extremes = @found.extremes[blamed]
+      for side, hazard in [extremes.least[unknown], extremes.most[unknown]] {
         if raises_low { lows[2 * i + side] += hazard }
         if raises_high { highs[2 * i + side] += hazard }
       }

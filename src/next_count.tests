@@ -53,6 +53,13 @@ test "a route that returns to a leg is cut where its legs differ" {
   expect handover(cartons([1, 2, 1, 2], 10)) == (1, 2)
 }
 
+test "there's no place once a second visit has shown which of two legs it is" {
+  (once, twice) =
+    (cartons([1, 2], 100_000, 1_000_000, 20_000), cartons([1, 2, 1], 190_000, 1_000_000, 20_000))
+  expect handover(once) == (1, 2)
+  expect place_for(once + twice) is none
+}
+
 type Position = Int where 0 <= it < 8
 
 test "following the advice finds one thief among eight legs in three counts" (thief: Position) {

@@ -27,18 +27,18 @@ fn Tally.factor(self) -> F64 {
   max(1.0, (@squared_errors + typical_shortage) / (@freedom + 1.0))
 }
 
-// Returns a factor of at least 1 for each group. It's that of the group's own lanes or of all
+// Returns a factor of at least 1 for each unknown. It's that of its own lanes or of all
 // lanes, whichever is more, so steady losses elsewhere don't make one lost carton look conclusive.
-pub fn by_group(evidence: Evidence, fitted: Model, best: [F64]) -> List<F64> {
-  var overall = Tally {}, own = List.filled(fitted.size, Tally {})
+pub fn by_unknown(evidence: Evidence, fitted: Model, best: [F64]) -> List<F64> {
+  var overall = Tally {}, own = List.filled(fitted.size(), Tally {})
 
-  // The fit has used up one degree of freedom for each group, which the lanes share.
-  used = min(1.0, F64(fitted.size) / F64(evidence.lanes.size))
+  // The fit has used up one degree of freedom for each unknown, which the lanes share.
+  used = min(1.0, F64(fitted.size()) / F64(evidence.lanes.size))
   for i, lane in evidence.lanes {
     row = fitted.rows[i]
     tally = tally_of(lane, model.loss_rate(row.hazard(best)), used)
     overall.add(tally)
-    for group in row.groups() { own[group].add(tally) }
+    for unknown in row.unknowns() { own[unknown].add(tally) }
   }
 
   own.map(tally => max(tally.factor(), overall.factor()))
