@@ -1,6 +1,7 @@
 import random
 import ./examples { cartons }
 import ./journey { Stretch }
+import ./plain
 
 fn estimates(stretches: [Stretch]) -> List<Estimate> {
   Explanations.of(Evidence.of(stretches)).estimates
@@ -68,6 +69,59 @@ fn singles(legs: [Int], lost: Int) -> List<Stretch> {
 
 fn log_likelihood(lost: Int, rate: F64) -> F64 {
   F64(lost) * rate.ln() + F64(100 - lost) * (1.0 - rate).ln()
+}
+
+// How much worse than the best an explanation may fit, given how the losses scatter.
+fn widest_allowance(evidence: Evidence) -> F64 {
+  fitted = Model(evidence)
+  1.92 * (scatter.by_unknown(evidence, fitted, fit.best(fitted)).max() else 1.0)
+}
+
+test "a range is that of the explanations which give each leg its own rate" (seed: u32) {
+  var rng = random.new(seed)
+  stretches = plain.agency(edit rng).sampled(edit rng, 200)
+  evidence = Evidence.of(plain.one_by_one(stretches))
+  widest = widest_allowance(evidence)
+  for group, estimate in Explanations.of(evidence).estimates {
+    legs = evidence.groups[group]
+
+    // It leaves out none that fits.
+    expect estimate.low <= plain.loss_over(legs, plain.least(stretches, legs, 1.9))
+    expect estimate.high >= plain.loss_over(legs, plain.most(stretches, legs, 1.9))
+
+    // It's hardly wider than they are.
+    expect estimate.low > plain.loss_over(legs, plain.least(stretches, legs, widest)) - 0.01
+    expect estimate.high < plain.loss_over(legs, plain.most(stretches, legs, widest)) + 0.01
+  }
+}
+
+test "if each leg loses just its own rate, no range leaves that out" (seed: u32) {
+  var rng = random.new(seed)
+  agency = plain.agency(edit rng)
+  evidence = Evidence.of(agency.expected(1_000_000).flat_map(stretch => List.filled(500, stretch)))
+  for group, estimate in Explanations.of(evidence).estimates {
+    expect estimate.low <= plain.loss_over(evidence.groups[group], agency.rates) <= estimate.high
+  }
+}
+
+test "with groups and second visits too, the range holds the true rate 19 times in 20" {
+  var rng = random.new(1), ranges = 0, misses = 0, several = 0, uneven = 0
+  for _ in 0..300 {
+    agency = plain.agency(edit rng)
+    evidence =
+      Evidence.of(List.filled_by(30, _ => agency.sampled(edit rng, 40)).flat_map(all => all))
+    found = Explanations.of(evidence)
+    for group, legs in evidence.groups {
+      estimate = found.estimates[group]
+      ranges += 1
+      if not (estimate.low <= plain.loss_over(legs, agency.rates) <= estimate.high) { misses += 1 }
+      if legs.size > 1 { several += 1 }
+      if not found.unknowns.has(legs) { uneven += 1 }
+    }
+  }
+
+  expect misses * 20 <= ranges
+  expect several > 200 and uneven > 100
 }
 
 // Three depots and four carriers, of which each carton takes one of each or just a carrier.

@@ -1,0 +1,125 @@
+// A slow, plain version of the estimate, for tests to compare with. It gives every leg a rate of
+// its own, knows nothing of lanes or groups, and has to share no code with the analysis.
+import random
+import ./journey { Stretch }
+
+pub const leg_count = 6
+
+// Each leg's chance of losing a unit on one visit. A leg's id is its position.
+pub type Rates = List<F64>
+
+pub fn loss_over(legs: [Int], rates: [F64]) -> F64 {
+  var kept = 1.0
+  for leg in legs { kept *= 1.0 - rates[leg] }
+  1.0 - kept
+}
+
+// Minus the log likelihood of the counts.
+pub fn misfit(stretches: [Stretch], rates: [F64]) -> F64 {
+  stretches.sum(stretch => {
+    (loss, lost) = (loss_over(stretch.legs, rates), F64(stretch.entered - stretch.left))
+    -F64(stretch.left) * (1.0 - loss).ln() - if lost > 0.0 { lost * loss.ln() } else { 0.0 }
+  })
+}
+
+pub fn best(stretches: [Stretch]) -> Rates { pushed(stretches, [], 0.0) }
+
+// Of the explanations whose misfit is within `allowance` of the best, these lose least and most
+// over `legs`.
+pub fn least(stretches: [Stretch], legs: [Int], allowance: F64) -> Rates {
+  farthest(stretches, legs, allowance, -1.0)
+}
+
+pub fn most(stretches: [Stretch], legs: [Int], allowance: F64) -> Rates {
+  farthest(stretches, legs, allowance, 1.0)
+}
+
+// Bisects for the hardest push that still fits.
+fn farthest(stretches: [Stretch], legs: [Int], allowance: F64, sign: F64) -> Rates {
+  var found = best(stretches), soft = 0.01, hard = 1e6
+  ceiling = misfit(stretches, found) + allowance
+  for _ in 0..12 {
+    push = (soft * hard).sqrt()
+    rates = pushed(stretches, legs, sign * push)
+    if misfit(stretches, rates) <= ceiling { (found, soft) = (rates, push) } else { hard = push }
+  }
+
+  found
+}
+
+// The best fit, given a reward of `push` for loss over `legs`. It's found by expectation
+// maximization: share each shortage among the visits by their rates, and take the rates that
+// follow.
+fn pushed(stretches: [Stretch], legs: [Int], push: F64) -> Rates {
+  var rates = List.filled(leg_count, 0.05)
+  for _ in 0..1000 {
+    var blamed = List.filled(leg_count, 0.0), exposed = List.filled(leg_count, 0.0)
+    for stretch in stretches {
+      loss = max(loss_over(stretch.legs, rates), 1e-300)
+      for leg in stretch.legs {
+        blamed[leg] += F64(stretch.entered - stretch.left) * rates[leg] / loss
+        exposed[leg] += F64(stretch.entered)
+      }
+    }
+
+    for leg in legs { exposed[leg] -= push }
+    for leg, units in exposed { rates[leg] = min(blamed[leg] / max(units, 1e-9), 0.999) }
+  }
+
+  rates
+}
+
+// ## Made-up agencies
+
+pub data Agency { routes: List<List<Int>>, rates: Rates }
+
+// Routes are strung together from a few runs of legs, so many legs always appear together. A run
+// may return to one of its legs, and may do so on one route and not on another.
+pub fn agency(edit rng: random.Rng) -> Agency {
+  var runs: List<List<Int>> = [[0]]
+  for leg in 1..leg_count {
+    if rng.chance(0.5) { runs.push([leg]) } else { runs[runs.size - 1].push(leg) }
+  }
+
+  routes = List.filled_by(rng.between(1, 5), _ => {
+    var route = List<Int>()
+    for run in rng.sample(runs, rng.between(1, min(3, runs.size))) {
+      route.extend(run)
+      again = route[rng.below(route.size)]
+      if rng.chance(0.4) and again != route.last() { route.push(again) }
+    }
+
+    route
+  })
+
+  Agency { routes, rates: List.filled_by(leg_count, _ => [0.0, 0.0, 0.03, 0.1][rng.below(4)]) }
+}
+
+// One stretch for each route, which lost just what the rates predict.
+pub fn Agency.expected(self, units: Int) -> List<Stretch> {
+  @routes.map(legs => {
+    lost = (F64(units) * loss_over(legs, @rates)).round().to_int() else panic("it's finite")
+    Stretch { legs, entered: units, left: units - lost }
+  })
+}
+
+// One stretch for each route, on which each unit took its chances.
+pub fn Agency.sampled(self, edit rng: random.Rng, units: Int) -> List<Stretch> {
+  @routes.map(legs => {
+    var left = 0
+    for _ in 0..units {
+      if legs.all(leg => not rng.chance(@rates[leg])) { left += 1 }
+    }
+
+    Stretch { legs, entered: units, left }
+  })
+}
+
+// The same counts with each unit in its own carton, so that no loss looks like a clump.
+pub fn one_by_one(stretches: [Stretch]) -> List<Stretch> {
+  stretches.flat_map(stretch => List.filled_by(stretch.entered, unit => Stretch {
+    legs: stretch.legs,
+    entered: 1,
+    left: if unit < stretch.left { 1 } else { 0 },
+  }))
+}
