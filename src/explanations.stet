@@ -25,8 +25,9 @@ pub data Explanations {
 }
 
 pub fn Explanations.of(evidence: Evidence) -> Explanations {
-  fitted = Model(evidence)
-  best = fit.best(fitted)
+  thrifty = Model(evidence)
+  best = fit.best(thrifty)
+  fitted = thrifty.impartial()
   best_misfit = fitted.misfit(best)
   ceilings =
     scatter.by_unknown(evidence, fitted, best).map(factor => best_misfit + allowed_misfit * factor)

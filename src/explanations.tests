@@ -177,6 +177,28 @@ fn check_awkward(seed: Int) {
 
 test "every search ends, with the rate inside its range" (seed: u32) { check_awkward(seed) }
 
+// On each route, leg 0 is followed by a leg of that route's own, which could have lost what 0 did.
+test "a leg is never certain while others could stand in for it" (seed: u32) {
+  var rng = random.new(seed), stand_ins = Map<List<Int>, Int>()
+  var stretches = awkward(edit rng)
+  for edit stretch in stretches {
+    stand_in = stand_ins.get_or_insert(stretch.legs, 100 + stand_ins.size)
+    stretch.legs = stretch.legs.flat_map(leg => {
+      followed: List<Int> = if leg == 0 { [0, stand_in] } else { [leg] }
+      followed
+    })
+  }
+
+  evidence = Evidence.of(stretches)
+  if evidence.groups.first() == [0] { expect Explanations.of(evidence).estimates[0].low == 0.0 }
+}
+
+// The preference for the least loss grows with the units, and once ruled the carriers out.
+test "a shared depot isn't certain, however many carriers and units it has" {
+  stretches = List.filled_by(100, carrier => cartons([0, carrier + 1], 500_000, 1_000_000, 1000))
+  expect estimates(stretches.flat_map(lane => lane))[0].low == 0.0
+}
+
 // These once jammed, since a search began from the middle for another group's ceiling.
 test "groups with very different scatter" {
   check_awkward(each(2783, 33110, 89051, 143992, 247220, 247850, 251796))

@@ -42,6 +42,8 @@ pub type Model {
   pub readonly thrift: F64,
 }
 
+const least_thrift = 1e-5
+
 pub fn Model.new(evidence: Evidence) -> Model {
   unknowns = evidence.groups.flat_map(group => split_by_visits(group, evidence.lanes))
   rows = evidence.lanes.map(lane => {
@@ -55,9 +57,13 @@ pub fn Model.new(evidence: Evidence) -> Model {
   })
 
   // It has to stay clear of the rounding error in the gradient, which grows with the units.
-  thrift = max(1e-5, 1e-11 * rows.sum(row => row.kept + row.lost))
+  thrift = max(least_thrift, 1e-11 * rows.sum(row => row.kept + row.lost))
   Model { unknowns, rows, thrift }
 }
+
+// With enough units, `thrift` would rule out explanations that fit just as well as the best. So a
+// search for all that fit keeps only enough of it to hold the hazards finite.
+pub fn Model.impartial(take self) -> Model { Model { ..self, thrift: least_thrift } }
 
 fn split_by_visits(group: [Int], lanes: [Lane]) -> List<List<Int>> {
   group.group_by(leg => lanes.map(lane => visits_to(leg, lane))).values()

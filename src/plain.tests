@@ -22,51 +22,60 @@ pub fn misfit(stretches: [Stretch], rates: [F64]) -> F64 {
   })
 }
 
-pub fn best(stretches: [Stretch]) -> Rates { pushed(stretches, [], 0.0) }
+data Trial { legs: List<Int>, entered: F64, lost: F64 }
+
+fn trials_of(stretches: [Stretch]) -> List<Trial> {
+  stretches.map(each => Trial {
+    legs: each.legs,
+    entered: F64(each.entered),
+    lost: F64(each.entered - each.left),
+  })
+}
+
+pub fn best(stretches: [Stretch]) -> Rates { best_fit(trials_of(stretches)) }
+
+// Shares each shortage among the visits by their rates, takes the rates that follow, and repeats.
+// This is expectation maximization.
+fn best_fit(trials: [Trial]) -> Rates {
+  var rates = List.filled(leg_count, 0.05)
+  for _ in 0..1000 {
+    var blamed = List.filled(leg_count, 0.0), exposed = List.filled(leg_count, 1e-300)
+    for trial in trials {
+      loss = max(loss_over(trial.legs, rates), 1e-300)
+      for leg in trial.legs {
+        blamed[leg] += trial.lost * rates[leg] / loss
+        exposed[leg] += trial.entered
+      }
+    }
+
+    for leg, units in exposed { rates[leg] = blamed[leg] / units }
+  }
+
+  rates
+}
 
 // Of the explanations whose misfit is within `allowance` of the best, these lose least and most
 // over `legs`.
 pub fn least(stretches: [Stretch], legs: [Int], allowance: F64) -> Rates {
-  farthest(stretches, legs, allowance, -1.0)
+  farthest(stretches, legs, allowance, 0.0)
 }
 
 pub fn most(stretches: [Stretch], legs: [Int], allowance: F64) -> Rates {
   farthest(stretches, legs, allowance, 1.0)
 }
 
-// Bisects for the hardest push that still fits.
-fn farthest(stretches: [Stretch], legs: [Int], allowance: F64, sign: F64) -> Rates {
-  var found = best(stretches), soft = 0.01, hard = 1e6
+// Pretends that some more units went along `legs` and lost this share, and bisects for the most of
+// them that leave the real counts explained.
+fn farthest(stretches: [Stretch], legs: [Int], allowance: F64, share: F64) -> Rates {
+  var found = best(stretches), few = 0.01, many = 1e6
   ceiling = misfit(stretches, found) + allowance
   for _ in 0..12 {
-    push = (soft * hard).sqrt()
-    rates = pushed(stretches, legs, sign * push)
-    if misfit(stretches, rates) <= ceiling { (found, soft) = (rates, push) } else { hard = push }
+    units = (few * many).sqrt()
+    rates = best_fit(trials_of(stretches) + [Trial { legs, entered: units, lost: share * units }])
+    if misfit(stretches, rates) <= ceiling { (found, few) = (rates, units) } else { many = units }
   }
 
   found
-}
-
-// The best fit, given a reward of `push` for loss over `legs`. It's found by expectation
-// maximization: share each shortage among the visits by their rates, and take the rates that
-// follow.
-fn pushed(stretches: [Stretch], legs: [Int], push: F64) -> Rates {
-  var rates = List.filled(leg_count, 0.05)
-  for _ in 0..1000 {
-    var blamed = List.filled(leg_count, 0.0), exposed = List.filled(leg_count, 0.0)
-    for stretch in stretches {
-      loss = max(loss_over(stretch.legs, rates), 1e-300)
-      for leg in stretch.legs {
-        blamed[leg] += F64(stretch.entered - stretch.left) * rates[leg] / loss
-        exposed[leg] += F64(stretch.entered)
-      }
-    }
-
-    for leg in legs { exposed[leg] -= push }
-    for leg, units in exposed { rates[leg] = min(blamed[leg] / max(units, 1e-9), 0.999) }
-  }
-
-  rates
 }
 
 // ## Made-up agencies
