@@ -1,5 +1,5 @@
 import random
-import ./examples { cartons }
+import ./examples { cartons, widest_allowance }
 import ./journey { Stretch }
 import ./plain
 
@@ -71,17 +71,11 @@ fn log_likelihood(lost: Int, rate: F64) -> F64 {
   F64(lost) * rate.ln() + F64(100 - lost) * (1.0 - rate).ln()
 }
 
-// How much worse than the best an explanation may fit, given how the losses scatter.
-fn widest_allowance(evidence: Evidence) -> F64 {
-  fitted = Model(evidence)
-  1.92 * (scatter.by_unknown(evidence, fitted, fit.best(fitted)).max() else 1.0)
-}
-
 test "a range is that of the explanations which give each leg its own rate" (seed: u32) {
   var rng = random.new(seed)
   stretches = plain.agency(edit rng).sampled(edit rng, 200)
-  evidence = Evidence.of(plain.one_by_one(stretches))
-  widest = widest_allowance(evidence)
+  singles = plain.one_by_one(stretches)
+  (evidence, widest) = (Evidence.of(singles), widest_allowance(singles))
   for group, estimate in Explanations.of(evidence).estimates {
     legs = evidence.groups[group]
 
@@ -92,6 +86,26 @@ test "a range is that of the explanations which give each leg its own rate" (see
     // It's hardly wider than they are.
     expect estimate.low > plain.loss_over(legs, plain.least(stretches, legs, widest)) - 0.01
     expect estimate.high < plain.loss_over(legs, plain.most(stretches, legs, widest)) + 0.01
+  }
+}
+
+// The suggested count compares these, so one that was only near the edge would make up a doubt.
+test "the explanations that blame a leg least and most really fit" (seed: u32) {
+  var rng = random.new(seed)
+  agency = plain.agency(edit rng)
+  history = agency.expected(1_000_000).flat_map(stretch => List.filled(100, stretch))
+  ceiling = plain.misfit(history, agency.rates) + widest_allowance(history) + 0.01
+  found = Explanations.of(Evidence.of(history))
+  for extremes in found.extremes {
+    for hazards in [extremes.least, extremes.most] {
+      // Any one leg of an unknown may have all of its loss.
+      var rates = List.filled(plain.leg_count, 0.0)
+      for unknown, legs in found.unknowns {
+        rates[legs[rng.below(legs.size)]] = 1.0 - (-hazards[unknown]).exp()
+      }
+
+      expect plain.misfit(history, rates) <= ceiling
+    }
   }
 }
 

@@ -1,5 +1,7 @@
-import ./examples { cartons }
+import random
+import ./examples { cartons, widest_allowance }
 import ./journey { Stretch }
+import ./plain
 
 fn place_for(stretches: [Stretch]) -> Place? {
   evidence = Evidence.of(stretches)
@@ -58,6 +60,42 @@ test "there's no place once a second visit has shown which of two legs it is" {
     (cartons([1, 2], 100_000, 1_000_000, 20_000), cartons([1, 2, 1], 190_000, 1_000_000, 20_000))
   expect handover(once) == (1, 2)
   expect place_for(once + twice) is none
+}
+
+// The least and the most that's lost over these legs, by explanations that give each leg its own
+// rate, and that the plain fit has checked against the counts.
+fn plain_range(stretches: [Stretch], legs: [Int], allowance: F64) -> Range {
+  Range {
+    low: plain.loss_over(legs, plain.least(stretches, legs, allowance)),
+    high: plain.loss_over(legs, plain.most(stretches, legs, allowance)),
+  }
+}
+
+// The report shows rates to 0.0001.
+fn Range.shows(self) -> Bool { @high - @low >= 0.0001 }
+
+test "explanations that fit disagree at the handover, by as much as is said" (seed: u32) {
+  var rng = random.new(seed)
+  stretches = plain.agency(edit rng).sampled(edit rng, 1000)
+  singles = plain.one_by_one(stretches)
+  (said, allowance) = (place_for(singles) else return, widest_allowance(singles))
+  before = plain_range(stretches, said.before, allowance)
+  expect before.shows() and plain_range(stretches, said.after, allowance).shows()
+  expect said.loss_before.shows()
+  expect before.low - 0.001 < said.loss_before.low and said.loss_before.high < before.high + 0.001
+}
+
+test "if explanations disagree on both sides of a handover, a count is suggested" (seed: u32) {
+  var rng = random.new(seed)
+  stretches = plain.agency(edit rng).sampled(edit rng, 1000)
+  is_in_doubt = stretches.any(
+    stretch => stretch.lost() > 0 and any at in 1..stretch.legs.size {
+      plain_range(stretches, stretch.legs[..at], 1.9).shows()
+        and plain_range(stretches, stretch.legs[at..], 1.9).shows()
+    }
+  )
+
+  if is_in_doubt { expect place_for(plain.one_by_one(stretches)) is not none }
 }
 
 type Position = Int where 0 <= it < 8
