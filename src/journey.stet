@@ -47,6 +47,18 @@ pub fn Journey.is_possible(self) -> Bool {
   (@arrived else 0) <= latest
 }
 
+// How many of these stops made a count.
+pub spec fn counts_in(stops: [Stop]) -> Int { stops.count(stop => stop.counted is not none) }
+
+// The legs that had the shipment after that many counts on the way, and before the next.
+pub spec fn legs_after_counts(stops: [Stop], counts: Int) -> [Int] {
+  claim if counts > counts_in(stops) { result.is_empty() }
+
+  last = stops.last() else return []
+  earlier = legs_after_counts(stops[..stops.size - 1], counts)
+  if counts_in(stops) == counts { earlier + [last.leg] } else { earlier }
+}
+
 // Cuts the route at each count. A shipment that's still traveling has no stretches, so whatever is
 // worked out from them leaves it out.
 pub fn Journey.stretches(self) -> List<Stretch> {
@@ -64,10 +76,26 @@ pub fn Journey.stretches(self) -> List<Stretch> {
     result.flat_map(stretch => stretch.legs) == @stops.map(stop => stop.leg)
   }
 
+  // The stretches run from each count to the next, and have the legs that came between.
+  claim if @arrived is some(arrived) {
+    result.map(stretch => stretch.entered) == [@sent] + @stops.filter_map(stop => stop.counted)
+      and result.map(stretch => stretch.left) == @stops.filter_map(stop => stop.counted) + [arrived]
+  }
+
+  claim every i, stretch in result { stretch.legs == legs_after_counts(@stops, i) }
+
   arrived = @arrived else return []
   var stretches = List<Stretch>(), legs = List<Int>(), entered = @sent
   for at, stop in @stops {
     invariant entered == @sent or any j in 0..at { @stops[j].counted == entered }
+
+    invariant stretches.size == counts_in(@stops[..at])
+    invariant legs == legs_after_counts(@stops[..at], stretches.size)
+    invariant every i, stretch in stretches { stretch.legs == legs_after_counts(@stops[..at], i) }
+    invariant stretches.map(stretch => stretch.left)
+      == @stops[..at].filter_map(each => each.counted)
+    invariant stretches.map(stretch => stretch.entered) + [entered]
+      == [@sent] + @stops[..at].filter_map(each => each.counted)
 
     if stop.counted is some(count) {
       stretches.push(Stretch { legs: replace(edit legs, []), entered, left: count })

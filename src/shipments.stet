@@ -72,7 +72,16 @@ pub fn checked_details(edit tx: Tx, id: Int) -> Details {
   details(find(edit tx, id), stops_of(edit tx, id))
 }
 
+fn journey_of(shipment: Shipment, stops: [Stop]) -> Journey {
+  Journey {
+    sent: shipment.sent,
+    stops: stops.map(stop => journey.Stop { leg: stop.leg_id, counted: stop.counted }),
+    arrived: shipment.arrived,
+  }
+}
+
 fn details(shipment: Shipment, stops: [Stop]) -> Details {
+  claim succeeds == journey.never_gains(journey_of(shipment, stops))
   claim if succeeds {
     match shipment.arrived {
       some(arrived) => result.shortage == shipment.sent - arrived
@@ -82,12 +91,22 @@ fn details(shipment: Shipment, stops: [Stop]) -> Details {
     }
   }
 
-  trip = Journey {
-    sent: shipment.sent,
-    stops: stops.map(stop => journey.Stop { leg: stop.leg_id, counted: stop.counted }),
-    arrived: shipment.arrived,
+  // Each part is what went missing from one count to the next, on the legs that came between.
+  claim if succeeds and shipment.arrived is some(arrived) {
+    result.parts.map(part => part.entered)
+        == [shipment.sent] + stops.filter_map(stop => stop.counted)
+      and result.parts.map(part => part.left) == stops.filter_map(stop => stop.counted) + [arrived]
   }
 
+  claim if succeeds {
+    every i, part in result.parts {
+      part.lost == part.entered - part.left
+        and part.leg_ids == journey.legs_after_counts(journey_of(shipment, stops).stops, i)
+    }
+  }
+
+  trip = journey_of(shipment, stops)
+  prove trip.stops.filter_map(stop => stop.counted) == stops.filter_map(stop => stop.counted)
   if not trip.is_possible() {
     fail error.conflict(
       "A count can't be higher than one before it. A manager can correct whichever is wrong.",
@@ -102,6 +121,8 @@ fn details(shipment: Shipment, stops: [Stop]) -> Details {
     lost: stretch.lost(),
   })
 
+  prove parts.map(part => part.entered) == trip.stretches().map(stretch => stretch.entered)
+  prove parts.map(part => part.left) == trip.stretches().map(stretch => stretch.left)
   Details { shipment: format.Flat(shipment), stops, shortage: trip.shortage(), parts }
 }
 
