@@ -1,5 +1,6 @@
 // What the finished stretches say: which lanes lost how much, and which legs they can tell apart.
 import ./journey { Stretch, Units }
+import ./together { are_the_groups, has_evidence, is_ascending, is_group, never_apart }
 
 pub data Sample { entered: Units, lost: Int }
 
@@ -13,6 +14,9 @@ pub fn Lane.lost(self) -> Int { @samples.sum(sample => sample.lost) }
 pub data Evidence { lanes: List<Lane>, groups: List<List<Int>> }
 
 pub fn Evidence.of(stretches: [Stretch]) -> Evidence {
+  claim are_the_lanes(result.lanes, stretches)
+  claim are_the_groups(result.groups, stretches)
+
   // Every leg is in exactly one group.
   claim are_disjoint(result.groups)
   claim every lane in result.lanes {
@@ -29,15 +33,99 @@ pub fn Evidence.of(stretches: [Stretch]) -> Evidence {
   }
 
   lanes = lanes_of(stretches)
-  var legs = Set<Int>()
-  for lane in lanes { legs.extend(lane.legs) }
-  groups = groups_of(legs.keys().sorted(), lanes)
+  legs = legs_on(lanes)
+  groups = groups_of(legs, lanes)
+  prove every a: Int {
+    every b: Int { always_together(lanes, a, b) == never_apart(stretches, a, b) }
+  } by {
+    pooling_keeps_pairs(lanes, stretches, a, b)
+  }
+
+  prove every leg: Int { legs.has(leg) == has_evidence(stretches, leg) } by {
+    pooling_keeps_legs(lanes, stretches, leg)
+  }
+
+  prove every leg: Int { groups.count(group => group.has(leg)) <= 1 } by {
+    in_one_group_at_most(groups, leg)
+  }
+
+  prove every group in groups { is_group(group, stretches) }
   Evidence { lanes, groups }
 }
 
+fn legs_on(lanes: [Lane]) -> List<Int> {
+  claim is_ascending(result)
+  claim every leg: Int {
+    result.has(leg) == any lane in lanes { lane.legs.has(leg) }
+  }
+
+  var legs = Set<Int>()
+  for at, lane in lanes {
+    invariant every leg: Int {
+      legs.has(leg) == any i in 0..at { lanes[i].legs.has(leg) }
+    }
+
+    legs.extend(lane.legs)
+  }
+
+  legs.keys().sorted()
+}
+
+// Whether the stretch is one of those that are pooled as the lane with these legs.
+pub spec fn is_on_lane(stretch: Stretch, legs: [Int]) -> Bool {
+  stretch.entered > 0 and stretch.legs.size > 0 and stretch.legs.deduped() == legs
+}
+
+// The lanes are the routes that stretches with legs and units took.
+pub spec fn are_the_lanes(lanes: [Lane], stretches: [Stretch]) -> Bool {
+  lanes.all(lane => stretches.any(stretch => is_on_lane(stretch, lane.legs)))
+    and every stretch in stretches {
+      stretch.entered == 0
+        or stretch.legs.size == 0
+        or lanes.any(lane => is_on_lane(stretch, lane.legs))
+    }
+}
+
+spec fn entered_on(stretches: [Stretch], legs: [Int]) -> Int {
+  stretches.sum(each => if is_on_lane(each, legs) { each.entered } else { 0 })
+}
+
+spec fn lost_on(stretches: [Stretch], legs: [Int]) -> Int {
+  stretches.sum(each => if is_on_lane(each, legs) { each.entered - each.left } else { 0 })
+}
+
 fn lanes_of(stretches: [Stretch]) -> List<Lane> {
+  claim are_the_lanes(result, stretches)
+  claim every j in 0..result.size {
+    every i in 0..j { result[i].legs != result[j].legs }
+  }
+
+  // A lane has the units of its own stretches, and of no others.
+  claim every lane in result {
+    lane.samples.sum(sample => sample.entered) == entered_on(stretches, lane.legs)
+      and lane.samples.sum(sample => sample.lost) == lost_on(stretches, lane.legs)
+  }
+
   var samples = Map<List<Int>, List<Sample>>()
-  for stretch in stretches {
+  for at, stretch in stretches {
+    invariant every legs, _ in samples {
+      any i in 0..at { is_on_lane(stretches[i], legs) }
+    }
+
+    invariant every i in 0..at {
+      stretches[i].entered == 0
+        or stretches[i].legs.size == 0
+        or samples.has(stretches[i].legs.deduped())
+    }
+
+    invariant every legs: List<Int> {
+      (samples.get(legs) else []).sum(sample => sample.entered) == entered_on(stretches[..at], legs)
+    }
+
+    invariant every legs: List<Int> {
+      (samples.get(legs) else []).sum(sample => sample.lost) == lost_on(stretches[..at], legs)
+    }
+
     // An empty carton can't lose anything, so it neither clears a leg nor tells two apart.
     if stretch.legs.is_empty() or stretch.entered == 0 { continue }
 
@@ -65,6 +153,14 @@ pub spec fn are_disjoint(groups: [List<Int>]) -> Bool {
 fn groups_of(legs: [Int], lanes: [Lane]) -> List<List<Int>> {
   claim are_disjoint(result) and every leg in legs { result.any(group => group.has(leg)) }
   claim every group in result {
+    group.size > 0 and every leg in group { legs.has(leg) }
+  }
+
+  claim if is_ascending(legs) {
+    every group in result { is_ascending(group) }
+  }
+
+  claim every group in result {
     every a in group {
       every b in legs { group.has(b) == always_together(lanes, a, b) }
     }
@@ -77,4 +173,21 @@ fn groups_of(legs: [Int], lanes: [Lane]) -> List<List<Int>> {
   }
 
   groups
+}
+
+// ## Lemmas
+
+proof fn pooling_keeps_legs(lanes: [Lane], stretches: [Stretch], leg: Int) {
+  require are_the_lanes(lanes, stretches)
+  claim (any lane in lanes { lane.legs.has(leg) }) == has_evidence(stretches, leg)
+}
+
+proof fn pooling_keeps_pairs(lanes: [Lane], stretches: [Stretch], a: Int, b: Int) {
+  require are_the_lanes(lanes, stretches)
+  claim always_together(lanes, a, b) == never_apart(stretches, a, b)
+}
+
+proof fn in_one_group_at_most(groups: [List<Int>], leg: Int) {
+  require are_disjoint(groups)
+  claim groups.count(group => group.has(leg)) <= 1
 }

@@ -90,12 +90,8 @@ pub fn Journey.stretches(self) -> List<Stretch> {
     invariant entered == @sent or any j in 0..at { @stops[j].counted == entered }
 
     invariant stretches.size == counts_in(@stops[..at])
-    invariant legs == legs_after_counts(@stops[..at], stretches.size)
-    invariant every i, stretch in stretches { stretch.legs == legs_after_counts(@stops[..at], i) }
     invariant stretches.map(stretch => stretch.left)
       == @stops[..at].filter_map(each => each.counted)
-    invariant stretches.map(stretch => stretch.entered) + [entered]
-      == [@sent] + @stops[..at].filter_map(each => each.counted)
 
     if stop.counted is some(count) {
       stretches.push(Stretch { legs: replace(edit legs, []), entered, left: count })

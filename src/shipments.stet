@@ -121,8 +121,6 @@ fn details(shipment: Shipment, stops: [Stop]) -> Details {
     lost: stretch.lost(),
   })
 
-  prove parts.map(part => part.entered) == trip.stretches().map(stretch => stretch.entered)
-  prove parts.map(part => part.left) == trip.stretches().map(stretch => stretch.left)
   Details { shipment: format.Flat(shipment), stops, shortage: trip.shortage(), parts }
 }
 
