@@ -3,6 +3,7 @@ import ./evidence { Evidence }
 import ./explanations { Explanations }
 import ./journey { Journey, Stretch }
 import ./next_count { Place }
+import ./together { are_the_groups }
 
 // A share of the units, to a hundredth of a percent.
 pub type Rate = Decimal(4)
@@ -22,8 +23,12 @@ pub data Findings {
   next_count: Place?,
 }
 
-pub fn Findings.of(journeys: [Journey]) -> Findings {
-  stretches = stretches_of(journeys)
+pub fn Findings.of(journeys: [Journey]) -> Findings { findings_from(stretches_of(journeys)) }
+
+fn findings_from(stretches: [Stretch]) -> Findings {
+  claim are_the_groups(result.ranking.map(suspect => suspect.legs), stretches)
+  claim result.units_lost == stretches.sum(stretch => stretch.entered - stretch.left)
+
   evidence = Evidence.of(stretches)
   found = Explanations.of(evidence)
   Findings {
@@ -37,12 +42,18 @@ pub fn Findings.of(journeys: [Journey]) -> Findings {
 }
 
 // This is all that the analysis sees of the shipments.
-fn stretches_of(journeys: [Journey]) -> List<Stretch> {
+pub fn stretches_of(journeys: [Journey]) -> List<Stretch> {
   // Those that are traveling add nothing.
   claim result
     == journeys.filter(trip => trip.arrived is not none).flat_map(trip => trip.stretches())
 
+  claim result.sum(stretch => stretch.entered - stretch.left) == total_shortage(journeys)
+
   journeys.flat_map(trip => trip.stretches())
+}
+
+pub spec fn total_shortage(journeys: [Journey]) -> Int {
+  journeys.sum(trip => trip.sent - (trip.arrived else trip.sent))
 }
 
 fn ranked(evidence: Evidence, found: Explanations) -> List<Suspect> {

@@ -9,6 +9,7 @@ import ./access { Manager }
 import ./findings { Findings, Rate }
 import ./journey { Journey, Stop, Units }
 import ./legs { Leg }
+import ./together { are_the_groups }
 
 pub fn add_routes(edit router: http.Router<Text>) {
   options = http.Options { time_limit: 5m, memory: 2 << 30, cpu: 2s }
@@ -62,8 +63,41 @@ fn show_report(_: Manager, request: http.Request, period: Period) -> Report {
   request.compute(() => report_on(journeys, known))
 }
 
+spec fn ids_of(legs: [Leg]) -> List<Int> { legs.map(leg => leg.id.value) }
+
 fn report_on(journeys: [Journey], known: [Leg]) -> Report {
+  // What's lost is what the shipments that have arrived are short of.
+  claim result.units_lost == findings.total_shortage(journeys)
+
+  // Each group of legs that always appear together is one entry, and is marked if it has several.
+  claim are_the_groups(
+    result.ranking.map(entry => ids_of(entry.legs)),
+    findings.stretches_of(journeys),
+  )
+  claim every entry in result.ranking { entry.indistinguishable == (entry.legs.size > 1) }
+  claim every leg in known {
+    result.legs_without_evidence.has(leg)
+      != together.has_evidence(findings.stretches_of(journeys), leg.id.value)
+  }
+
+  // The worst come first, and equal rates share a rank.
+  claim every i in 1..result.ranking.size {
+    result.ranking[i - 1].loss_rate >= result.ranking[i].loss_rate
+  }
+
+  claim every entry in result.ranking {
+    entry.rank == 1 + result.ranking.count(other => other.loss_rate > entry.loss_rate)
+  }
+
   found = Findings.of(journeys)
+  prove every leg: Int {
+    found.ranking.any(suspect => suspect.legs.has(leg))
+      == together.has_evidence(findings.stretches_of(journeys), leg)
+  } by {
+    prove found.ranking.map(suspect => suspect.legs).count(group => group.has(leg))
+      == found.ranking.count(suspect => suspect.legs.has(leg))
+  }
+
   Report {
     shipments_arrived: journeys.count(trip => trip.arrived is not none),
     shipments_traveling: journeys.count(trip => trip.arrived is none),
@@ -92,7 +126,51 @@ fn report_on(journeys: [Journey], known: [Leg]) -> Report {
   }
 }
 
+// Whatever is still traveling, the report is the same but for the number of such shipments.
+pub proof fn traveling_changes_nothing(journeys: [Journey], others: [Journey], known: [Leg]) {
+  require journeys.filter(trip => trip.arrived is not none)
+    == others.filter(trip => trip.arrived is not none)
+
+  claim if report_on(journeys, known) returns one {
+    if report_on(others, known) returns other {
+      one == Report { ..other, shipments_traveling: one.shipments_traveling }
+    }
+  }
+
+  prove identical(findings.stretches_of(journeys), findings.stretches_of(others))
+  prove journeys.count(trip => trip.arrived is not none)
+    == journeys.filter(trip => trip.arrived is not none).size
+  prove others.count(trip => trip.arrived is not none)
+    == others.filter(trip => trip.arrived is not none).size
+}
+
+// If no shipment has had one of two legs without the other between the same counts, then no entry
+// has one without the other.
+pub proof fn neither_is_singled_out(journeys: [Journey], known: [Leg], a: Int, b: Int) {
+  require every trip in journeys {
+    every counts in 0..=trip.stops.size {
+      journey.legs_after_counts(trip.stops, counts).has(a)
+        == journey.legs_after_counts(trip.stops, counts).has(b)
+    }
+  }
+
+  claim if report_on(journeys, known) returns report {
+    every entry in report.ranking { ids_of(entry.legs).has(a) == ids_of(entry.legs).has(b) }
+  }
+
+  spec stretches = findings.stretches_of(journeys)
+  prove together.never_apart(stretches, a, b)
+  if report_on(journeys, known) returns report {
+    spec groups = report.ranking.map(entry => ids_of(entry.legs))
+    prove every group in groups { group.has(a) == group.has(b) } by {
+      together.stay_together(group, stretches, a, b)
+    }
+  }
+}
+
 fn leg_with_id(known: [Leg], id: Int) -> Leg {
+  claim result.id.value == id and known.has(result)
+
   known.first_where(leg => leg.id.value == id) else panic("a foreign key ties each stop to a leg")
 }
 
