@@ -1,5 +1,5 @@
 // The whole analysis, from shipments to a ranked list and the place for the next count.
-import ./evidence { Evidence }
+import ./evidence { Evidence, handover_was_made }
 import ./explanations { Explanations }
 import ./journey { Journey, Stretch }
 import ./next_count { Place }
@@ -29,15 +29,27 @@ fn findings_from(stretches: [Stretch]) -> Findings {
   claim are_the_groups(result.ranking.map(suspect => suspect.legs), stretches)
   claim result.units_lost == stretches.sum(stretch => stretch.entered - stretch.left)
 
+  claim if result.next_count is some(place) {
+    place.before.last() is some(from)
+      and place.after.first() is some(to)
+      and from != to
+      and stretches.any(stretch => journey.are_neighbors(stretch.legs, from, to))
+  }
+
   evidence = Evidence.of(stretches)
   found = Explanations.of(evidence)
+  place = next_count.best_place(evidence, found)
+  proof if place is some(chosen) {
+    handover_was_made(evidence.lanes, stretches, chosen.before, chosen.after)
+  }
+
   Findings {
     units_lost: stretches.sum(stretch => stretch.lost()),
     units_unattributed: stretches
       .filter(stretch => stretch.legs.is_empty())
       .sum(stretch => stretch.lost()),
     ranking: ranked(evidence, found),
-    next_count: next_count.best_place(evidence, found),
+    next_count: place,
   }
 }
 
@@ -48,8 +60,18 @@ pub fn stretches_of(journeys: [Journey]) -> List<Stretch> {
     == journeys.filter(trip => trip.arrived is not none).flat_map(trip => trip.stretches())
 
   claim result.sum(stretch => stretch.entered - stretch.left) == total_shortage(journeys)
+  claim every stretch in result {
+    every i in 1..stretch.legs.size {
+      went_uncounted(journeys, stretch.legs[i - 1], stretch.legs[i])
+    }
+  }
 
   journeys.flat_map(trip => trip.stretches())
+}
+
+// Whether a shipment that has arrived went straight from one leg to the other, with no count.
+pub spec fn went_uncounted(journeys: [Journey], from: Int, to: Int) -> Bool {
+  journeys.any(trip => trip.arrived is not none and journey.passes_uncounted(trip.stops, from, to))
 }
 
 pub spec fn total_shortage(journeys: [Journey]) -> Int {

@@ -59,6 +59,17 @@ pub spec fn legs_after_counts(stops: [Stop], counts: Int) -> [Int] {
   if counts_in(stops) == counts { earlier + [last.leg] } else { earlier }
 }
 
+// Whether `to` took the shipment over straight from `from`, and didn't count it.
+pub spec fn passes_uncounted(stops: [Stop], from: Int, to: Int) -> Bool {
+  any i in 1..stops.size {
+    stops[i - 1].leg == from and stops[i].leg == to and stops[i].counted is none
+  }
+}
+
+pub spec fn are_neighbors(legs: [Int], from: Int, to: Int) -> Bool {
+  any i in 1..legs.size { legs[i - 1] == from and legs[i] == to }
+}
+
 // Cuts the route at each count. A shipment that's still traveling has no stretches, so whatever is
 // worked out from them leaves it out.
 pub fn Journey.stretches(self) -> List<Stretch> {
@@ -84,10 +95,24 @@ pub fn Journey.stretches(self) -> List<Stretch> {
 
   claim every i, stretch in result { stretch.legs == legs_after_counts(@stops, i) }
 
+  claim every stretch in result {
+    every i in 1..stretch.legs.size {
+      passes_uncounted(@stops, stretch.legs[i - 1], stretch.legs[i])
+    }
+  }
+
   arrived = @arrived else return []
   var stretches = List<Stretch>(), legs = List<Int>(), entered = @sent
   for at, stop in @stops {
     invariant entered == @sent or any j in 0..at { @stops[j].counted == entered }
+
+    invariant legs.last() == if at == 0 { none } else { some(@stops[at - 1].leg) }
+    invariant every i in 1..legs.size { passes_uncounted(@stops, legs[i - 1], legs[i]) }
+    invariant every stretch in stretches {
+      every i in 1..stretch.legs.size {
+        passes_uncounted(@stops, stretch.legs[i - 1], stretch.legs[i])
+      }
+    }
 
     invariant stretches.size == counts_in(@stops[..at])
     invariant stretches.map(stretch => stretch.left)

@@ -3,7 +3,7 @@
 // A count tells the loss before it from the loss after it. So it's worth most where the
 // explanations disagree about both, where many units pass, and where it cuts the suspects into even
 // halves.
-import ./evidence { Evidence }
+import ./evidence { Evidence, Lane }
 import ./explanations { Explanations }
 import ./model
 
@@ -18,14 +18,33 @@ const negligible = 1e-4
 
 data Cut { lane: Int, at: Int, loss_before: Range, worth: F64 }
 
+// Whether the cut has some of its lane's legs on each side.
+spec fn is_inside(cut: Cut, lanes: [Lane]) -> Bool {
+  0 <= cut.lane < lanes.size and 0 < cut.at < lanes[cut.lane].legs.size
+}
+
 // Returns none if no handover divides a loss that's in doubt.
 pub fn best_place(evidence: Evidence, found: Explanations) -> Place? {
+  claim if result is some(place) {
+    place.before.size > 0
+      and place.after.size > 0
+      and evidence.lanes.any(lane => lane.legs == place.before + place.after)
+  }
+
   // A count at one handover serves every lane that passes it.
   var cuts_at = Map<(Int, Int), List<Cut>>()
   doubts = Doubts(evidence, found)
   for index, lane in evidence.lanes {
+    invariant every _, cuts in cuts_at {
+      every cut in cuts { is_inside(cut, evidence.lanes) }
+    }
+
     if lane.lost() == 0 { continue }
     for cut in doubts.cuts_of(index) {
+      invariant every _, cuts in cuts_at {
+        every each in cuts { is_inside(each, evidence.lanes) }
+      }
+
       cuts_at.get_or_insert((lane.legs[cut.at - 1], lane.legs[cut.at]), []).push(cut)
     }
   }
@@ -53,6 +72,8 @@ fn Doubts.unknown(self, leg: Int) -> Int {
 }
 
 fn Doubts.cuts_of(self, index: Int) -> List<Cut> {
+  claim every cut in result { is_inside(cut, @evidence.lanes) }
+
   lane = @evidence.lanes[index]
   (from_start, from_end) = (@running_losses(lane.legs), @running_losses(lane.legs.reversed()))
   doubts = lane.legs.map(leg => @doubt_about(leg))

@@ -89,6 +89,12 @@ fn report_on(journeys: [Journey], known: [Leg]) -> Report {
     entry.rank == 1 + result.ranking.count(other => other.loss_rate > entry.loss_rate)
   }
 
+  // The suggested count is at a handover between two legs that a shipment really made uncounted.
+  claim if result.next_count is some(count) {
+    count.from.id.value != count.to.id.value
+      and findings.went_uncounted(journeys, count.from.id.value, count.to.id.value)
+  }
+
   found = Findings.of(journeys)
   prove every leg: Int {
     found.ranking.any(suspect => suspect.legs.has(leg))
