@@ -46,11 +46,13 @@ pub fn sign_in(request: http.SignInRequest, admin_token: keys.Key) -> auth.SignI
 // A manager may do anyone's job, so each of these admits one too.
 pub check Packer { pub id: Int }
 pub check EventStaff { pub id: Int, pub is_manager: Bool }
-pub check Handler { pub id: Int, leg_id: Int? }  // A manager has no leg of their own.
+pub check Handler { pub id: Int, pub is_manager: Bool, pub leg_id: Int? }
 
 pub Packer is verbs.Caller<Text> {
   checks = ["not handler", "not event_staff"]
   fn admit(take by: SignedIn<Text>, _given: (), edit _tx: verbs.NoDatabase) -> Packer {
+    claim succeeds == (by.role == Int(Role.packer) or by.role == Int(Role.manager))
+
     Packer { id: admit_as(by, :packer) }
   }
 }
@@ -58,6 +60,9 @@ pub Packer is verbs.Caller<Text> {
 pub EventStaff is verbs.Caller<Text> {
   checks = ["not packer", "not handler"]
   fn admit(take by: SignedIn<Text>, _given: (), edit _tx: verbs.NoDatabase) -> EventStaff {
+    claim succeeds == (by.role == Int(Role.event_staff) or by.role == Int(Role.manager))
+    claim if succeeds { result.is_manager == (by.role == Int(Role.manager)) }
+
     EventStaff { id: admit_as(by, :event_staff), is_manager: by.role == Int(Role.manager) }
   }
 }
@@ -65,17 +70,20 @@ pub EventStaff is verbs.Caller<Text> {
 pub Handler is verbs.Caller<Text> {
   checks = ["not packer", "not event_staff"]
   fn admit(take by: SignedIn<Text>, _given: (), edit tx: Tx) -> Handler {
+    claim if succeeds { by.role == Int(Role.handler) or by.role == Int(Role.manager) }
+    claim if succeeds { result.is_manager == (by.role == Int(Role.manager)) }
+
     id = admit_as(by, :handler)
     leg_id = row.required(tx.one<Int?>("select leg_id from {Accounts.readable(by.owner())}"))
-    Handler { id, leg_id }
+    Handler { id, is_manager: by.role == Int(Role.manager), leg_id }
   }
 }
 
-pub fn Handler.is_manager(self) -> Bool { @leg_id is none }
-
 // Handlers are the suspects, so none may speak for another's leg.
 pub fn Handler.check_works_for(self, leg_id: Int) {
-  if not @is_manager() and @leg_id != leg_id {
+  claim succeeds == (@is_manager or @leg_id == leg_id)
+
+  if not @is_manager and @leg_id != leg_id {
     fail error.forbidden("You can only record for your own leg.", code: "other_leg")
   }
 }

@@ -21,6 +21,8 @@ const max_stops = 50
 data NewStop is Json { leg_id: Int, taken_at: Moment? = none, counted: Units? = none }
 
 fn take_custody(handler: Handler, edit tx: Tx, id: Int, new: NewStop) -> Created<Details> {
+  claim before access.stops_to_record(_) { handler.is_manager or handler.leg_id == new.leg_id }
+
   shipment = shipments.find(edit tx, id)
   handler.check_works_for(new.leg_id)
   legs.check_exists(edit tx, new.leg_id)
@@ -51,9 +53,16 @@ fn take_custody(handler: Handler, edit tx: Tx, id: Int, new: NewStop) -> Created
 }
 
 fn count_on_the_way(handler: Handler, edit tx: Tx, id: Int, stop_id: Int, count: Count) -> Details {
-  stop = error.found(tx.find<Stop>(access.stops().where("shipment_id = {id}"), stop_id))
+  // Unless they're a manager, a handler only fills in a missing count, and only for their own leg.
+  claim before access.stops_to_record(_) {
+    handler.is_manager or any find_stop(_, _, sought) returned stop {
+      sought == stop_id and handler.leg_id == stop.leg_id and stop.counted is none
+    }
+  }
+
+  stop = find_stop(edit tx, id, stop_id)
   handler.check_works_for(stop.leg_id)
-  if shipments.is_new_count(stop.counted, count, handler.is_manager()) {
+  if shipments.is_new_count(stop.counted, count, handler.is_manager) {
     tx.must_change("""
       update {access.stops_to_record(handler)}
       set counted = {count.units}, counted_by = {handler.id} where id = {stop_id}
@@ -61,4 +70,8 @@ fn count_on_the_way(handler: Handler, edit tx: Tx, id: Int, stop_id: Int, count:
   }
 
   shipments.checked_details(edit tx, id)
+}
+
+fn find_stop(edit tx: Tx, id: Int, stop_id: Int) -> Stop {
+  error.found(tx.find<Stop>(access.stops().where("shipment_id = {id}"), stop_id))
 }

@@ -17,6 +17,12 @@ import ./legs
 import ./report
 import ./shipments
 
+// Anyone but a manager can only write through these handlers. A new one has to be listed here, and
+// needs a claim like theirs that it leaves others' records alone.
+claim never uses access.shipments_to_pack except [shipments.pack]
+claim never uses access.shipments_to_receive except [shipments.count_arrival]
+claim never uses access.stops_to_record except [custody.take_custody, custody.count_on_the_way]
+
 fn add_routes(edit router: http.Router<Text>) {
   accounts.add_routes(edit router)
   legs.add_routes(edit router)

@@ -158,6 +158,9 @@ fn pack(packer: Packer, edit tx: Tx, new: NewShipment) -> Created<Details> {
 // Whether a count has to be saved. Anyone may repeat one, but only a manager may change it.
 pub fn is_new_count(recorded: Units?, count: Count, is_manager: Bool) -> Bool {
   claim if recorded is not none and not is_manager { fails or not result }
+  claim if recorded is none or is_manager or recorded == count.units {
+    succeeds and result == (recorded != count.units)
+  }
 
   if recorded == count.units { return false }
   if recorded is not none and not is_manager {
@@ -168,6 +171,12 @@ pub fn is_new_count(recorded: Units?, count: Count, is_manager: Bool) -> Bool {
 }
 
 fn count_arrival(staff: EventStaff, edit tx: Tx, id: Int, count: Count) -> Details {
+  // Unless they're a manager, event staff only count a shipment that has no arrival yet.
+  claim before access.shipments_to_receive(_) {
+    staff.is_manager
+      or any find(_, sought) returned shipment { sought == id and shipment.arrived is none }
+  }
+
   if is_new_count(find(edit tx, id).arrived, count, staff.is_manager) {
     tx.must_change("""
       update {access.shipments_to_receive(staff)}
