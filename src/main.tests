@@ -1,6 +1,7 @@
 // These tests run the real server beside an empty database, on a simulated network and clock.
 import json
 import keys { FakeKeys }
+import random
 import sql
 import tasks
 import server/access_test { Customer }
@@ -8,6 +9,9 @@ import server/db { Schema }
 import server/request_search
 import server/scenarios { Reply, TestClient, anonymous, as_user, day, kill, move_clock, start }
 import server/test_db
+import ./findings { Findings }
+import ./journey { Journey }
+import ./ledger { Action, Carton }
 
 with scenarios
 
@@ -448,6 +452,107 @@ test "the report puts a late record in its place on the route" {
     expect report.int_at("units_unattributed") == 0
     expect report.text_at("ranking.0.legs.0.name") == "North"
     expect report.json_at("ranking.0.loss_rate") == "0.2000"
+  })
+}
+
+// ## Against a plain model
+
+fn send_action(client: TestClient, id: Int, action: Action) -> Reply {
+  match action {
+    :take_over(leg, counted, is_late) =>
+      take_over(client, id, leg, counted, if is_late { "2027-03-01T08:00:00Z" } else { none })
+    :count(stop, units) => put_count(client, "{stop_path(id, stop)}/count", units)
+    :arrive(units) => arrive(client, id, units)
+    :correct_sent(units) => put_count(client, "/shipments/{id}/sent", units)
+    :remove_arrival => client.delete("/shipments/{id}/arrival")
+    :remove_stop(stop) => client.delete(stop_path(id, stop))
+    :remove_count(stop) => client.delete("{stop_path(id, stop)}/count")
+  }
+}
+
+// Past the end of the route, it names another shipment's stop, if there is one.
+fn stop_path(id: Int, position: Int) -> Text {
+  stops = test_db.rows("select id, shipment_id from stop order by taken_at, id")
+  stop = stops.filter(row => row[1] == "{id}").get(position)
+    else stops.first_where(row => row[1] != "{id}")
+  "/shipments/{id}/stops/{stop.map(row => row[0] else "") else "999"}"
+}
+
+fn stored_lines() -> List<Text> {
+  rows = test_db.rows("""
+    select line from (
+      select id, null as taken_at, 0 as stop_id, id || ': ' || sent || ' sent by ' || packed_by
+        || ', ' || coalesce(arrived || ' counted by ' || received_by, 'uncounted') as line
+      from shipment
+      union all
+      select shipment_id, taken_at, id, shipment_id || ': leg ' || leg_id || ' by ' || recorded_by
+        || ', ' || coalesce(counted || ' counted by ' || counted_by, 'uncounted')
+      from stop
+    ) lines order by id, taken_at nulls first, stop_id
+    """)
+  rows.map(row => row[0] else panic("no line is null"))
+}
+
+fn Carton.journey(self) -> Journey {
+  Journey {
+    sent: @sent,
+    stops: @visits.map(visit => journey.Stop {
+      leg: visit.leg,
+      counted: visit.count.map(count => journey.Units(count.units)),
+    }),
+    arrived: @arrival.map(count => journey.Units(count.units)),
+  }
+}
+
+// The report's claims start from the journeys, so this checks that it reads the right ones.
+fn check_report(cartons: [Carton]) {
+  (report, found) = (admin().get("/report"), Findings.of(cartons.map(carton => carton.journey())))
+  expect report.int_at("shipments_traveling") == cartons.count(carton => carton.arrival is none)
+  expect report.int_at("units_lost")
+    == cartons.sum(carton => carton.sent - (carton.arrival?.units else carton.sent))
+  expect report.int_at("ranking.size") == found.ranking.size
+  for i, suspect in found.ranking {
+    entry = "ranking.{i}"
+    expect List.filled_by(
+      report.int_at("{entry}.legs.size"),
+      j => report.int_at("{entry}.legs.{j}.id"),
+    ) == suspect.legs
+    expect ["loss_rate", "low", "high"].map(field => report.json_at("{entry}.{field}"))
+      == ["{suspect.rate}", "{suspect.low}", "{suspect.high}"]
+  }
+
+  place = found.next_count else {
+    expect report.json_at("next_count") == "null"
+    return
+  }
+
+  expect report.int_at("next_count.from.id") == place.before.last()
+    and report.int_at("next_count.to.id") == place.after.first()
+  expect report.json_at("next_count.low") == "{findings.rounded(place.loss_before.low)}"
+  expect report.json_at("next_count.high") == "{findings.rounded(place.loss_before.high)}"
+}
+
+test "whoever sends what, the replies, the records and the report match a plain model" (seed: u32) {
+  set_time_limit(2m)
+  with_server(() => {
+    for name in ["North", "Swift", "Harbor"] { _ = add_leg(name) }
+    people = [
+      admin(),
+      add_account("pat", "packer"),
+      add_account("nan", "handler", 1),
+      add_account("sam", "handler", 2),
+      add_account("eve", "event_staff"),
+    ]
+
+    var rng = random.new(seed), cartons = List.filled(2, Carton { sent: 6 })
+    for id in 1..=2 { expect pack(people[1], "A-{id}", 6).int_at("id") == id }
+    for step in 1..=60 {
+      (id, (person, action)) = (rng.between(1, 2), ledger.random_call(edit rng))
+      expect send_action(people[Int(person)], id, action).status()
+        == cartons[id - 1].answer(person, action)
+      expect stored_lines() == cartons[0].lines(1) + cartons[1].lines(2)
+      if step % 10 == 0 { check_report(cartons) }
+    }
   })
 }
 

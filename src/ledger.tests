@@ -1,0 +1,103 @@
+// A plain model of the records and of who may write them, taken from NOTES.md. The server's tests
+// send both of them the same calls.
+import random
+
+// Each one's account id is their position plus 1. A handler's leg is in their name.
+pub type Person = manager | packer | handler_1 | handler_2 | event_staff
+
+fn Person.id(self) -> Int { Int(self) + 1 }
+fn Person.handles(self, leg: Int) -> Bool { self == :manager or @name == "handler_{leg}" }
+
+// A stop is named by its position on the route. A late one is from before any that wasn't late.
+pub type Action =
+  | take_over(leg: Int, counted: Int?, is_late: Bool)
+  | count(stop: Int, units: Int)
+  | arrive(units: Int)
+  | correct_sent(units: Int)
+  | remove_arrival
+  | remove_stop(stop: Int)
+  | remove_count(stop: Int)
+
+// Half are by someone whose job it may be, so that the records get somewhere.
+pub fn random_call(edit rng: random.Rng) -> (Person, Action) {
+  (stop, units, leg) = (rng.below(4), rng.between(1, 6), rng.between(1, 3))
+  counted: Int? = if rng.chance(0.3) { units } else { none }
+  handler = if leg == 1 { Person.handler_1 } else if leg == 2 { :handler_2 } else { :manager }
+  (usual, action): (Person, Action) = match rng.below(12) {
+    0..=2 => (handler, :take_over(leg, counted, rng.chance(0.4)))
+    3..=5 => (handler, :count(stop, units))
+    6..=7 => (:event_staff, :arrive(units - 1))
+    8 => (:manager, :correct_sent(units))
+    9 => (:manager, :remove_arrival)
+    10 => (:manager, :remove_stop(stop))
+    else => (:manager, :remove_count(stop))
+  }
+
+  (if rng.chance(0.5) { usual } else { Person.all[rng.below(Person.all.size)] }, action)
+}
+
+pub data Count { units: Int, by: Person }
+pub data Visit { leg: Int, by: Person, is_late: Bool, count: Count? }
+pub data Carton { sent: Int, visits: List<Visit> = [], arrival: Count? = none }
+
+// Returns the status that the call should get. A call that's refused changes nothing.
+pub fn Carton.answer(edit self, person: Person, action: Action) -> Int {
+  var changed = copy self
+  status = changed.apply(person, action)
+  if status >= 400 { return status }
+  if not changed.counts().reversed().is_sorted() { return 409 }
+  self = changed
+  status
+}
+
+fn Carton.counts(self) -> List<Int> {
+  [@sent] + @visits.filter_map(visit => visit.count?.units) + [@arrival?.units else 0]
+}
+
+fn Carton.apply(edit self, person: Person, action: Action) -> Int {
+  match action {
+    :take_over(leg, counted, is_late) => {
+      if not person.handles(leg) { return 403 }
+      if @arrival is not none and not is_late { return 409 }
+      at = if is_late { @visits.count(visit => visit.is_late) } else { @visits.size }
+      count = counted.map(units => Count { units, by: person })
+      @visits.insert(at, Visit { leg, by: person, is_late, count })
+      return 201
+    }
+    :count(stop, units) => {
+      if person is :packer | :event_staff { return 403 }
+      edit visit = @visits.get(stop) else return 404
+      if not person.handles(visit.leg) { return 403 }
+      return record(edit visit.count, person, units)
+    }
+    :arrive(units) => {
+      if person is not :event_staff | :manager { return 403 }
+      return record(edit @arrival, person, units)
+    }
+    _ if person != :manager => return 403
+    :correct_sent(units) => @sent = units
+    :remove_arrival => @arrival = none
+    :remove_stop(stop) | :remove_count(stop) if stop >= @visits.size => return 404
+    :remove_stop(stop) => _ = @visits.remove(stop)
+    :remove_count(stop) => @visits[stop].count = none
+  }
+
+  200
+}
+
+fn record(edit count: Count?, person: Person, units: Int) -> Int {
+  if count?.units == units { return 200 }
+  if count is not none and person != :manager { return 409 }
+  count = Count { units, by: person }
+  200
+}
+
+// What was sent and by whom, each stop, and the arrival, as the database would list them.
+pub fn Carton.lines(self, id: Int) -> List<Text> {
+  ["{id}: {@sent} sent by {Person.packer.id()}, {describe(@arrival)}"]
+    + @visits.map(visit => "{id}: leg {visit.leg} by {visit.by.id()}, {describe(visit.count)}")
+}
+
+fn describe(count: Count?) -> Text {
+  count.map(known => "{known.units} counted by {known.by.id()}") else "uncounted"
+}
