@@ -289,6 +289,24 @@ test "of two counts that contradict each other and race, one is refused" {
   })
 }
 
+test "of two different counts of one stop, only the first stands" {
+  with_server(() => {
+    (id, north) = (pack(admin(), "A-1").int_at("id"), add_leg("North"))
+    handlers = [add_account("nan", "handler", north), add_account("ned", "handler", north)]
+    count = "/shipments/{id}/stops/{take_over(admin(), id, north).int_at("stops.0.id")}/count"
+    statuses = simulate(
+      only: [],
+      () => tasks.map_index(2, i => put_count(handlers[i], count, 90 + i).status()),
+    )
+    winner = statuses.find(200) else panic("neither was saved")
+    expect statuses[1 - winner] == 409
+
+    shown = admin().get("/shipments/{id}")
+    expect shown.int_at("stops.0.counted") == 90 + winner
+      and shown.int_at("stops.0.counted_by") == 2 + winner
+  })
+}
+
 test "a shipment has room for 50 stops" {
   with_server(() => {
     (id, north) = (pack(admin(), "A-1").int_at("id"), add_leg("North"))
@@ -578,4 +596,46 @@ fn set_up_agency(name: Str) -> Customer {
 test "no sequence of requests breaks a rule or gets a 500" (seed: request_search.Seed) {
   set_time_limit(5m)
   request_search.run(with_server, seed, set_up_agency)
+}
+
+// This covers routes that are added later too, which have to refuse a role unless they're listed.
+fn set_up_roles(name: Str) -> Customer {
+  var agency = set_up_agency(name)
+  [_, packer, handler, staff] = copy agency.people else panic("there are four roles")
+  writes = "POST PUT PATCH DELETE /* except"
+  agency.refused = [
+    (packer, "{writes} /shipments"),
+    (handler, "{writes} /shipments/:id/stops /shipments/:id/stops/:stop_id/count"),
+    (staff, "{writes} /shipments/:id/arrival"),
+  ]
+
+  for client in [packer, handler, staff] {
+    agency.refused.push((client, "GET /* except /legs /shipments/* /healthz"))
+  }
+
+  agency.never_changes = [
+    ([packer, handler, staff], "select id, name, role, leg_id, token_hash::text from account"),
+    ([packer, handler, staff], "select * from leg"),
+    ([handler, staff], "select id, reference, sent, packed_by, packed_at from shipment"),
+    (
+      [packer, handler],
+      "select id, arrived, received_by, arrived_at from shipment where arrived is not null",
+    ),
+    ([packer, staff], "select * from stop"),
+
+    // Nor may they change their own records. The set-up's first two shipments have arrived.
+    ([packer, staff], "select * from shipment where id <= 2"),
+    ([handler], "select * from stop where id <= 4 and counted is not null"),
+    (
+      [handler],
+      "select * from stop where leg_id not in (select leg_id from account where role = 'handler')",
+    ),
+  ]
+
+  agency
+}
+
+test "on every route, each role keeps to its job" {
+  set_time_limit(5m)
+  access_test.run(with_server, set_up_roles, [:shared("/*")], read_rows: test_db.rows)
 }
