@@ -522,6 +522,10 @@ fn Carton.journey(self) -> Journey {
   }
 }
 
+fn ids_at(reply: Reply, path: Str) -> List<Int> {
+  List.filled_by(reply.int_at("{path}.size"), i => reply.int_at("{path}.{i}.id"))
+}
+
 // The report's claims start from the journeys, so this checks that it reads the right ones.
 fn check_report(cartons: [Carton]) {
   (report, found) = (admin().get("/report"), Findings.of(cartons.map(carton => carton.journey())))
@@ -531,10 +535,7 @@ fn check_report(cartons: [Carton]) {
   expect report.int_at("ranking.size") == found.ranking.size
   for i, suspect in found.ranking {
     entry = "ranking.{i}"
-    expect List.filled_by(
-      report.int_at("{entry}.legs.size"),
-      j => report.int_at("{entry}.legs.{j}.id"),
-    ) == suspect.legs
+    expect ids_at(report, "{entry}.legs") == suspect.legs
     expect ["loss_rate", "low", "high"].map(field => report.json_at("{entry}.{field}"))
       == ["{suspect.rate}", "{suspect.low}", "{suspect.high}"]
   }
@@ -546,6 +547,8 @@ fn check_report(cartons: [Carton]) {
 
   expect report.int_at("next_count.from.id") == place.before.last()
     and report.int_at("next_count.to.id") == place.after.first()
+  expect ids_at(report, "next_count.legs_before") == place.before
+  expect ids_at(report, "next_count.legs_after") == place.after
   expect report.json_at("next_count.low") == "{findings.rounded(place.loss_before.low)}"
   expect report.json_at("next_count.high") == "{findings.rounded(place.loss_before.high)}"
 }

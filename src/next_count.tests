@@ -55,6 +55,15 @@ test "a route that returns to a leg is cut where its legs differ" {
   expect handover(cartons([1, 2, 1, 2], 10)) == (1, 2)
 }
 
+// Either leg may lose 10% on each of its two visits.
+test "the range allows for each leg's visits before the handover" {
+  evidence = Evidence.of(cartons([1, 2, 1, 2], 19, times: 2000))
+  explanations = Explanations.of(evidence)
+  ranges = Doubts(evidence, explanations).running_losses([1, 2, 1, 2])
+  expect ranges.map(range => (range.low.round_to(2), range.high.round_to(2)))
+    == [(0.0, 0.1), (0.1, 0.1), (0.1, 0.19), (0.19, 0.19)]
+}
+
 test "there's no place once a second visit has shown which of two legs it is" {
   (once, twice) =
     (cartons([1, 2], 100_000, 1_000_000, 20_000), cartons([1, 2, 1], 190_000, 1_000_000, 20_000))

@@ -83,7 +83,7 @@ fn farthest(stretches: [Stretch], legs: [Int], allowance: F64, share: F64) -> Ra
 pub data Agency { routes: List<List<Int>>, rates: Rates }
 
 // Routes are strung together from a few runs of legs, so many legs always appear together. A run
-// may return to one of its legs, and may do so on one route and not on another.
+// may return to one of its legs or to all of them, and may do so on one route and not on another.
 pub fn agency(edit rng: random.Rng) -> Agency {
   var runs: List<List<Int>> = [[0]]
   for leg in 1..leg_count {
@@ -94,6 +94,7 @@ pub fn agency(edit rng: random.Rng) -> Agency {
     var route = List<Int>()
     for run in rng.sample(runs, rng.between(1, min(3, runs.size))) {
       route.extend(run)
+      if run.size > 1 and rng.chance(0.2) { route.extend(run) }
       again = route[rng.below(route.size)]
       if rng.chance(0.4) and again != route.last() { route.push(again) }
     }
