@@ -81,7 +81,10 @@ fn Doubts.cuts_of(self, index: Int) -> List<Cut> {
 
   var cuts = List<Cut>()
   for at in 1..lane.legs.size {
-    (before, after) = (from_start[at - 1], from_end[lane.legs.size - at - 1])
+    (before, rest) = (from_start[at - 1], from_end[lane.legs.size - at - 1])
+
+    // If the rest may lose everything, the arrival hides what came before, so only that matters.
+    after = if rest.high > 1.0 - negligible { before } else { rest }
     if min(before.high - before.low, after.high - after.low) < negligible { continue }
 
     share = doubts[..at].sum() / doubts.sum()

@@ -55,6 +55,12 @@ test "a route that returns to a leg is cut where its legs differ" {
   expect handover(cartons([1, 2, 1, 2], 10)) == (1, 2)
 }
 
+test "a carton that vanished on a route that returns to a leg still gets a count" {
+  units = each(30, 1_000_000)
+  expect handover(cartons([3, 1, 3], units, units, times: 1)) == (3, 1)
+  expect handover(cartons([3, 1, 3, 1, 3], units, units, times: 1)) is not none
+}
+
 // Either leg may lose 10% on each of its two visits.
 test "the range allows for each leg's visits before the handover" {
   evidence = Evidence.of(cartons([1, 2, 1, 2], 19, times: 2000))
