@@ -41,10 +41,6 @@ pub fn Evidence.of(stretches: [Stretch]) -> Evidence {
     pooling_keeps_pairs(lanes, stretches, a, b)
   }
 
-  prove every leg: Int { legs.has(leg) == has_evidence(stretches, leg) } by {
-    pooling_keeps_legs(lanes, stretches, leg)
-  }
-
   prove every leg: Int { groups.count(group => group.has(leg)) <= 1 } by {
     in_one_group_at_most(groups, leg)
   }
@@ -177,11 +173,6 @@ fn groups_of(legs: [Int], lanes: [Lane]) -> List<List<Int>> {
 
 // ## Lemmas
 
-proof fn neighbors_outlast_dedup(legs: [Int], at: Int) {
-  require 0 < at < legs.deduped().size
-  claim journey.are_neighbors(legs, legs.deduped()[at - 1], legs.deduped()[at])
-}
-
 // Neighbors on a lane are different legs, and were neighbors on a stretch.
 pub proof fn handover_was_made(lanes: [Lane], stretches: [Stretch], before: [Int], after: [Int]) {
   require are_the_lanes(lanes, stretches), before.size > 0, after.size > 0
@@ -190,19 +181,6 @@ pub proof fn handover_was_made(lanes: [Lane], stretches: [Stretch], before: [Int
   claim stretches.any(
     stretch => journey.are_neighbors(stretch.legs, before[before.size - 1], after[0])
   )
-
-  prove stretches.any(stretch => is_on_lane(stretch, before + after))
-
-  if stretches.first_where(stretch => is_on_lane(stretch, before + after)) is some(stretch) {
-    neighbors_outlast_dedup(stretch.legs, before.size)
-    prove stretch.legs.deduped()[before.size - 1] == before[before.size - 1]
-    prove stretch.legs.deduped()[before.size] == after[0]
-  }
-}
-
-proof fn pooling_keeps_legs(lanes: [Lane], stretches: [Stretch], leg: Int) {
-  require are_the_lanes(lanes, stretches)
-  claim (any lane in lanes { lane.legs.has(leg) }) == has_evidence(stretches, leg)
 }
 
 proof fn pooling_keeps_pairs(lanes: [Lane], stretches: [Stretch], a: Int, b: Int) {

@@ -39,6 +39,8 @@ fn findings_from(stretches: [Stretch]) -> Findings {
   evidence = Evidence.of(stretches)
   found = Explanations.of(evidence)
   place = next_count.best_place(evidence, found)
+
+  // The place is on a lane, and this traces it back to a stretch.
   proof if place is some(chosen) {
     handover_was_made(evidence.lanes, stretches, chosen.before, chosen.after)
   }

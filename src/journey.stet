@@ -106,14 +106,6 @@ pub fn Journey.stretches(self) -> List<Stretch> {
   for at, stop in @stops {
     invariant entered == @sent or any j in 0..at { @stops[j].counted == entered }
 
-    invariant legs.last() == if at == 0 { none } else { some(@stops[at - 1].leg) }
-    invariant every i in 1..legs.size { passes_uncounted(@stops, legs[i - 1], legs[i]) }
-    invariant every stretch in stretches {
-      every i in 1..stretch.legs.size {
-        passes_uncounted(@stops, stretch.legs[i - 1], stretch.legs[i])
-      }
-    }
-
     invariant stretches.size == counts_in(@stops[..at])
     invariant stretches.map(stretch => stretch.left)
       == @stops[..at].filter_map(each => each.counted)

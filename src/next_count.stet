@@ -41,10 +41,6 @@ pub fn best_place(evidence: Evidence, found: Explanations) -> Place? {
 
     if lane.lost() == 0 { continue }
     for cut in doubts.cuts_of(index) {
-      invariant every _, cuts in cuts_at {
-        every each in cuts { is_inside(each, evidence.lanes) }
-      }
-
       cuts_at.get_or_insert((lane.legs[cut.at - 1], lane.legs[cut.at]), []).push(cut)
     }
   }

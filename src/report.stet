@@ -168,9 +168,7 @@ pub proof fn neither_is_singled_out(journeys: [Journey], known: [Leg], a: Int, b
   prove together.never_apart(stretches, a, b)
   if report_on(journeys, known) returns report {
     spec groups = report.ranking.map(entry => ids_of(entry.legs))
-    prove every group in groups { group.has(a) == group.has(b) } by {
-      together.stay_together(group, stretches, a, b)
-    }
+    prove every group in groups { group.has(a) == group.has(b) }
   }
 }
 

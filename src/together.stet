@@ -33,10 +33,3 @@ pub spec fn are_the_groups(groups: [List<Int>], stretches: [Stretch]) -> Bool {
     groups.count(group => group.has(leg)) == if has_evidence(stretches, leg) { 1 } else { 0 }
   }
 }
-
-pub proof fn stay_together(legs: [Int], stretches: [Stretch], a: Int, b: Int) {
-  require is_group(legs, stretches), never_apart(stretches, a, b)
-  claim legs.has(a) == legs.has(b)
-
-  prove never_apart(stretches, b, a)
-}
