@@ -34,11 +34,11 @@ fn trials_of(stretches: [Stretch]) -> List<Trial> {
 
 pub fn best(stretches: [Stretch]) -> Rates { best_fit(trials_of(stretches)) }
 
-// Shares each shortage among the visits by their rates, takes the rates that follow, and repeats.
-// This is expectation maximization.
+// Shares each shortage among the visits by their rates, takes the rates that follow, and repeats
+// until they settle. This is expectation maximization.
 fn best_fit(trials: [Trial]) -> Rates {
   var rates = List.filled(leg_count, 0.05)
-  for _ in 0..1000 {
+  for _ in 0..100_000 {
     var blamed = List.filled(leg_count, 0.0), exposed = List.filled(leg_count, 1e-300)
     for trial in trials {
       loss = max(loss_over(trial.legs, rates), 1e-300)
@@ -48,7 +48,11 @@ fn best_fit(trials: [Trial]) -> Rates {
       }
     }
 
-    for leg, units in exposed { rates[leg] = blamed[leg] / units }
+    // A rate that has sunk to almost nothing may yet grow back, so growth is measured as a ratio.
+    next = List.filled_by(leg_count, leg => blamed[leg] / exposed[leg])
+    is_settled = every leg, rate in rates { rate - 1e-8 <= next[leg] <= rate * (1.0 + 1e-7) }
+    rates = next
+    if is_settled { break }
   }
 
   rates
@@ -67,15 +71,28 @@ pub fn most(stretches: [Stretch], legs: [Int], allowance: F64) -> Rates {
 // Pretends that some more units went along `legs` and lost this share, and bisects for the most of
 // them that leave the real counts explained.
 fn farthest(stretches: [Stretch], legs: [Int], allowance: F64, share: F64) -> Rates {
-  var found = best(stretches), few = 0.01, many = 1e6
-  ceiling = misfit(stretches, found) + allowance
+  var inside = best(stretches), few = 0.01, many = 1e6
+  var outside = copy inside
+  ceiling = misfit(stretches, inside) + allowance
   for _ in 0..12 {
     units = (few * many).sqrt()
     rates = best_fit(trials_of(stretches) + [Trial { legs, entered: units, lost: share * units }])
-    if misfit(stretches, rates) <= ceiling { (found, few) = (rates, units) } else { many = units }
+    if misfit(stretches, rates) <= ceiling {
+      (inside, few) = (rates, units)
+    } else {
+      (outside, many) = (rates, units)
+    }
   }
 
-  found
+  if many == 1e6 { return inside }  // Even the most of them fit.
+
+  // One more unit can tip all the blame from one leg to another, so the edge may be in between.
+  for _ in 0..12 {
+    rates = List.filled_by(leg_count, leg => (inside[leg] + outside[leg]) / 2.0)
+    if misfit(stretches, rates) <= ceiling { inside = rates } else { outside = rates }
+  }
+
+  inside
 }
 
 // ## Made-up agencies
