@@ -53,6 +53,13 @@ data NextCount is Json {
 }
 
 fn show_report(_: Manager, request: http.Request, period: Period) -> Report {
+  // The reply is the report on just what was read, so the claims below are about it.
+  claim if succeeds {
+    any read_journeys(_, _) returned stored {
+      any report_on(used, _) returned report { used == stored and result == report }
+    }
+  }
+
   (known, journeys) = db.snapshot(
     tx => (
       tx.all<Leg>("select id, name, kind from {access.legs()} order by id"),

@@ -73,6 +73,12 @@ pub fn checked_details(edit tx: Tx, id: Int) -> Details {
 }
 
 fn journey_of(shipment: Shipment, stops: [Stop]) -> Journey {
+  // The claims below are worded with this, so it has one of its own.
+  claim result.sent == shipment.sent
+    and result.arrived == shipment.arrived
+    and result.stops.map(stop => (stop.leg, stop.counted))
+      == stops.map(stop => (stop.leg_id, stop.counted))
+
   Journey {
     sent: shipment.sent,
     stops: stops.map(stop => journey.Stop { leg: stop.leg_id, counted: stop.counted }),
