@@ -55,21 +55,28 @@ Lists take `limit`, and a page's `next` as `after`. A write can be retried safel
 - **`ranking`** has an entry for each leg, worst first. Legs that always appear together share one entry, marked `indistinguishable`, whose figures are for all of them together.
 - **`loss_rate`** is the most likely share of units lost on one pass, so 0.1 is 10%. If the routes allow several explanations equally, it's from the one that needs the least loss.
 - **`low` and `high`** are a 95% range, which covers both chance and what the routes can't tell apart. **If `low` is 0, the counts can be explained without that leg,** however high it ranks.
-- **`next_count`** says that the leg `to` should count as it takes over from `from`. Its `low` and `high` are what the explanations expect to be missing by then, over `legs_before`. It's null if no handover divides a loss that's in doubt.
+- **`next_count`** says that the leg `to` should count as it takes over from `from`. Its `low` and `high` are what two of the explanations expect to be missing by then, over `legs_before`. It's null if no handover divides a loss that's in doubt.
 - **`units_unattributed`** went missing before the first leg's count, or with no custody recorded. **`legs_without_evidence`** haven't yet carried anything that has been counted at both ends of its trip.
 
 The estimate is a maximum likelihood fit, and the ranges are profile likelihood intervals, widened where losses come in clumps. It assumes that a leg loses at the same rate on every route, and that the records are honest and complete. With 200 legs on 1,000 routes and 400,000 shipments, an unoptimized build took 16 s and 160 MB for a report.
 
 ## What's proved, and what's tested
+The numbers are those of the rules in NOTES.md. A *stretch* is the part of a trip between one count and the next.
+
 Proved, for every input:
-- A shipment that's still traveling shows no shortage, and adds nothing to the stretches between counts that the analysis works from.
-- The parts that are shown for an arrived shipment are whole, never negative, and add up to its shortage. Each stop is in exactly one stretch.
-- The check on a shipment's counts accepts them exactly when none is higher than an earlier one.
-- Two legs are in the same group exactly when they're on the same lanes (routes between two counts). The ranking has one entry for each group, in order of rate. Pooling stretches into lanes is only tested.
+1. A shipment that's still traveling shows no shortage, and changes nothing in the report but `shipments_traveling`. `units_lost` is the total shortage of those that have arrived.
+2. The parts that are shown for an arrived shipment run from each count to the next, with the legs that came between. They're whole, never negative, and add up to its shortage. The check on a shipment's counts accepts them exactly when none is higher than an earlier one.
+3. Two legs share an entry in the report exactly when they've been on the same stretches, leaving out those that began empty. Each leg that has been on one is in exactly one entry, and the rest are listed as without evidence. An entry is marked `indistinguishable` exactly when it has several legs. Entries are in order of rate, and equal rates share a rank. Stretches with the same legs are pooled with no unit left out or counted twice.
+4. Nothing about the rates or their ranges is proved.
+5. The suggested count is between two different legs, and a shipment that has arrived went straight from one to the other uncounted. That explanations disagree there is only tested, and so is that a count is suggested at all.
+6. The writes for packers, handlers and event staff each let in only that role and managers. Unless they're a manager, a handler only gets to write for their own leg, and they and event staff only get to write a count after finding none there. Only the four routes that do those jobs can get rows to write for those roles.
+
+The proofs stop at the database and the JSON. Those for rules 1 to 5 start from the records as they were read, and end at the reply before it's encoded. Those for rule 6 trust the role that sign-in found, and can't see what a SQL statement then does. None says that a call returns: a search that didn't converge would fail the report with a 500.
 
 Checked on every write, by the database too: a shipment never gains units.
 
 Only tested:
-- The rates and ranges: against a search of every pair of rates for two legs, against simulated losses with known rates, and on extreme data. A search that didn't converge would fail the report with a 500.
-- The suggested count: on examples and generated routes, and by following it to a thief. It's a heuristic, and isn't claimed to be optimal.
-- Who may do what, races, retries, the SQL and the JSON.
+- **The rates and ranges (rule 4):** against a plain fit that gives each leg its own rate, on generated routes with groups and second visits; against a search of every pair of rates for two legs; against simulated losses with known rates; and on extreme data, where a leg that others could stand in for has to have a `low` of 0. The plain fit doesn't work out the widening for clumps, which has examples and simulations.
+- **The suggested count (rule 5):** the plain fit finds explanations that fit the counts and disagree there, by as much as the report says. Wherever it finds such a handover, a count has to be suggested. Which handover is best is a heuristic, tried on examples and by following it to a thief.
+- **Who may do what (rule 6), the SQL and the JSON:** random calls by every role are set beside a plain model, which gives each status, the stored rows and the records that the report should use. Every route, including any that's added later, has to refuse each role that isn't listed for it.
+- **Sign-in, races and retries:** by examples and simulation.
