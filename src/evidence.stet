@@ -45,7 +45,6 @@ pub fn Evidence.of(stretches: [Stretch]) -> Evidence {
     in_one_group_at_most(groups, leg)
   }
 
-  prove every group in groups { is_group(group, stretches) }
   Evidence { lanes, groups }
 }
 

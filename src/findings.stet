@@ -68,6 +68,8 @@ pub fn stretches_of(journeys: [Journey]) -> List<Stretch> {
     }
   }
 
+  // The prover finds this by itself, but only in its longer search.
+  proof filter_flat_map(journeys, trip => trip.arrived is not none, trip => trip.stretches())
   journeys.flat_map(trip => trip.stretches())
 }
 
