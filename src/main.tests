@@ -7,7 +7,9 @@ import tasks
 import server/access_test { Customer }
 import server/db { Schema }
 import server/request_search
-import server/scenarios { Reply, TestClient, anonymous, as_user, day, kill, move_clock, start }
+import server/scenarios {
+  Reply, TestClient, anonymous, as_user, day, kill, move_clock, start, wait,
+}
 import server/test_db
 import ./findings { Findings }
 import ./journey { Journey }
@@ -98,6 +100,23 @@ test "a token ends when it's replaced or revoked" {
     expect admin().delete("/accounts/1/token").text_at("code") == "admin_account"
     expect admin().post("/accounts/1/token", "").text_at("code") == "admin_account"
     expect admin().delete("/accounts/9/token").status() == 404
+  })
+}
+
+// The server library only notices by itself if the body takes more than a few seconds.
+test "a revoked manager can't get a new token by a request that they kept open" {
+  with_server(() => {
+    max = add_account("max", "manager").with_slow_body(2s)
+    (held, _) = tasks.all(
+      () => max.post("/accounts/2/token", "\{}"),
+      () => {
+        wait(1s)
+        expect admin().delete("/accounts/2/token").status() == 204
+      },
+    )
+
+    expect held.status() == 401
+    expect test_db.rows("select id from account where token_hash is not null").is_empty()
   })
 }
 
