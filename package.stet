@@ -8,3 +8,6 @@ limits src/main.stet
   // One file says which rows a statement can reach.
   only src/access may use server/tables
   nobody may use db.unchecked
+
+  // These only know that a token was good when its request began.
+  nobody may use http.SignedIn.admit, http.Staff.admit

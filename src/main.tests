@@ -103,19 +103,27 @@ test "a token ends when it's replaced or revoked" {
   })
 }
 
-// The server library only notices by itself if the body takes more than a few seconds.
+// Runs `meanwhile` after the request's headers have arrived, and before its body has. The server
+// library only looks at the token again if that takes more than a few seconds.
+fn kept_open(client: TestClient, method: Str, path: Str, body: Str, meanwhile: fn()) -> Reply {
+  (reply, _) = tasks.all(
+    () => client.with_slow_body(2s).call(method, path, body),
+    () => {
+      wait(1s)
+      meanwhile()
+    },
+  )
+
+  reply
+}
+
 test "a revoked manager can't get a new token by a request that they kept open" {
   with_server(() => {
-    max = add_account("max", "manager").with_slow_body(2s)
-    (held, _) = tasks.all(
-      () => max.post("/accounts/2/token", "\{}"),
-      () => {
-        wait(1s)
-        expect admin().delete("/accounts/2/token").status() == 204
-      },
-    )
+    reply = kept_open(add_account("max", "manager"), "POST", "/accounts/2/token", "\{}", () => {
+      expect admin().delete("/accounts/2/token").status() == 204
+    })
 
-    expect held.status() == 401
+    expect reply.status() == 401
     expect test_db.rows("select id from account where token_hash is not null").is_empty()
   })
 }
@@ -618,6 +626,44 @@ fn set_up_agency(name: Str) -> Customer {
 test "no sequence of requests breaks a rule or gets a 500" (seed: request_search.Seed) {
   set_time_limit(5m)
   request_search.run(with_server, seed, set_up_agency)
+}
+
+test "on every route, a request only goes through if its token lasts until then" {
+  ending = each("DELETE", "POST")
+  with_server(() => {
+    north = add_leg("North")
+    _ = take_over(admin(), pack(admin(), "A-1").int_at("id"), north)
+    for i, (role, method, path, body) in [
+      ("packer", "GET", "/legs", "\{}"),
+      ("packer", "GET", "/shipments", "\{}"),
+      ("packer", "GET", "/shipments/1", "\{}"),
+      ("packer", "POST", "/shipments", `{"reference":"A-2","sent":5}`),
+      ("handler", "POST", "/shipments/1/stops", `{"leg_id":1}`),
+      ("handler", "PUT", "/shipments/1/stops/1/count", `{"units":95}`),
+      ("event_staff", "PUT", "/shipments/1/arrival", `{"units":90}`),
+      ("manager", "GET", "/report", "\{}"),
+      ("manager", "GET", "/accounts", "\{}"),
+      ("manager", "POST", "/legs", `{"name":"South","kind":"depot"}`),
+      ("manager", "POST", "/accounts", `{"name":"me","role":"manager"}`),
+      ("manager", "POST", "/accounts/2/token", "\{}"),
+      ("manager", "DELETE", "/accounts/2/token", "\{}"),
+      ("manager", "PUT", "/shipments/1/sent", `{"units":99}`),
+      ("manager", "DELETE", "/shipments/1/arrival", "\{}"),
+      ("manager", "DELETE", "/shipments/1/stops/1/count", "\{}"),
+      ("manager", "DELETE", "/shipments/1/stops/1", "\{}"),
+    ] {
+      leg_id: Int? = if role == "handler" { north } else { none }
+      leaver = add_account("leaver {i}", role, leg_id)
+      id = test_db.rows("select max(id) from account")[0][0] else panic("there's an account")
+      refused = kept_open(leaver, method, path, body, () => {
+        expect admin().call(ending, "/accounts/{id}/token", "").status() is 201 | 204
+      })
+
+      expect refused.status() == 401
+      stayer = add_account("stayer {i}", role, leg_id)
+      expect kept_open(stayer, method, path, body, () => {}).status() is 200 | 201 | 204
+    }
+  })
 }
 
 // This covers routes that are added later too, which have to refuse a role unless they're listed.
