@@ -21,5 +21,6 @@
 - A group's rate is for one pass through each of its legs. If routes return to only some of them, the counts may pin the loss on one. They're still reported as one group, but may then need no extra count.
 - Legs that a carton passes after it was counted empty get no credit for it.
 - Equal rates share a rank. Rates are rounded to 0.0001.
+- A token that's revoked or replaced gets 401 from then on, even for a request whose body was still on its way.
 - Repeating a count changes nothing, and a different one gets 409 unless a manager sends it. A correction replaces the old value, and no history is kept.
 - References are unique as they're spelled. Legs' names are unique whatever their case or outer spaces. Legs and shipments can't be renamed or deleted.

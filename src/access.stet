@@ -8,7 +8,6 @@ import sql { Row }
 import server/auth
 import server/db { Tx }
 import server/http { SignedIn, Staff }
-import server/row
 import server/row_ids
 import server/tables
 import server/verbs
@@ -20,62 +19,108 @@ pub type Role = packer | handler | event_staff | manager
 pub Role is Json
 pub Role is Row
 
-pub type Manager = Staff<Text>
-
 // A migration adds this account, which is a manager.
 pub const admin_id = 1
 
+// The token that a request came with. The admin's is a setting, so it has no stored hash.
+pub type Bearer { account_id: Int, token_hash: [u8; 32]? }
+
+fn Bearer.account(self) -> Text { "{@account_id}" }
+
 data TokenOwner is Row { id: Int, role: Role }
 
-// The admin's token is a setting. Every other is stored, as its hash.
-pub fn sign_in(request: http.SignInRequest, admin_token: keys.Key) -> auth.SignIn<Text> {
+pub fn sign_in(request: http.SignInRequest, admin_token: keys.Key) -> auth.SignIn<Bearer> {
   proof = auth.verify_key("ADMIN_TOKEN", request.bearer(), admin_token) catch e {
     return auth.key_unavailable(e)
   }
 
   if proof is not none {
-    return auth.by_proof_lookup(proof, _ => :found("{admin_id}", Int(Role.manager)))
+    return auth.by_proof_lookup_with_id(
+      proof,
+      _ => :found(Bearer { account_id: admin_id, token_hash: none }, Int(Role.manager)),
+      bearer => bearer.account(),
+    )
   }
 
-  auth.by_hash(request.bearer(), hash => {
-    owner = Accounts.whole().find_by_token<TokenOwner>("token_hash", hash) else return :unknown
-    :found("{owner.id}", Int(owner.role))
-  })
+  auth.by_hash_with_id(
+    request.bearer(),
+    hash => {
+      owner = Accounts.whole().find_by_token<TokenOwner>("token_hash", hash) else return :unknown
+      :found(Bearer { account_id: owner.id, token_hash: hash }, Int(owner.role))
+    },
+    bearer => bearer.account(),
+  )
 }
+
+data Holder is Row { id: Int, leg_id: Int? }
+
+// A caller can hold back a request's body until their token has been revoked. So each `admit` looks
+// for the token again, which for a write is in that write's own transaction.
+fn holder_of(edit tx: Tx, bearer: Bearer, owner: auth.Owner) -> Holder {
+  tx.one<Holder>("""
+    select id, leg_id from {Accounts.readable(owner)}
+    where token_hash is not distinct from {bearer.token_hash}
+    """)
+    else fail error.new(401)
+}
+
+// Any account may read.
+pub check Reader {}
+pub check Manager { staff: Staff<Bearer> }
 
 // A manager may do anyone's job, so each of these admits one too.
 pub check Packer { pub id: Int }
 pub check EventStaff { pub id: Int, pub is_manager: Bool }
 pub check Handler { pub id: Int, pub is_manager: Bool, pub leg_id: Int? }
 
-pub Packer is verbs.Caller<Text> {
-  checks = ["not handler", "not event_staff"]
-  fn admit(take by: SignedIn<Text>, _given: (), edit _tx: verbs.NoDatabase) -> Packer {
-    claim succeeds == (by.role == Int(Role.packer) or by.role == Int(Role.manager))
-
-    Packer { id: admit_as(by, :packer) }
+pub Reader is verbs.Caller<Bearer> {
+  checks = ["token"]
+  may_write = false
+  fn admit(take by: SignedIn<Bearer>, _given: (), edit tx: Tx) -> Reader {
+    _ = holder_of(edit tx, by.id, by.owner())
+    Reader {}
   }
 }
 
-pub EventStaff is verbs.Caller<Text> {
-  checks = ["not packer", "not handler"]
-  fn admit(take by: SignedIn<Text>, _given: (), edit _tx: verbs.NoDatabase) -> EventStaff {
-    claim succeeds == (by.role == Int(Role.event_staff) or by.role == Int(Role.manager))
+pub Manager is verbs.Caller<Bearer> {
+  checks = ["token"]
+  fn admit(take by: Staff<Bearer>, _given: (), edit tx: Tx) -> Manager {
+    _ = holder_of(edit tx, by.id, http.caller_of_staff(by).owner())
+    Manager { staff: by }
+  }
+}
+
+pub Packer is verbs.Caller<Bearer> {
+  checks = ["token", "not handler", "not event_staff"]
+  fn admit(take by: SignedIn<Bearer>, _given: (), edit tx: Tx) -> Packer {
+    claim if succeeds { by.role == Int(Role.packer) or by.role == Int(Role.manager) }
+
+    Packer { id: admit_as(edit tx, by, :packer).id }
+  }
+}
+
+pub EventStaff is verbs.Caller<Bearer> {
+  checks = ["token", "not packer", "not handler"]
+  fn admit(take by: SignedIn<Bearer>, _given: (), edit tx: Tx) -> EventStaff {
+    claim if succeeds {
+      by.role == Int(Role.event_staff) or by.role == Int(Role.manager)
+    }
+
     claim if succeeds { result.is_manager == (by.role == Int(Role.manager)) }
 
-    EventStaff { id: admit_as(by, :event_staff), is_manager: by.role == Int(Role.manager) }
+    holder = admit_as(edit tx, by, :event_staff)
+    EventStaff { id: holder.id, is_manager: by.role == Int(Role.manager) }
   }
 }
 
-pub Handler is verbs.Caller<Text> {
-  checks = ["not packer", "not event_staff"]
-  fn admit(take by: SignedIn<Text>, _given: (), edit tx: Tx) -> Handler {
+pub Handler is verbs.Caller<Bearer> {
+  checks = ["token", "not packer", "not event_staff"]
+  fn admit(take by: SignedIn<Bearer>, _given: (), edit tx: Tx) -> Handler {
     claim if succeeds { by.role == Int(Role.handler) or by.role == Int(Role.manager) }
     claim if succeeds { result.is_manager == (by.role == Int(Role.manager)) }
 
-    id = admit_as(by, :handler)
-    leg_id = row.required(tx.one<Int?>("select leg_id from {Accounts.readable(by.owner())}"))
-    Handler { id, is_manager: by.role == Int(Role.manager), leg_id }
+    holder = admit_as(edit tx, by, :handler)
+    Handler { id: holder.id, is_manager: by.role == Int(Role.manager), leg_id: holder.leg_id }
   }
 }
 
@@ -88,10 +133,15 @@ pub fn Handler.check_works_for(self, leg_id: Int) {
   }
 }
 
-// Returns the caller's account id.
-fn admit_as(caller: SignedIn<Text>, role: Role) -> Int {
+fn admit_as(edit tx: Tx, caller: SignedIn<Bearer>, role: Role) -> Holder {
+  check_role(caller, role)
+  holder_of(edit tx, caller.id, caller.owner())
+}
+
+fn check_role(caller: SignedIn<Bearer>, role: Role) {
+  claim succeeds == (caller.role == Int(role) or caller.role == Int(Role.manager))
+
   if caller.role != Int(role) and caller.role != Int(Role.manager) { fail error.forbidden() }
-  caller.id.to_int() else panic("sign_in only gives numbers as ids")
 }
 
 // ## Tables
@@ -109,7 +159,7 @@ pub Accounts is row_ids.Table {
 }
 
 pub fn accounts_to_manage(manager: Manager) -> sql.Writable<Accounts, sql.Everyone> {
-  Accounts.whole().for_staff(manager)
+  Accounts.whole().for_staff(manager.staff)
 }
 
 pub type Legs {}

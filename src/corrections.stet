@@ -7,7 +7,7 @@ import server/verbs { Verbs }
 import ./access { Manager }
 import ./shipments { Details, UnitsSent }
 
-pub fn add_routes(edit router: http.Router<Text>) {
+pub fn add_routes(edit router: http.Router<access.Bearer>) {
   router.change("PUT /shipments/:id/sent", correct_sent)
   router.change("DELETE /shipments/:id/arrival", remove_arrival)
   router.change("DELETE /shipments/:id/stops/:stop_id", remove_stop)

@@ -10,7 +10,7 @@ import ./journey { Units }
 import ./legs
 import ./shipments { Count, Details, Stop }
 
-pub fn add_routes(edit router: http.Router<Text>) {
+pub fn add_routes(edit router: http.Router<access.Bearer>) {
   router.change("POST /shipments/:id/stops", take_custody)
   router.change("PUT /shipments/:id/stops/:stop_id/count", count_on_the_way)
 }

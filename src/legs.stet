@@ -4,14 +4,14 @@ import json { Json }
 import sql { Row }
 import unicode
 import server/db { Page, Tx }
-import server/http { Created, SignedIn }
+import server/http { Created }
 import server/owned
 import server/row
 import server/row_ids { Id }
 import server/verbs { Verbs }
-import ./access { Legs, Manager }
+import ./access { Legs, Manager, Reader }
 
-pub fn add_routes(edit router: http.Router<Text>) {
+pub fn add_routes(edit router: http.Router<access.Bearer>) {
   router.read("GET /legs", list_legs)
   router.change("POST /legs", add_leg)
 }
@@ -28,7 +28,7 @@ pub type Name = Text where 1 <= it.char_count() <= 100 and not it.is_blank()
 pub data Leg is Json, Row { id: Id<Legs>, name: Text, kind: Kind }
 data NewLeg is Json { name: Name, kind: Kind }
 
-fn list_legs(_: SignedIn<Text>, paging: owned.Wanted<200>) -> Page<Leg> {
+fn list_legs(_: Reader, paging: owned.Wanted<200>) -> Page<Leg> {
   db.page<Leg>(access.legs(), "id", paging.page())
 }
 

@@ -23,7 +23,7 @@ claim never uses access.shipments_to_pack except [shipments.pack]
 claim never uses access.shipments_to_receive except [shipments.count_arrival]
 claim never uses access.stops_to_record except [custody.take_custody, custody.count_on_the_way]
 
-fn add_routes(edit router: http.Router<Text>) {
+fn add_routes(edit router: http.Router<access.Bearer>) {
   accounts.add_routes(edit router)
   legs.add_routes(edit router)
   shipments.add_routes(edit router)

@@ -11,7 +11,7 @@ import ./journey { Journey, Stop, Units }
 import ./legs { Leg }
 import ./together { are_the_groups }
 
-pub fn add_routes(edit router: http.Router<Text>) {
+pub fn add_routes(edit router: http.Router<access.Bearer>) {
   options = http.Options { time_limit: 5m, memory: 2 << 30, cpu: 2s }
   router.with(options, group => group.read("GET /report", show_report))
 }

@@ -4,15 +4,15 @@ import format
 import json { Json }
 import sql { Row }
 import server/db { Page, Tx }
-import server/http { Created, SignedIn }
+import server/http { Created }
 import server/owned
 import server/row_ids { Id }
 import server/verbs { Verbs }
-import ./access { EventStaff, Packer, Shipments }
+import ./access { EventStaff, Packer, Reader, Shipments }
 import ./journey { Journey, Units }
 import ./legs { Name }
 
-pub fn add_routes(edit router: http.Router<Text>) {
+pub fn add_routes(edit router: http.Router<access.Bearer>) {
   router.read("GET /shipments", list_shipments)
   router.query("GET /shipments/:id", show_shipment)
   router.change("POST /shipments", pack)
@@ -130,13 +130,11 @@ fn details(shipment: Shipment, stops: [Stop]) -> Details {
   Details { shipment: format.Flat(shipment), stops, shortage: trip.shortage(), parts }
 }
 
-fn show_shipment(_: SignedIn<Text>, edit tx: Tx, id: Int) -> Details {
-  checked_details(edit tx, id)
-}
+fn show_shipment(_: Reader, edit tx: Tx, id: Int) -> Details { checked_details(edit tx, id) }
 
 data Filter is http.Query { reference: Text? = none, traveling: Bool? = none }
 
-fn list_shipments(_: SignedIn<Text>, filter: Filter, paging: owned.Wanted<100>) -> Page<Shipment> {
+fn list_shipments(_: Reader, filter: Filter, paging: owned.Wanted<100>) -> Page<Shipment> {
   var rows = access.shipments()
   if filter.reference is some(reference) { rows = rows.where("reference = {reference}") }
   if filter.traveling is some(traveling) { rows = rows.where("(arrived is null) = {traveling}") }
