@@ -51,6 +51,23 @@ test "what no leg had custody of is lost, but isn't blamed on one" {
   expect findings.ranking[0].rate == 0 and findings.ranking[0].units_handled == 95
 }
 
+test "a leg can't lower its rate by counting a carton again and again" {
+  watched = Journey {
+    sent: 100,
+    stops: List.filled(10, Stop { leg: 1, counted: 100 }),
+    arrived: 90,
+  }
+
+  expect summary(List.filled(20, watched) + trips([2], 97)) == ["1. [1] 0.1000", "2. [2] 0.0300"]
+}
+
+// Each of the two legs loses 10%.
+test "a depot that counts a carton in and out isn't blamed for its carrier's loss" {
+  stops: List<Stop> = [Stop { leg: 1, counted: 100 }, Stop { leg: 1, counted: 90 }, Stop { leg: 2 }]
+  expect summary(List.filled(20, Journey { sent: 100, stops, arrived: 81 }) + trips([1], 90))
+    == ["1. [1] 0.1000", "1. [2] 0.1000"]
+}
+
 type SmallLeg = Int where 1 <= it <= 5
 type Taken = Int where 0 <= it <= 10
 

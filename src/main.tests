@@ -472,6 +472,25 @@ test "the suggested count tells two indistinguishable legs apart" {
   })
 }
 
+test "a custody record that's sent twice doesn't put the blame on the next leg" {
+  with_server(() => {
+    (north, swift) = (add_leg("North"), add_leg("Swift"))
+    for round in 0..3 {
+      id = send("A-{round}", [])
+      for _ in 0..2 {
+        expect take_over(admin(), id, north, counted: 100).status() == 201
+      }
+
+      _ = take_over(admin(), id, swift)
+      _ = arrive(admin(), id, 90)
+    }
+
+    report = admin().get("/report")
+    expect report.json_at("ranking.0.indistinguishable") == "true"
+    expect report.int_at("ranking.0.units_handled") == 300
+  })
+}
+
 test "the report can leave out old shipments" {
   with_server(() => {
     north = add_leg("North")
