@@ -1,3 +1,4 @@
+import random
 import ./journey { Stop }
 
 fn trips(legs: [Int], arrived: Int?, times: Int = 20) -> List<Journey> {
@@ -102,6 +103,31 @@ test "no leg is singled out from one that always follows it" (plans: List<Plan>)
   }
 
   for suspect in Findings.of(journeys).ranking { expect suspect.legs.has(1) == suspect.legs.has(6) }
+}
+
+// The same trip, if legs that had the carton recorded that again, and sometimes counted what was
+// then in it. One that's found empty is left out, since that does show where the loss had ended.
+fn with_more_records(trip: Journey, edit rng: random.Rng) -> Journey {
+  var stops = List<Stop>(), latest = trip.sent
+  for at, stop in trip.stops {
+    stops.push(stop)
+    latest = stop.counted else latest
+    next = trip.stops[at + 1..].filter_map(later => later.counted).first() else trip.arrived else 0
+    while rng.chance(0.4) {
+      is_counted = latest > 0 and rng.chance(0.7)
+      if is_counted { latest = rng.between(max(next, 1), latest) }
+      stops.push(Stop { leg: stop.leg, counted: if is_counted { latest } else { none } })
+    }
+  }
+
+  Journey { ..trip, stops }
+}
+
+test "it doesn't matter how many records a leg makes of one visit" (plans: List<Plan>, seed: u32) {
+  var rng = random.new(seed)
+  journeys = plans.map(plan => plan.journey())
+  expect Findings.of(journeys.map(trip => with_more_records(trip, edit rng)))
+    == Findings.of(journeys)
 }
 
 test "a suggested count is at a handover that a short shipment made uncounted" (plans: List<Plan>) {
