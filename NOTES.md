@@ -17,7 +17,7 @@
 ## Other rules
 - "Together" means between the same two counts, on shipments that have arrived. So a count between two legs tells them apart, which is what the suggested count is for.
 - A shipment's route is its custody records, in order of `taken_at` and then of recording. `taken_at` can't be in the future, and once the arrival is recorded it has to be given, and be no later than that.
-- Two records in a row by one leg, with no count between them, are one visit. A leg that's really visited twice gets two chances to lose things.
+- Records in a row by one leg are one visit. A count on any but the first still divides the shipment's `parts`, but the report only uses it if it's 0. A leg that's really visited twice gets two chances to lose things.
 - A group's rate is for one pass through each of its legs. If routes return to only some of them, the counts may pin the loss on one. They're still reported as one group, but may then need no extra count.
 - Legs that a carton passes after it was counted empty get no credit for it.
 - Equal rates share a rank. Rates are rounded to 0.0001.

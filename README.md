@@ -61,7 +61,7 @@ Lists take `limit`, and a page's `next` as `after`. A write can be retried safel
 The estimate is a maximum likelihood fit, and the ranges are profile likelihood intervals, widened where losses come in clumps. It assumes that a leg loses at the same rate on every route, and that the records are honest and complete. With 200 legs on 1,000 routes and 400,000 shipments, an unoptimized build took 16 s and 160 MB for a report.
 
 ## What's proved, and what's tested
-The numbers are those of the rules in NOTES.md. A *stretch* is the part of a trip between one count and the next.
+The numbers are those of the rules in NOTES.md. A *stretch* is the part of a trip between one count and the next. The report passes over a count that a leg made partway through its own visit, unless it's 0.
 
 Proved, for every input:
 1. A shipment that's still traveling shows no shortage, and changes nothing in the report but `shipments_traveling`. `units_lost` is the total shortage of those that have arrived.

@@ -58,19 +58,25 @@ fn findings_from(stretches: [Stretch]) -> Findings {
 // This is all that the analysis sees of the shipments.
 pub fn stretches_of(journeys: [Journey]) -> List<Stretch> {
   // Those that are traveling add nothing.
-  claim result
-    == journeys.filter(trip => trip.arrived is not none).flat_map(trip => trip.stretches())
+  claim result == journeys
+    .filter(trip => trip.arrived is not none)
+    .flat_map(trip => trip.without_recounts().stretches())
 
   claim result.sum(stretch => stretch.entered - stretch.left) == total_shortage(journeys)
   claim every stretch in result {
     every i in 1..stretch.legs.size {
-      went_uncounted(journeys, stretch.legs[i - 1], stretch.legs[i])
+      stretch.legs[i - 1] == stretch.legs[i]
+        or went_uncounted(journeys, stretch.legs[i - 1], stretch.legs[i])
     }
   }
 
   // The prover finds this by itself, but only in its longer search.
-  proof filter_flat_map(journeys, trip => trip.arrived is not none, trip => trip.stretches())
-  journeys.flat_map(trip => trip.stretches())
+  proof filter_flat_map(
+    journeys,
+    trip => trip.arrived is not none,
+    trip => trip.without_recounts().stretches(),
+  )
+  journeys.flat_map(trip => trip.without_recounts().stretches())
 }
 
 // Whether a shipment that has arrived went straight from one leg to the other, with no count.

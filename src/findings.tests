@@ -69,6 +69,11 @@ test "a depot that counts a carton in and out isn't blamed for its carrier's los
     == ["1. [1] 0.1000", "1. [2] 0.1000"]
 }
 
+test "a carton that a leg finds empty on a second count clears the legs after it" {
+  stops: List<Stop> = [Stop { leg: 1 }, Stop { leg: 1, counted: 0 }, Stop { leg: 2 }]
+  expect summary([Journey { sent: 100, stops, arrived: 0 }]) == ["1. [1] 1.0000"]
+}
+
 type SmallLeg = Int where 1 <= it <= 5
 type Taken = Int where 0 <= it <= 10
 

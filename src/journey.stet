@@ -47,6 +47,28 @@ pub fn Journey.is_possible(self) -> Bool {
   (@arrived else 0) <= latest
 }
 
+// The same trip, without the counts that a leg made partway through its own visit. A rate is for a
+// whole visit, and nothing says how much of one came before such a count. A count of 0 stays, since
+// nothing could be lost after it.
+pub fn Journey.without_recounts(self) -> Journey {
+  claim result.sent == @sent and result.arrived == @arrived and result.stops.size == @stops.size
+  claim every i, stop in @stops {
+    result.stops[i].leg == stop.leg
+      and if i == 0 or @stops[i - 1].leg != stop.leg or stop.counted == 0 {
+        result.stops[i].counted == stop.counted
+      } else {
+        result.stops[i].counted is none
+      }
+  }
+
+  var stops = copy @stops
+  for i in 1..stops.size {
+    if stops[i].leg == stops[i - 1].leg and stops[i].counted != 0 { stops[i].counted = none }
+  }
+
+  Journey { sent: @sent, stops, arrived: @arrived }
+}
+
 // How many of these stops made a count.
 pub spec fn counts_in(stops: [Stop]) -> Int { stops.count(stop => stop.counted is not none) }
 

@@ -162,8 +162,8 @@ pub proof fn traveling_changes_nothing(journeys: [Journey], others: [Journey], k
 pub proof fn neither_is_singled_out(journeys: [Journey], known: [Leg], a: Int, b: Int) {
   require every trip in journeys {
     every counts in 0..=trip.stops.size {
-      journey.legs_after_counts(trip.stops, counts).has(a)
-        == journey.legs_after_counts(trip.stops, counts).has(b)
+      journey.legs_after_counts(trip.without_recounts().stops, counts).has(a)
+        == journey.legs_after_counts(trip.without_recounts().stops, counts).has(b)
     }
   }
 
