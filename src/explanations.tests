@@ -45,6 +45,16 @@ test "one vanished carton isn't conclusive, however steady the losses are elsewh
   expect estimates(vanished + cartons([3], 1, times: 1000))[0].low == 0.0
 }
 
+test "one vanished carton isn't conclusive, however seldom its route is taken" {
+  clean = cartons([1], 0, times: 300) + cartons([2], 0, times: 600)
+  for estimate in estimates(clean + cartons([1, 2], 100, times: 1)) { expect estimate.low == 0.0 }
+}
+
+test "one vanished pallet isn't conclusive, however many small cartons went the same way" {
+  small = cartons([1], 0, 10, 1000) + cartons([2], 0, 10, 2000) + cartons([1, 2], 0, 10, 1000)
+  for estimate in estimates(small + cartons([1, 2], 5000, 5000, 1)) { expect estimate.low == 0.0 }
+}
+
 // The plain version, which tries every pair of rates in steps of 0.002 and keeps those that stand.
 test "the ranges of two legs agree with a search of every pair of rates" {
   (alone, paired) = each((2, 12), (9, 4), (0, 7))
