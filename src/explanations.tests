@@ -55,6 +55,33 @@ test "one vanished pallet isn't conclusive, however many small cartons went the 
   for estimate in estimates(small + cartons([1, 2], 5000, 5000, 1)) { expect estimate.low == 0.0 }
 }
 
+fn any_route(edit rng: random.Rng) -> List<Int> { rng.sample([0, 1, 2, 3, 4], rng.between(1, 3)) }
+fn any_size(edit rng: random.Rng) -> Int { [1, 10, 100, 5000, 1_000_000][rng.below(5)] }
+
+// A leg that has safely carried four times as much is at most four times less likely to have lost
+// it, which is far from ruling it out.
+test "one loss doesn't convict a leg while another on its route is about as likely" (seed: u32) {
+  var rng = random.new(seed)
+  for _ in 0..20 {
+    var clean = List<Stretch>()
+    for _ in 0..rng.between(2, 8) {
+      clean.append(cartons(any_route(edit rng), 0, any_size(edit rng), rng.between(1, 500)))
+    }
+
+    (route, units) = (any_route(edit rng), any_size(edit rng))
+    steady_elsewhere = cartons([5], 1, times: [0, 1000][rng.below(2)])
+    evidence = Evidence.of(clean + cartons(route, units, units, times: 1) + steady_elsewhere)
+    carried =
+      List.filled_by(6, leg => clean.sum(each => if each.legs.has(leg) { each.entered } else { 0 }))
+    for group, estimate in Explanations.of(evidence).estimates {
+      legs = evidence.groups[group]
+      is_in_doubt =
+        route.any(other => not legs.has(other) and carried[other] <= 4 * carried[legs[0]])
+      if is_in_doubt and legs != [5] { expect estimate.low == 0.0 }
+    }
+  }
+}
+
 // The plain version, which tries every pair of rates in steps of 0.002 and keeps those that stand.
 test "the ranges of two legs agree with a search of every pair of rates" {
   (alone, paired) = each((2, 12), (9, 4), (0, 7))
