@@ -50,14 +50,18 @@ fn tally_of(lane: evidence.Lane, rate: F64, freedom_used: F64) -> Tally {
     lost_squared: lane.samples.sum(sample => F64(sample.lost).powi(2)),
   }
 
-  // A lane that's expected to lose nothing, or everything, shows nothing about scatter.
-  if F64(lane.entered()) * min(rate, 1.0 - rate) < 0.5 { return tally }
+  // A lane that's expected to lose everything shows nothing about scatter.
+  if F64(lane.entered()) * (1.0 - rate) < 0.5 { return tally }
 
-  tally.freedom = F64(lane.samples.size) - freedom_used
+  // Each carton counts for what it lost over what it was expected to, which is 1 on average. So
+  // clean cartons, however many, can't make the one that vanished look like many small losses.
+  var cartons = 0.0
   for sample in lane.samples {
     expected = F64(sample.entered) * rate
     tally.squared_errors += (F64(sample.lost) - expected).powi(2) / (expected * (1.0 - rate))
+    cartons += F64(sample.lost) / expected
   }
 
+  tally.freedom = max(0.0, cartons - freedom_used)
   tally
 }
