@@ -1,10 +1,11 @@
 # Notes
 
 ## Open questions
-- **What if a carton arrives with more than was sent?** The spec only speaks of shortages. A count that would make a shipment grow is refused, so one of the counts has to be corrected first. If cartons really do gain units, as when two are mixed up, that needs a rule.
-- **Should a carton that never turns up be written off?** The spec says that a traveling shipment is never a loss, so nothing times out. Someone has to record an arrival of 0.
+- **Should a handler's word alone clear their leg?** Today it can, and so convict the leg next to it. Every account can read every shipment and its counts. After an arrival, a handler can fill in their own missing count with the number that arrived, which puts the whole loss on the leg before. They can also add backdated custody of clean shipments that they never had. The alternative is to hide counts from handlers, and let only a manager add to a shipment that has arrived, at the cost of handlers' own late records.
+- **What if a carton arrives with more than was sent?** The spec only speaks of shortages. A count that would make a shipment grow is refused, so one of the counts has to be corrected first. That also means that a handler's count that's too low keeps event staff from recording the arrival, until a manager mends it. If cartons really do gain units, as when two are mixed up, that needs a rule.
+- **Should a carton that never turns up be written off?** The spec says that a traveling shipment is never a loss, so nothing times out. Someone has to record an arrival of 0, and until then a leg that keeps whole cartons looks clean.
 - **Does a shipment hold several products?** Here it's one number of like units. Send a mixed carton as one shipment for each product.
-- **Should counts be blind?** Every account, including a carrier's handler, can read every shipment and its counts. Counts are taken on trust, so a handler who under-reports what they received shifts the blame to the leg before.
+- **Should a depot be able to count a carton out, as well as in?** A count belongs to a takeover, so the report passes over a leg's second count, and may suggest that the next leg counts. If a second count always meant "as handed on", the report could use it, but it would have to be told apart from a record that was sent twice.
 
 ## What must always hold
 1. A shipment that's still traveling never counts as a loss, even if a count on the way found it short.

@@ -54,11 +54,11 @@ Lists take `limit`, and a page's `next` as `after`. A write can be retried safel
 ## Reading the report
 - **`ranking`** has an entry for each leg, worst first. Legs that always appear together share one entry, marked `indistinguishable`, whose figures are for all of them together.
 - **`loss_rate`** is the most likely share of units lost on one pass, so 0.1 is 10%. If the routes allow several explanations equally, it's from the one that needs the least loss.
-- **`low` and `high`** are a 95% range, which covers both chance and what the routes can't tell apart. **If `low` is 0, the counts can be explained without that leg,** however high it ranks.
+- **`low` and `high`** are a 95% range, which covers both chance and what the routes can't tell apart. **If `low` is 0, the counts can be explained without that leg,** however high it ranks. The exception is a loss of under 1 unit in 20,000, which is rounded to 0.
 - **`next_count`** says that the leg `to` should count as it takes over from `from`. Its `low` and `high` are what two of the explanations expect to be missing by then, over `legs_before`. It's null if no handover divides a loss that's in doubt.
 - **`units_unattributed`** went missing before the first leg's count, or with no custody recorded. **`legs_without_evidence`** haven't yet carried anything that has been counted at both ends of its trip.
 
-The estimate is a maximum likelihood fit, and the ranges are profile likelihood intervals, widened where losses come in clumps. It assumes that a leg loses at the same rate on every route, and that the records are honest and complete. With 200 legs on 1,000 routes and 400,000 shipments, an unoptimized build took 16 s and 160 MB for a report.
+The estimate is a maximum likelihood fit, and the ranges are profile likelihood intervals, widened where losses come in clumps. Until something has been lost there are no clumps to see, so `high` is then too low if whole cartons can vanish. The fit assumes that a leg loses at the same rate on every route, and that the records are honest and complete. With 200 legs on 1,000 routes and 400,000 shipments, an unoptimized build took 16 s and 160 MB for a report. The time grows with the number of different routes, and was 33 s for 50,000 of them.
 
 ## What's proved, and what's tested
 The numbers are those of the rules in NOTES.md. A *stretch* is the part of a trip between one count and the next. The report passes over a count that a leg made partway through its own visit, unless it's 0.
@@ -76,7 +76,7 @@ The proofs stop at the database and the JSON. Those for rules 1 to 5 start from 
 Checked on every write, by the database too: a shipment never gains units.
 
 Only tested:
-- **The rates and ranges (rule 4):** against a plain fit that gives each leg its own rate, on generated routes with groups and second visits; against a search of every pair of rates for two legs; against simulated losses with known rates; and on extreme data, where a leg that others could stand in for has to have a `low` of 0. The plain fit doesn't work out the widening for clumps, which has examples and simulations.
+- **The rates and ranges (rule 4):** against a plain fit that gives each leg its own rate, on generated routes with groups and second visits; against a search of every pair of rates for two legs; against simulated losses with known rates; and on extreme data, where a leg that others could stand in for has to have a `low` of 0. The plain fit doesn't work out the widening for clumps, which has examples, simulations, and generated histories in which one vanished carton mustn't convict a leg.
 - **The suggested count (rule 5):** the plain fit finds explanations that fit the counts and disagree there, by as much as the report says. Wherever it finds such a handover, a count has to be suggested. Which handover is best is a heuristic, tried on examples and by following it to a thief.
 - **Who may do what (rule 6), the SQL and the JSON:** random calls by every role are set beside a plain model, which gives each status, the stored rows and the records that the report should use. Every route, including any that's added later, has to refuse each role that isn't listed for it.
-- **Sign-in, races and retries:** by examples and simulation.
+- **Sign-in, races and retries:** by examples and simulation. On each of today's routes, a token is ended while its request is under way.
