@@ -519,6 +519,90 @@ test "the report puts a late record in its place on the route" {
   })
 }
 
+// ## After the arrival
+
+// Adds North, Swift and Harbor as legs 1, 2 and 3, and returns their handlers and a member of event
+// staff.
+fn add_crew() -> (TestClient, TestClient, TestClient, TestClient) {
+  (
+    add_account("nan", "handler", add_leg("North")),
+    add_account("sam", "handler", add_leg("Swift")),
+    add_account("hal", "handler", add_leg("Harbor")),
+    add_account("eve", "event_staff"),
+  )
+}
+
+fn is_conflict(reply: Reply, code: Str) -> Bool {
+  reply.status() == 409 and reply.text_at("code") == code
+}
+
+// Each entry's legs and rate.
+fn ranking_in(report: Reply) -> List<Text> {
+  List.filled_by(
+    report.int_at("ranking.size"),
+    i => "{ids_at(report, "ranking.{i}.legs")} {report.json_at("ranking.{i}.loss_rate")}",
+  )
+}
+
+fn parts_in(shipment: Reply) -> List<Text> {
+  List.filled_by(shipment.int_at("parts.size"), i => {
+    [legs, entered, left] = ["leg_ids", "entered", "left"].map(
+      field => shipment.json_at("parts.{i}.{field}")
+    ) else panic("there are three fields")
+    "{legs} {entered} to {left}"
+  })
+}
+
+test "a handler can't clear their leg by filling in counts after the arrivals" {
+  with_server(() => {
+    (nan, sam, _, eve) = add_crew()
+    counts = List.filled_by(10, i => {
+      id = send("A-{i}", [])
+      _ = take_over(nan, id, 1)
+      stop_id = take_over(sam, id, 2).int_at("stops.1.id")
+      _ = arrive(eve, id, 90)
+      "/shipments/{id}/stops/{stop_id}/count"
+    })
+
+    for count in counts {
+      refused = put_count(sam, count, 90)
+      expect is_conflict(refused, "already_arrived") and refused.contains("Ask a manager")
+    }
+
+    expect ranking_in(admin().get("/report")) == ["[1, 2] 0.1000"]
+
+    added = put_count(admin(), counts[0], 90)
+    expect added.status() == 200 and parts_in(added) == ["[1] 100 to 90", "[2] 90 to 90"]
+    repeated = put_count(sam, counts[0], 90)
+    expect repeated.status() == 200 and repeated.body == added.body
+    expect is_conflict(put_count(sam, counts[0], 95), "already_counted")
+    for count in counts[..2] { expect put_count(nan, count, 90).status() == 403 }
+  })
+}
+
+test "a handler can't backdate custody onto a carton that has arrived" {
+  with_server(() => {
+    (nan, sam, hal, eve) = add_crew()
+    times = List.filled_by(2, i => {
+      id = send("A-{i}", [])
+      _ = take_over(hal, id, 3)
+      copy arrive(eve, id, 100).text_at("stops.0.taken_at")
+    })
+
+    for taken_at in [some(times[0][..]), none, some("2999-01-01T00:00:00Z")] {
+      refused = take_over(sam, 1, 2, taken_at: taken_at)
+      expect is_conflict(refused, "already_arrived") and refused.contains("Ask a manager")
+    }
+
+    expect take_over(nan, 1, 2, taken_at: times[0]).status() == 403
+    expect admin().get("/shipments/1").int_at("stops.size") == 1
+
+    expect admin().delete("/shipments/1/arrival").status() == 200
+    expect take_over(sam, 1, 2, taken_at: times[0]).status() == 201
+    expect take_over(admin(), 2, 2, taken_at: times[1]).status() == 201
+  })
+}
+
 // ## Against a plain model
 
 fn send_action(client: TestClient, id: Int, action: Action) -> Reply {
