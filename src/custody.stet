@@ -22,6 +22,7 @@ data NewStop is Json { leg_id: Int, taken_at: Moment? = none, counted: Units? = 
 
 fn take_custody(handler: Handler, edit tx: Tx, id: Int, new: NewStop) -> Created<Details> {
   claim before access.stops_to_record(_) { handler.is_manager or handler.leg_id == new.leg_id }
+  claim before access.stops_to_record(_) { handler.is_manager or shipments.was_found_traveling(id) }
 
   shipment = shipments.find(edit tx, id)
   handler.check_works_for(new.leg_id)
@@ -55,10 +56,15 @@ fn take_custody(handler: Handler, edit tx: Tx, id: Int, new: NewStop) -> Created
 fn count_on_the_way(handler: Handler, edit tx: Tx, id: Int, stop_id: Int, count: Count) -> Details {
   // Unless they're a manager, a handler only fills in a missing count, and only for their own leg.
   claim before access.stops_to_record(_) {
-    handler.is_manager or any find_stop(_, _, sought) returned stop {
-      sought == stop_id and handler.leg_id == stop.leg_id and stop.counted is none
+    handler.is_manager or any find_stop(_, shipment_id, sought) returned stop {
+      shipment_id == id
+        and sought == stop_id
+        and handler.leg_id == stop.leg_id
+        and stop.counted is none
     }
   }
+
+  claim before access.stops_to_record(_) { handler.is_manager or shipments.was_found_traveling(id) }
 
   stop = find_stop(edit tx, id, stop_id)
   handler.check_works_for(stop.leg_id)

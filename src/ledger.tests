@@ -45,6 +45,9 @@ pub fn Carton.answer(edit self, person: Person, action: Action) -> Int {
   var changed = copy self
   status = changed.apply(person, action)
   if status >= 400 { return status }
+
+  // Once a carton has arrived, no call by a handler changes it.
+  if @arrival is not none and person is :handler_1 | :handler_2 and changed != self { return 409 }
   if not changed.counts().reversed().is_sorted() { return 409 }
   self = changed
   status

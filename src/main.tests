@@ -603,6 +603,28 @@ test "a handler can't backdate custody onto a carton that has arrived" {
   })
 }
 
+test "a handler's record that races the arrival is either in its reply, or refused" {
+  action =
+    each(Action.count(0, 95), Action.take_over(1, none, true), Action.take_over(1, 95, false))
+  with_server(() => {
+    (nan, _, _, eve) = add_crew()
+    id = send("A-1", [1])
+    before = admin().get("/shipments/{id}").json_at("stops")
+    (recorded, arrived) = simulate(
+      only: [],
+      () => tasks.all(() => send_action(nan, id, action), () => arrive(eve, id, 90)),
+    )
+
+    expect arrived.status() == 200 and admin().get("/shipments/{id}").body == arrived.body
+    if arrived.json_at("stops") == before {
+      expect is_conflict(recorded, "already_arrived")
+    } else {
+      expect recorded.json_at("stops") == arrived.json_at("stops")
+      expect recorded.json_at("arrived") == "null"
+    }
+  })
+}
+
 // ## Against a plain model
 
 fn send_action(client: TestClient, id: Int, action: Action) -> Reply {
@@ -719,6 +741,7 @@ fn set_up_agency(name: Str) -> Customer {
     _ = take_over(admin(), id, carrier)
     stop_id = take_over(handler, id, depot).int_at("stops.1.id")
     _ = put_count(handler, "/shipments/{id}/stops/{stop_id}/count", 4)
+    _ = take_over(handler, id, depot)
     _ = arrive(staff, id, 3)
   }
 
@@ -796,7 +819,11 @@ fn set_up_roles(name: Str) -> Customer {
 
     // Nor may they change their own records. The set-up's first two shipments have arrived.
     ([packer, staff], "select * from shipment where id <= 2"),
-    ([handler], "select * from stop where id <= 4 and counted is not null"),
+    ([handler], "select * from stop where id <= 6 and counted is not null"),
+    (
+      [handler],
+      "select * from stop where shipment_id in (select id from shipment where arrived is not null)",
+    ),
     (
       [handler],
       "select * from stop where leg_id not in (select leg_id from account where role = 'handler')",

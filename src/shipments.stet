@@ -63,6 +63,11 @@ pub fn find(edit tx: Tx, id: Int) -> Shipment {
   error.found(tx.find<Shipment>(access.shipments(), id))
 }
 
+// Whether this shipment has been looked up, and had no arrival.
+pub spec fn was_found_traveling(id: Int) -> Bool {
+  any find(_, sought) returned shipment { sought == id and shipment.arrived is none }
+}
+
 pub fn stops_of(edit tx: Tx, id: Int) -> List<Stop> {
   tx.all<Stop>("select * from {access.stops()} where shipment_id = {id} order by taken_at, id")
 }
@@ -176,10 +181,7 @@ pub fn is_new_count(recorded: Units?, count: Count, is_manager: Bool) -> Bool {
 
 fn count_arrival(staff: EventStaff, edit tx: Tx, id: Int, count: Count) -> Details {
   // Unless they're a manager, event staff only count a shipment that has no arrival yet.
-  claim before access.shipments_to_receive(_) {
-    staff.is_manager
-      or any find(_, sought) returned shipment { sought == id and shipment.arrived is none }
-  }
+  claim before access.shipments_to_receive(_) { staff.is_manager or was_found_traveling(id) }
 
   if is_new_count(find(edit tx, id).arrived, count, staff.is_manager) {
     tx.must_change("""
