@@ -1,7 +1,6 @@
 # Notes
 
 ## Open questions
-- **Should a handler's word alone clear their leg?** Today it can, and so convict the leg next to it. Every account can read every shipment and its counts. After an arrival, a handler can fill in their own missing count with the number that arrived, which puts the whole loss on the leg before. They can also add backdated custody of clean shipments that they never had. The alternative is to hide counts from handlers, and let only a manager add to a shipment that has arrived, at the cost of handlers' own late records.
 - **What if a carton arrives with more than was sent?** The spec only speaks of shortages. A count that would make a shipment grow is refused, so one of the counts has to be corrected first. That also means that a handler's count that's too low keeps event staff from recording the arrival, until a manager mends it. If cartons really do gain units, as when two are mixed up, that needs a rule.
 - **Should a carton that never turns up be written off?** The spec says that a traveling shipment is never a loss, so nothing times out. Someone has to record an arrival of 0, and until then a leg that keeps whole cartons looks clean.
 - **Does a shipment hold several products?** Here it's one number of like units. Send a mixed carton as one shipment for each product.
@@ -14,10 +13,13 @@
 4. A leg isn't called certain to lose things while the counts can be explained without it.
 5. The suggested count is at a real handover, where the remaining explanations disagree.
 6. Nobody records what isn't their job, and only a manager changes what was recorded.
+7. While a shipment has an arrival, nothing that a handler sends changes it or its share in the report, even a request that races the arrival.
 
 ## Other rules
 - "Together" means between the same two counts, on shipments that have arrived. So a count between two legs tells them apart, which is what the suggested count is for.
-- A shipment's route is its custody records, in order of `taken_at` and then of recording. `taken_at` can't be in the future, and once the arrival is recorded it has to be given, and be no later than that.
+- A shipment's route is its custody records, in order of `taken_at` and then of recording. `taken_at` can't be in the future, and a manager who adds custody after the arrival has to give one that's no later than that.
+- While a shipment has an arrival, a handler's new custody or count gets 409 `already_arrived`, whatever its `taken_at`. Deleting the arrival lets handlers record again.
+- Every account may read every shipment.
 - Records in a row by one leg are one visit. A count on any but the first still divides the shipment's `parts`, but the report only uses it if it's 0. A leg that's really visited twice gets two chances to lose things.
 - A group's rate is for one pass through each of its legs. If routes return to only some of them, the counts may pin the loss on one. They're still reported as one group, but may then need no extra count.
 - Legs that a carton passes after it was counted empty get no credit for it.

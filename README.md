@@ -39,8 +39,8 @@ Each takes a bearer token, apart from `GET /healthz`. ADMIN_TOKEN is the first m
 | `POST /accounts` | manager | `name`, `role` (`packer`, `handler`, `event_staff` or `manager`), and a handler's `leg_id` |
 | `POST` or `DELETE /accounts/:id/token` | manager | Issues a token in place of the last, or revokes it |
 | `POST /shipments` | packer | `reference`, `sent` |
-| `POST /shipments/:id/stops` | that leg's handler | `leg_id`, and optionally `counted` and `taken_at` (for a late record) |
-| `PUT /shipments/:id/stops/:stop_id/count` | that leg's handler | `units`, as found when the leg took over |
+| `POST /shipments/:id/stops` | that leg's handler, until the arrival | `leg_id`, and optionally `counted` and `taken_at` (for a late record) |
+| `PUT /shipments/:id/stops/:stop_id/count` | that leg's handler, until the arrival | `units`, as found when the leg took over |
 | `PUT /shipments/:id/arrival` | event staff | `units` |
 | `PUT /shipments/:id/sent` | manager | `units` |
 | `DELETE` a stop, its count or an arrival | manager | At the paths above |

@@ -8,7 +8,7 @@ import server/verbs { Verbs }
 import ./access { Handler }
 import ./journey { Units }
 import ./legs
-import ./shipments { Count, Details, Stop }
+import ./shipments { Count, Details, Shipment, Stop }
 
 pub fn add_routes(edit router: http.Router<access.Bearer>) {
   router.change("POST /shipments/:id/stops", take_custody)
@@ -27,6 +27,7 @@ fn take_custody(handler: Handler, edit tx: Tx, id: Int, new: NewStop) -> Created
   shipment = shipments.find(edit tx, id)
   handler.check_works_for(new.leg_id)
   legs.check_exists(edit tx, new.leg_id)
+  check_may_add(handler, shipment)
 
   // The database's clock stamps arrivals too, so copies of the server agree on the order.
   now = row.required(tx.one<Moment>("select now()"))
@@ -69,6 +70,7 @@ fn count_on_the_way(handler: Handler, edit tx: Tx, id: Int, stop_id: Int, count:
   stop = find_stop(edit tx, id, stop_id)
   handler.check_works_for(stop.leg_id)
   if shipments.is_new_count(stop.counted, count, handler.is_manager) {
+    check_may_add(handler, shipments.find(edit tx, id))
     tx.must_change("""
       update {access.stops_to_record(handler)}
       set counted = {count.units}, counted_by = {handler.id} where id = {stop_id}
@@ -76,6 +78,19 @@ fn count_on_the_way(handler: Handler, edit tx: Tx, id: Int, stop_id: Int, count:
   }
 
   shipments.checked_details(edit tx, id)
+}
+
+// A suspect who has seen what arrived could choose records that move the blame. If the arrival is
+// being recorded at the same time, each transaction reads what the other writes, so one runs again.
+fn check_may_add(handler: Handler, shipment: Shipment) {
+  claim succeeds == (handler.is_manager or shipment.arrived is none)
+
+  if not handler.is_manager and shipment.arrived is not none {
+    fail error.conflict(
+      "This shipment has arrived. Ask a manager to add the record.",
+      code: "already_arrived",
+    )
+  }
 }
 
 fn find_stop(edit tx: Tx, id: Int, stop_id: Int) -> Stop {
