@@ -625,6 +625,78 @@ test "a handler's record that races the arrival is either in its reply, or refus
   })
 }
 
+// ## Disputed counts
+
+fn disputed_in(shipment: Reply) -> List<Text> {
+  List.filled_by(shipment.int_at("stops.size"), i => copy shipment.json_at("stops.{i}.disputed"))
+}
+
+test "a low count is disputed by the arrival, for as long as the records disagree" {
+  with_server(() => {
+    (nan, sam, _, eve) = add_crew()
+    id = send("A-1", [])
+    _ = take_over(nan, id, 1)
+    stop_id = take_over(sam, id, 2, counted: 9).int_at("stops.1.id")
+
+    arrived = arrive(eve, id, 90)
+    expect arrived.status() == 200 and arrived.int_at("stops.1.counted") == 9
+    expect disputed_in(arrived) == ["false", "true"]
+    expect arrived.int_at("shortage") == 10 and parts_in(arrived) == ["[1,2] 100 to 90"]
+    report = admin().get("/report")
+    expect report.int_at("units_lost") == 10
+    expect ranking_in(report) == ["[1, 2] 0.1000"]
+
+    corrected = put_count(admin(), "/shipments/{id}/stops/{stop_id}/count", 90)
+    expect disputed_in(corrected) == ["false", "false"]
+    expect parts_in(corrected) == ["[1] 100 to 90", "[2] 90 to 90"]
+
+    raised = arrive(admin(), id, 91)
+    expect raised.status() == 200 and disputed_in(raised) == ["false", "true"]
+    expect parts_in(raised) == ["[1,2] 100 to 91"]
+
+    traveling = admin().delete("/shipments/{id}/arrival")
+    expect disputed_in(traveling) == ["false", "false"] and parts_in(traveling).is_empty()
+  })
+}
+
+test "a disputed count of 0 is passed over, and the other counts stand" {
+  with_server(() => {
+    (nan, sam, hal, eve) = add_crew()
+    id = send("A-1", [])
+    _ = take_over(nan, id, 1)
+    _ = take_over(sam, id, 2, counted: 95)
+    _ = take_over(hal, id, 3, counted: 0)
+
+    arrived = arrive(eve, id, 90)
+    expect arrived.status() == 200 and disputed_in(arrived) == ["false", "false", "true"]
+    expect parts_in(arrived) == ["[1] 100 to 95", "[2,3] 95 to 90"]
+    report = admin().get("/report")
+    expect ranking_in(report) == ["[2, 3] 0.0526", "[1] 0.0500"]
+    expect report.json_at("legs_without_evidence") == "[]"
+  })
+}
+
+test "counts on the way still can't rise, and nor can more arrive than was sent" {
+  with_server(() => {
+    (nan, sam, _, eve) = add_crew()
+    id = send("A-1", [])
+    _ = take_over(nan, id, 1, counted: 9)
+    expect is_conflict(take_over(sam, id, 2, counted: 95), "count_rises")
+    expect take_over(sam, id, 2, counted: 8).status() == 201
+    expect is_conflict(arrive(eve, id, 101), "count_rises")
+
+    arrived = arrive(eve, id, 100)
+    expect arrived.status() == 200 and disputed_in(arrived) == ["true", "true"]
+    expect parts_in(arrived) == ["[1,2] 100 to 100"]
+    report = admin().get("/report")
+    expect report.int_at("units_lost") == 0 and report.int_at("units_unattributed") == 0
+
+    expect is_conflict(put_count(admin(), "/shipments/{id}/sent", 99), "count_rises")
+    second_count = "/shipments/{id}/stops/{arrived.int_at("stops.1.id")}/count"
+    expect is_conflict(put_count(admin(), second_count, 100), "count_rises")
+  })
+}
+
 // ## Against a plain model
 
 fn send_action(client: TestClient, id: Int, action: Action) -> Reply {
