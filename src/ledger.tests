@@ -20,14 +20,14 @@ pub type Action =
 
 // Half are by someone whose job it may be, so that the records get somewhere.
 pub fn random_call(edit rng: random.Rng) -> (Person, Action) {
-  (stop, units, leg) = (rng.below(4), rng.between(1, 6), rng.between(1, 3))
+  (stop, units, leg) = (rng.below(4), rng.between(0, 6), rng.between(1, 3))
   counted: Int? = if rng.chance(0.3) { units } else { none }
   handler = if leg == 1 { Person.handler_1 } else if leg == 2 { :handler_2 } else { :manager }
   (usual, action): (Person, Action) = match rng.below(12) {
     0..=2 => (handler, :take_over(leg, counted, rng.chance(0.4)))
     3..=5 => (handler, :count(stop, units))
-    6..=7 => (:event_staff, :arrive(units - 1))
-    8 => (:manager, :correct_sent(units))
+    6..=7 => (:event_staff, :arrive(units))
+    8 => (:manager, :correct_sent(rng.between(1, 6)))
     9 => (:manager, :remove_arrival)
     10 => (:manager, :remove_stop(stop))
     else => (:manager, :remove_count(stop))
@@ -49,12 +49,36 @@ pub fn Carton.answer(edit self, person: Person, action: Action) -> Int {
   // Once a carton has arrived, no call by a handler changes it.
   if @arrival is not none and person is :handler_1 | :handler_2 and changed != self { return 409 }
   if not changed.counts().reversed().is_sorted() { return 409 }
+  if (changed.arrival?.units else 0) > changed.sent { return 409 }
   self = changed
   status
 }
 
-fn Carton.counts(self) -> List<Int> {
-  [@sent] + @visits.filter_map(visit => visit.count?.units) + [@arrival?.units else 0]
+fn Carton.counts(self) -> List<Int> { [@sent] + @visits.filter_map(visit => visit.count?.units) }
+
+pub fn Carton.disputes(self, visit: Visit) -> Bool {
+  visit.count is some(count) and @arrival is some(arrival) and count.units < arrival.units
+}
+
+// A stop's count, unless it's disputed.
+pub fn Carton.believed(self, visit: Visit) -> Int? {
+  if @disputes(visit) { none } else { visit.count?.units }
+}
+
+pub fn Carton.parts(self) -> List<Text> {
+  arrival = @arrival else return []
+  var parts = List<Text>(), legs = List<Text>(), entered = @sent
+  for visit in @visits {
+    if @believed(visit) is some(units) {
+      parts.push("[{legs.join(",")}] {entered} to {units}")
+      legs.clear()
+      entered = units
+    }
+
+    legs.push("{visit.leg}")
+  }
+
+  parts + ["[{legs.join(",")}] {entered} to {arrival.units}"]
 }
 
 fn Carton.apply(edit self, person: Person, action: Action) -> Int {

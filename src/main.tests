@@ -735,12 +735,13 @@ fn stored_lines() -> List<Text> {
   rows.map(row => row[0] else panic("no line is null"))
 }
 
+// The trip as if its disputed counts had never been made.
 fn Carton.journey(self) -> Journey {
   Journey {
     sent: @sent,
     stops: @visits.map(visit => journey.Stop {
       leg: visit.leg,
-      counted: visit.count.map(count => journey.Units(count.units)),
+      counted: @believed(visit).map(units => journey.Units(units)),
     }),
     arrived: @arrival.map(count => journey.Units(count.units)),
   }
@@ -749,6 +750,8 @@ fn Carton.journey(self) -> Journey {
 fn ids_at(reply: Reply, path: Str) -> List<Int> {
   List.filled_by(reply.int_at("{path}.size"), i => reply.int_at("{path}.{i}.id"))
 }
+
+fn check_details(reply: Reply, carton: Carton) { expect parts_in(reply) == carton.parts() }
 
 // The report's claims start from the journeys, so this checks that it reads the right ones.
 fn check_report(cartons: [Carton]) {
@@ -793,11 +796,36 @@ test "whoever sends what, the replies, the records and the report match a plain 
     for id in 1..=2 { expect pack(people[1], "A-{id}", 6).int_at("id") == id }
     for step in 1..=60 {
       (id, (person, action)) = (rng.between(1, 2), ledger.random_call(edit rng))
-      expect send_action(people[Int(person)], id, action).status()
-        == cartons[id - 1].answer(person, action)
+      reply = send_action(people[Int(person)], id, action)
+      expect reply.status() == cartons[id - 1].answer(person, action)
+      if reply.status() < 300 { check_details(reply, cartons[id - 1]) }
       expect stored_lines() == cartons[0].lines(1) + cartons[1].lines(2)
       if step % 10 == 0 { check_report(cartons) }
     }
+  })
+}
+
+// Random calls seldom get as far as a disputed count, so these cartons all finish their trips.
+test "whatever was counted on the way, any arrival up to what was sent is taken" (seed: u32) {
+  set_time_limit(2m)
+  with_server(() => {
+    (_, _, _, eve) = add_crew()
+    var rng = random.new(seed), cartons = List.filled(4, Carton { sent: 6 })
+    for i, edit carton in cartons {
+      id = pack(admin(), "A-{i}", 6).int_at("id")
+      for _ in 0..4 {
+        counted: Int? = if rng.chance(0.7) { rng.between(0, 6) } else { none }
+        action = Action.take_over(rng.between(1, 3), counted, rng.chance(0.3))
+        expect send_action(admin(), id, action).status() == carton.answer(:manager, action)
+      }
+
+      units = rng.between(0, 6)
+      arrived = arrive(eve, id, units)
+      expect arrived.status() == 200 and carton.answer(:event_staff, :arrive(units)) == 200
+      check_details(arrived, carton)
+    }
+
+    check_report(cartons)
   })
 }
 

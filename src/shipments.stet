@@ -135,6 +135,14 @@ fn details(shipment: Shipment, stops: [Stop]) -> Details {
   Details { shipment: format.Flat(shipment), stops, shortage: trip.shortage(), parts }
 }
 
+// Whatever counts have been accepted on the way, so is any arrival up to what was sent.
+pub proof fn no_count_blocks_an_arrival(shipment: Shipment, stops: [Stop], units: Units) {
+  require units <= shipment.sent
+  claim if details(shipment, stops) returns _ {
+    not (details(Shipment { ..shipment, arrived: units }, stops) fails _)
+  }
+}
+
 fn show_shipment(_: Reader, edit tx: Tx, id: Int) -> Details { checked_details(edit tx, id) }
 
 data Filter is http.Query { reference: Text? = none, traveling: Bool? = none }
