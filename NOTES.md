@@ -1,28 +1,29 @@
 # Notes
 
 ## Open questions
-- **What if a carton arrives with more than was sent?** The spec only speaks of shortages. A count that would make a shipment grow is refused, so one of the counts has to be corrected first. That also means that a handler's count that's too low keeps event staff from recording the arrival, until a manager mends it. If cartons really do gain units, as when two are mixed up, that needs a rule.
 - **Should a carton that never turns up be written off?** The spec says that a traveling shipment is never a loss, so nothing times out. Someone has to record an arrival of 0, and until then a leg that keeps whole cartons looks clean.
 - **Does a shipment hold several products?** Here it's one number of like units. Send a mixed carton as one shipment for each product.
 - **Should a depot be able to count a carton out, as well as in?** A count belongs to a takeover, so the report passes over a leg's second count, and may suggest that the next leg counts. If a second count always meant "as handed on", the report could use it, but it would have to be told apart from a record that was sent twice.
 
 ## What must always hold
 1. A shipment that's still traveling never counts as a loss, even if a count on the way found it short.
-2. The counts on the way divide a shipment's shortage into whole units, none negative, that add up to it exactly.
+2. The counts on the way divide a shipment's shortage into whole units, none negative, that add up to it exactly. Those parts and the report's findings are the same as if its disputed counts had never been made.
 3. Legs that always appear together are reported as one indistinguishable group, and none of them is singled out.
 4. A leg isn't called certain to lose things while the counts can be explained without it.
 5. The suggested count is at a real handover, where the remaining explanations disagree.
 6. Nobody records what isn't their job, and only a manager changes what was recorded.
 7. While a shipment has an arrival, nothing that a handler sends changes it or its share in the report, even a request that races the arrival.
+8. No count on the way keeps an arrival of at most `sent` from being recorded.
 
 ## Other rules
 - "Together" means between the same two counts, on shipments that have arrived. So a count between two legs tells them apart, which is what the suggested count is for.
 - A shipment's route is its custody records, in order of `taken_at` and then of recording. `taken_at` can't be in the future, and a manager who adds custody after the arrival has to give one that's no later than that.
 - While a shipment has an arrival, a handler's new custody or count gets 409 `already_arrived`, whatever its `taken_at`. Deleting the arrival lets handlers record again.
 - Every account may read every shipment.
-- Records in a row by one leg are one visit. A count on any but the first still divides the shipment's `parts`, but the report only uses it if it's 0. A leg that's really visited twice gets two chances to lose things.
+- A surplus is refused. A write gets 409 `count_rises` if it would leave the arrival above `sent`, or a count on the way above `sent` or an earlier count, even a disputed one.
+- Records in a row by one leg are one visit. An undisputed count on any but the first still divides the shipment's `parts`, but the report only uses it if it's 0. A leg that's really visited twice gets two chances to lose things.
 - A group's rate is for one pass through each of its legs. If routes return to only some of them, the counts may pin the loss on one. They're still reported as one group, but may then need no extra count.
-- Legs that a carton passes after it was counted empty get no credit for it.
+- Legs that a carton passes after it was counted empty get no credit for it, unless that count is disputed.
 - Equal rates share a rank. Rates are rounded to 0.0001.
 - A token that's revoked or replaced gets 401 from then on, even for a request whose body was still on its way.
 - Repeating a count changes nothing, and a different one gets 409 unless a manager sends it. A correction replaces the old value, and no history is kept.

@@ -51,6 +51,9 @@ Each takes a bearer token, apart from `GET /healthz`. ADMIN_TOKEN is the first m
 
 Lists take `limit`, and a page's `next` as `after`. A write can be retried safely under an `Idempotency-Key` header. There's room for 200 legs, and a shipment may have 1,000,000 units and 50 stops.
 
+## Disputed counts
+A count on the way that's lower than the arrival is *disputed*, whichever was recorded first. It's kept and shown, and its stop has `disputed` true, but `parts` and the report treat that stop as uncounted. The custody and the other counts stand. This follows from the records as they are now, so a correction can begin or end it, and a traveling shipment has no disputed count.
+
 ## Reading the report
 - **`ranking`** has an entry for each leg, worst first. Legs that always appear together share one entry, marked `indistinguishable`, whose figures are for all of them together.
 - **`loss_rate`** is the most likely share of units lost on one pass, so 0.1 is 10%. If the routes allow several explanations equally, it's from the one that needs the least loss.

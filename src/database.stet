@@ -79,5 +79,22 @@ pub Migrations is db.Schema {
             and earlier.counted < later.counted)
         """,
     ),
+    db_rules.always(
+      "counts_on_the_way_never_rise",
+      "shipment",
+      """
+        coalesce(arrived, 0) <= sent
+        and not exists (
+          select 1 from stop where stop.shipment_id = shipment.id and stop.counted > shipment.sent)
+        and not exists (
+          select 1 from stop earlier, stop later
+          where earlier.shipment_id = shipment.id and later.shipment_id = shipment.id
+            and (earlier.taken_at, earlier.id) < (later.taken_at, later.id)
+            and earlier.counted < later.counted)
+        """,
+    ),
+
+    // An older build would take a disputed count at its word, and report a loss that never was.
+    db_rules.drop("counts_never_rise").block_rollback(),
   ]
 }

@@ -74,6 +74,11 @@ test "a carton that a leg finds empty on a second count clears the legs after it
   expect summary([Journey { sent: 100, stops, arrived: 0 }]) == ["1. [1] 1.0000"]
 }
 
+test "a second count of 0 clears nobody if something arrived" {
+  stops: List<Stop> = [Stop { leg: 1 }, Stop { leg: 1, counted: 0 }, Stop { leg: 2 }]
+  expect summary([Journey { sent: 100, stops, arrived: 90 }]) == ["1. [1, 2] 0.1000"]
+}
+
 type SmallLeg = Int where 1 <= it <= 5
 type Taken = Int where 0 <= it <= 10
 

@@ -26,8 +26,14 @@ pub spec fn never_gains(journey: Journey) -> Bool {
   }
 }
 
-pub fn Journey.is_possible(self) -> Bool {
-  claim result == never_gains(self)
+// No more arrived than was sent, and no count on the way is higher than that or than an earlier
+// one. The arrival may be higher than those counts, which it then disputes.
+pub spec fn may_be_recorded(journey: Journey) -> Bool {
+  (journey.arrived else 0) <= journey.sent and never_gains(Journey { ..journey, arrived: none })
+}
+
+pub fn Journey.is_acceptable(self) -> Bool {
+  claim result == may_be_recorded(self)
 
   var latest = @sent
   for at, stop in @stops {
@@ -44,7 +50,38 @@ pub fn Journey.is_possible(self) -> Bool {
     latest = count
   }
 
-  (@arrived else 0) <= latest
+  (@arrived else 0) <= @sent
+}
+
+// Whether more arrived than this count on the way had found.
+pub fn is_disputed(counted: Units?, arrived: Units?) -> Bool {
+  counted is some(count) and arrived is some(units) and count < units
+}
+
+// The same trip, as if its disputed counts had never been made.
+pub fn Journey.without_disputed(self) -> Journey {
+  claim result.sent == @sent and result.arrived == @arrived and result.stops.size == @stops.size
+  claim every i, stop in @stops {
+    result.stops[i].leg == stop.leg
+      and if (stop.counted else 0) >= (@arrived else 0) {
+        result.stops[i].counted == stop.counted
+      } else {
+        result.stops[i].counted is none
+      }
+  }
+
+  claim result.stops.filter_map(stop => stop.counted)
+    == @stops.filter_map(stop => stop.counted).filter(count => count >= (@arrived else 0))
+
+  claim if may_be_recorded(self) { never_gains(result) }
+
+  stops = @stops.map(stop => if is_disputed(stop.counted, @arrived) {
+    Stop { leg: stop.leg }
+  } else {
+    stop
+  })
+
+  Journey { sent: @sent, stops, arrived: @arrived }
 }
 
 // The same trip, without the counts that a leg made partway through its own visit. A rate is for a

@@ -27,10 +27,18 @@ test "a traveling shipment has no shortage, even if it was counted short" {
   expect carton([none, 60], 0).shortage() == 100
 }
 
-test "a shipment can't gain units" {
-  expect carton([100, none, 100], 100).is_possible()
-  expect not carton([], 101).is_possible()
-  expect not carton([101], none).is_possible()
-  expect not carton([90, none, 91], none).is_possible()
-  expect not carton([90, none], 91).is_possible()
+test "only the arrival may be higher than a count on the way" {
+  expect carton([100, none, 100], 100).is_acceptable()
+  expect not carton([], 101).is_acceptable()
+  expect not carton([101], none).is_acceptable()
+  expect not carton([90, none, 91], none).is_acceptable()
+  expect not carton([90, none, 91], 95).is_acceptable()
+  expect carton([90, none], 91).is_acceptable()
+}
+
+test "a count is disputed if it's lower than the arrival, and not if it's equal" {
+  expect carton([95, 90, none, 89, 0], 90).without_disputed()
+    == carton([95, 90, none, none, none], 90)
+  expect carton([9, 0], 0).without_disputed() == carton([9, 0], 0)
+  expect carton([9, 0], none).without_disputed() == carton([9, 0], none)
 }

@@ -300,7 +300,22 @@ test "a late record takes its place on the route, if it's from before the arriva
   })
 }
 
-test "of two counts that contradict each other and race, one is refused" {
+test "of two counts on the way that contradict each other and race, one is refused" {
+  with_server(() => {
+    id = send("A-1", [add_leg("North"), add_leg("Swift")])
+    statuses = simulate(
+      only: [],
+      () => tasks.all(
+        () => put_count(admin(), "/shipments/{id}/stops/1/count", 80).status(),
+        () => put_count(admin(), "/shipments/{id}/stops/2/count", 90).status(),
+      ),
+    )
+
+    expect statuses is (200, 409) | (409, 200)
+  })
+}
+
+test "a low count that races the arrival is disputed, whichever is recorded first" {
   with_server(() => {
     id = pack(admin(), "A-1").int_at("id")
     stop_id = take_over(admin(), id, add_leg("North")).int_at("stops.0.id")
@@ -312,7 +327,8 @@ test "of two counts that contradict each other and race, one is refused" {
       ),
     )
 
-    expect (on_the_way, at_the_end) is (200, 409) | (409, 200)
+    expect (on_the_way, at_the_end) == (200, 200)
+    expect disputed_in(admin().get("/shipments/{id}")) == ["true"]
   })
 }
 
@@ -357,7 +373,8 @@ test "the database itself refuses a count that rises" {
       force_count(2, 96)
       expect force_count(1, 101) fails _
       expect force_count(2, 99) fails _
-      expect force_count(2, 89) fails _
+      force_count(2, 89)  // The arrival disputes it.
+      expect db.transaction(tx => tx.must_change("update shipment set arrived = 101")) fails _
     }
   })
 }
@@ -697,6 +714,21 @@ test "counts on the way still can't rise, and nor can more arrive than was sent"
   })
 }
 
+test "a shipment from before counts could be disputed can now arrive" {
+  inserts: List<Sql> = [
+    "insert into leg (name, name_key, kind) values ('North', 'north', 'depot')",
+    "insert into shipment (reference, sent, packed_by) values ('A-1', 100, 1)",
+    """
+      insert into stop (shipment_id, leg_id, taken_at, recorded_by, counted, counted_by)
+      values (1, 1, now(), 1, 9, 1)
+      """,
+  ]
+  test_db.run(main, database.Migrations.steps[..7], inserts: inserts, () => {
+    expect disputed_in(admin().get("/shipments/1")) == ["false"]
+    expect disputed_in(arrive(admin(), 1, 90)) == ["true"]
+  })
+}
+
 // ## Against a plain model
 
 fn send_action(client: TestClient, id: Int, action: Action) -> Reply {
@@ -751,7 +783,10 @@ fn ids_at(reply: Reply, path: Str) -> List<Int> {
   List.filled_by(reply.int_at("{path}.size"), i => reply.int_at("{path}.{i}.id"))
 }
 
-fn check_details(reply: Reply, carton: Carton) { expect parts_in(reply) == carton.parts() }
+fn check_details(reply: Reply, carton: Carton) {
+  expect disputed_in(reply) == carton.visits.map(visit => "{carton.disputes(visit)}")
+  expect parts_in(reply) == carton.parts()
+}
 
 // The report's claims start from the journeys, so this checks that it reads the right ones.
 fn check_report(cartons: [Carton]) {

@@ -157,13 +157,32 @@ pub proof fn traveling_changes_nothing(journeys: [Journey], others: [Journey], k
     == others.filter(trip => trip.arrived is not none).size
 }
 
+// The report is the same as if the disputed counts had never been made.
+pub proof fn disputed_counts_change_nothing(journeys: [Journey], others: [Journey], known: [Leg]) {
+  require others == journeys.map(trip => trip.without_disputed())
+
+  claim if report_on(journeys, known) returns one {
+    if report_on(others, known) returns other { one == other }
+  }
+
+  prove every trip in journeys {
+    identical(trip.without_disputed().without_disputed(), trip.without_disputed())
+  }
+
+  prove identical(findings.stretches_of(journeys), findings.stretches_of(others))
+  prove journeys.count(trip => trip.arrived is not none)
+    == others.count(trip => trip.arrived is not none)
+  prove journeys.count(trip => trip.arrived is none) == others.count(trip => trip.arrived is none)
+}
+
 // If no shipment has had one of two legs without the other between the same counts, then no entry
 // has one without the other.
 pub proof fn neither_is_singled_out(journeys: [Journey], known: [Leg], a: Int, b: Int) {
   require every trip in journeys {
     every counts in 0..=trip.stops.size {
-      journey.legs_after_counts(trip.without_recounts().stops, counts).has(a)
-        == journey.legs_after_counts(trip.without_recounts().stops, counts).has(b)
+      journey.legs_after_counts(trip.without_disputed().without_recounts().stops, counts).has(a)
+        == journey.legs_after_counts(trip.without_disputed().without_recounts().stops, counts)
+          .has(b)
     }
   }
 

@@ -50,9 +50,11 @@ pub Stop is Row
 // The share of a shortage that arose between two counts.
 pub data Part is Json { leg_ids: List<Int>, entered: Units, left: Units, lost: Int }
 
+pub data ShownStop is Json { stop: format.Flat<Stop>, disputed: Bool }
+
 pub data Details {
   shipment: format.Flat<Shipment>,
-  stops: List<Stop>,
+  stops: List<ShownStop>,
   shortage: Int?,
   parts: List<Part>,
 }
@@ -72,7 +74,7 @@ pub fn stops_of(edit tx: Tx, id: Int) -> List<Stop> {
   tx.all<Stop>("select * from {access.stops()} where shipment_id = {id} order by taken_at, id")
 }
 
-// Every write ends with this, so one that would make the shipment gain units is rolled back.
+// Every write ends with this, so one that would leave a count too high is rolled back.
 pub fn checked_details(edit tx: Tx, id: Int) -> Details {
   details(find(edit tx, id), stops_of(edit tx, id))
 }
@@ -92,7 +94,7 @@ fn journey_of(shipment: Shipment, stops: [Stop]) -> Journey {
 }
 
 fn details(shipment: Shipment, stops: [Stop]) -> Details {
-  claim succeeds == journey.never_gains(journey_of(shipment, stops))
+  claim succeeds == journey.may_be_recorded(journey_of(shipment, stops))
   claim if succeeds {
     match shipment.arrived {
       some(arrived) => result.shortage == shipment.sent - arrived
@@ -102,37 +104,52 @@ fn details(shipment: Shipment, stops: [Stop]) -> Details {
     }
   }
 
-  // Each part is what went missing from one count to the next, on the legs that came between.
+  // Every stop is shown as it was recorded, and is marked if its count is lower than the arrival.
+  claim if succeeds {
+    result.stops.size == stops.size and every i, stop in stops {
+      result.stops[i].stop.value == stop
+        and result.stops[i].disputed
+          == (stop.counted is some(count) and count < (shipment.arrived else 0))
+    }
+  }
+
+  // Each part is what went missing from one undisputed count to the next, on the legs between.
   claim if succeeds and shipment.arrived is some(arrived) {
-    result.parts.map(part => part.entered)
-        == [shipment.sent] + stops.filter_map(stop => stop.counted)
-      and result.parts.map(part => part.left) == stops.filter_map(stop => stop.counted) + [arrived]
+    counts = stops.filter_map(stop => stop.counted).filter(count => count >= arrived)
+    result.parts.map(part => part.entered) == [shipment.sent] + counts
+      and result.parts.map(part => part.left) == counts + [arrived]
   }
 
   claim if succeeds {
     every i, part in result.parts {
       part.lost == part.entered - part.left
-        and part.leg_ids == journey.legs_after_counts(journey_of(shipment, stops).stops, i)
+        and part.leg_ids
+          == journey.legs_after_counts(journey_of(shipment, stops).without_disputed().stops, i)
     }
   }
 
   trip = journey_of(shipment, stops)
   prove trip.stops.filter_map(stop => stop.counted) == stops.filter_map(stop => stop.counted)
-  if not trip.is_possible() {
+  if not trip.is_acceptable() {
     fail error.conflict(
       "A count can't be higher than one before it. A manager can correct whichever is wrong.",
       code: "count_rises",
     )
   }
 
-  parts = trip.stretches().map(stretch => Part {
+  parts = trip.without_disputed().stretches().map(stretch => Part {
     leg_ids: stretch.legs,
     entered: stretch.entered,
     left: stretch.left,
     lost: stretch.lost(),
   })
 
-  Details { shipment: format.Flat(shipment), stops, shortage: trip.shortage(), parts }
+  shown = stops.map(stop => ShownStop {
+    stop: format.Flat(stop),
+    disputed: journey.is_disputed(stop.counted, shipment.arrived),
+  })
+
+  Details { shipment: format.Flat(shipment), stops: shown, shortage: trip.shortage(), parts }
 }
 
 // Whatever counts have been accepted on the way, so is any arrival up to what was sent.
