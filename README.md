@@ -45,7 +45,7 @@ Each takes a bearer token, apart from `GET /healthz`. ADMIN_TOKEN is the first m
 | `PUT /shipments/:id/sent` | manager | `units` |
 | `DELETE` a stop, its count or an arrival | manager | At the paths above |
 | `GET /shipments/:id` | any account | Has its `stops`, its `shortage`, and the `parts` of that between counts |
-| `GET /shipments`, `GET /legs` | any account | Shipments can be filtered by `reference` or `traveling` |
+| `GET /shipments`, `GET /legs` | any account | Shipments can be filtered by `reference`, `traveling` and `disputed` |
 | `GET /accounts` | manager | |
 | `GET /report` | manager | `since=2027-01-31` leaves out what was packed earlier |
 
@@ -53,6 +53,8 @@ Lists take `limit`, and a page's `next` as `after`. A write can be retried safel
 
 ## Disputed counts
 A count on the way that's lower than the arrival is *disputed*, whichever was recorded first. It's kept and shown, and its stop has `disputed` true, but `parts` and the report treat that stop as uncounted. The custody and the other counts stand. This follows from the records as they are now, so a correction can begin or end it, and a traveling shipment has no disputed count.
+
+The report's `shipments_disputed` is how many shipments in its period have such a count. `GET /shipments?disputed=true` lists all that have one, and `false` lists the rest.
 
 ## Reading the report
 - **`ranking`** has an entry for each leg, worst first. Legs that always appear together share one entry, marked `indistinguishable`, whose figures are for all of them together.

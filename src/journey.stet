@@ -58,6 +58,10 @@ pub fn is_disputed(counted: Units?, arrived: Units?) -> Bool {
   counted is some(count) and arrived is some(units) and count < units
 }
 
+pub fn Journey.has_disputed_count(self) -> Bool {
+  @stops.any(stop => is_disputed(stop.counted, @arrived))
+}
+
 // The same trip, as if its disputed counts had never been made.
 pub fn Journey.without_disputed(self) -> Journey {
   claim result.sent == @sent and result.arrived == @arrived and result.stops.size == @stops.size

@@ -648,6 +648,8 @@ fn disputed_in(shipment: Reply) -> List<Text> {
   List.filled_by(shipment.int_at("stops.size"), i => copy shipment.json_at("stops.{i}.disputed"))
 }
 
+fn listed(query: Str) -> List<Int> { ids_at(admin().get("/shipments?{query}"), "items") }
+
 test "a low count is disputed by the arrival, for as long as the records disagree" {
   with_server(() => {
     (nan, sam, _, eve) = add_crew()
@@ -660,12 +662,16 @@ test "a low count is disputed by the arrival, for as long as the records disagre
     expect disputed_in(arrived) == ["false", "true"]
     expect arrived.int_at("shortage") == 10 and parts_in(arrived) == ["[1,2] 100 to 90"]
     report = admin().get("/report")
-    expect report.int_at("units_lost") == 10
+    expect report.int_at("units_lost") == 10 and report.int_at("shipments_disputed") == 1
     expect ranking_in(report) == ["[1, 2] 0.1000"]
+    expect listed("disputed=true") == [id] and listed("disputed=false").is_empty()
+    expect listed("disputed=true&traveling=true").is_empty()
+    expect eve.get("/shipments?disputed=maybe").status() == 400
 
     corrected = put_count(admin(), "/shipments/{id}/stops/{stop_id}/count", 90)
     expect disputed_in(corrected) == ["false", "false"]
     expect parts_in(corrected) == ["[1] 100 to 90", "[2] 90 to 90"]
+    expect admin().get("/report").int_at("shipments_disputed") == 0
 
     raised = arrive(admin(), id, 91)
     expect raised.status() == 200 and disputed_in(raised) == ["false", "true"]
@@ -673,6 +679,7 @@ test "a low count is disputed by the arrival, for as long as the records disagre
 
     traveling = admin().delete("/shipments/{id}/arrival")
     expect disputed_in(traveling) == ["false", "false"] and parts_in(traveling).is_empty()
+    expect admin().get("/report").int_at("shipments_disputed") == 0
   })
 }
 
@@ -706,11 +713,37 @@ test "counts on the way still can't rise, and nor can more arrive than was sent"
     expect arrived.status() == 200 and disputed_in(arrived) == ["true", "true"]
     expect parts_in(arrived) == ["[1,2] 100 to 100"]
     report = admin().get("/report")
+    expect report.int_at("shipments_disputed") == 1
     expect report.int_at("units_lost") == 0 and report.int_at("units_unattributed") == 0
 
     expect is_conflict(put_count(admin(), "/shipments/{id}/sent", 99), "count_rises")
     second_count = "/shipments/{id}/stops/{arrived.int_at("stops.1.id")}/count"
     expect is_conflict(put_count(admin(), second_count, 100), "count_rises")
+  })
+}
+
+test "disputed shipments are found with the other filters, by page and by period" {
+  with_server(() => {
+    north = add_leg("North")
+    for i, counted in [9, 90, 89, 9, 0, 9] {
+      id = send("A-{i + 1}", [])
+      _ = take_over(admin(), id, north, counted: counted)
+      if id != 4 { _ = arrive(admin(), id, 90) }
+      if id == 3 { move_clock(day) }
+    }
+
+    expect listed("disputed=true") == [1, 3, 5, 6] and listed("disputed=false") == [2, 4]
+    expect listed("disputed=false&traveling=true") == [4]
+    expect listed("disputed=false&traveling=false") == [2]
+    expect listed("disputed=true&reference=A-3") == [3]
+    expect listed("disputed=true&reference=A-2").is_empty()
+
+    first = admin().get("/shipments?disputed=true&limit=2")
+    expect ids_at(first, "items") == [1, 3]
+    expect listed("disputed=true&limit=2&after={first.text_at("next")}") == [5, 6]
+
+    expect admin().get("/report").int_at("shipments_disputed") == 4
+    expect admin().get("/report?since=2027-03-02").int_at("shipments_disputed") == 2
   })
 }
 
@@ -794,6 +827,18 @@ fn check_report(cartons: [Carton]) {
   expect report.int_at("shipments_traveling") == cartons.count(carton => carton.arrival is none)
   expect report.int_at("units_lost")
     == cartons.sum(carton => carton.sent - (carton.arrival?.units else carton.sent))
+
+  var disputed = List<Int>(), rest = List<Int>()
+  for i, carton in cartons {
+    if carton.visits.any(visit => carton.disputes(visit)) {
+      disputed.push(i + 1)
+    } else {
+      rest.push(i + 1)
+    }
+  }
+
+  expect report.int_at("shipments_disputed") == disputed.size
+  expect listed("disputed=true") == disputed and listed("disputed=false") == rest
   expect report.int_at("ranking.size") == found.ranking.size
   for i, suspect in found.ranking {
     entry = "ranking.{i}"

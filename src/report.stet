@@ -22,6 +22,7 @@ data Period is http.Query { since: Date? = none }
 data Report {
   shipments_arrived: Int,
   shipments_traveling: Int,
+  shipments_disputed: Int,
   units_lost: Int,
   units_unattributed: Int,
   ranking: List<Entry>,
@@ -76,6 +77,11 @@ fn report_on(journeys: [Journey], known: [Leg]) -> Report {
   // What's lost is what the shipments that have arrived are short of.
   claim result.units_lost == findings.total_shortage(journeys)
 
+  // A shipment is disputed if more arrived than one of its counts had found.
+  claim result.shipments_disputed == journeys.count(
+    trip => trip.stops.any(stop => stop.counted is some(count) and count < (trip.arrived else 0))
+  )
+
   // Each group of legs that always appear together is one entry, and is marked if it has several.
   claim are_the_groups(
     result.ranking.map(entry => ids_of(entry.legs)),
@@ -114,6 +120,7 @@ fn report_on(journeys: [Journey], known: [Leg]) -> Report {
   Report {
     shipments_arrived: journeys.count(trip => trip.arrived is not none),
     shipments_traveling: journeys.count(trip => trip.arrived is none),
+    shipments_disputed: journeys.count(trip => trip.has_disputed_count()),
     units_lost: found.units_lost,
     units_unattributed: found.units_unattributed,
     ranking: found.ranking.map(suspect => Entry {
@@ -155,14 +162,21 @@ pub proof fn traveling_changes_nothing(journeys: [Journey], others: [Journey], k
     == journeys.filter(trip => trip.arrived is not none).size
   prove others.count(trip => trip.arrived is not none)
     == others.filter(trip => trip.arrived is not none).size
+  prove journeys.count(trip => trip.has_disputed_count())
+    == journeys.filter(trip => trip.arrived is not none).count(trip => trip.has_disputed_count())
+  prove others.count(trip => trip.has_disputed_count())
+    == others.filter(trip => trip.arrived is not none).count(trip => trip.has_disputed_count())
 }
 
-// The report is the same as if the disputed counts had never been made.
+// But for the number of shipments that have one, the report is the same as if no disputed count had
+// ever been made.
 pub proof fn disputed_counts_change_nothing(journeys: [Journey], others: [Journey], known: [Leg]) {
   require others == journeys.map(trip => trip.without_disputed())
 
   claim if report_on(journeys, known) returns one {
-    if report_on(others, known) returns other { one == other }
+    if report_on(others, known) returns other {
+      one == Report { ..other, shipments_disputed: one.shipments_disputed }
+    }
   }
 
   prove every trip in journeys {

@@ -162,12 +162,23 @@ pub proof fn no_count_blocks_an_arrival(shipment: Shipment, stops: [Stop], units
 
 fn show_shipment(_: Reader, edit tx: Tx, id: Int) -> Details { checked_details(edit tx, id) }
 
-data Filter is http.Query { reference: Text? = none, traveling: Bool? = none }
+data Filter is http.Query {
+  reference: Text? = none,
+  traveling: Bool? = none,
+  disputed: Bool? = none,
+}
 
 fn list_shipments(_: Reader, filter: Filter, paging: owned.Wanted<100>) -> Page<Shipment> {
   var rows = access.shipments()
   if filter.reference is some(reference) { rows = rows.where("reference = {reference}") }
   if filter.traveling is some(traveling) { rows = rows.where("(arrived is null) = {traveling}") }
+  if filter.disputed is some(disputed) {
+    rows = rows.where("""
+      exists (select 1 from {access.stops()}
+        where stop.shipment_id = shipment.id and stop.counted < shipment.arrived) = {disputed}
+      """)
+  }
+
   db.page<Shipment>(rows, "id", paging.page())
 }
 

@@ -85,6 +85,16 @@ def check():
     parts = call("PUT", f"/shipments/{id}/arrival", {"units": 950_000})["parts"]
     assert [part["lost"] for part in parts] == [0] + [1000] * 50, parts
 
+    # Among all of these, one has a disputed count, at every stop.
+    disputed = call("POST", "/shipments", {"reference": "disputed", "sent": 1_000_000})["id"]
+    for stop in range(50):
+        call("POST", f"/shipments/{disputed}/stops", {"leg_id": stop + 1, "counted": 49 - stop})
+    arrived = call("PUT", f"/shipments/{disputed}/arrival", {"units": 1_000_000})
+    assert [stop["disputed"] for stop in arrived["stops"]] == [True] * 50 and len(arrived["parts"]) == 1
+    began = time.monotonic()
+    assert [each["id"] for each in call("GET", "/shipments?disputed=true")["items"]] == [disputed]
+    print(f"finding the disputed shipment took {time.monotonic() - began:.2f} s")
+
     # Other callers are still served while the report is worked out.
     reports, slowest, began = [], 0, time.monotonic()
     reader = threading.Thread(target=lambda: reports.append(call("GET", "/report")))
@@ -98,7 +108,8 @@ def check():
 
     [report] = reports
     first, second = report["ranking"][:2]
-    assert report["shipments_arrived"] == SHIPMENTS + 201 and report["units_lost"] == lost + 50_000
+    assert report["shipments_arrived"] == SHIPMENTS + 202 and report["units_lost"] == lost + 50_000
+    assert report["shipments_disputed"] == 1
     assert [leg["id"] for leg in first["legs"]] == [THIEF], first
     assert 0.045 < first["loss_rate"] < 0.055 and first["low"] > second["high"], (first, second)
 
