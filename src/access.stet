@@ -56,12 +56,20 @@ data Holder is Row { id: Int, leg_id: Int? }
 
 // A caller can hold back a request's body until their token has been revoked. So each `admit` looks
 // for the token again, which for a write is in that write's own transaction.
-fn holder_of(edit tx: Tx, bearer: Bearer, owner: auth.Owner) -> Holder {
+fn holder_of(edit tx: Tx, caller: SignedIn<Bearer>) -> Holder {
+  // It only fails if sign-in named no account, or the query fails or finds nobody.
+  claim fails
+    == (SignedIn.owner failed _ or Tx.one<Holder> failed _ or Tx.one<Holder> returned none)
+
   tx.one<Holder>("""
-    select id, leg_id from {Accounts.readable(owner)}
-    where token_hash is not distinct from {bearer.token_hash}
+    select id, leg_id from {Accounts.readable(caller.owner())}
+    where token_hash is not distinct from {caller.id.token_hash}
     """)
     else fail error.new(401)
+}
+
+spec fn lookup_failed(token: Bearer) -> Bool {
+  any holder_of(_, caller) failed _ { caller.id == token }
 }
 
 // Any account may read.
@@ -77,7 +85,7 @@ pub Reader is verbs.Caller<Bearer> {
   checks = ["token"]
   may_write = false
   fn admit(take by: SignedIn<Bearer>, _given: (), edit tx: Tx) -> Reader {
-    _ = holder_of(edit tx, by.id, by.owner())
+    _ = holder_of(edit tx, by)
     Reader {}
   }
 }
@@ -85,7 +93,7 @@ pub Reader is verbs.Caller<Bearer> {
 pub Manager is verbs.Caller<Bearer> {
   checks = ["token"]
   fn admit(take by: Staff<Bearer>, _given: (), edit tx: Tx) -> Manager {
-    _ = holder_of(edit tx, by.id, http.caller_of_staff(by).owner())
+    _ = holder_of(edit tx, http.caller_of_staff(by))
     Manager { staff: by }
   }
 }
@@ -93,7 +101,9 @@ pub Manager is verbs.Caller<Bearer> {
 pub Packer is verbs.Caller<Bearer> {
   checks = ["token", "not handler", "not event_staff"]
   fn admit(take by: SignedIn<Bearer>, _given: (), edit tx: Tx) -> Packer {
-    claim if succeeds { by.role == Int(Role.packer) or by.role == Int(Role.manager) }
+    claim succeeds
+      == ((by.role == Int(Role.packer) or by.role == Int(Role.manager))
+        and not lookup_failed(by.id))
 
     Packer { id: admit_as(edit tx, by, :packer).id }
   }
@@ -102,9 +112,9 @@ pub Packer is verbs.Caller<Bearer> {
 pub EventStaff is verbs.Caller<Bearer> {
   checks = ["token", "not packer", "not handler"]
   fn admit(take by: SignedIn<Bearer>, _given: (), edit tx: Tx) -> EventStaff {
-    claim if succeeds {
-      by.role == Int(Role.event_staff) or by.role == Int(Role.manager)
-    }
+    claim succeeds
+      == ((by.role == Int(Role.event_staff) or by.role == Int(Role.manager))
+        and not lookup_failed(by.id))
 
     claim if succeeds { result.is_manager == (by.role == Int(Role.manager)) }
 
@@ -116,7 +126,10 @@ pub EventStaff is verbs.Caller<Bearer> {
 pub Handler is verbs.Caller<Bearer> {
   checks = ["token", "not packer", "not event_staff"]
   fn admit(take by: SignedIn<Bearer>, _given: (), edit tx: Tx) -> Handler {
-    claim if succeeds { by.role == Int(Role.handler) or by.role == Int(Role.manager) }
+    claim succeeds
+      == ((by.role == Int(Role.handler) or by.role == Int(Role.manager))
+        and not lookup_failed(by.id))
+
     claim if succeeds { result.is_manager == (by.role == Int(Role.manager)) }
 
     holder = admit_as(edit tx, by, :handler)
@@ -135,7 +148,7 @@ pub fn Handler.check_works_for(self, leg_id: Int) {
 
 fn admit_as(edit tx: Tx, caller: SignedIn<Bearer>, role: Role) -> Holder {
   check_role(caller, role)
-  holder_of(edit tx, caller.id, caller.owner())
+  holder_of(edit tx, caller)
 }
 
 fn check_role(caller: SignedIn<Bearer>, role: Role) {

@@ -103,6 +103,16 @@ test "a token ends when it's replaced or revoked" {
   })
 }
 
+test "packers and event staff do their jobs with a new token, and not with the old" {
+  with_server(() => {
+    (old_pat, old_eve) = (add_account("pat", "packer"), add_account("eve", "event_staff"))
+    pat = with_token("pat again", admin().post("/accounts/2/token", "").text_at("token"))
+    eve = with_token("eve again", admin().post("/accounts/3/token", "").text_at("token"))
+    expect pack(old_pat, "A-1").status() == 401 and pack(pat, "A-1").status() == 201
+    expect arrive(old_eve, 1, 90).status() == 401 and arrive(eve, 1, 90).status() == 200
+  })
+}
+
 // Runs `meanwhile` after the request's headers have arrived, and before its body has. The server
 // library only looks at the token again if that takes more than a few seconds.
 fn kept_open(client: TestClient, method: Str, path: Str, body: Str, meanwhile: fn()) -> Reply {
