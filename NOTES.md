@@ -1,9 +1,7 @@
 # Notes
 
 ## Open questions
-- **Should a carton that never turns up be written off?** The spec says that a traveling shipment is never a loss, so nothing times out. Someone has to record an arrival of 0, and until then a leg that keeps whole cartons looks clean.
-- **Does a shipment hold several products?** Here it's one number of like units. Send a mixed carton as one shipment for each product.
-- **Should a depot be able to count a carton out, as well as in?** A count belongs to a takeover, so the report passes over a leg's second count, and may suggest that the next leg counts. If a second count always meant "as handed on", the report could use it, but it would have to be told apart from a record that was sent twice.
+None.
 
 ## What must always hold
 1. A shipment that's still traveling never counts as a loss, even if a count on the way found it short.
@@ -20,6 +18,10 @@
 - A shipment's route is its custody records, in order of `taken_at` and then of recording. `taken_at` can't be in the future, and a manager who adds custody after the arrival has to give one that's no later than that.
 - While a shipment has an arrival, a handler's new custody or count gets 409 `already_arrived`, whatever its `taken_at`. Deleting the arrival lets handlers record again.
 - Every account may read every shipment.
+- A shipment holds one product, so a mixed carton is sent as one shipment for each.
+- Nothing times out. A vanished carton is recorded as an arrival of 0, and is traveling until then.
+- A count belongs to a takeover. There's no count on the way out.
+- What a handler records before the arrival is taken on trust, unless it's disputed.
 - A surplus is refused. A write gets 409 `count_rises` if it would leave the arrival above `sent`, or a count on the way above `sent` or an earlier count, even a disputed one.
 - Records in a row by one leg are one visit. An undisputed count on any but the first still divides the shipment's `parts`, but the report only uses it if it's 0. A leg that's really visited twice gets two chances to lose things.
 - A group's rate is for one pass through each of its legs. If routes return to only some of them, the counts may pin the loss on one. They're still reported as one group, but may then need no extra count.

@@ -51,7 +51,11 @@ Each takes a bearer token, apart from `GET /healthz`. ADMIN_TOKEN is the first m
 
 Lists take `limit`, and a page's `next` as `after`. A write can be retried safely under an `Idempotency-Key` header. There's room for 200 legs, and a shipment may have 1,000,000 units and 50 stops.
 
-## Disputed counts
+## How far a handler is trusted
+While a shipment has an arrival, only a manager can add custody or a count on the way. Its handlers get 409 `already_arrived`. Deleting the arrival lets them record again, so to correct one, send it again instead.
+
+**What a handler records before the arrival is taken on trust, unless it's disputed.** A handler who takes 10 from a carton of 100 and then records a count of 90 puts that loss on the legs before. Nor is there any check that a leg really had a carton that it recorded.
+
 A count on the way that's lower than the arrival is *disputed*, whichever was recorded first. It's kept and shown, and its stop has `disputed` true, but `parts` and the report treat that stop as uncounted. The custody and the other counts stand. This follows from the records as they are now, so a correction can begin or end it, and a traveling shipment has no disputed count.
 
 The report's `shipments_disputed` is how many shipments in its period have such a count. `GET /shipments?disputed=true` lists all that have one, and `false` lists the rest.
@@ -61,27 +65,30 @@ The report's `shipments_disputed` is how many shipments in its period have such 
 - **`loss_rate`** is the most likely share of units lost on one pass, so 0.1 is 10%. If the routes allow several explanations equally, it's from the one that needs the least loss.
 - **`low` and `high`** are a 95% range, which covers both chance and what the routes can't tell apart. **If `low` is 0, the counts can be explained without that leg,** however high it ranks. The exception is a loss of under 1 unit in 20,000, which is rounded to 0.
 - **`next_count`** says that the leg `to` should count as it takes over from `from`. Its `low` and `high` are what two of the explanations expect to be missing by then, over `legs_before`. It's null if no handover divides a loss that's in doubt.
+- **A carton that never turns up** is traveling until someone records an arrival of 0. Until then, a leg that keeps whole cartons looks clean.
 - **`units_unattributed`** went missing before the first leg's count, or with no custody recorded. **`legs_without_evidence`** haven't yet carried anything that has been counted at both ends of its trip.
 
 The estimate is a maximum likelihood fit, and the ranges are profile likelihood intervals, widened where losses come in clumps. Until something has been lost there are no clumps to see, so `high` is then too low if whole cartons can vanish. The fit assumes that a leg loses at the same rate on every route, and that the records are honest and complete. With 200 legs on 1,000 routes and 400,000 shipments, an unoptimized build took 16 s and 160 MB for a report. The time grows with the number of different routes, and was 33 s for 50,000 of them.
 
 ## What's proved, and what's tested
-The numbers are those of the rules in NOTES.md. A *stretch* is the part of a trip between one count and the next. The report passes over a count that a leg made partway through its own visit, unless it's 0.
+The numbers are those of the rules in NOTES.md. A *stretch* is the part of a trip between one count and the next. Disputed counts are left out. The report also passes over a count that a leg made partway through its own visit, unless it's 0.
 
 Proved, for every input:
 1. A shipment that's still traveling shows no shortage, and changes nothing in the report but `shipments_traveling`. `units_lost` is the total shortage of those that have arrived.
-2. The parts that are shown for an arrived shipment run from each count to the next, with the legs that came between. They're whole, never negative, and add up to its shortage. The check on a shipment's counts accepts them exactly when none is higher than an earlier one.
+2. The parts that are shown for an arrived shipment run from each undisputed count to the next, with the legs that came between. They're whole, never negative, and add up to its shortage. A stop is marked `disputed` exactly when its count is lower than the arrival. `shipments_disputed` is the number of shipments with such a count, and the rest of the report is the same as if those counts had never been made.
 3. Two legs share an entry in the report exactly when they've been on the same stretches, leaving out those that began empty. Each leg that has been on one is in exactly one entry, and the rest are listed as without evidence. An entry is marked `indistinguishable` exactly when it has several legs. Entries are in order of rate, and equal rates share a rank. Stretches with the same legs are pooled with no unit left out or counted twice.
 4. Nothing about the rates or their ranges is proved.
-5. The suggested count is between two different legs, and a shipment that has arrived went straight from one to the other uncounted. That explanations disagree there is only tested, and so is that a count is suggested at all.
-6. The writes for packers, handlers and event staff each let in only that role and managers. Unless they're a manager, a handler only gets to write for their own leg, and they and event staff only get to write a count after finding none there. Only the four routes that do those jobs can get rows to write for those roles.
+5. The suggested count is between two different legs, and a shipment that has arrived went straight from one to the other, with no count or a disputed one. That explanations disagree there is only tested, and so is that a count is suggested at all.
+6. The writes for packers, handlers and event staff each let in only that role and managers, and only refuse those at the door if the lookup of their token fails. Unless they're a manager, a handler only gets to write for their own leg, and they and event staff only get to write a count after finding none there. Only the four routes that do those jobs can get rows to write for those roles.
+7. Unless they're a manager, a handler only gets to write after finding that the shipment has no arrival. That it still has none when the write commits rests on the database, and is only tested.
+8. The check on a shipment's counts accepts them exactly when nothing is higher than what was sent, and no count on the way is higher than an earlier one. So whatever it has accepted on the way, it accepts any arrival up to `sent`.
 
-The proofs stop at the database and the JSON. Those for rules 1 to 5 start from the records as they were read, and end at the reply before it's encoded. Those for rule 6 trust the role that sign-in found, and can't see what a SQL statement then does. None says that a call returns: a search that didn't converge would fail the report with a 500.
+The proofs stop at the database and the JSON. Those for rules 1 to 5 and 8 start from the records as they were read, and end at the reply before it's encoded. Those for rules 6 and 7 trust the role that sign-in found, and can't see what a SQL statement then does. None says that a call returns: a search that didn't converge would fail the report with a 500.
 
-Checked on every write, by the database too: a shipment never gains units.
+Checked on every write, by the database too: nothing is higher than what was sent, and no count on the way is higher than an earlier one.
 
 Only tested:
 - **The rates and ranges (rule 4):** against a plain fit that gives each leg its own rate, on generated routes with groups and second visits; against a search of every pair of rates for two legs; against simulated losses with known rates; and on extreme data, where a leg that others could stand in for has to have a `low` of 0. The plain fit doesn't work out the widening for clumps, which has examples, simulations, and generated histories in which one vanished carton mustn't convict a leg.
 - **The suggested count (rule 5):** the plain fit finds explanations that fit the counts and disagree there, by as much as the report says. Wherever it finds such a handover, a count has to be suggested. Which handover is best is a heuristic, tried on examples and by following it to a thief.
-- **Who may do what (rule 6), the SQL and the JSON:** random calls by every role are set beside a plain model, which gives each status, the stored rows and the records that the report should use. Every route, including any that's added later, has to refuse each role that isn't listed for it.
-- **Sign-in, races and retries:** by examples and simulation. On each of today's routes, a token is ended while its request is under way.
+- **Who may do what (rules 6 and 7), the SQL and the JSON:** random calls by every role are set beside a plain model, which gives each status, the stored rows, the parts, what the `disputed` filter lists and the records that the report should use. Every route, including any that's added later, has to refuse each role that isn't listed for it.
+- **Sign-in, races and retries:** by examples and simulation. A handler's record is raced against the arrival, and has to be in the arrival's reply or be refused. On each of today's routes, a token is ended while its request is under way.
