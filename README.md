@@ -79,7 +79,7 @@ Proved, for every input:
 3. Two legs share an entry in the report exactly when they've been on the same stretches, leaving out those that began empty. Each leg that has been on one is in exactly one entry, and the rest are listed as without evidence. An entry is marked `indistinguishable` exactly when it has several legs. Entries are in order of rate, and equal rates share a rank. Stretches with the same legs are pooled with no unit left out or counted twice.
 4. Nothing about the rates or their ranges is proved.
 5. The suggested count is between two different legs, and a shipment that has arrived went straight from one to the other, with no count or a disputed one. That explanations disagree there is only tested, and so is that a count is suggested at all.
-6. The writes for packers, handlers and event staff each let in only that role and managers, and only refuse those at the door if the lookup of their token fails. Unless they're a manager, a handler only gets to write for their own leg, and they and event staff only get to write a count after finding none there. Only the four routes that do those jobs can get rows to write for those roles.
+6. The writes for packers, handlers and event staff each let in only that role and managers, and always let those in unless the lookup of their token fails. That the lookup finds a good token is only tested. Unless they're a manager, a handler only gets to write for their own leg, and they and event staff only get to write a count after finding none there. Only the four routes that do those jobs can get rows to write for those roles.
 7. Unless they're a manager, a handler only gets to write after finding that the shipment has no arrival. That it still has none when the write commits rests on the database, and is only tested.
 8. The check on a shipment's counts accepts them exactly when nothing is higher than what was sent, and no count on the way is higher than an earlier one. So whatever it has accepted on the way, it accepts any arrival up to `sent`.
 

@@ -179,6 +179,8 @@ pub proof fn disputed_counts_change_nothing(journeys: [Journey], others: [Journe
     }
   }
 
+  // Taking out the disputed counts leaves none to take out, so the analysis sees the same
+  // stretches.
   prove every trip in journeys {
     identical(trip.without_disputed().without_disputed(), trip.without_disputed())
   }
@@ -208,6 +210,8 @@ pub proof fn neither_is_singled_out(journeys: [Journey], known: [Leg], a: Int, b
   prove together.never_apart(stretches, a, b)
   if report_on(journeys, known) returns report {
     spec groups = report.ranking.map(entry => ids_of(entry.legs))
+
+    // A group that has one of them has every leg that's never apart from it.
     prove every group in groups { group.has(a) == group.has(b) }
   }
 }
