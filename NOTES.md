@@ -1,21 +1,25 @@
 # Notes
 
 ## Open questions
-None.
+- When 0 arrive, should a leg that's known to skip its scans still shield the next? Only the first empty place is missed, as the ticket says. So if one leg doesn't scan, and the next keeps the whole carton without scanning, the loss falls on the legs up to the first. Rule 4 is read as being about the legs that were scanned or missed.
+- Should one stray scan cancel the whole plan? As the ticket says, it does. So until the arrival, any handler can clear a leg that skipped its scan, by recording custody that doesn't fit. `off_plan=true` lists those cartons.
 
 ## What must always hold
 1. A shipment that's still traveling never counts as a loss, even if a count on the way found it short.
-2. The counts on the way divide a shipment's shortage into whole units, none negative, that add up to it exactly. Those parts and the report's findings are the same as if its disputed counts had never been made.
+2. The counts on the way divide a shipment's shortage into whole units, none negative, that add up to it exactly. A plan never changes a count or a shortage. The parts and the report's findings are the same as if its disputed counts had never been made.
 3. Legs that always appear together are reported as one indistinguishable group, and none of them is singled out.
 4. A leg isn't called certain to lose things while the counts can be explained without it.
-5. The suggested count is at a real handover, where the remaining explanations disagree.
+5. The suggested count is at a real handover, where the remaining explanations disagree. One to or from a missed place is real.
 6. Nobody records what isn't their job, and only a manager changes what was recorded.
 7. While a shipment has an arrival, nothing that a handler sends changes it or its share in the report, even a request that races the arrival.
 8. No count on the way keeps an arrival of at most `sent` from being recorded.
+9. Take a carton with no leg planned twice, one scan at each place, and an arrival above 0. Leaving out any of its uncounted scans changes neither its parts, nor the report's groups, rates, ranges or suggested count.
+10. Once a carton is packed, nobody but a manager changes its plan.
+11. A plan never makes a scan, a count or an arrival be refused.
 
 ## Other rules
-- "Together" means between the same two counts, on shipments that have arrived. So a count between two legs tells them apart, which is what the suggested count is for.
-- A shipment's route is its custody records, in order of `taken_at` and then of recording. `taken_at` can't be in the future, and a manager who adds custody after the arrival has to give one that's no later than that.
+- "Together" means between the same two counts, on shipments that have arrived, whether a leg scanned or was missed. So a count between two legs tells them apart, which is what the suggested count is for.
+- A shipment's route is its custody records (*scans*), in order of `taken_at` and then of recording, with the places that its plan shows were missed. `taken_at` can't be in the future, and a manager who adds custody after the arrival has to give one that's no later than that.
 - While a shipment has an arrival, a handler's new custody or count gets 409 `already_arrived`, whatever its `taken_at`. Deleting the arrival lets handlers record again.
 - Every account may read every shipment.
 - A shipment holds one product, so a mixed carton is sent as one shipment for each.
@@ -23,9 +27,11 @@ None.
 - A count belongs to a takeover. There's no count on the way out.
 - What a handler records before the arrival is taken on trust, unless it's disputed.
 - A surplus is refused. A write gets 409 `count_rises` if it would leave the arrival above `sent`, or a count on the way above `sent` or an earlier count, even a disputed one.
-- Records in a row by one leg are one visit. An undisputed count on any but the first still divides the shipment's `parts`, but the report only uses it if it's 0. A leg that's really visited twice gets two chances to lose things.
+- Records in a row by one leg are one visit, unless a missed place comes between them. An undisputed count on any but the first still divides the shipment's `parts`, but the report only uses it if it's 0. A leg that's really visited twice gets two chances to lose things.
 - A group's rate is for one pass through each of its legs. If routes return to only some of them, the counts may pin the loss on one. They're still reported as one group, but may then need no extra count.
 - Legs that a carton passes after it was counted empty get no credit for it, unless that count is disputed.
+- A leg that's missed at two places is in `missed_leg_ids` twice, and adds 2 to `scans_missed`. A place that's missed after a count of 0 adds to it too, if its leg has an entry.
+- Packing with a `plan` of null is packing with none, but a `PUT` of null gets 400. Deleting a plan that isn't there changes nothing. `off_plan=false` also lists shipments with no plan.
 - Equal rates share a rank. Rates are rounded to 0.0001.
 - A token that's revoked or replaced gets 401 from then on, even for a request whose body was still on its way.
 - Repeating a count changes nothing, and a different one gets 409 unless a manager sends it. A correction replaces the old value, and no history is kept.
