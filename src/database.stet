@@ -96,5 +96,9 @@ pub Migrations is db.Schema {
 
     // An older build would take a disputed count at its word, and report a loss that never was.
     db_rules.drop("counts_never_rise").block_rollback(),
+    db.step(
+      "add_plan",
+      "alter table shipment add plan bigint[] check (cardinality(plan) between 1 and 50)",
+    ),
   ]
 }

@@ -772,6 +772,74 @@ test "a shipment from before counts could be disputed can now arrive" {
   })
 }
 
+// ## Plans
+
+fn pack_planned(client: TestClient, reference: Str, plan: [Int], sent: Int = 100) -> Reply {
+  body = json.object().text("reference", reference).int("sent", sent).put("plan", copy plan)
+  client.post("/shipments", body.finish())
+}
+
+fn put_plan(client: TestClient, id: Int, plan: [Int]) -> Reply {
+  client.put("/shipments/{id}/plan", json.object().put("plan", copy plan).finish())
+}
+
+fn north_and_swift_in_turn(size: Size) -> List<Int> { List.filled_by(size, i => 1 + i % 2) }
+
+test "a plan has 1 to 50 legs that exist, and none twice in a row" {
+  with_server(() => {
+    (nan, _, _, _) = add_crew()
+    pat = add_account("pat", "packer")
+    id = pack(pat, "A-1").int_at("id")
+    malformed: List<List<Int>> = [[], north_and_swift_in_turn(51), [1, 1], [2, 1, 1]]
+    for plan in malformed {
+      expect pack_planned(pat, "A-2", plan).status() == 400
+      expect put_plan(admin(), id, plan).status() == 400
+    }
+
+    for refused in [pack_planned(pat, "A-2", [1, 999]), put_plan(admin(), id, [1, 999])] {
+      expect refused.status() == 400 and refused.text_at("code") == "unknown_leg"
+    }
+
+    for body in ["\{}", `{"plan":null}`, `{"plan":[1,null]}`, `{"plan":["North"]}`] {
+      expect admin().put("/shipments/{id}/plan", body).status() == 400
+    }
+
+    expect listed("") == [id] and pat.get("/shipments/{id}").json_at("plan") == "null"
+    longest = put_plan(admin(), id, north_and_swift_in_turn(50))
+    expect longest.status() == 200 and longest.int_at("plan.size") == 50
+    expect take_over(nan, id, 1).status() == 201
+
+    expect put_plan(admin(), 99, [1]).status() == 404
+      and put_plan(admin(), 99, [999]).status() == 404
+    expect admin().delete("/shipments/99/plan").status() == 404
+  })
+}
+
+test "once a carton is packed, only a manager changes its plan" {
+  with_server(() => {
+    (nan, _, _, eve) = add_crew()
+    pat = add_account("pat", "packer")
+    expect pack_planned(pat, "A-1", [2, 3, 2]).json_at("plan") == "[2,3,2]"
+    expect pat.post("/shipments", `{"reference":"A-2","sent":5,"plan":null}`).status() == 201
+    for client in [pat, nan, eve] {
+      for id in 1..=2 {
+        expect put_plan(client, id, [1]).status() == 403
+        expect client.delete("/shipments/{id}/plan").status() == 403
+      }
+    }
+
+    expect is_conflict(pack_planned(pat, "A-1", [1]), "reference_taken")
+    expect arrive(eve, 1, 90).json_at("plan") == "[2,3,2]"
+    list = nan.get("/shipments")
+    expect list.json_at("items.0.plan") == "[2,3,2]" and list.json_at("items.1.plan") == "null"
+
+    expect put_plan(admin(), 1, [3, 1]).json_at("plan") == "[3,1]"
+    for _ in 0..2 {
+      expect admin().delete("/shipments/1/plan").json_at("plan") == "null"
+    }
+  })
+}
+
 // ## Against a plain model
 
 fn send_action(client: TestClient, id: Int, action: Action) -> Reply {
@@ -927,7 +995,7 @@ fn set_up_agency(name: Str) -> Customer {
   handler = add_account("{name} handler", "handler", depot)
   staff = add_account("{name} staff", "event_staff")
   for reference in ["{name} 1", "{name} 2"] {
-    id = pack(packer, reference, 5).int_at("id")
+    id = pack_planned(packer, reference, [depot, carrier, depot], 5).int_at("id")
     _ = take_over(admin(), id, carrier)
     stop_id = take_over(handler, id, depot).int_at("stops.1.id")
     _ = put_count(handler, "/shipments/{id}/stops/{stop_id}/count", 4)
@@ -936,6 +1004,7 @@ fn set_up_agency(name: Str) -> Customer {
   }
 
   _ = pack(packer, "{name} 3", 5)
+  _ = put_plan(admin(), pack(packer, "{name} 4", 5).int_at("id"), [carrier, depot])
   Customer { people: [admin(), packer, handler, staff] }
 }
 
@@ -964,6 +1033,8 @@ test "on every route, a request only goes through if its token lasts until then"
       ("manager", "POST", "/accounts/2/token", "\{}"),
       ("manager", "DELETE", "/accounts/2/token", "\{}"),
       ("manager", "PUT", "/shipments/1/sent", `{"units":99}`),
+      ("manager", "PUT", "/shipments/1/plan", `{"plan":[1]}`),
+      ("manager", "DELETE", "/shipments/1/plan", "\{}"),
       ("manager", "DELETE", "/shipments/1/arrival", "\{}"),
       ("manager", "DELETE", "/shipments/1/stops/1/count", "\{}"),
       ("manager", "DELETE", "/shipments/1/stops/1", "\{}"),
@@ -1009,6 +1080,7 @@ fn set_up_roles(name: Str) -> Customer {
 
     // Nor may they change their own records. The set-up's first two shipments have arrived.
     ([packer, staff], "select * from shipment where id <= 2"),
+    ([packer, handler, staff], "select id, plan::text from shipment where id <= 4"),
     ([handler], "select * from stop where id <= 6 and counted is not null"),
     (
       [handler],

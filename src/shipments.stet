@@ -11,6 +11,7 @@ import server/verbs { Verbs }
 import ./access { EventStaff, Packer, Reader, Shipments }
 import ./journey { Journey, Units }
 import ./legs { Name }
+import ./plans { Plan }
 
 pub fn add_routes(edit router: http.Router<access.Bearer>) {
   router.read("GET /shipments", list_shipments)
@@ -23,6 +24,7 @@ pub data Shipment {
   id: Id<Shipments>,
   reference: Text,
   sent: Units,
+  plan: Plan?,
   packed_by: Int,
   packed_at: Moment,
   arrived: Units?,
@@ -186,13 +188,16 @@ fn list_shipments(_: Reader, filter: Filter, paging: owned.Wanted<100>) -> Page<
 
 pub type UnitsSent = Units where it >= 1
 
-data NewShipment is Json { reference: Name, sent: UnitsSent }
+data NewShipment is Json { reference: Name, sent: UnitsSent, plan: Plan? = none }
 pub data Count is Json { units: Units }
 
 fn pack(packer: Packer, edit tx: Tx, new: NewShipment) -> Created<Details> {
+  // A statement can't take an optional list, so it turns an empty one back into null.
+  plan: [Int] = new.plan else []
+  for leg_id in plan { legs.check_exists(edit tx, leg_id) }
   id = tx.execute_one<Int>("""
-    insert into {access.shipments_to_pack(packer)} (reference, sent, packed_by)
-    values ({new.reference}, {new.sent}, {packer.id})
+    insert into {access.shipments_to_pack(packer)} (reference, sent, plan, packed_by)
+    values ({new.reference}, {new.sent}, nullif({plan}::bigint[], '\{}'), {packer.id})
     on conflict (reference) do nothing returning id
     """)
     else fail error.conflict("Another shipment has that reference.", code: "reference_taken")
