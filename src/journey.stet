@@ -1,4 +1,5 @@
 // One shipment's counts and custody, and how its shortage divides between the counts.
+import ./plans { Plan }
 
 pub type Units = Int where 0 <= it <= 1_000_000
 
@@ -6,7 +7,7 @@ pub type Units = Int where 0 <= it <= 1_000_000
 pub data Stop { leg: Int, counted: Units? = none }
 
 // `arrived` is none while the shipment is traveling.
-pub data Journey { sent: Units, stops: List<Stop>, arrived: Units? }
+pub data Journey { sent: Units, stops: List<Stop>, arrived: Units?, plan: Plan? = none }
 
 // The legs between one count and the next. There are none if the first leg counted, or if no
 // custody was recorded.
@@ -85,7 +86,49 @@ pub fn Journey.without_disputed(self) -> Journey {
     stop
   })
 
-  Journey { sent: @sent, stops, arrived: @arrived }
+  Journey { sent: @sent, stops, arrived: @arrived, plan: @plan }
+}
+
+fn Journey.scans(self) -> List<Int> { @stops.map(stop => stop.leg) }
+
+pub fn Journey.is_off_plan(self) -> Bool {
+  @plan is some(plan) and plans.places_of(@scans(), plan) is none
+}
+
+// How many of the plan's places the shipment is taken to have reached, if its scans took these.
+fn reach(plan: [Int], places: [Int], arrived: Units?) -> Int {
+  scanned = (places.last() else -1) + 1
+  units = arrived else return scanned
+
+  // A carton that vanished may never have got past the next leg.
+  if units == 0 { min(scanned + 1, plan.size) } else { plan.size }
+}
+
+// The leg of each place that the shipment reached without a scan, in the plan's order.
+pub fn Journey.missed_legs(self) -> List<Int> {
+  plan = @plan else return []
+  places = plans.places_of(@scans(), plan) else return []
+  var missed = List<Int>()
+  for place in 0..reach(plan, places, @arrived) {
+    if not places.has(place) { missed.push(plan[place]) }
+  }
+
+  missed
+}
+
+// The same trip, with an uncounted stop at each place that was missed.
+pub fn Journey.with_missed(take self) -> Journey {
+  plan = @plan else return self
+  places = plans.places_of(@scans(), plan) else return self
+  var stops = List<Stop>(), next = 0
+  for i, stop in @stops {
+    for place in next..places[i] { stops.push(Stop { leg: plan[place] }) }
+    stops.push(stop)
+    next = places[i] + 1
+  }
+
+  for place in next..reach(plan, places, @arrived) { stops.push(Stop { leg: plan[place] }) }
+  Journey { ..self, stops }
 }
 
 // The same trip, without the counts that a leg made partway through its own visit. A rate is for a
@@ -107,7 +150,7 @@ pub fn Journey.without_recounts(self) -> Journey {
     if stops[i].leg == stops[i - 1].leg and stops[i].counted != 0 { stops[i].counted = none }
   }
 
-  Journey { sent: @sent, stops, arrived: @arrived }
+  Journey { sent: @sent, stops, arrived: @arrived, plan: @plan }
 }
 
 // How many of these stops made a count.

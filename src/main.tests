@@ -785,6 +785,13 @@ fn put_plan(client: TestClient, id: Int, plan: [Int]) -> Reply {
 
 fn north_and_swift_in_turn(size: Size) -> List<Int> { List.filled_by(size, i => 1 + i % 2) }
 
+// The legs that a shipment missed, or that it's off plan.
+fn missed_in(shipment: Reply) -> Text {
+  if shipment.json_at("off_plan") == "false" { return shipment.json_at("missed_leg_ids") }
+  expect shipment.json_at("off_plan") == "true" and shipment.json_at("missed_leg_ids") == "[]"
+  "off plan"
+}
+
 test "a plan has 1 to 50 legs that exist, and none twice in a row" {
   with_server(() => {
     (nan, _, _, _) = add_crew()
@@ -804,7 +811,10 @@ test "a plan has 1 to 50 legs that exist, and none twice in a row" {
       expect admin().put("/shipments/{id}/plan", body).status() == 400
     }
 
-    expect listed("") == [id] and pat.get("/shipments/{id}").json_at("plan") == "null"
+    expect listed("") == [id]
+    unplanned = pat.get("/shipments/{id}")
+    expect unplanned.json_at("plan") == "null" and missed_in(unplanned) == "[]"
+
     longest = put_plan(admin(), id, north_and_swift_in_turn(50))
     expect longest.status() == 200 and longest.int_at("plan.size") == 50
     expect take_over(nan, id, 1).status() == 201
@@ -837,6 +847,117 @@ test "once a carton is packed, only a manager changes its plan" {
     for _ in 0..2 {
       expect admin().delete("/shipments/1/plan").json_at("plan") == "null"
     }
+  })
+}
+
+// ## Missed scans
+
+// Packs a carton of 100 with this plan, has these legs scan it, and returns its id.
+fn send_planned(reference: Str, plan: [Int], scans: [Int]) -> Int {
+  id = pack_planned(admin(), reference, plan).int_at("id")
+  for leg in scans { expect take_over(admin(), id, leg).status() == 201 }
+  id
+}
+
+test "a leg that was passed over is missed, until a manager adds its scan" {
+  with_server(() => {
+    (nan, sam, hal, eve) = add_crew()
+    id = send_planned("A-1", [1, 2, 3], [])
+    expect missed_in(take_over(nan, id, 1)) == "[]"
+    move_clock(day * 2)
+    traveling = take_over(hal, id, 3, counted: 90)
+    expect missed_in(traveling) == "[2]" and parts_in(traveling).is_empty()
+
+    arrived = arrive(eve, id, 85)
+    expect parts_in(arrived) == ["[1,2] 100 to 90", "[3] 90 to 85"]
+    expect arrived.int_at("stops.size") == 2
+
+    between = "2027-03-02T09:00:00Z"
+    expect is_conflict(take_over(sam, id, 2, 98, between), "already_arrived")
+    mended = take_over(admin(), id, 2, 98, between)
+    expect missed_in(mended) == "[]"
+    expect parts_in(mended) == ["[1] 100 to 98", "[2] 98 to 90", "[3] 90 to 85"]
+  })
+}
+
+test "a loss before the first scan, or with no scan, is on the planned legs" {
+  with_server(() => {
+    (_, sam, _, eve) = add_crew()
+    _ = take_over(sam, send_planned("A-1", [1, 2], []), 2, counted: 96)
+    first = arrive(eve, 1, 96)
+    expect missed_in(first) == "[1]" and parts_in(first) == ["[1] 100 to 96", "[2] 96 to 96"]
+    second = arrive(eve, send_planned("A-2", [1, 2], []), 90)
+    expect missed_in(second) == "[1,2]" and parts_in(second) == ["[1,2] 100 to 90"]
+  })
+}
+
+test "a carton that's off plan is judged by its scans, until its plan is corrected" {
+  with_server(() => {
+    (nan, _, hal, eve) = add_crew()
+    id = send_planned("A-1", [1, 2], [])
+    expect take_over(nan, id, 1).status() == 201 and take_over(hal, id, 3).status() == 201
+    arrived = arrive(eve, id, 90)
+    expect missed_in(arrived) == "off plan" and parts_in(arrived) == ["[1,3] 100 to 90"]
+    expect missed_in(eve.get("/shipments/{send_planned("A-2", [1, 2], [2, 1])}")) == "off plan"
+
+    corrected = put_plan(admin(), id, [1, 2, 3])
+    expect missed_in(corrected) == "[2]" and parts_in(corrected) == ["[1,2,3] 100 to 90"]
+  })
+}
+
+test "a leg that's planned twice fills as many places as it can, earliest first" {
+  with_server(() => {
+    (_, sam, _, eve) = add_crew()
+    plan = [2, 3, 2]
+    _ = take_over(sam, send_planned("twice", plan, [2]), 2, counted: 90)
+    twice = arrive(eve, 1, 90)
+    expect missed_in(twice) == "[3]" and parts_in(twice) == ["[2,3] 100 to 90", "[2] 90 to 90"]
+
+    expect missed_in(arrive(eve, send_planned("all", plan, [2, 2, 3, 2]), 90)) == "[]"
+    expect missed_in(arrive(eve, send_planned("once", plan, [2]), 90)) == "[3,2]"
+
+    id = send_planned("three times", plan, [2])
+    _ = take_over(sam, id, 2, counted: 95)
+    _ = take_over(sam, id, 2)
+    thrice = arrive(eve, id, 90)
+    expect missed_in(thrice) == "[3]" and parts_in(thrice) == ["[2] 100 to 95", "[2,3,2] 95 to 90"]
+  })
+}
+
+test "the arrival decides which places after the last scan are missed" {
+  with_server(() => {
+    (_, _, _, eve) = add_crew()
+    id = send_planned("A-1", [1, 2, 3], [1])
+    vanished = arrive(eve, id, 0)
+    expect missed_in(vanished) == "[2]" and parts_in(vanished) == ["[1,2] 100 to 0"]
+
+    found = arrive(admin(), id, 1)
+    expect missed_in(found) == "[2,3]" and parts_in(found) == ["[1,2,3] 100 to 1"]
+    expect missed_in(admin().delete("/shipments/{id}/arrival")) == "[]"
+
+    expect missed_in(arrive(eve, send_planned("unscanned", [1, 2], []), 0)) == "[1]"
+    expect missed_in(arrive(eve, send_planned("scanned", [1, 2], [1, 2]), 0)) == "[]"
+  })
+}
+
+test "a scan whose count is disputed still fills its place" {
+  with_server(() => {
+    (_, _, hal, eve) = add_crew()
+    id = send_planned("A-1", [1, 2, 3], [1])
+    _ = take_over(hal, id, 3, counted: 9)
+    arrived = arrive(eve, id, 90)
+    expect disputed_in(arrived) == ["false", "true"] and missed_in(arrived) == "[2]"
+    expect parts_in(arrived) == ["[1,2,3] 100 to 90"]
+  })
+}
+
+test "missed places don't use up a shipment's 50 stops" {
+  with_server(() => {
+    _ = add_crew()
+    id = send_planned("A-1", [3] + north_and_swift_in_turn(49), List.filled(50, 2))
+    arrived = arrive(admin(), id, 90)
+    expect arrived.int_at("stops.size") == 50 and arrived.int_at("missed_leg_ids.size") == 26
+    expect arrived.int_at("parts.0.leg_ids.size") == 76
   })
 }
 

@@ -57,6 +57,8 @@ pub data ShownStop is Json { stop: format.Flat<Stop>, disputed: Bool }
 pub data Details {
   shipment: format.Flat<Shipment>,
   stops: List<ShownStop>,
+  off_plan: Bool,
+  missed_leg_ids: List<Int>,
   shortage: Int?,
   parts: List<Part>,
 }
@@ -85,6 +87,7 @@ fn journey_of(shipment: Shipment, stops: [Stop]) -> Journey {
   // The claims below are worded with this, so it has one of its own.
   claim result.sent == shipment.sent
     and result.arrived == shipment.arrived
+    and result.plan == shipment.plan
     and result.stops.map(stop => (stop.leg, stop.counted))
       == stops.map(stop => (stop.leg_id, stop.counted))
 
@@ -92,6 +95,7 @@ fn journey_of(shipment: Shipment, stops: [Stop]) -> Journey {
     sent: shipment.sent,
     stops: stops.map(stop => journey.Stop { leg: stop.leg_id, counted: stop.counted }),
     arrived: shipment.arrived,
+    plan: shipment.plan,
   }
 }
 
@@ -125,8 +129,10 @@ fn details(shipment: Shipment, stops: [Stop]) -> Details {
   claim if succeeds {
     every i, part in result.parts {
       part.lost == part.entered - part.left
-        and part.leg_ids
-          == journey.legs_after_counts(journey_of(shipment, stops).without_disputed().stops, i)
+        and part.leg_ids == journey.legs_after_counts(
+          journey_of(shipment, stops).without_disputed().with_missed().stops,
+          i,
+        )
     }
   }
 
@@ -139,7 +145,7 @@ fn details(shipment: Shipment, stops: [Stop]) -> Details {
     )
   }
 
-  parts = trip.without_disputed().stretches().map(stretch => Part {
+  parts = trip.without_disputed().with_missed().stretches().map(stretch => Part {
     leg_ids: stretch.legs,
     entered: stretch.entered,
     left: stretch.left,
@@ -151,7 +157,14 @@ fn details(shipment: Shipment, stops: [Stop]) -> Details {
     disputed: journey.is_disputed(stop.counted, shipment.arrived),
   })
 
-  Details { shipment: format.Flat(shipment), stops: shown, shortage: trip.shortage(), parts }
+  Details {
+    shipment: format.Flat(shipment),
+    stops: shown,
+    off_plan: trip.is_off_plan(),
+    missed_leg_ids: trip.missed_legs(),
+    shortage: trip.shortage(),
+    parts,
+  }
 }
 
 // Whatever counts have been accepted on the way, so is any arrival up to what was sent.
