@@ -60,7 +60,7 @@ pub fn stretches_of(journeys: [Journey]) -> List<Stretch> {
   // Those that are traveling add nothing.
   claim result == journeys
     .filter(trip => trip.arrived is not none)
-    .flat_map(trip => trip.without_disputed().without_recounts().stretches())
+    .flat_map(trip => trip.without_disputed().with_missed().without_recounts().stretches())
 
   claim result.sum(stretch => stretch.entered - stretch.left) == total_shortage(journeys)
   claim every stretch in result {
@@ -74,17 +74,17 @@ pub fn stretches_of(journeys: [Journey]) -> List<Stretch> {
   proof filter_flat_map(
     journeys,
     trip => trip.arrived is not none,
-    trip => trip.without_disputed().without_recounts().stretches(),
+    trip => trip.without_disputed().with_missed().without_recounts().stretches(),
   )
-  journeys.flat_map(trip => trip.without_disputed().without_recounts().stretches())
+  journeys.flat_map(trip => trip.without_disputed().with_missed().without_recounts().stretches())
 }
 
 // Whether a shipment that has arrived went straight from one leg to the other, with no count
-// or a disputed one.
+// or a disputed one. Either may have been missed.
 pub spec fn went_uncounted(journeys: [Journey], from: Int, to: Int) -> Bool {
   journeys.any(
     trip => trip.arrived is not none
-      and journey.passes_uncounted(trip.without_disputed().stops, from, to)
+      and journey.passes_uncounted(trip.without_disputed().with_missed().stops, from, to)
   )
 }
 

@@ -83,9 +83,9 @@ type SmallLeg = Int where 1 <= it <= 5
 type Taken = Int where 0 <= it <= 10
 
 // Each visit is a leg, what it takes, and whether it counts first.
-data Plan { visits: List<(SmallLeg, Taken, Bool)>, has_arrived: Bool }
+data Sketch { visits: List<(SmallLeg, Taken, Bool)>, has_arrived: Bool }
 
-fn Plan.journey(self) -> Journey {
+fn Sketch.journey(self) -> Journey {
   var left = 30, stops = List<Stop>()
   for (leg, taken, counts) in @visits {
     stops.push(Stop { leg, counted: if counts { left } else { none } })
@@ -95,16 +95,16 @@ fn Plan.journey(self) -> Journey {
   Journey { sent: 30, stops, arrived: if @has_arrived { left } else { none } }
 }
 
-test "traveling shipments change nothing, and the rest add up" (plans: List<Plan>) {
-  journeys = plans.map(plan => plan.journey())
+test "traveling shipments change nothing, and the rest add up" (sketches: List<Sketch>) {
+  journeys = sketches.map(sketch => sketch.journey())
   arrived = journeys.filter(trip => trip.arrived is not none)
   findings = Findings.of(journeys)
   expect findings == Findings.of(arrived)
   expect findings.units_lost == arrived.sum(trip => 30 - (trip.arrived else 0))
 }
 
-test "no leg is singled out from one that always follows it" (plans: List<Plan>) {
-  var journeys = plans.map(plan => plan.journey())
+test "no leg is singled out from one that always follows it" (sketches: List<Sketch>) {
+  var journeys = sketches.map(sketch => sketch.journey())
   for edit trip in journeys {
     trip.stops = trip.stops.flat_map(stop => {
       followed: List<Stop> = if stop.leg == 1 { [stop, Stop { leg: 6 }] } else { [stop] }
@@ -133,15 +133,20 @@ fn with_more_records(trip: Journey, edit rng: random.Rng) -> Journey {
   Journey { ..trip, stops }
 }
 
-test "it doesn't matter how many records a leg makes of one visit" (plans: List<Plan>, seed: u32) {
+test "it doesn't matter how many records a leg makes of one visit" (
+  sketches: List<Sketch>,
+  seed: u32,
+) {
   var rng = random.new(seed)
-  journeys = plans.map(plan => plan.journey())
+  journeys = sketches.map(sketch => sketch.journey())
   expect Findings.of(journeys.map(trip => with_more_records(trip, edit rng)))
     == Findings.of(journeys)
 }
 
-test "a suggested count is at a handover that a short shipment made uncounted" (plans: List<Plan>) {
-  journeys = plans.map(plan => plan.journey())
+test "a suggested count is at a handover that a short shipment made uncounted" (
+  sketches: List<Sketch>,
+) {
+  journeys = sketches.map(sketch => sketch.journey())
   findings = Findings.of(journeys)
   place = findings.next_count else {
     // Then there's no group left to separate, unless it loses nothing.
@@ -156,4 +161,26 @@ test "a suggested count is at a handover that a short shipment made uncounted" (
         and trip.stops[i] == Stop { leg: place.after[0], counted: none }
     }
   )
+}
+
+test "on planned routes, it doesn't matter which uncounted scans are left out" (
+  sketches: List<Sketch>,
+  seed: u32,
+) {
+  var rng = random.new(seed), scanned = List<Journey>(), skipped = List<Journey>()
+  for sketch in sketches {
+    visits = sketch.visits.group_by(visit => visit.0).map((_, each) => each[0])
+    trip = Sketch { ..sketch, visits }.journey()
+    if visits.is_empty() or trip.arrived == 0 { continue }
+    planned = Journey { ..trip, plan: visits.map(visit => Int(visit.0)) }
+    var stops = List<Stop>()
+    for stop in trip.stops {
+      if stop.counted is not none or rng.chance(0.5) { stops.push(stop) }
+    }
+
+    scanned.push(trip)
+    skipped.push(Journey { ..planned, stops })
+  }
+
+  expect Findings.of(skipped) == Findings.of(scanned)
 }

@@ -859,6 +859,37 @@ fn send_planned(reference: Str, plan: [Int], scans: [Int]) -> Int {
   id
 }
 
+fn scans_missed_in(report: Reply) -> List<Int> {
+  List.filled_by(report.int_at("ranking.size"), i => report.int_at("ranking.{i}.scans_missed"))
+}
+
+test "a leg can't move the blame by skipping the scan on the cartons that it robs" {
+  with_server(() => {
+    (_, _, _, eve) = add_crew()
+    for i in 0..10 {
+      _ = arrive(eve, send_planned("whole {i}", [1, 2], [1, 2]), 100)
+      robbed = arrive(eve, send_planned("robbed {i}", [1, 2], [1]), 90)
+      expect robbed.int_at("stops.size") == 1 and missed_in(robbed) == "[2]"
+      expect parts_in(robbed) == ["[1,2] 100 to 90"]
+    }
+
+    report = admin().get("/report")
+    expect ranking_in(report) == ["[1, 2] 0.0500"] and scans_missed_in(report) == [10]
+    expect report.json_at("ranking.0.low") == "0.0303"
+    expect report.json_at("ranking.0.high") == "0.0763"
+    expect report.int_at("next_count.from.id") == 1 and report.int_at("next_count.to.id") == 2
+
+    robbed = List.filled_by(10, i => 2 * i + 2)
+    for id in robbed {
+      expect admin().delete("/shipments/{id}/plan").status() == 200
+    }
+
+    unplanned = admin().get("/report")
+    expect ranking_in(unplanned) == ["[1] 0.0500", "[2] 0.0000"]
+    expect scans_missed_in(unplanned) == [0, 0]
+  })
+}
+
 test "a leg that was passed over is missed, until a manager adds its scan" {
   with_server(() => {
     (nan, sam, hal, eve) = add_crew()
@@ -867,10 +898,14 @@ test "a leg that was passed over is missed, until a manager adds its scan" {
     move_clock(day * 2)
     traveling = take_over(hal, id, 3, counted: 90)
     expect missed_in(traveling) == "[2]" and parts_in(traveling).is_empty()
+    expect ranking_in(admin().get("/report")).is_empty()
 
     arrived = arrive(eve, id, 85)
     expect parts_in(arrived) == ["[1,2] 100 to 90", "[3] 90 to 85"]
     expect arrived.int_at("stops.size") == 2
+    report = admin().get("/report")
+    expect ranking_in(report) == ["[1, 2] 0.1000", "[3] 0.0556"]
+      and scans_missed_in(report) == [1, 0]
 
     between = "2027-03-02T09:00:00Z"
     expect is_conflict(take_over(sam, id, 2, 98, between), "already_arrived")
@@ -888,6 +923,11 @@ test "a loss before the first scan, or with no scan, is on the planned legs" {
     expect missed_in(first) == "[1]" and parts_in(first) == ["[1] 100 to 96", "[2] 96 to 96"]
     second = arrive(eve, send_planned("A-2", [1, 2], []), 90)
     expect missed_in(second) == "[1,2]" and parts_in(second) == ["[1,2] 100 to 90"]
+
+    report = admin().get("/report")
+    expect report.int_at("units_lost") == 14 and report.int_at("units_unattributed") == 0
+    expect ranking_in(report) == ["[1] 0.0700", "[2] 0.0000"] and scans_missed_in(report) == [2, 1]
+    expect ranking_in(admin().get("/report?since=2027-03-02")).is_empty()
   })
 }
 
@@ -899,9 +939,13 @@ test "a carton that's off plan is judged by its scans, until its plan is correct
     arrived = arrive(eve, id, 90)
     expect missed_in(arrived) == "off plan" and parts_in(arrived) == ["[1,3] 100 to 90"]
     expect missed_in(eve.get("/shipments/{send_planned("A-2", [1, 2], [2, 1])}")) == "off plan"
+    report = admin().get("/report")
+    expect report.int_at("shipments_off_plan") == 1
+      and ids_at(report, "legs_without_evidence") == [2]
 
     corrected = put_plan(admin(), id, [1, 2, 3])
     expect missed_in(corrected) == "[2]" and parts_in(corrected) == ["[1,2,3] 100 to 90"]
+    expect admin().get("/report").int_at("shipments_off_plan") == 0
   })
 }
 
@@ -912,6 +956,7 @@ test "a leg that's planned twice fills as many places as it can, earliest first"
     _ = take_over(sam, send_planned("twice", plan, [2]), 2, counted: 90)
     twice = arrive(eve, 1, 90)
     expect missed_in(twice) == "[3]" and parts_in(twice) == ["[2,3] 100 to 90", "[2] 90 to 90"]
+    expect ranking_in(admin().get("/report")) == ["[3] 0.1000", "[2] 0.0000"]
 
     expect missed_in(arrive(eve, send_planned("all", plan, [2, 2, 3, 2]), 90)) == "[]"
     expect missed_in(arrive(eve, send_planned("once", plan, [2]), 90)) == "[3,2]"
@@ -930,6 +975,7 @@ test "the arrival decides which places after the last scan are missed" {
     id = send_planned("A-1", [1, 2, 3], [1])
     vanished = arrive(eve, id, 0)
     expect missed_in(vanished) == "[2]" and parts_in(vanished) == ["[1,2] 100 to 0"]
+    expect ids_at(admin().get("/report"), "legs_without_evidence") == [3]
 
     found = arrive(admin(), id, 1)
     expect missed_in(found) == "[2,3]" and parts_in(found) == ["[1,2,3] 100 to 1"]
@@ -948,6 +994,23 @@ test "a scan whose count is disputed still fills its place" {
     arrived = arrive(eve, id, 90)
     expect disputed_in(arrived) == ["false", "true"] and missed_in(arrived) == "[2]"
     expect parts_in(arrived) == ["[1,2,3] 100 to 90"]
+  })
+}
+
+test "the report only counts misses and strays that have arrived, in its period" {
+  with_server(() => {
+    (_, _, _, eve) = add_crew()
+    for round in 0..2 {
+      move_clock(day)
+      _ = arrive(eve, send_planned("missed {round}", [1, 2, 1, 3], [3]), 90)
+      _ = arrive(eve, send_planned("strayed {round}", [2], [1, 2, 3]), 90)
+      _ = send_planned("missing {round}", [1, 2, 3], [3])
+      _ = send_planned("straying {round}", [2], [1])
+    }
+
+    (whole, latest) = (admin().get("/report"), admin().get("/report?since=2027-03-03"))
+    expect whole.int_at("shipments_off_plan") == 2 and scans_missed_in(whole) == [6]
+    expect latest.int_at("shipments_off_plan") == 1 and scans_missed_in(latest) == [3]
   })
 }
 

@@ -9,6 +9,7 @@ import ./access { Manager }
 import ./findings { Findings, Rate }
 import ./journey { Journey, Stop, Units }
 import ./legs { Leg }
+import ./plans { Plan }
 import ./together { are_the_groups }
 
 pub fn add_routes(edit router: http.Router<access.Bearer>) {
@@ -23,6 +24,7 @@ data Report {
   shipments_arrived: Int,
   shipments_traveling: Int,
   shipments_disputed: Int,
+  shipments_off_plan: Int,
   units_lost: Int,
   units_unattributed: Int,
   ranking: List<Entry>,
@@ -40,6 +42,7 @@ data Entry is Json {
   low: Rate,
   high: Rate,
   units_handled: Int,
+  scans_missed: Int,
 }
 
 // `to` should count as it takes over from `from`. On the route where that tells most, the legs
@@ -117,10 +120,12 @@ fn report_on(journeys: [Journey], known: [Leg]) -> Report {
       == found.ranking.count(suspect => suspect.legs.has(leg))
   }
 
+  missed = misses_by_leg(journeys)
   Report {
     shipments_arrived: journeys.count(trip => trip.arrived is not none),
     shipments_traveling: journeys.count(trip => trip.arrived is none),
     shipments_disputed: journeys.count(trip => trip.has_disputed_count()),
+    shipments_off_plan: journeys.count(trip => trip.arrived is not none and trip.is_off_plan()),
     units_lost: found.units_lost,
     units_unattributed: found.units_unattributed,
     ranking: found.ranking.map(suspect => Entry {
@@ -131,6 +136,7 @@ fn report_on(journeys: [Journey], known: [Leg]) -> Report {
       low: suspect.low,
       high: suspect.high,
       units_handled: suspect.units_handled,
+      scans_missed: suspect.legs.sum(id => missed.get(id) else 0),
     }),
     legs_without_evidence: known.filter(
       leg => not found.ranking.any(suspect => suspect.legs.has(leg.id.value))
@@ -144,6 +150,17 @@ fn report_on(journeys: [Journey], known: [Leg]) -> Report {
       high: findings.rounded(place.loss_before.high),
     }),
   }
+}
+
+// How many places each leg missed, on the shipments that have arrived.
+fn misses_by_leg(journeys: [Journey]) -> Map<Int, Int> {
+  var misses = Map<Int, Int>()
+  for trip in journeys {
+    if trip.arrived is none { continue }
+    for leg in trip.missed_legs() { misses.increment(leg) }
+  }
+
+  misses
 }
 
 // Whatever is still traveling, the report is the same but for the number of such shipments.
@@ -196,9 +213,14 @@ pub proof fn disputed_counts_change_nothing(journeys: [Journey], others: [Journe
 pub proof fn neither_is_singled_out(journeys: [Journey], known: [Leg], a: Int, b: Int) {
   require every trip in journeys {
     every counts in 0..=trip.stops.size {
-      journey.legs_after_counts(trip.without_disputed().without_recounts().stops, counts).has(a)
-        == journey.legs_after_counts(trip.without_disputed().without_recounts().stops, counts)
-          .has(b)
+      journey.legs_after_counts(
+        trip.without_disputed().with_missed().without_recounts().stops,
+        counts,
+      ).has(a)
+        == journey.legs_after_counts(
+          trip.without_disputed().with_missed().without_recounts().stops,
+          counts,
+        ).has(b)
     }
   }
 
@@ -219,7 +241,8 @@ pub proof fn neither_is_singled_out(journeys: [Journey], known: [Leg], a: Int, b
 fn leg_with_id(known: [Leg], id: Int) -> Leg {
   claim result.id.value == id and known.has(result)
 
-  known.first_where(leg => leg.id.value == id) else panic("a foreign key ties each stop to a leg")
+  known.first_where(leg => leg.id.value == id)
+    else panic("stops and plans only name legs that exist")
 }
 
 // `legs` and `counts` have an item for each stop.
@@ -227,13 +250,14 @@ data JourneyRow is Row {
   id: Int,
   sent: Units,
   arrived: Units?,
+  plan: Plan?,
   legs: List<Int>,
   counts: List<Units?>,
 }
 
 fn JourneyRow.journey(self) -> Journey {
   stops = List.filled_by(@legs.size, i => Stop { leg: @legs[i], counted: @counts[i] })
-  Journey { sent: @sent, stops, arrived: @arrived }
+  Journey { sent: @sent, stops, arrived: @arrived, plan: @plan }
 }
 
 // Reads in batches, so that other requests get their turns.
@@ -246,7 +270,7 @@ fn read_journeys(edit tx: Tx, period: Period) -> List<Journey> {
   var journeys = List<Journey>(), last_id = 0
   loop {
     batch = tx.all<JourneyRow>("""
-      select id, sent, arrived,
+      select id, sent, arrived, plan,
         array(select leg_id from {access.stops()} where shipment_id = shipment.id
           order by taken_at, stop.id) as legs,
         array(select counted from {access.stops()} where shipment_id = shipment.id
