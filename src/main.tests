@@ -863,6 +863,17 @@ fn scans_missed_in(report: Reply) -> List<Int> {
   List.filled_by(report.int_at("ranking.size"), i => report.int_at("ranking.{i}.scans_missed"))
 }
 
+// The ids on each page of a list of shipments.
+fn pages_of(query: Str) -> List<List<Int>> {
+  var page = admin().get("/shipments?{query}"), pages: List<List<Int>> = [ids_at(page, "items")]
+  while page.contains(`"next":"`) {
+    page = admin().get("/shipments?{query}&after={page.text_at("next")}")
+    pages.push(ids_at(page, "items"))
+  }
+
+  pages
+}
+
 test "a leg can't move the blame by skipping the scan on the cartons that it robs" {
   with_server(() => {
     (_, _, _, eve) = add_crew()
@@ -880,6 +891,10 @@ test "a leg can't move the blame by skipping the scan on the cartons that it rob
     expect report.int_at("next_count.from.id") == 1 and report.int_at("next_count.to.id") == 2
 
     robbed = List.filled_by(10, i => 2 * i + 2)
+    expect listed("missed_by=2") == robbed and listed("missed_by=1").is_empty()
+    expect pages_of("missed_by=2&limit=3") == [[2, 4, 6], [8, 10, 12], [14, 16, 18], [20]]
+    expect pages_of("missed_by=2&limit=5") == [robbed[..5], robbed[5..]]
+
     for id in robbed {
       expect admin().delete("/shipments/{id}/plan").status() == 200
     }
@@ -898,6 +913,7 @@ test "a leg that was passed over is missed, until a manager adds its scan" {
     move_clock(day * 2)
     traveling = take_over(hal, id, 3, counted: 90)
     expect missed_in(traveling) == "[2]" and parts_in(traveling).is_empty()
+    expect listed("missed_by=2&traveling=true") == [id]
     expect ranking_in(admin().get("/report")).is_empty()
 
     arrived = arrive(eve, id, 85)
@@ -939,6 +955,7 @@ test "a carton that's off plan is judged by its scans, until its plan is correct
     arrived = arrive(eve, id, 90)
     expect missed_in(arrived) == "off plan" and parts_in(arrived) == ["[1,3] 100 to 90"]
     expect missed_in(eve.get("/shipments/{send_planned("A-2", [1, 2], [2, 1])}")) == "off plan"
+    expect listed("off_plan=true") == [1, 2] and listed("off_plan=false").is_empty()
     report = admin().get("/report")
     expect report.int_at("shipments_off_plan") == 1
       and ids_at(report, "legs_without_evidence") == [2]
@@ -994,6 +1011,7 @@ test "a scan whose count is disputed still fills its place" {
     arrived = arrive(eve, id, 90)
     expect disputed_in(arrived) == ["false", "true"] and missed_in(arrived) == "[2]"
     expect parts_in(arrived) == ["[1,2,3] 100 to 90"]
+    expect listed("disputed=true&missed_by=2") == [id]
   })
 }
 
@@ -1011,6 +1029,48 @@ test "the report only counts misses and strays that have arrived, in its period"
     (whole, latest) = (admin().get("/report"), admin().get("/report?since=2027-03-03"))
     expect whole.int_at("shipments_off_plan") == 2 and scans_missed_in(whole) == [6]
     expect latest.int_at("shipments_off_plan") == 1 and scans_missed_in(latest) == [3]
+  })
+}
+
+test "the filters on plans combine with each other and with the rest" {
+  with_server(() => {
+    (_, _, _, eve) = add_crew()
+    _ = send("unplanned", [1])
+    _ = send_planned("strayed", [1, 2], [3])
+    _ = send_planned("traveling", [1, 2], [2])
+    _ = arrive(eve, send_planned("arrived", [1, 2], [2]), 90)
+
+    expect listed("off_plan=false") == [1, 3, 4] and listed("off_plan=true") == [2]
+    expect listed("off_plan=false&missed_by=1") == [3, 4]
+    expect listed("off_plan=true&missed_by=1").is_empty()
+    expect listed("off_plan=false&traveling=false") == [4]
+    expect listed("missed_by=1&reference=traveling") == [3]
+    expect listed("missed_by=1&disputed=true").is_empty() and listed("missed_by=999").is_empty()
+    expect eve.get("/shipments?missed_by=1").json_at("items.1")
+      == eve.get("/shipments").json_at("items.3")
+
+    for query in ["off_plan=maybe", "missed_by=swift", "missed_by=1&after=nonsense"] {
+      expect eve.get("/shipments?{query}").status() == 400
+    }
+  })
+}
+
+test "a page of shipments that missed a leg is full, however far apart they are" {
+  inserts: List<Sql> = [
+    "insert into leg (name, name_key, kind) values ('North', 'north', 'depot')",
+    """
+      insert into shipment (reference, sent, plan, packed_by, arrived, received_by, arrived_at)
+      select n, 100, array[1], 1, 90, 1, now() from generate_series(1, 2100) n
+      """,
+    """
+      insert into stop (shipment_id, leg_id, taken_at, recorded_by)
+      select id, 1, now(), 1 from shipment where id not in (7, 1000, 1001, 2100)
+      """,
+  ]
+  test_db.run(main, database.Migrations.steps, inserts: inserts, () => {
+    expect pages_of("missed_by=1") == [[7, 1000, 1001, 2100]]
+    expect pages_of("missed_by=1&limit=2") == [[7, 1000], [1001, 2100]]
+    expect pages_of("missed_by=1&limit=3") == [[7, 1000, 1001], [2100]]
   })
 }
 

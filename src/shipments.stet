@@ -181,6 +181,8 @@ data Filter is http.Query {
   reference: Text? = none,
   traveling: Bool? = none,
   disputed: Bool? = none,
+  off_plan: Bool? = none,
+  missed_by: Int? = none,
 }
 
 fn list_shipments(_: Reader, filter: Filter, paging: owned.Wanted<100>) -> Page<Shipment> {
@@ -194,7 +196,56 @@ fn list_shipments(_: Reader, filter: Filter, paging: owned.Wanted<100>) -> Page<
       """)
   }
 
-  db.page<Shipment>(rows, "id", paging.page())
+  if filter.off_plan is none and filter.missed_by is none {
+    return db.page<Shipment>(rows, "id", paging.page())
+  }
+
+  // These only save reading shipments that can't match.
+  if filter.off_plan == true { rows = rows.where("plan is not null") }
+  if filter.missed_by is some(leg_id) { rows = rows.where("{leg_id} = any(plan)") }
+  page_where(rows, paging.page(), trip => filter.allows(trip))
+}
+
+fn Filter.allows(self, trip: Journey) -> Bool {
+  if @off_plan is some(off_plan) and trip.is_off_plan() != off_plan { return false }
+  trip.missed_legs().has(@missed_by else return true)
+}
+
+data Scanned is Row { shipment: Shipment, scans: List<Int> }
+
+// Counts have no bearing on how a plan was followed, so they aren't read.
+fn Scanned.journey(self) -> Journey {
+  Journey { ..journey_of(@shipment, []), stops: @scans.map(leg => journey.Stop { leg }) }
+}
+
+// How a plan was followed isn't stored, so this reads shipments until it has found a page of them.
+// It holds no transaction between batches, so that a long search doesn't keep writers waiting.
+fn page_where(
+  rows: sql.Rows<Shipments>,
+  wanted: db.PageRequest,
+  is_wanted: fn(Journey) -> Bool,
+) -> Page<Shipment> {
+  scanned: sql.Rows<Scanned> = """
+    select shipment.*, array(select leg_id from {access.stops()} where shipment_id = shipment.id
+      order by taken_at, stop.id) as scans
+    from {rows}
+    """
+
+  var found = List<Shipment>(), after = copy wanted.after
+  while found.size <= wanted.limit {
+    batch = db.page<Scanned>(scanned, "id", db.PageRequest { after, limit: 1000 })
+    for each in batch.items {
+      if is_wanted(each.journey()) { found.push(each.shipment) }
+    }
+
+    after = batch.next else break
+  }
+
+  // Only the library can make a `next`, so it's asked for the same page by id.
+  ids = found.map(shipment => shipment.id.value)
+  same = db.page<Shipment>(access.shipments().where("id = any({ids})"), "id", wanted)
+  found.truncate(wanted.limit)
+  Page { items: found, next: same.next }
 }
 
 // ## Writing
