@@ -1,6 +1,7 @@
 // A plain model of the records and of who may write them, taken from NOTES.md. The server's tests
 // send both of them the same calls.
 import random
+import ./every_way
 
 // Each one's account id is their position plus 1. A handler's leg is in their name.
 pub type Person = manager | packer | handler_1 | handler_2 | event_staff
@@ -17,20 +18,30 @@ pub type Action =
   | remove_arrival
   | remove_stop(stop: Int)
   | remove_count(stop: Int)
+  | correct_plan(legs: List<Int>)
+  | remove_plan
+
+pub fn random_plan(edit rng: random.Rng) -> List<Int> {
+  var legs = List.filled_by(rng.between(1, 7), _ => rng.between(1, 3))
+  legs.dedup()
+  legs
+}
 
 // Half are by someone whose job it may be, so that the records get somewhere.
 pub fn random_call(edit rng: random.Rng) -> (Person, Action) {
   (stop, units, leg) = (rng.below(4), rng.between(0, 6), rng.between(1, 3))
   counted: Int? = if rng.chance(0.3) { units } else { none }
   handler = if leg == 1 { Person.handler_1 } else if leg == 2 { :handler_2 } else { :manager }
-  (usual, action): (Person, Action) = match rng.below(12) {
+  (usual, action): (Person, Action) = match rng.below(15) {
     0..=2 => (handler, :take_over(leg, counted, rng.chance(0.4)))
     3..=5 => (handler, :count(stop, units))
     6..=7 => (:event_staff, :arrive(units))
     8 => (:manager, :correct_sent(rng.between(1, 6)))
     9 => (:manager, :remove_arrival)
     10 => (:manager, :remove_stop(stop))
-    else => (:manager, :remove_count(stop))
+    11 => (:manager, :remove_count(stop))
+    12..=13 => (:manager, :correct_plan(random_plan(edit rng)))
+    else => (:manager, :remove_plan)
   }
 
   (if rng.chance(0.5) { usual } else { Person.all[rng.below(Person.all.size)] }, action)
@@ -38,7 +49,13 @@ pub fn random_call(edit rng: random.Rng) -> (Person, Action) {
 
 pub data Count { units: Int, by: Person }
 pub data Visit { leg: Int, by: Person, is_late: Bool, count: Count? }
-pub data Carton { sent: Int, visits: List<Visit> = [], arrival: Count? = none }
+
+pub data Carton {
+  sent: Int,
+  plan: List<Int>? = none,
+  visits: List<Visit> = [],
+  arrival: Count? = none,
+}
 
 // Returns the status that the call should get. A call that's refused changes nothing.
 pub fn Carton.answer(edit self, person: Person, action: Action) -> Int {
@@ -60,22 +77,60 @@ pub fn Carton.disputes(self, visit: Visit) -> Bool {
   visit.count is some(count) and @arrival is some(arrival) and count.units < arrival.units
 }
 
+pub fn Carton.is_disputed(self) -> Bool { @visits.any(visit => @disputes(visit)) }
+
 // A stop's count, unless it's disputed.
-pub fn Carton.believed(self, visit: Visit) -> Int? {
+fn Carton.believed(self, visit: Visit) -> Int? {
   if @disputes(visit) { none } else { visit.count?.units }
+}
+
+fn Carton.places(self) -> List<Int>? {
+  every_way.best_way(@visits.map(visit => visit.leg), try @plan)
+}
+
+pub fn Carton.is_off_plan(self) -> Bool { @plan is not none and @places() is none }
+
+fn Carton.is_missed(self, place: Int) -> Bool {
+  places = @places() else return false
+  if places.has(place) { return false }
+  if places.any(taken => taken > place) { return true }
+  arrival = @arrival else return false
+  arrival.units > 0 or place == 0 or places.has(place - 1)
+}
+
+// A leg's custody, with the count that's believed.
+pub data Custody { leg: Int, counted: Int?, is_missed: Bool }
+
+pub fn Carton.route(self) -> List<Custody> {
+  scanned =
+    @visits.map(visit => Custody { leg: visit.leg, counted: @believed(visit), is_missed: false })
+  places = @places() else return scanned
+  var route = List<Custody>()
+  for place, leg in @plan else [] {
+    if @is_missed(place) { route.push(Custody { leg, counted: none, is_missed: true }) }
+    for i, scan in scanned {
+      if places[i] == place { route.push(scan) }
+    }
+  }
+
+  route
+}
+
+pub fn Carton.missed(self) -> List<Int> {
+  @route().filter(custody => custody.is_missed).map(custody => custody.leg)
 }
 
 pub fn Carton.parts(self) -> List<Text> {
   arrival = @arrival else return []
   var parts = List<Text>(), legs = List<Text>(), entered = @sent
-  for visit in @visits {
-    if @believed(visit) is some(units) {
+  for custody in @route() {
+    if custody.counted is some(units) {
       parts.push("[{legs.join(",")}] {entered} to {units}")
       legs.clear()
       entered = units
     }
 
-    legs.push("{visit.leg}")
+    legs.push("{custody.leg}")
   }
 
   parts + ["[{legs.join(",")}] {entered} to {arrival.units}"]
@@ -103,6 +158,8 @@ fn Carton.apply(edit self, person: Person, action: Action) -> Int {
     }
     _ if person != :manager => return 403
     :correct_sent(units) => @sent = units
+    :correct_plan(legs) => @plan = legs
+    :remove_plan => @plan = none
     :remove_arrival => @arrival = none
     :remove_stop(stop) | :remove_count(stop) if stop >= @visits.size => return 404
     :remove_stop(stop) => _ = @visits.remove(stop)
@@ -119,9 +176,10 @@ fn record(edit count: Count?, person: Person, units: Int) -> Int {
   200
 }
 
-// What was sent and by whom, each stop, and the arrival, as the database would list them.
+// What was sent and by whom, the plan, the arrival and each stop, as the database would list them.
 pub fn Carton.lines(self, id: Int) -> List<Text> {
-  ["{id}: {@sent} sent by {Person.packer.id()}, {describe(@arrival)}"]
+  plan = @plan.map(legs => legs.map(leg => "{leg}").join(" ")) else "anywhere"
+  ["{id}: {@sent} sent by {Person.packer.id()} via {plan}, {describe(@arrival)}"]
     + @visits.map(visit => "{id}: leg {visit.leg} by {visit.by.id()}, {describe(visit.count)}")
 }
 

@@ -1093,6 +1093,8 @@ fn send_action(client: TestClient, id: Int, action: Action) -> Reply {
     :count(stop, units) => put_count(client, "{stop_path(id, stop)}/count", units)
     :arrive(units) => arrive(client, id, units)
     :correct_sent(units) => put_count(client, "/shipments/{id}/sent", units)
+    :correct_plan(legs) => put_plan(client, id, legs)
+    :remove_plan => client.delete("/shipments/{id}/plan")
     :remove_arrival => client.delete("/shipments/{id}/arrival")
     :remove_stop(stop) => client.delete(stop_path(id, stop))
     :remove_count(stop) => client.delete("{stop_path(id, stop)}/count")
@@ -1111,6 +1113,7 @@ fn stored_lines() -> List<Text> {
   rows = test_db.rows("""
     select line from (
       select id, null as taken_at, 0 as stop_id, id || ': ' || sent || ' sent by ' || packed_by
+        || ' via ' || coalesce(array_to_string(plan, ' '), 'anywhere')
         || ', ' || coalesce(arrived || ' counted by ' || received_by, 'uncounted') as line
       from shipment
       union all
@@ -1122,13 +1125,13 @@ fn stored_lines() -> List<Text> {
   rows.map(row => row[0] else panic("no line is null"))
 }
 
-// The trip as if its disputed counts had never been made.
+// The trip as if its disputed counts had never been made, and its missed places had been scanned.
 fn Carton.journey(self) -> Journey {
   Journey {
     sent: @sent,
-    stops: @visits.map(visit => journey.Stop {
-      leg: visit.leg,
-      counted: @believed(visit).map(units => journey.Units(units)),
+    stops: @route().map(custody => journey.Stop {
+      leg: custody.leg,
+      counted: custody.counted.map(units => journey.Units(units)),
     }),
     arrived: @arrival.map(count => journey.Units(count.units)),
   }
@@ -1141,6 +1144,20 @@ fn ids_at(reply: Reply, path: Str) -> List<Int> {
 fn check_details(reply: Reply, carton: Carton) {
   expect disputed_in(reply) == carton.visits.map(visit => "{carton.disputes(visit)}")
   expect parts_in(reply) == carton.parts()
+  expect missed_in(reply)
+    == if carton.is_off_plan() { "off plan" } else { json.encode(carton.missed()) }
+}
+
+fn check_filters(cartons: [Carton]) {
+  ids = List.filled_by(cartons.size, i => i + 1)
+  for wanted in [true, false] {
+    expect listed("disputed={wanted}") == ids.filter(id => cartons[id - 1].is_disputed() == wanted)
+    expect listed("off_plan={wanted}") == ids.filter(id => cartons[id - 1].is_off_plan() == wanted)
+  }
+
+  for leg in 1..=3 {
+    expect listed("missed_by={leg}") == ids.filter(id => cartons[id - 1].missed().has(leg))
+  }
 }
 
 // The report's claims start from the journeys, so this checks that it reads the right ones.
@@ -1150,17 +1167,14 @@ fn check_report(cartons: [Carton]) {
   expect report.int_at("units_lost")
     == cartons.sum(carton => carton.sent - (carton.arrival?.units else carton.sent))
 
-  var disputed = List<Int>(), rest = List<Int>()
-  for i, carton in cartons {
-    if carton.visits.any(visit => carton.disputes(visit)) {
-      disputed.push(i + 1)
-    } else {
-      rest.push(i + 1)
-    }
-  }
+  check_filters(cartons)
+  arrived = cartons.filter(carton => carton.arrival is not none)
+  expect report.int_at("shipments_disputed") == cartons.count(carton => carton.is_disputed())
+  expect report.int_at("shipments_off_plan") == arrived.count(carton => carton.is_off_plan())
+  missed = arrived.flat_map(carton => carton.missed())
+  expect scans_missed_in(report)
+    == found.ranking.map(suspect => missed.count(leg => suspect.legs.has(leg)))
 
-  expect report.int_at("shipments_disputed") == disputed.size
-  expect listed("disputed=true") == disputed and listed("disputed=false") == rest
   expect report.int_at("ranking.size") == found.ranking.size
   for i, suspect in found.ranking {
     entry = "ranking.{i}"
@@ -1196,7 +1210,7 @@ test "whoever sends what, the replies, the records and the report match a plain 
 
     var rng = random.new(seed), cartons = List.filled(2, Carton { sent: 6 })
     for id in 1..=2 { expect pack(people[1], "A-{id}", 6).int_at("id") == id }
-    for step in 1..=60 {
+    for step in 1..=80 {
       (id, (person, action)) = (rng.between(1, 2), ledger.random_call(edit rng))
       reply = send_action(people[Int(person)], id, action)
       expect reply.status() == cartons[id - 1].answer(person, action)
@@ -1228,6 +1242,62 @@ test "whatever was counted on the way, any arrival up to what was sent is taken"
     }
 
     check_report(cartons)
+  })
+}
+
+// Random scans seldom keep to a plan for long, so these are drawn from it, with a few strays.
+test "however a plan is scanned, the replies, the lists and the report match the model" (
+  seed: u32,
+) {
+  set_time_limit(2m)
+  with_server(() => {
+    _ = add_crew()
+    var rng = random.new(seed), cartons = List<Carton>()
+    for id in 1..=4 {
+      plan = ledger.random_plan(edit rng)
+      var carton = Carton { sent: 6, plan }, actions = List<Action>(), left = 6
+      check_details(pack_planned(admin(), "A-{id}", plan, 6), carton)
+      for leg in plan {
+        for _ in 0..[0, 0, 1, 1, 2][rng.below(5)] {
+          if rng.chance(0.3) { left = rng.between(0, left) }
+          counted: Int? = if rng.chance(0.4) { left } else { none }
+          actions.push(:take_over(leg, counted, rng.chance(0.1)))
+        }
+      }
+
+      if rng.chance(0.8) {
+        actions.push(:arrive([0, left, rng.between(0, 6)][rng.below(3)]))
+      }
+
+      for action in actions {
+        reply = send_action(admin(), id, action)
+        expect reply.status() == carton.answer(:manager, action)
+        if reply.status() < 300 { check_details(reply, carton) }
+      }
+
+      cartons.push(carton)
+    }
+
+    check_report(cartons)
+  })
+}
+
+test "a scan that races a new plan is judged by it, and neither is refused" {
+  with_server(() => {
+    (_, _, hal, _) = add_crew()
+    id = send_planned("A-1", [1, 2], [1])
+    (scanned, planned, missed) = simulate(
+      only: [],
+      () => tasks.all(
+        () => take_over(hal, id, 3),
+        () => put_plan(admin(), id, [1, 2, 3]),
+        () => admin().get("/shipments?missed_by=2"),
+      ),
+    )
+
+    expect (missed_in(scanned), missed_in(planned)) is ("off plan", "[2]") | ("[2]", "[]")
+    expect missed.int_at("items.size") == 0 or missed.json_at("items.0.plan") == "[1,2,3]"
+    expect listed("missed_by=2&off_plan=false") == [id]
   })
 }
 
