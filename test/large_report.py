@@ -22,6 +22,15 @@ def call(method, path, body=None):
         return json.load(reply)
 
 
+def all_ids(query):
+    ids, after = [], ""
+    while after is not None:
+        page = call("GET", f"/shipments?{query}&after={after}")
+        ids += [each["id"] for each in page["items"]]
+        after = page.get("next")
+    return ids
+
+
 def wait_for_server():
     for _ in range(300):
         try:
@@ -32,24 +41,32 @@ def wait_for_server():
 
 
 def load_history():
-    """Copies the shipments straight into the database, and returns the units that they lost."""
+    """Copies the shipments straight into the database, and returns the units that they lost.
+
+    Half have a plan, and the thief doesn't scan those that they rob. Those ids are returned too.
+    """
     rng = random.Random(1)
     routes = [rng.sample(range(1, LEGS + 1), STOPS) for _ in range(ROUTES)]
-    shipments, stops, lost = [], [], 0
+    shipments, stops, lost, skipped = [], [], 0, []
     for id in range(1, SHIPMENTS + 1):
-        left = 100
-        for leg in routes[id % ROUTES]:
-            stops.append(f"{id}\t{leg}\t2020-01-01\t1\n")
-            if rng.random() < (0.5 if leg == THIEF else 0.1):
+        left, route, is_planned = 100, routes[id % ROUTES], id // ROUTES % 2 == 0
+        for leg in route:
+            loses = rng.random() < (0.5 if leg == THIEF else 0.1)
+            if loses:
                 left -= left // 10 if leg == THIEF else 1
+            if loses and leg == THIEF and is_planned:
+                skipped.append(id)
+            else:
+                stops.append(f"{id}\t{leg}\t2020-01-01\t1\n")
         lost += 100 - left
-        shipments.append(f"old {id}\t100\t1\t{left}\t1\t2020-01-02\n")
+        plan = "{" + ",".join(map(str, route)) + "}" if is_planned else "\\N"
+        shipments.append(f"old {id}\t100\t{plan}\t1\t{left}\t1\t2020-01-02\n")
 
     # The rule that counts never rise is slow over so many rows at once, and these all keep it.
     triggers = "alter table shipment {0} trigger user; alter table stop {0} trigger user;\n"
     script = (
         triggers.format("disable")
-        + "copy shipment (reference, sent, packed_by, arrived, received_by, arrived_at) from stdin;\n"
+        + "copy shipment (reference, sent, plan, packed_by, arrived, received_by, arrived_at) from stdin;\n"
         + "".join(shipments)
         + "\\.\ncopy stop (shipment_id, leg_id, taken_at, recorded_by) from stdin;\n"
         + "".join(stops)
@@ -58,7 +75,7 @@ def load_history():
     )
     psql = ["psql", "-q", "-v", "ON_ERROR_STOP=1", os.environ["DATABASE_URL"]]
     subprocess.run(psql, input=script, text=True, check=True)
-    return lost
+    return lost, skipped
 
 
 def ship_one(number):
@@ -72,7 +89,7 @@ def check():
     wait_for_server()
     for leg in range(1, LEGS + 1):
         call("POST", "/legs", {"name": f"leg {leg}", "kind": "depot"})
-    lost = load_history()
+    lost, skipped = load_history()
 
     # Many people record at once.
     with ThreadPoolExecutor(12) as pool:
@@ -95,6 +112,21 @@ def check():
     assert [each["id"] for each in call("GET", "/shipments?disputed=true")["items"]] == [disputed]
     print(f"finding the disputed shipment took {time.monotonic() - began:.2f} s")
 
+    # The longest plan, and as many scans, which could take their places in the most ways.
+    booked = call("POST", "/shipments", {"reference": "booked", "sent": 100, "plan": [1, 2] * 25})["id"]
+    for leg in [1] * 25 + [2] * 25:
+        call("POST", f"/shipments/{booked}/stops", {"leg_id": leg})
+    assert call("PUT", f"/shipments/{booked}/arrival", {"units": 100})["missed_leg_ids"] == [1] * 24
+
+    # It's then the only one that's off plan, so the search for it reads every plan.
+    assert call("PUT", f"/shipments/{booked}/plan", {"plan": list(range(2, 52))})["off_plan"]
+    began = time.monotonic()
+    assert all_ids("off_plan=true") == [booked]
+    print(f"finding the shipment that's off plan took {time.monotonic() - began:.2f} s")
+    began = time.monotonic()
+    assert all_ids(f"missed_by={THIEF}") == skipped
+    print(f"listing the {len(skipped)} that the thief missed took {time.monotonic() - began:.2f} s")
+
     # Other callers are still served while the report is worked out.
     reports, slowest, began = [], 0, time.monotonic()
     reader = threading.Thread(target=lambda: reports.append(call("GET", "/report")))
@@ -108,8 +140,9 @@ def check():
 
     [report] = reports
     first, second = report["ranking"][:2]
-    assert report["shipments_arrived"] == SHIPMENTS + 202 and report["units_lost"] == lost + 50_000
-    assert report["shipments_disputed"] == 1
+    assert report["shipments_arrived"] == SHIPMENTS + 203 and report["units_lost"] == lost + 50_000
+    assert report["shipments_disputed"] == 1 and report["shipments_off_plan"] == 1
+    assert first["scans_missed"] == len(skipped) and second["scans_missed"] == 0
     assert [leg["id"] for leg in first["legs"]] == [THIEF], first
     assert 0.045 < first["loss_rate"] < 0.055 and first["low"] > second["high"], (first, second)
 
