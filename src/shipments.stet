@@ -14,7 +14,9 @@ import ./legs { Name }
 import ./plans { Plan }
 
 pub fn add_routes(edit router: http.Router<access.Bearer>) {
-  router.read("GET /shipments", list_shipments)
+  // A search by `off_plan` or `missed_by` may have to read every planned shipment.
+  options = http.Options { time_limit: 5m }
+  router.with(options, group => group.read("GET /shipments", list_shipments))
   router.query("GET /shipments/:id", show_shipment)
   router.change("POST /shipments", pack)
   router.change("PUT /shipments/:id/arrival", count_arrival)
