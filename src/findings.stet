@@ -70,13 +70,16 @@ pub fn stretches_of(journeys: [Journey]) -> List<Stretch> {
     }
   }
 
+  stretches =
+    journeys.flat_map(trip => trip.without_disputed().with_missed().without_recounts().stretches())
+
   // The prover finds this by itself, but only in its longer search.
   proof filter_flat_map(
     journeys,
     trip => trip.arrived is not none,
     trip => trip.without_disputed().with_missed().without_recounts().stretches(),
   )
-  journeys.flat_map(trip => trip.without_disputed().with_missed().without_recounts().stretches())
+  stretches
 }
 
 // Whether a shipment that has arrived went straight from one leg to the other, with no count

@@ -66,6 +66,7 @@ pub fn Journey.has_disputed_count(self) -> Bool {
 // The same trip, as if its disputed counts had never been made.
 pub fn Journey.without_disputed(self) -> Journey {
   claim result.sent == @sent and result.arrived == @arrived and result.stops.size == @stops.size
+  claim result.plan == @plan and result.scans() == @scans()
   claim every i, stop in @stops {
     result.stops[i].leg == stop.leg
       and if (stop.counted else 0) >= (@arrived else 0) {
@@ -89,14 +90,40 @@ pub fn Journey.without_disputed(self) -> Journey {
   Journey { sent: @sent, stops, arrived: @arrived, plan: @plan }
 }
 
-fn Journey.scans(self) -> List<Int> { @stops.map(stop => stop.leg) }
+pub fn Journey.scans(self) -> List<Int> { @stops.map(stop => stop.leg) }
 
 pub fn Journey.is_off_plan(self) -> Bool {
+  claim result
+    == (@plan is some(plan) and every way: List<Int> { not plans.is_way(way, @scans(), plan) })
+
   @plan is some(plan) and plans.places_of(@scans(), plan) is none
+}
+
+// An empty place is missed if a scan comes after it, or anything arrived. If 0 arrived, so is the
+// first one after the scans.
+pub spec fn is_missed(place: Int, places: [Int], arrived: Units?) -> Bool {
+  not places.has(place)
+    and (places.any(taken => taken > place)
+      or (arrived is some(units) and (units > 0 or place == 0 or places.has(place - 1))))
+}
+
+// The legs of the missed places before this one.
+pub spec fn missed_before(end: Int, plan: [Int], places: [Int], arrived: Units?) -> [Int] {
+  if end <= 0 or end > plan.size { return [] }
+  earlier = missed_before(end - 1, plan, places, arrived)
+  if is_missed(end - 1, places, arrived) { earlier + [plan[end - 1]] } else { earlier }
 }
 
 // How many of the plan's places the shipment is taken to have reached, if its scans took these.
 fn reach(plan: [Int], places: [Int], arrived: Units?) -> Int {
+  claim if places.is_sorted() and places.all(place => 0 <= place < plan.size) {
+    0 <= result <= plan.size
+      and places.all(place => place < result)
+      and every place in 0..plan.size {
+        is_missed(place, places, arrived) == (place < result and not places.has(place))
+      }
+  }
+
   scanned = (places.last() else -1) + 1
   units = arrived else return scanned
 
@@ -106,29 +133,94 @@ fn reach(plan: [Int], places: [Int], arrived: Units?) -> Int {
 
 // The leg of each place that the shipment reached without a scan, in the plan's order.
 pub fn Journey.missed_legs(self) -> List<Int> {
+  claim never panics
+  claim terminates
+  claim if @plan is some(plan) and plans.places_of(@scans(), plan) is some(places) {
+    result == missed_before(plan.size, plan, places, @arrived)
+  } else {
+    result.is_empty()
+  }
+
   plan = @plan else return []
   places = plans.places_of(@scans(), plan) else return []
   var missed = List<Int>()
-  for place in 0..reach(plan, places, @arrived) {
+  reached = reach(plan, places, @arrived)
+  for place in 0..reached {
+    invariant missed == missed_before(place, plan, places, @arrived)
+
     if not places.has(place) { missed.push(plan[place]) }
   }
 
+  prove every end in reached..=plan.size { missed == missed_before(end, plan, places, @arrived) }
   missed
 }
 
 // The same trip, with an uncounted stop at each place that was missed.
 pub fn Journey.with_missed(take self) -> Journey {
-  plan = @plan else return self
-  places = plans.places_of(@scans(), plan) else return self
-  var stops = List<Stop>(), next = 0
-  for i, stop in @stops {
-    for place in next..places[i] { stops.push(Stop { leg: plan[place] }) }
-    stops.push(stop)
-    next = places[i] + 1
+  claim never panics
+  claim terminates
+  claim result.sent == @sent and result.arrived == @arrived
+  claim if never_gains(self) { never_gains(result) }
+  claim result.stops.filter_map(stop => stop.counted) == @stops.filter_map(stop => stop.counted)
+  claim if @plan is some(plan) and plans.places_of(@scans(), plan) is some(places) {
+    result.stops == route_before(plan.size, self, plan, places)
+  } else {
+    result.stops == @stops
   }
 
-  for place in next..reach(plan, places, @arrived) { stops.push(Stop { leg: plan[place] }) }
+  plan = @plan else return self
+  places = plans.places_of(@scans(), plan) else return self
+  var stops = List<Stop>(), scan = 0
+  reached = reach(plan, places, @arrived)
+  for place in 0..reached {
+    invariant 0 <= scan <= places.size
+      and every i, taken in places { (i < scan) == (taken < place) }
+    invariant stops == route_before(place, self, plan, places)
+    invariant stops.filter_map(stop => stop.counted)
+      == @stops[..scan].filter_map(stop => stop.counted)
+
+    if not places.has(place) { stops.push(Stop { leg: plan[place] }) }
+    spec before = stops
+    spec first = scan
+    while places.get(scan) == place {
+      invariant first <= scan <= places.size and every i in first..scan { places[i] == place }
+      invariant stops == before + @stops[first..scan]
+
+      decreases places.size - scan
+
+      stops.push(@stops[scan])
+      scan += 1
+    }
+
+    prove every i, taken in places { (first <= i < scan) == (taken == place) }
+    proof run_of_scans(place, @stops, places, first, scan)
+  }
+
+  prove scan == places.size
+  prove every end in reached..=plan.size { stops == route_before(end, self, plan, places) } by {
+    nothing_after(self, plan, places, reached, end)
+  }
+
   Journey { ..self, stops }
+}
+
+// The scans that took this place.
+pub spec fn scans_at(place: Int, stops: [Stop], places: [Int]) -> [Stop] {
+  last = stops.last() else return []
+  earlier = scans_at(place, stops[..stops.size - 1], places)
+  if places.get(stops.size - 1) == place { earlier + [last] } else { earlier }
+}
+
+// The places before this one in turn, each with its scans, or with an uncounted stop if it's
+// missed.
+pub spec fn route_before(end: Int, trip: Journey, plan: Plan, places: [Int]) -> [Stop] {
+  if end <= 0 or end > plan.size { return [] }
+  earlier = route_before(end - 1, trip, plan, places)
+  if is_missed(end - 1, places, trip.arrived) {
+    earlier + [Stop { leg: plan[end - 1] }]
+  } else {
+    earlier + scans_at(end - 1, trip.stops, places)
+  }
 }
 
 // The same trip, without the counts that a leg made partway through its own visit. A rate is for a
@@ -226,4 +318,27 @@ pub fn Journey.stretches(self) -> List<Stretch> {
 
   stretches.push(Stretch { legs, entered, left: arrived })
   stretches
+}
+
+// ## Lemmas
+
+proof fn run_of_scans(place: Int, stops: [Stop], places: [Int], from: Int, to: Int) {
+  require 0 <= from <= to <= stops.size <= places.size
+  require every i in 0..stops.size { (from <= i < to) == (places[i] == place) }
+  claim scans_at(place, stops, places) == stops[from..to]
+
+  if stops.size == 0 { return }
+  last = stops.size - 1
+  run_of_scans(place, stops[..last], places, min(from, last), min(to, last))
+}
+
+proof fn nothing_after(trip: Journey, plan: Plan, places: [Int], reached: Int, end: Int) {
+  require 0 <= reached <= end <= plan.size, places.size == trip.stops.size
+  require places.all(place => place < reached)
+  require every place in reached..plan.size { not is_missed(place, places, trip.arrived) }
+  claim route_before(end, trip, plan, places) == route_before(reached, trip, plan, places)
+
+  if end == reached { return }
+  nothing_after(trip, plan, places, reached, end - 1)
+  run_of_scans(end - 1, trip.stops, places, 0, 0)
 }

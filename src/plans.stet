@@ -36,6 +36,8 @@ pub spec fn is_no_better(other: [Int], places: [Int]) -> Bool {
 // The place that each of these legs' scans takes, or none if they're off plan. Of several ways,
 // it's the one that fills the most places, and then the one that puts each scan in turn earliest.
 pub fn places_of(scans: [Int], plan: [Int]) -> List<Int>? {
+  claim never panics
+  claim terminates
   claim if result is some(places) { is_way(places, scans, plan) }
   claim every other: List<Int> {
     if is_way(other, scans, plan) { result is some(places) and is_no_better(other, places) }
@@ -62,6 +64,8 @@ pub fn places_of(scans: [Int], plan: [Int]) -> List<Int>? {
       invariant first <= place < plan.size and every passed in first..place { plan[passed] != leg }
       invariant most_filled(scans, plan, scan, place) == most_filled(scans, plan, scan, first)
 
+      decreases plan.size - place
+
       place += 1
     }
 
@@ -85,7 +89,7 @@ const no_way = -1
 // How many places the scans from this one on can fill, from this place on. A scan never fills more
 // by passing over a place of its leg, so the only choice is whether the next one shares it.
 spec fn most_filled(scans: [Int], plan: [Int], scan: Int, place: Int) -> Int {
-  claim result >= no_way
+  claim no_way <= result <= max(scans.size - scan, 0)
   decreases scans.size - scan + plan.size - place
 
   if scan < 0 or scan >= scans.size { return 0 }

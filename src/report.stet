@@ -76,6 +76,17 @@ fn show_report(_: Manager, request: http.Request, period: Period) -> Report {
 
 spec fn ids_of(legs: [Leg]) -> List<Int> { legs.map(leg => leg.id.value) }
 
+// Only shipments that have arrived count as off plan, or as missed by an entry's legs.
+spec fn counts_strays_and_misses(report: Report, journeys: [Journey]) -> Bool {
+  opaque
+  report.shipments_off_plan
+      == journeys.filter(trip => trip.arrived is not none).count(trip => trip.is_off_plan())
+    and every entry in report.ranking {
+      entry.scans_missed
+        == ids_of(entry.legs).sum(leg => legs_missed_on(journeys).count(each => each == leg))
+    }
+}
+
 fn report_on(journeys: [Journey], known: [Leg]) -> Report {
   // What's lost is what the shipments that have arrived are short of.
   claim result.units_lost == findings.total_shortage(journeys)
@@ -84,6 +95,8 @@ fn report_on(journeys: [Journey], known: [Leg]) -> Report {
   claim result.shipments_disputed == journeys.count(
     trip => trip.stops.any(stop => stop.counted is some(count) and count < (trip.arrived else 0))
   )
+
+  claim counts_strays_and_misses(result, journeys)
 
   // Each group of legs that always appear together is one entry, and is marked if it has several.
   claim are_the_groups(
@@ -120,7 +133,7 @@ fn report_on(journeys: [Journey], known: [Leg]) -> Report {
       == found.ranking.count(suspect => suspect.legs.has(leg))
   }
 
-  missed = misses_by_leg(journeys)
+  missed = tally(legs_missed_on(journeys))
   Report {
     shipments_arrived: journeys.count(trip => trip.arrived is not none),
     shipments_traveling: journeys.count(trip => trip.arrived is none),
@@ -152,15 +165,31 @@ fn report_on(journeys: [Journey], known: [Leg]) -> Report {
   }
 }
 
-// How many places each leg missed, on the shipments that have arrived.
-fn misses_by_leg(journeys: [Journey]) -> Map<Int, Int> {
-  var misses = Map<Int, Int>()
-  for trip in journeys {
-    if trip.arrived is none { continue }
-    for leg in trip.missed_legs() { misses.increment(leg) }
+// The leg of each place that was missed, on the shipments that have arrived.
+fn legs_missed_on(journeys: [Journey]) -> List<Int> {
+  claim every trip in journeys { trip.arrived is none or trip.missed_legs() returns _ }
+  claim result
+    == journeys.filter(trip => trip.arrived is not none).flat_map(trip => trip.missed_legs())
+
+  var missed = List<Int>()
+  for at, trip in journeys {
+    invariant every each in journeys[..at] { each.arrived is none or each.missed_legs() returns _ }
+    invariant missed == journeys[..at]
+      .filter(each => each.arrived is not none)
+      .flat_map(each => each.missed_legs())
+
+    if trip.arrived is not none { missed.append(trip.missed_legs()) }
   }
 
-  misses
+  missed
+}
+
+fn tally(ids: [Int]) -> Map<Int, Int> {
+  claim every id: Int { (result.get(id) else 0) == ids.count(each => each == id) }
+
+  var counts = Map<Int, Int>()
+  for id in ids { counts.increment(id) }
+  counts
 }
 
 // Whatever is still traveling, the report is the same but for the number of such shipments.
@@ -175,6 +204,7 @@ pub proof fn traveling_changes_nothing(journeys: [Journey], others: [Journey], k
   }
 
   prove identical(findings.stretches_of(journeys), findings.stretches_of(others))
+  prove identical(legs_missed_on(journeys), legs_missed_on(others))
   prove journeys.count(trip => trip.arrived is not none)
     == journeys.filter(trip => trip.arrived is not none).size
   prove others.count(trip => trip.arrived is not none)
@@ -203,16 +233,40 @@ pub proof fn disputed_counts_change_nothing(journeys: [Journey], others: [Journe
   }
 
   prove identical(findings.stretches_of(journeys), findings.stretches_of(others))
+  prove every trip in journeys {
+    trip.without_disputed().missed_legs() == trip.missed_legs()
+      and trip.without_disputed().is_off_plan() == trip.is_off_plan()
+  }
+
+  prove identical(legs_missed_on(journeys), legs_missed_on(others)) by {
+    disputes_hide_no_miss(journeys)
+  }
+
+  prove journeys.count(trip => trip.arrived is not none and trip.is_off_plan())
+    == others.count(trip => trip.arrived is not none and trip.is_off_plan())
   prove journeys.count(trip => trip.arrived is not none)
     == others.count(trip => trip.arrived is not none)
   prove journeys.count(trip => trip.arrived is none) == others.count(trip => trip.arrived is none)
+}
+
+proof fn disputes_hide_no_miss(journeys: [Journey]) {
+  require every trip in journeys {
+    trip.arrived is none
+      or (trip.missed_legs() returns _ and trip.without_disputed().missed_legs() returns _)
+  }
+
+  claim journeys.filter(trip => trip.arrived is not none).flat_map(trip => trip.missed_legs())
+    == journeys
+      .map(trip => trip.without_disputed())
+      .filter(trip => trip.arrived is not none)
+      .flat_map(trip => trip.missed_legs())
 }
 
 // If no shipment has had one of two legs without the other between the same counts, then no entry
 // has one without the other.
 pub proof fn neither_is_singled_out(journeys: [Journey], known: [Leg], a: Int, b: Int) {
   require every trip in journeys {
-    every counts in 0..=trip.stops.size {
+    every counts in 0..=trip.without_disputed().with_missed().stops.size {
       journey.legs_after_counts(
         trip.without_disputed().with_missed().without_recounts().stops,
         counts,
@@ -228,13 +282,28 @@ pub proof fn neither_is_singled_out(journeys: [Journey], known: [Leg], a: Int, b
     every entry in report.ranking { ids_of(entry.legs).has(a) == ids_of(entry.legs).has(b) }
   }
 
-  spec stretches = findings.stretches_of(journeys)
-  prove together.never_apart(stretches, a, b)
-  if report_on(journeys, known) returns report {
-    spec groups = report.ranking.map(entry => ids_of(entry.legs))
+  prove together.never_apart(findings.stretches_of(journeys), a, b)
 
-    // A group that has one of them has every leg that's never apart from it.
-    prove every group in groups { group.has(a) == group.has(b) }
+  entries_have_both(journeys, known, a, b)
+}
+
+// An entry that has one of them has every leg that's never apart from it.
+proof fn entries_have_both(journeys: [Journey], known: [Leg], a: Int, b: Int) {
+  claim if report_on(journeys, known) returns report {
+    if together.never_apart(findings.stretches_of(journeys), a, b) {
+      every entry in report.ranking { ids_of(entry.legs).has(a) == ids_of(entry.legs).has(b) }
+    }
+  }
+
+  if report_on(journeys, known) returns report {
+    spec stretches = findings.stretches_of(journeys)
+    spec groups = report.ranking.map(entry => ids_of(entry.legs))
+    if together.never_apart(stretches, a, b) {
+      together.groups_have_both(groups, stretches, a, b)
+      prove every i, entry in report.ranking {
+        groups[i] == ids_of(entry.legs) and groups[i].has(a) == groups[i].has(b)
+      }
+    }
   }
 }
 

@@ -121,6 +121,11 @@ fn details(shipment: Shipment, stops: [Stop]) -> Details {
     }
   }
 
+  claim if succeeds {
+    result.off_plan == journey_of(shipment, stops).is_off_plan()
+      and result.missed_leg_ids == journey_of(shipment, stops).missed_legs()
+  }
+
   // Each part is what went missing from one undisputed count to the next, on the legs between.
   claim if succeeds and shipment.arrived is some(arrived) {
     counts = stops.filter_map(stop => stop.counted).filter(count => count >= arrived)

@@ -33,3 +33,8 @@ pub spec fn are_the_groups(groups: [List<Int>], stretches: [Stretch]) -> Bool {
     groups.count(group => group.has(leg)) == if has_evidence(stretches, leg) { 1 } else { 0 }
   }
 }
+
+pub proof fn groups_have_both(groups: [List<Int>], stretches: [Stretch], a: Int, b: Int) {
+  require are_the_groups(groups, stretches), never_apart(stretches, a, b)
+  claim every group in groups { group.has(a) == group.has(b) }
+}
