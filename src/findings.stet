@@ -57,6 +57,11 @@ fn findings_from(stretches: [Stretch]) -> Findings {
 
 // This is all that the analysis sees of the shipments.
 pub fn stretches_of(journeys: [Journey]) -> List<Stretch> {
+  claim every trip in journeys { trip.without_disputed().with_missed() returns _ }
+  claim result == journeys.flat_map(
+    trip => trip.without_disputed().with_missed().without_recounts().stretches()
+  )
+
   // Those that are traveling add nothing.
   claim result == journeys
     .filter(trip => trip.arrived is not none)
@@ -80,6 +85,17 @@ pub fn stretches_of(journeys: [Journey]) -> List<Stretch> {
     trip => trip.without_disputed().with_missed().without_recounts().stretches(),
   )
   stretches
+}
+
+// The analysis only sees a shipment once its missed places have been filled in.
+pub proof fn same_route_same_stretches(journeys: [Journey], others: [Journey], at: Int) {
+  require others.size == journeys.size, 0 <= at < journeys.size
+  require every i, trip in journeys { i == at or others[i] == trip }
+  require if others[at].without_disputed().with_missed() returns one {
+    if journeys[at].without_disputed().with_missed() returns other { identical(one, other) }
+  }
+
+  claim identical(stretches_of(journeys), stretches_of(others))
 }
 
 // Whether a shipment that has arrived went straight from one leg to the other, with no count

@@ -159,8 +159,9 @@ pub fn Journey.missed_legs(self) -> List<Int> {
 pub fn Journey.with_missed(take self) -> Journey {
   claim never panics
   claim terminates
-  claim result.sent == @sent and result.arrived == @arrived
+  claim result.sent == @sent and result.arrived == @arrived and result.plan == @plan
   claim if never_gains(self) { never_gains(result) }
+  claim if @plan is some(plan) { plans.places_of(@scans(), plan) returns _ }
   claim result.stops.filter_map(stop => stop.counted) == @stops.filter_map(stop => stop.counted)
   claim if @plan is some(plan) and plans.places_of(@scans(), plan) is some(places) {
     result.stops == route_before(plan.size, self, plan, places)
@@ -322,7 +323,7 @@ pub fn Journey.stretches(self) -> List<Stretch> {
 
 // ## Lemmas
 
-proof fn run_of_scans(place: Int, stops: [Stop], places: [Int], from: Int, to: Int) {
+pub proof fn run_of_scans(place: Int, stops: [Stop], places: [Int], from: Int, to: Int) {
   require 0 <= from <= to <= stops.size <= places.size
   require every i in 0..stops.size { (from <= i < to) == (places[i] == place) }
   claim scans_at(place, stops, places) == stops[from..to]

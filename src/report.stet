@@ -10,6 +10,7 @@ import ./findings { Findings, Rate }
 import ./journey { Journey, Stop, Units }
 import ./legs { Leg }
 import ./plans { Plan }
+import ./skipping
 import ./together { are_the_groups }
 
 pub fn add_routes(edit router: http.Router<access.Bearer>) {
@@ -260,6 +261,43 @@ proof fn disputes_hide_no_miss(journeys: [Journey]) {
       .map(trip => trip.without_disputed())
       .filter(trip => trip.arrived is not none)
       .flat_map(trip => trip.missed_legs())
+}
+
+// Leaving out uncounted scans of a planned carton changes no group, rate or range, and not the
+// suggested count.
+pub proof fn skipped_scans_move_no_blame(
+  journeys: [Journey],
+  others: [Journey],
+  known: [Leg],
+  at: Int,
+  kept: [Int],
+) {
+  require others.size == journeys.size, 0 <= at < journeys.size
+  require every i, trip in journeys { i == at or others[i] == trip }
+  require skipping.only_skips(others[at], journeys[at], kept)
+
+  claim if report_on(journeys, known) returns one {
+    if report_on(others, known) returns other { blame_alike(one, other) }
+  }
+
+  skipping.route_is_the_same(others[at], journeys[at], kept)
+  findings.same_route_same_stretches(journeys, others, at)
+  same_stretches_same_blame(journeys, others, known)
+}
+
+spec fn blame_alike(one: Report, other: Report) -> Bool {
+  one.next_count == other.next_count
+    and one.ranking.size == other.ranking.size
+    and every i, entry in one.ranking {
+      other.ranking[i] == Entry { ..entry, scans_missed: other.ranking[i].scans_missed }
+    }
+}
+
+proof fn same_stretches_same_blame(journeys: [Journey], others: [Journey], known: [Leg]) {
+  require identical(findings.stretches_of(journeys), findings.stretches_of(others))
+  claim if report_on(journeys, known) returns one {
+    if report_on(others, known) returns other { blame_alike(one, other) }
+  }
 }
 
 // If no shipment has had one of two legs without the other between the same counts, then no entry

@@ -12,6 +12,7 @@ import ./access { EventStaff, Packer, Reader, Shipments }
 import ./journey { Journey, Units }
 import ./legs { Name }
 import ./plans { Plan }
+import ./skipping
 
 pub fn add_routes(edit router: http.Router<access.Bearer>) {
   // A search by `off_plan` or `missed_by` may have to read every planned shipment.
@@ -180,6 +181,37 @@ pub proof fn no_count_blocks_an_arrival(shipment: Shipment, stops: [Stop], units
   claim if details(shipment, stops) returns _ {
     not (details(Shipment { ..shipment, arrived: units }, stops) fails _)
   }
+}
+
+// Whatever the plan, the same records are accepted, and they show the same counts and shortage.
+pub proof fn no_plan_changes_a_count(shipment: Shipment, stops: [Stop], plan: Plan?) {
+  claim if details(shipment, stops) returns _ {
+    not (details(Shipment { ..shipment, plan }, stops) fails _)
+  }
+
+  claim if details(shipment, stops) returns one {
+    if details(Shipment { ..shipment, plan }, stops) returns other {
+      one.shortage == other.shortage
+        and one.stops == other.stops
+        and one.parts.map(part => part.entered) == other.parts.map(part => part.entered)
+        and one.parts.map(part => part.left) == other.parts.map(part => part.left)
+    }
+  }
+}
+
+// Leaving out uncounted scans of a planned carton doesn't change its parts.
+pub proof fn skipped_scans_change_no_part(
+  shipment: Shipment,
+  all: [Stop],
+  fewer: [Stop],
+  kept: [Int],
+) {
+  require skipping.only_skips(journey_of(shipment, fewer), journey_of(shipment, all), kept)
+  claim if details(shipment, all) returns one {
+    if details(shipment, fewer) returns other { one.parts == other.parts }
+  }
+
+  skipping.route_is_the_same(journey_of(shipment, fewer), journey_of(shipment, all), kept)
 }
 
 fn show_shipment(_: Reader, edit tx: Tx, id: Int) -> Details { checked_details(edit tx, id) }
