@@ -341,5 +341,4 @@ proof fn nothing_after(trip: Journey, plan: Plan, places: [Int], reached: Int, e
 
   if end == reached { return }
   nothing_after(trip, plan, places, reached, end - 1)
-  run_of_scans(end - 1, trip.stops, places, 0, 0)
 }

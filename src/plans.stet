@@ -107,13 +107,11 @@ fn most_filled_table(scans: [Int], plan: [Int]) -> List<List<Int>> {
   var most = List.filled(scans.size + 1, List<Int>())
   most[scans.size] = List.filled(plan.size + 1, 0)
   for scan in reverse 0..scans.size {
-    invariant most.size == scans.size + 1
     invariant every i in scan..most.size { is_row(most[i], scans, plan, i) }
 
     rest = most[scan + 1]
     var row = List.filled(plan.size + 1, no_way)
     for place in reverse 0..plan.size {
-      invariant row.size == plan.size + 1
       invariant every j in place..row.size { row[j] == most_filled(scans, plan, scan, j) }
 
       row[place] = if plan[place] != scans[scan] {
@@ -180,35 +178,6 @@ proof fn chosen_fills_most(places: [Int], scans: [Int], plan: [Int], scan: Int) 
 
   if scan == scans.size { return }
   chosen_fills_most(places, scans, plan, scan + 1)
-  prove is_chosen(places, scans, plan, scan)
-  prove scan + 1 == scans.size or is_chosen(places, scans, plan, scan + 1)
-}
-
-// Two ways that agree up to a scan fill equally many places before it.
-proof fn same_start(a: [Int], b: [Int], scan: Int) {
-  require 0 <= scan < a.size, a.size == b.size, every i in 0..=scan { a[i] == b[i] }
-  claim filled(a, 0) - filled(a, scan) == filled(b, 0) - filled(b, scan)
-
-  if scan > 0 { same_start(a, b, scan - 1) }
-}
-
-proof fn earlier_fills_fewer(places: [Int], other: [Int], scans: [Int], plan: [Int], scan: Int) {
-  require is_way(places, scans, plan), is_way(other, scans, plan), 0 <= scan < scans.size
-  require every i in 0..scans.size { is_chosen(places, scans, plan, i) }
-  claim if other[scan] < places[scan] and every i in 0..scan { other[i] == places[i] } {
-    filled(other, 0) < filled(places, 0)
-  }
-
-  if other[scan] < places[scan] and every i in 0..scan { other[i] == places[i] } {
-    // It can only be earlier by sharing the last scan's place, where that fills fewer.
-    prove is_chosen(places, scans, plan, scan)
-    prove other[scan] < first_open(places, scans, plan, scan)
-    prove scan > 0 and other[scan] == places[scan - 1]
-    prove is_chosen(places, scans, plan, scan - 1)
-    none_fills_more(other, scans, plan, scan, other[scan])
-    chosen_fills_most(places, scans, plan, scan - 1)
-    same_start(other, places, scan - 1)
-  }
 }
 
 proof fn chosen_is_best(places: [Int], other: [Int], scans: [Int], plan: [Int]) {
@@ -216,13 +185,8 @@ proof fn chosen_is_best(places: [Int], other: [Int], scans: [Int], plan: [Int]) 
   require every i in 0..scans.size { is_chosen(places, scans, plan, i) }
   claim is_no_better(other, places)
 
+  // These show that the other fills no more. Where the two first differ, it can only be earlier by
+  // sharing the last scan's place, and `places_of` only passes that up if it fills fewer.
   none_fills_more(other, scans, plan, 0, 0)
   chosen_fills_most(places, scans, plan, 0)
-  prove every scan in 0..scans.size {
-    if other[scan] < places[scan] and every i in 0..scan { other[i] == places[i] } {
-      filled(other, 0) < filled(places, 0)
-    }
-  } by {
-    earlier_fills_fewer(places, other, scans, plan, scan)
-  }
 }

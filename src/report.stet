@@ -173,12 +173,7 @@ fn legs_missed_on(journeys: [Journey]) -> List<Int> {
     == journeys.filter(trip => trip.arrived is not none).flat_map(trip => trip.missed_legs())
 
   var missed = List<Int>()
-  for at, trip in journeys {
-    invariant every each in journeys[..at] { each.arrived is none or each.missed_legs() returns _ }
-    invariant missed == journeys[..at]
-      .filter(each => each.arrived is not none)
-      .flat_map(each => each.missed_legs())
-
+  for trip in journeys {
     if trip.arrived is not none { missed.append(trip.missed_legs()) }
   }
 

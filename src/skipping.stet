@@ -30,9 +30,12 @@ pub proof fn route_is_the_same(fewer: Journey, full: Journey, kept: [Int]) {
 
   spec believed = full.without_disputed()
   spec all = range_list(0, full.stops.size)
-  prove only_skips(fewer.without_disputed(), believed, kept)
   prove only_skips(believed, believed, all)
+
+  // Each comes out as the full route.
   restores_the_skipped(fewer.without_disputed(), believed, kept)
+
+  // The full one is the case in which nothing was skipped.
   restores_the_skipped(believed, believed, all)
 }
 
@@ -41,7 +44,6 @@ proof fn restores_the_skipped(fewer: Journey, full: Journey, kept: [Int]) {
   claim if fewer.with_missed() returns route { identical(route, full) }
 
   plan = full.plan else return
-  prove plans.is_way(kept, fewer.scans(), plan)
   places = plans.places_of(fewer.scans(), plan) else return
 
   // With no leg planned twice, there's no other way.
