@@ -38,14 +38,15 @@ Each takes a bearer token, apart from `GET /healthz`. ADMIN_TOKEN is the first m
 | `POST /legs` | manager | `name`, `kind` (`depot` or `carrier`) |
 | `POST /accounts` | manager | `name`, `role` (`packer`, `handler`, `event_staff` or `manager`), and a handler's `leg_id` |
 | `POST` or `DELETE /accounts/:id/token` | manager | Issues a token in place of the last, or revokes it |
-| `POST /shipments` | packer | `reference`, `sent` |
+| `POST /shipments` | packer | `reference`, `sent`, and optionally a `plan` |
 | `POST /shipments/:id/stops` | that leg's handler, until the arrival | `leg_id`, and optionally `counted` and `taken_at` (for a late record) |
 | `PUT /shipments/:id/stops/:stop_id/count` | that leg's handler, until the arrival | `units`, as found when the leg took over |
 | `PUT /shipments/:id/arrival` | event staff | `units` |
 | `PUT /shipments/:id/sent` | manager | `units` |
-| `DELETE` a stop, its count or an arrival | manager | At the paths above |
-| `GET /shipments/:id` | any account | Has its `stops`, its `shortage`, and the `parts` of that between counts |
-| `GET /shipments`, `GET /legs` | any account | Shipments can be filtered by `reference`, `traveling` and `disputed` |
+| `PUT /shipments/:id/plan` | manager | `plan` |
+| `DELETE` a stop, its count, an arrival or a plan | manager | At the paths above |
+| `GET /shipments/:id` | any account | Has its `stops`, `off_plan`, `missed_leg_ids`, its `shortage`, and the `parts` of that between counts |
+| `GET /shipments`, `GET /legs` | any account | Shipments can be filtered by `reference`, `traveling`, `disputed`, `off_plan` and `missed_by` (a leg's id) |
 | `GET /accounts` | manager | |
 | `GET /report` | manager | `since=2027-01-31` leaves out what was packed earlier |
 
@@ -60,35 +61,52 @@ A count on the way that's lower than the arrival is *disputed*, whichever was re
 
 The report's `shipments_disputed` is how many shipments in its period have such a count. `GET /shipments?disputed=true` lists all that have one, and `false` lists the rest.
 
+## Plans and missed scans
+A leg that doesn't record custody (a *scan*) drops out of the evidence, unless the shipment has a `plan`. That's the route that was booked: 1 to 50 leg ids in order, with none twice in a row. A packer gives it when packing, and after that only a manager changes it, even once it has arrived. It never makes a scan, a count or an arrival be refused.
+
+**A plan is taken on trust.** If it names a leg that never had the carton, that leg shares the blame for its losses, or the credit for its safe arrival.
+
+In route order, each scan takes a place of its leg in the plan, later than the previous scan's. Scans in a row by one leg may share a place instead. Of several ways, the one that fills the most places is used, and then the one that puts each scan in turn earliest. If there's no way, the shipment is `off_plan`: it misses nothing, and is judged by its scans alone.
+
+Otherwise, an empty place before the last scan's is *missed*. Of those after it, none is missed while the carton is traveling, all are if anything arrived, and only the first is if 0 arrived. `parts` and the report treat a missed place as that leg's custody, uncounted. It's in `missed_leg_ids`, but isn't in `stops` and doesn't use up the 50. This follows from the records as they are now, so a late scan or a correction can change it.
+
+The filters `off_plan` and `missed_by` cover traveling shipments too. When few match, they read every plan that could. Among 400,000 planned shipments that took 1.3 s with 5 legs each, and 8 s with 50.
+
 ## Reading the report
 - **`ranking`** has an entry for each leg, worst first. Legs that always appear together share one entry, marked `indistinguishable`, whose figures are for all of them together.
 - **`loss_rate`** is the most likely share of units lost on one pass, so 0.1 is 10%. If the routes allow several explanations equally, it's from the one that needs the least loss.
 - **`low` and `high`** are a 95% range, which covers both chance and what the routes can't tell apart. **If `low` is 0, the counts can be explained without that leg,** however high it ranks. The exception is a loss of under 1 unit in 20,000, which is rounded to 0.
 - **`next_count`** says that the leg `to` should count as it takes over from `from`. Its `low` and `high` are what two of the explanations expect to be missing by then, over `legs_before`. It's null if no handover divides a loss that's in doubt.
 - **A carton that never turns up** is traveling until someone records an arrival of 0. Until then, a leg that keeps whole cartons looks clean.
-- **`units_unattributed`** went missing before the first leg's count, or with no custody recorded. **`legs_without_evidence`** haven't yet carried anything that has been counted at both ends of its trip.
+- **`scans_missed`** is how many places an entry's legs missed between them, and **`shipments_off_plan`** is how many shipments didn't keep to their plan. Both count only those in the period that have arrived.
+- **`units_unattributed`** went missing before the first leg's count, or with no leg scanned or missed. **`legs_without_evidence`** haven't yet carried anything that has been counted at both ends of its trip.
 
-The estimate is a maximum likelihood fit, and the ranges are profile likelihood intervals, widened where losses come in clumps. Until something has been lost there are no clumps to see, so `high` is then too low if whole cartons can vanish. The fit assumes that a leg loses at the same rate on every route, and that the records are honest and complete. With 200 legs on 1,000 routes and 400,000 shipments, an unoptimized build took 16 s and 160 MB for a report. The time grows with the number of different routes, and was 33 s for 50,000 of them.
+The estimate is a maximum likelihood fit, and the ranges are profile likelihood intervals, widened where losses come in clumps. Until something has been lost there are no clumps to see, so `high` is then too low if whole cartons can vanish. The fit assumes that a leg loses at the same rate on every route, and that the records and plans are honest, and between them name every leg. With 200 legs on 1,000 routes and 400,000 shipments, an unoptimized build took 16 s and 160 MB for a report. The time grows with the number of different routes, and was 33 s for 50,000 of them.
 
 ## What's proved, and what's tested
-The numbers are those of the rules in NOTES.md. A *stretch* is the part of a trip between one count and the next. Disputed counts are left out. The report also passes over a count that a leg made partway through its own visit, unless it's 0.
+The numbers are those of the rules in NOTES.md. A *stretch* is the part of a trip between one count and the next. Disputed counts are left out, and missed places count as custody. The report also passes over a count that a leg made partway through its own visit, unless it's 0.
 
 Proved, for every input:
 1. A shipment that's still traveling shows no shortage, and changes nothing in the report but `shipments_traveling`. `units_lost` is the total shortage of those that have arrived.
-2. The parts that are shown for an arrived shipment run from each undisputed count to the next, with the legs that came between. They're whole, never negative, and add up to its shortage. A stop is marked `disputed` exactly when its count is lower than the arrival. `shipments_disputed` is the number of shipments with such a count, and the rest of the report is the same as if those counts had never been made.
+2. The parts that are shown for an arrived shipment run from each undisputed count to the next, with the legs that came between. They're whole, never negative, and add up to its shortage. No plan changes the shortage, the stops that are shown, or the counts at each end of a part. A stop is marked `disputed` exactly when its count is lower than the arrival. `shipments_disputed` is the number of shipments with such a count, and the rest of the report is the same as if those counts had never been made.
 3. Two legs share an entry in the report exactly when they've been on the same stretches, leaving out those that began empty. Each leg that has been on one is in exactly one entry, and the rest are listed as without evidence. An entry is marked `indistinguishable` exactly when it has several legs. Entries are in order of rate, and equal rates share a rank. Stretches with the same legs are pooled with no unit left out or counted twice.
 4. Nothing about the rates or their ranges is proved.
-5. The suggested count is between two different legs, and a shipment that has arrived went straight from one to the other, with no count or a disputed one. That explanations disagree there is only tested, and so is that a count is suggested at all.
+5. The suggested count is between two different legs, and a shipment that has arrived went straight from one to the other, with no count or a disputed one. Either leg may have been missed. That explanations disagree there is only tested, and so is that a count is suggested at all.
 6. The writes for packers, handlers and event staff each let in only that role and managers, and always let those in unless the lookup of their token fails. That the lookup finds a good token is only tested. Unless they're a manager, a handler only gets to write for their own leg, and they and event staff only get to write a count after finding none there. Only the four routes that do those jobs can get rows to write for those roles.
 7. Unless they're a manager, a handler only gets to write after finding that the shipment has no arrival. That it still has none when the write commits rests on the database, and is only tested.
 8. The check on a shipment's counts accepts them exactly when nothing is higher than what was sent, and no count on the way is higher than an earlier one. So whatever it has accepted on the way, it accepts any arrival up to `sent`.
+9. Take a carton with no leg planned twice, one scan at each place, and an arrival above 0. Leaving out uncounted scans changes none of its parts. It leaves the report's suggested count and its ranking the same, but for `scans_missed`.
+10. Only the routes for packing and for counting an arrival can get shipments to write for anyone but a manager. That their statements leave an existing plan alone is only tested.
+11. The check on a shipment's counts gives the same answer whatever its plan. That nothing else refuses a write because of a plan is only tested.
 
-The proofs stop at the database and the JSON. Those for rules 1 to 5 and 8 start from the records as they were read, and end at the reply before it's encoded. Those for rules 6 and 7 trust the role that sign-in found, and can't see what a SQL statement then does. None says that a call returns: a search that didn't converge would fail the report with a 500.
+It's also proved that plans are followed as described above. A shipment is off plan exactly when its scans have no way through its plan, and otherwise they take the best way. `missed_leg_ids` has just the missed places, in order, and each is put in its planned position among the scans. `shipments_off_plan` and `scans_missed` count those, for the shipments that have arrived.
+
+The proofs stop at the database and the JSON. Those for plans and for rules 1 to 5, 8, 9 and 11 start from the records as they were read, and end at the reply before it's encoded. Those for rules 6, 7 and 10 trust the role that sign-in found, and can't see what a SQL statement then does. None says that a call returns: a search that didn't converge would fail the report with a 500.
 
 Checked on every write, by the database too: nothing is higher than what was sent, and no count on the way is higher than an earlier one.
 
 Only tested:
 - **The rates and ranges (rule 4):** against a plain fit that gives each leg its own rate, on generated routes with groups and second visits; against a search of every pair of rates for two legs; against simulated losses with known rates; and on extreme data, where a leg that others could stand in for has to have a `low` of 0. The plain fit doesn't work out the widening for clumps, which has examples, simulations, and generated histories in which one vanished carton mustn't convict a leg.
 - **The suggested count (rule 5):** the plain fit finds explanations that fit the counts and disagree there, by as much as the report says. Wherever it finds such a handover, a count has to be suggested. Which handover is best is a heuristic, tried on examples and by following it to a thief.
-- **Who may do what (rules 6 and 7), the SQL and the JSON:** random calls by every role are set beside a plain model, which gives each status, the stored rows, the parts, what the `disputed` filter lists and the records that the report should use. Every route, including any that's added later, has to refuse each role that isn't listed for it.
-- **Sign-in, races and retries:** by examples and simulation. A handler's record is raced against the arrival, and has to be in the arrival's reply or be refused. On each of today's routes, a token is ended while its request is under way.
+- **Who may do what (rules 6, 7 and 10), the filters, the SQL and the JSON:** random calls by every role are set beside a plain model, which gives each status, the stored rows, the parts, what each shipment missed, what the `disputed`, `off_plan` and `missed_by` filters list, and the records that the report should use. It follows a plan by trying every way. Every route, including any that's added later, has to refuse each role that isn't listed for it.
+- **Sign-in, races and retries:** by examples and simulation. A handler's record is raced against the arrival, and has to be in the arrival's reply or be refused. A scan is raced against a new plan. On each of today's routes, a token is ended while its request is under way.
