@@ -70,7 +70,7 @@ In route order, each scan takes a place of its leg in the plan, later than the p
 
 Otherwise, an empty place before the last scan's is *missed*. Of those after it, none is missed while the carton is traveling, all are if anything arrived, and only the first is if 0 arrived. `parts` and the report treat a missed place as that leg's custody, uncounted. It's in `missed_leg_ids`, but isn't in `stops` and doesn't use up the 50. This follows from the records as they are now, so a late scan or a correction can change it.
 
-The filters `off_plan` and `missed_by` cover traveling shipments too. When few match, they read every plan that could. Among 400,000 planned shipments that took 1.3 s with 5 legs each, and 8 s with 50.
+The filters `off_plan` and `missed_by` cover traveling shipments too. When few match, they read every plan that could. Among 400,000 planned shipments that took 1 to 3 s with 5 legs each, and 8 to 14 s with 50.
 
 ## Reading the report
 - **`ranking`** has an entry for each leg, worst first. Legs that always appear together share one entry, marked `indistinguishable`, whose figures are for all of them together.
