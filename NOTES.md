@@ -1,14 +1,13 @@
 # Notes
 
 ## Open questions
-- When 0 arrive, should a leg that's known to skip its scans still shield the next? Only the first empty place is missed, as the ticket says. So if one leg doesn't scan, and the next keeps the whole carton without scanning, the loss falls on the legs up to the first. Rule 4 is read as being about the legs that were scanned or missed.
-- Should one stray scan cancel the whole plan? As the ticket says, it does. So until the arrival, any handler can clear a leg that skipped its scan, by recording custody that doesn't fit. `off_plan=true` lists those cartons.
+- Should a group that's over its allowance be shown somewhere? Its `low` is for its legs together, so a notice to any one of them would break rules 3 and 4. None of them is in `over_allowance`, however much the group loses, until a count or another route tells them apart.
 
 ## What must always hold
 1. A shipment that's still traveling never counts as a loss, even if a count on the way found it short.
 2. The counts on the way divide a shipment's shortage into whole units, none negative, that add up to it exactly. A plan never changes a count or a shortage. The parts and the report's findings are the same as if its disputed counts had never been made.
 3. Legs that always appear together are reported as one indistinguishable group, and none of them is singled out.
-4. A leg isn't called certain to lose things while the counts can be explained without it.
+4. A leg isn't called certain to lose things while the counts can be explained without it, by the legs that were scanned or missed.
 5. The suggested count is at a real handover, where the remaining explanations disagree. One to or from a missed place is real.
 6. Nobody records what isn't their job, and only a manager changes what was recorded.
 7. While a shipment has an arrival, nothing that a handler sends changes it or its share in the report, even a request that races the arrival.
@@ -16,6 +15,8 @@
 9. Take a carton with no leg planned twice, one scan at each place, and an arrival above 0. Leaving out any of its uncounted scans changes neither its parts, nor the report's groups, rates, ranges or suggested count.
 10. Once a carton is packed, nobody but a manager changes its plan.
 11. A plan never makes a scan, a count or an arrival be refused.
+12. An allowance changes nothing in the report but `over_allowance`.
+13. Raising an allowance never adds a leg to `over_allowance`.
 
 ## Other rules
 - "Together" means between the same two counts, on shipments that have arrived, whether a leg scanned or was missed. So a count between two legs tells them apart, which is what the suggested count is for.
@@ -30,9 +31,13 @@
 - Records in a row by one leg are one visit, unless a missed place comes between them. An undisputed count on any but the first still divides the shipment's `parts`, but the report only uses it if it's 0. A leg that's really visited twice gets two chances to lose things.
 - A group's rate is for one pass through each of its legs. If routes return to only some of them, the counts may pin the loss on one. They're still reported as one group, but may then need no extra count.
 - Legs that a carton passes after it was counted empty get no credit for it, unless that count is disputed.
+- When 0 arrive, only the first empty place after the last scan's is missed.
+- One scan that doesn't fit takes a carton off plan.
 - A leg that's missed at two places is in `missed_leg_ids` twice, and adds 2 to `scans_missed`. A place that's missed after a count of 0 adds to it too, if its leg has an entry.
 - Packing with a `plan` of null is packing with none, but a `PUT` of null gets 400. Deleting a plan that isn't there changes nothing. `off_plan=false` also lists shipments with no plan.
 - Equal rates share a rank. Rates are rounded to 0.0001.
+- A leg is over its allowance if it has an entry to itself, whose `low` as shown is above the allowance for its kind. Equal isn't over, and no leg is over an allowance that wasn't given.
+- An allowance is judged by its value, so `0.02000` and `2e-2` are both 0.02. An empty one gets 400, though an empty `since` is the same as none.
 - A token that's revoked or replaced gets 401 from then on, even for a request whose body was still on its way.
 - Repeating a count changes nothing, and a different one gets 409 unless a manager sends it. A correction replaces the old value, and no history is kept.
 - References are unique as they're spelled. Legs' names are unique whatever their case or outer spaces. Legs and shipments can't be renamed or deleted.
