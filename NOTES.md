@@ -37,7 +37,7 @@
 - Packing with a `plan` of null is packing with none, but a `PUT` of null gets 400. Deleting a plan that isn't there changes nothing. `off_plan=false` also lists shipments with no plan.
 - Equal rates share a rank. Rates are rounded to 0.0001.
 - A leg is over its allowance if it has an entry to itself, whose `low` as shown is above the allowance for its kind. Equal isn't over, and no leg is over an allowance that wasn't given.
-- An allowance is judged by its value, so `0.02000` and `2e-2` are both 0.02. An empty one gets 400, though an empty `since` is the same as none.
+- An allowance gets 400 if it's empty, is sent twice or has a fifth place, even a 0. An empty `since` is the same as none.
 - A token that's revoked or replaced gets 401 from then on, even for a request whose body was still on its way.
 - Repeating a count changes nothing, and a different one gets 409 unless a manager sends it. A correction replaces the old value, and no history is kept.
 - References are unique as they're spelled. Legs' names are unique whatever their case or outer spaces. Legs and shipments can't be renamed or deleted.

@@ -33,8 +33,8 @@ fn admin() -> TestClient { with_token("admin", admin_token) }
 
 // ## Legs
 
-fn post_leg(client: TestClient, name: Str) -> Reply {
-  client.post("/legs", json.object().text("name", name).text("kind", "depot").finish())
+fn post_leg(client: TestClient, name: Str, kind: Str = "depot") -> Reply {
+  client.post("/legs", json.object().text("name", name).text("kind", kind).finish())
 }
 
 test "a leg needs a name of its own, and a kind" {
@@ -57,7 +57,7 @@ test "there's room for 200 legs" {
   })
 }
 
-fn add_leg(name: Str) -> Int { post_leg(admin(), name).int_at("id") }
+fn add_leg(name: Str, kind: Str = "depot") -> Int { post_leg(admin(), name, kind).int_at("id") }
 
 // ## Accounts
 
@@ -1081,6 +1081,151 @@ test "missed places don't use up a shipment's 50 stops" {
     arrived = arrive(admin(), id, 90)
     expect arrived.int_at("stops.size") == 50 and arrived.int_at("missed_leg_ids.size") == 26
     expect arrived.int_at("parts.0.leg_ids.size") == 76
+  })
+}
+
+// ## Allowances
+
+const both_at_2_percent: Str = "depot_allowance=0.02&carrier_allowance=0.02"
+const both_at_0: Str = "depot_allowance=0&carrier_allowance=0"
+
+fn add_depots_and_carriers() -> (Int, Int, Int, Int) {
+  (add_leg("North"), add_leg("Harbor"), add_leg("Swift", "carrier"), add_leg("Rapid", "carrier"))
+}
+
+// Sends cartons of 100 along these legs, and counts what arrives in each.
+fn deliver(legs: [Int], arrived: Int, cartons: Int = 10, batch: Str = "A") {
+  for i in 0..cartons {
+    expect arrive(admin(), send("{batch}-{i} {legs}", legs), arrived).status() == 200
+  }
+}
+
+fn deliver_ten_by_each_leg() {
+  (north, harbor, swift, rapid) = add_depots_and_carriers()
+  for (leg, arrived) in [(north, 95), (harbor, 100), (swift, 90), (rapid, 80)] {
+    deliver([leg], arrived)
+  }
+}
+
+fn names_over(query: Str) -> List<Text> {
+  report = admin().get("/report?{query}")
+  List.filled_by(
+    report.int_at("over_allowance.size"),
+    i => report.text_at("over_allowance.{i}.name"),
+  )
+}
+
+fn lows_in(report: Reply) -> List<Text> {
+  List.filled_by(report.int_at("ranking.size"), i => report.json_at("ranking.{i}.low"))
+}
+
+test "each kind of leg is held to its own allowance, which changes nothing else" {
+  with_server(() => {
+    deliver_ten_by_each_leg()
+    plain = admin().get("/report")
+    expect lows_in(plain) == ["0.1665", "0.0824", "0.0376", "0.0000"]
+
+    north = `{"id":1,"name":"North","kind":"depot"}`
+    swift = `{"id":3,"name":"Swift","kind":"carrier"}`
+    rapid = `{"id":4,"name":"Rapid","kind":"carrier"}`
+    for (query, over) in [
+      (both_at_2_percent, "[{rapid},{swift},{north}]"),
+      ("carrier_allowance=0.02", "[{rapid},{swift}]"),
+      ("depot_allowance=0.02", "[{north}]"),
+      ("", "[]"),
+    ] {
+      report = admin().get("/report?{query}")
+      expect report.json_at("over_allowance") == over
+      expect report.body.replace(`"over_allowance":` + over, `"over_allowance":[]`) == plain.body
+    }
+  })
+}
+
+test "a leg is only over if its low, as shown, is above the allowance" {
+  with_server(() => {
+    deliver_ten_by_each_leg()
+    expect names_over("carrier_allowance=0.09") == ["Rapid"]
+    expect names_over("carrier_allowance=0.0824") == ["Rapid"]
+    expect names_over("carrier_allowance=0.0823") == ["Rapid", "Swift"]
+    expect names_over("carrier_allowance=0.1&depot_allowance=0.03") == ["Rapid", "North"]
+    expect names_over("depot_allowance=0") == ["North"]
+    expect names_over("depot_allowance=1&carrier_allowance=1").is_empty()
+  })
+}
+
+test "the legs that are over follow the evidence, the period and corrections" {
+  with_server(() => {
+    (_, _, swift, _) = add_depots_and_carriers()
+    deliver([swift], 90, cartons: 1)
+    expect lows_in(admin().get("/report")) == ["0.0059"]
+    expect names_over("carrier_allowance=0.02").is_empty()
+
+    deliver([swift], 90, cartons: 9, batch: "B")
+    expect names_over("carrier_allowance=0.02") == ["Swift"]
+    expect names_over("carrier_allowance=0.02&since=2027-03-01") == ["Swift"]
+    expect names_over("carrier_allowance=0.02&since=2027-03-02").is_empty()
+
+    for id in 1..=10 { expect arrive(admin(), id, 100).status() == 200 }
+    expect names_over(both_at_0).is_empty()
+  })
+}
+
+test "a leg that skips its scans is over, for as long as the plans name it" {
+  with_server(() => {
+    (north, _, swift, _) = add_depots_and_carriers()
+    deliver([north], 100)
+    planned = List.filled_by(10, i => send_planned("planned {i}", [north, swift], [north]))
+    for id in planned { expect arrive(admin(), id, 90).status() == 200 }
+    expect names_over(both_at_2_percent) == ["Swift"]
+    expect lows_in(admin().get("/report"))[0] == "0.0824"
+
+    for id in planned {
+      expect admin().delete("/shipments/{id}/plan").status() == 200
+    }
+
+    expect names_over(both_at_2_percent) == ["North"]
+    expect lows_in(admin().get("/report")) == ["0.0303"]
+  })
+}
+
+test "no leg of an indistinguishable group is over, until a count tells them apart" {
+  with_server(() => {
+    (north, harbor, swift, rapid) = add_depots_and_carriers()
+    partner = each(harbor, swift)
+    deliver([north, partner], 50)
+    deliver([rapid], 90)
+    report = admin().get("/report")
+    expect ranking_in(report) == ["[1, {partner}] 0.5000", "[4] 0.1000"]
+    expect lows_in(report)[0] != "0.0000"
+    for query in [both_at_0, "carrier_allowance=0"] { expect names_over(query) == ["Rapid"] }
+    expect names_over("depot_allowance=0").is_empty()
+
+    id = send("counted", [north])
+    _ = take_over(admin(), id, partner, counted: 50)
+    _ = arrive(admin(), id, 50)
+    expect names_over(both_at_2_percent) == ["North", "Rapid"]
+  })
+}
+
+test "an allowance is from 0 to 1, with at most four places, and only a manager may ask" {
+  with_server(() => {
+    handler = add_account("hal", "handler", add_leg("North"))
+    for name in ["depot_allowance", "carrier_allowance"] {
+      for bad in ["-0.01", "1.0001", "2", "0.00001", "two", "0.02000", "", "2%25", "NaN", "1e-5"] {
+        refused = admin().get("/report?{name}={bad}")
+        expect refused.status() == 400 and refused.contains(name)
+      }
+
+      for good in ["0", "0.0001", "0.9999", "1", "1.0000", "2e-2"] {
+        expect admin().get("/report?{name}={good}").json_at("over_allowance") == "[]"
+      }
+
+      for allowance in ["0.02", "two"] {
+        expect handler.get("/report?{name}={allowance}").status() == 403
+      }
+    }
+
+    expect admin().get("/report?since=").status() == 200
   })
 }
 

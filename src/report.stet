@@ -21,6 +21,25 @@ pub fn add_routes(edit router: http.Router<access.Bearer>) {
 // `since` leaves out shipments that were packed before that day, in UTC.
 data Period is http.Query { since: Date? = none }
 
+type Allowance = Rate where 0 <= it <= 1
+
+// The share of the units that each kind of leg may lose.
+data Allowances { depot: Allowance? = none, carrier: Allowance? = none }
+
+// An empty one is refused. If it were ignored, the report would seem to clear that kind of leg.
+Allowances is http.Query {
+  depot as "depot_allowance"
+  carrier as "carrier_allowance"
+  null_is_none = false
+}
+
+fn Allowances.for_kind(self, kind: legs.Kind) -> Allowance? {
+  match kind {
+    :depot => @depot
+    :carrier => @carrier
+  }
+}
+
 data Report {
   shipments_arrived: Int,
   shipments_traveling: Int,
@@ -29,6 +48,7 @@ data Report {
   units_lost: Int,
   units_unattributed: Int,
   ranking: List<Entry>,
+  over_allowance: List<Leg>,
   legs_without_evidence: List<Leg>,
   next_count: NextCount?,
 }
@@ -57,11 +77,18 @@ data NextCount is Json {
   high: Rate,
 }
 
-fn show_report(_: Manager, request: http.Request, period: Period) -> Report {
+fn show_report(
+  _: Manager,
+  request: http.Request,
+  period: Period,
+  allowances: Allowances,
+) -> Report {
   // The reply is the report on just what was read, so the claims below are about it.
   claim if succeeds {
     any read_journeys(_, _) returned stored {
-      any report_on(used, _) returned report { used == stored and result == report }
+      any report_on(used, _, allowed) returned report {
+        used == stored and allowed == allowances and result == report
+      }
     }
   }
 
@@ -72,7 +99,7 @@ fn show_report(_: Manager, request: http.Request, period: Period) -> Report {
     )
   )
 
-  request.compute(() => report_on(journeys, known))
+  request.compute(() => report_on(journeys, known, allowances))
 }
 
 spec fn ids_of(legs: [Leg]) -> List<Int> { legs.map(leg => leg.id.value) }
@@ -88,7 +115,7 @@ spec fn counts_strays_and_misses(report: Report, journeys: [Journey]) -> Bool {
     }
 }
 
-fn report_on(journeys: [Journey], known: [Leg]) -> Report {
+fn report_on(journeys: [Journey], known: [Leg], allowances: Allowances) -> Report {
   // What's lost is what the shipments that have arrived are short of.
   claim result.units_lost == findings.total_shortage(journeys)
 
@@ -135,6 +162,17 @@ fn report_on(journeys: [Journey], known: [Leg]) -> Report {
   }
 
   missed = tally(legs_missed_on(journeys))
+  ranking = found.ranking.map(suspect => Entry {
+    rank: found.rank_of(suspect),
+    legs: suspect.legs.map(id => leg_with_id(known, id)),
+    indistinguishable: suspect.legs.size > 1,
+    loss_rate: suspect.rate,
+    low: suspect.low,
+    high: suspect.high,
+    units_handled: suspect.units_handled,
+    scans_missed: suspect.legs.sum(id => missed.get(id) else 0),
+  })
+
   Report {
     shipments_arrived: journeys.count(trip => trip.arrived is not none),
     shipments_traveling: journeys.count(trip => trip.arrived is none),
@@ -142,16 +180,8 @@ fn report_on(journeys: [Journey], known: [Leg]) -> Report {
     shipments_off_plan: journeys.count(trip => trip.arrived is not none and trip.is_off_plan()),
     units_lost: found.units_lost,
     units_unattributed: found.units_unattributed,
-    ranking: found.ranking.map(suspect => Entry {
-      rank: found.rank_of(suspect),
-      legs: suspect.legs.map(id => leg_with_id(known, id)),
-      indistinguishable: suspect.legs.size > 1,
-      loss_rate: suspect.rate,
-      low: suspect.low,
-      high: suspect.high,
-      units_handled: suspect.units_handled,
-      scans_missed: suspect.legs.sum(id => missed.get(id) else 0),
-    }),
+    ranking,
+    over_allowance: legs_over(ranking, allowances),
     legs_without_evidence: known.filter(
       leg => not found.ranking.any(suspect => suspect.legs.has(leg.id.value))
     ),
@@ -164,6 +194,17 @@ fn report_on(journeys: [Journey], known: [Leg]) -> Report {
       high: findings.rounded(place.loss_before.high),
     }),
   }
+}
+
+// A group's `low` is for its legs together, so it doesn't show that any one of them is over.
+fn legs_over(ranking: [Entry], allowances: Allowances) -> List<Leg> {
+  ranking
+    .filter(
+      entry => entry.legs is [leg]
+        and allowances.for_kind(leg.kind) is some(allowance)
+        and entry.low > allowance
+    )
+    .map(entry => entry.legs[0])
 }
 
 // The leg of each place that was missed, on the shipments that have arrived.
@@ -189,12 +230,17 @@ fn tally(ids: [Int]) -> Map<Int, Int> {
 }
 
 // Whatever is still traveling, the report is the same but for the number of such shipments.
-pub proof fn traveling_changes_nothing(journeys: [Journey], others: [Journey], known: [Leg]) {
+pub proof fn traveling_changes_nothing(
+  journeys: [Journey],
+  others: [Journey],
+  known: [Leg],
+  allowances: Allowances,
+) {
   require journeys.filter(trip => trip.arrived is not none)
     == others.filter(trip => trip.arrived is not none)
 
-  claim if report_on(journeys, known) returns one {
-    if report_on(others, known) returns other {
+  claim if report_on(journeys, known, allowances) returns one {
+    if report_on(others, known, allowances) returns other {
       one == Report { ..other, shipments_traveling: one.shipments_traveling }
     }
   }
@@ -213,11 +259,16 @@ pub proof fn traveling_changes_nothing(journeys: [Journey], others: [Journey], k
 
 // But for the number of shipments that have one, the report is the same as if no disputed count had
 // ever been made.
-pub proof fn disputed_counts_change_nothing(journeys: [Journey], others: [Journey], known: [Leg]) {
+pub proof fn disputed_counts_change_nothing(
+  journeys: [Journey],
+  others: [Journey],
+  known: [Leg],
+  allowances: Allowances,
+) {
   require others == journeys.map(trip => trip.without_disputed())
 
-  claim if report_on(journeys, known) returns one {
-    if report_on(others, known) returns other {
+  claim if report_on(journeys, known, allowances) returns one {
+    if report_on(others, known, allowances) returns other {
       one == Report { ..other, shipments_disputed: one.shipments_disputed }
     }
   }
@@ -264,6 +315,7 @@ pub proof fn skipped_scans_move_no_blame(
   journeys: [Journey],
   others: [Journey],
   known: [Leg],
+  allowances: Allowances,
   at: Int,
   kept: [Int],
 ) {
@@ -271,13 +323,13 @@ pub proof fn skipped_scans_move_no_blame(
   require every i, trip in journeys { i == at or others[i] == trip }
   require skipping.only_skips(others[at], journeys[at], kept)
 
-  claim if report_on(journeys, known) returns one {
-    if report_on(others, known) returns other { blame_alike(one, other) }
+  claim if report_on(journeys, known, allowances) returns one {
+    if report_on(others, known, allowances) returns other { blame_alike(one, other) }
   }
 
   skipping.route_is_the_same(others[at], journeys[at], kept)
   findings.same_route_same_stretches(journeys, others, at)
-  same_stretches_same_blame(journeys, others, known)
+  same_stretches_same_blame(journeys, others, known, allowances)
 }
 
 spec fn blame_alike(one: Report, other: Report) -> Bool {
@@ -288,16 +340,27 @@ spec fn blame_alike(one: Report, other: Report) -> Bool {
     }
 }
 
-proof fn same_stretches_same_blame(journeys: [Journey], others: [Journey], known: [Leg]) {
+proof fn same_stretches_same_blame(
+  journeys: [Journey],
+  others: [Journey],
+  known: [Leg],
+  allowances: Allowances,
+) {
   require identical(findings.stretches_of(journeys), findings.stretches_of(others))
-  claim if report_on(journeys, known) returns one {
-    if report_on(others, known) returns other { blame_alike(one, other) }
+  claim if report_on(journeys, known, allowances) returns one {
+    if report_on(others, known, allowances) returns other { blame_alike(one, other) }
   }
 }
 
 // If no shipment has had one of two legs without the other between the same counts, then no entry
 // has one without the other.
-pub proof fn neither_is_singled_out(journeys: [Journey], known: [Leg], a: Int, b: Int) {
+pub proof fn neither_is_singled_out(
+  journeys: [Journey],
+  known: [Leg],
+  allowances: Allowances,
+  a: Int,
+  b: Int,
+) {
   require every trip in journeys {
     every counts in 0..=trip.without_disputed().with_missed().stops.size {
       journey.legs_after_counts(
@@ -311,24 +374,30 @@ pub proof fn neither_is_singled_out(journeys: [Journey], known: [Leg], a: Int, b
     }
   }
 
-  claim if report_on(journeys, known) returns report {
+  claim if report_on(journeys, known, allowances) returns report {
     every entry in report.ranking { ids_of(entry.legs).has(a) == ids_of(entry.legs).has(b) }
   }
 
   prove together.never_apart(findings.stretches_of(journeys), a, b)
 
-  entries_have_both(journeys, known, a, b)
+  entries_have_both(journeys, known, allowances, a, b)
 }
 
 // An entry that has one of them has every leg that's never apart from it.
-proof fn entries_have_both(journeys: [Journey], known: [Leg], a: Int, b: Int) {
-  claim if report_on(journeys, known) returns report {
+proof fn entries_have_both(
+  journeys: [Journey],
+  known: [Leg],
+  allowances: Allowances,
+  a: Int,
+  b: Int,
+) {
+  claim if report_on(journeys, known, allowances) returns report {
     if together.never_apart(findings.stretches_of(journeys), a, b) {
       every entry in report.ranking { ids_of(entry.legs).has(a) == ids_of(entry.legs).has(b) }
     }
   }
 
-  if report_on(journeys, known) returns report {
+  if report_on(journeys, known, allowances) returns report {
     spec stretches = findings.stretches_of(journeys)
     spec groups = report.ranking.map(entry => ids_of(entry.legs))
     if together.never_apart(stretches, a, b) {
