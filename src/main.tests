@@ -11,7 +11,7 @@ import server/scenarios {
   Reply, TestClient, anonymous, as_user, day, kill, move_clock, start, wait,
 }
 import server/test_db
-import ./findings { Findings }
+import ./findings { Findings, Rate }
 import ./journey { Journey }
 import ./ledger { Action, Carton }
 
@@ -553,7 +553,7 @@ test "the report puts a late record in its place on the route" {
 fn add_crew() -> (TestClient, TestClient, TestClient, TestClient) {
   (
     add_account("nan", "handler", add_leg("North")),
-    add_account("sam", "handler", add_leg("Swift")),
+    add_account("sam", "handler", add_leg("Swift", "carrier")),
     add_account("hal", "handler", add_leg("Harbor")),
     add_account("eve", "event_staff"),
   )
@@ -1305,9 +1305,38 @@ fn check_filters(cartons: [Carton]) {
   }
 }
 
+// It's left out, 0, or on either side of where a leg stops being over.
+fn random_allowance(edit rng: random.Rng, found: Findings) -> Rate? {
+  var choices: List<Rate?> = [none, 0]
+  for suspect in found.ranking {
+    if suspect.low > 0 { choices.extend([suspect.low, suspect.low - 0.0001]) }
+  }
+
+  choices[rng.below(choices.size)]
+}
+
+// Swift, which is leg 2, is the only carrier.
+fn expected_over(found: Findings, depot: Rate?, carrier: Rate?) -> List<Int> {
+  var over = List<Int>()
+  for suspect in found.ranking {
+    [leg] = suspect.legs else continue
+    allowance = (if leg == 2 { carrier } else { depot }) else continue
+    if suspect.low > allowance { over.push(leg) }
+  }
+
+  over
+}
+
 // The report's claims start from the journeys, so this checks that it reads the right ones.
-fn check_report(cartons: [Carton]) {
-  (report, found) = (admin().get("/report"), Findings.of(cartons.map(carton => carton.journey())))
+fn check_report(cartons: [Carton], edit rng: random.Rng) {
+  found = Findings.of(cartons.map(carton => carton.journey()))
+  (depot, carrier) = (random_allowance(edit rng, found), random_allowance(edit rng, found))
+  var query = List<Text>()
+  if depot is some(share) { query.push("depot_allowance={share}") }
+  if carrier is some(share) { query.push("carrier_allowance={share}") }
+  report = admin().get("/report?{query.join("&")}")
+  expect ids_at(report, "over_allowance") == expected_over(found, depot, carrier)
+
   expect report.int_at("shipments_traveling") == cartons.count(carton => carton.arrival is none)
   expect report.int_at("units_lost")
     == cartons.sum(carton => carton.sent - (carton.arrival?.units else carton.sent))
@@ -1344,7 +1373,7 @@ fn check_report(cartons: [Carton]) {
 test "whoever sends what, the replies, the records and the report match a plain model" (seed: u32) {
   set_time_limit(2m)
   with_server(() => {
-    for name in ["North", "Swift", "Harbor"] { _ = add_leg(name) }
+    _ = (add_leg("North"), add_leg("Swift", "carrier"), add_leg("Harbor"))
     people = [
       admin(),
       add_account("pat", "packer"),
@@ -1361,7 +1390,7 @@ test "whoever sends what, the replies, the records and the report match a plain 
       expect reply.status() == cartons[id - 1].answer(person, action)
       if reply.status() < 300 { check_details(reply, cartons[id - 1]) }
       expect stored_lines() == cartons[0].lines(1) + cartons[1].lines(2)
-      if step % 10 == 0 { check_report(cartons) }
+      if step % 10 == 0 { check_report(cartons, edit rng) }
     }
   })
 }
@@ -1386,7 +1415,7 @@ test "whatever was counted on the way, any arrival up to what was sent is taken"
       check_details(arrived, carton)
     }
 
-    check_report(cartons)
+    check_report(cartons, edit rng)
   })
 }
 
@@ -1423,7 +1452,7 @@ test "however a plan is scanned, the replies, the lists and the report match the
       cartons.push(carton)
     }
 
-    check_report(cartons)
+    check_report(cartons, edit rng)
   })
 }
 

@@ -129,7 +129,8 @@ def check():
 
     # Other callers are still served while the report is worked out.
     reports, slowest, began = [], 0, time.monotonic()
-    reader = threading.Thread(target=lambda: reports.append(call("GET", "/report")))
+    path = "/report?depot_allowance=0.02&carrier_allowance=0"
+    reader = threading.Thread(target=lambda: reports.append(call("GET", path)))
     reader.start()
     while reader.is_alive():
         asked = time.monotonic()
@@ -145,6 +146,7 @@ def check():
     assert first["scans_missed"] == len(skipped) and second["scans_missed"] == 0
     assert [leg["id"] for leg in first["legs"]] == [THIEF], first
     assert 0.045 < first["loss_rate"] < 0.055 and first["low"] > second["high"], (first, second)
+    assert report["over_allowance"] == first["legs"], report["over_allowance"]
 
 
 server = subprocess.Popen([os.environ["PROGRAM"]], env={**os.environ, "ADMIN_TOKEN": TOKEN})
