@@ -7,7 +7,7 @@ import server/http
 import server/verbs { Verbs }
 import ./access { Manager }
 import ./findings { Findings, Rate }
-import ./journey { Journey, Stop, Units }
+import ./journey { Journey, Stop, Stretch, Units }
 import ./legs { Leg }
 import ./plans { Plan }
 import ./skipping
@@ -115,6 +115,25 @@ spec fn counts_strays_and_misses(report: Report, journeys: [Journey]) -> Bool {
     }
 }
 
+// Whether the entry is for one leg, whose `low` is above an allowance that was given for its kind.
+spec fn is_over(entry: Entry, allowances: Allowances) -> Bool {
+  entry.legs is [leg] and match leg.kind {
+    :depot => allowances.depot is some(share) and entry.low > share
+    :carrier => allowances.carrier is some(share) and entry.low > share
+  }
+}
+
+spec fn listed_from(ranking: [Entry], allowances: Allowances) -> [Leg] {
+  claim every leg: Leg {
+    result.has(leg) == any entry in ranking { is_over(entry, allowances) and entry.legs[0] == leg }
+  }
+
+  if ranking.is_empty() { return [] }
+  last = ranking[ranking.size - 1]
+  before = listed_from(ranking[..ranking.size - 1], allowances)
+  if is_over(last, allowances) { before + [last.legs[0]] } else { before }
+}
+
 fn report_on(journeys: [Journey], known: [Leg], allowances: Allowances) -> Report {
   // What's lost is what the shipments that have arrived are short of.
   claim result.units_lost == findings.total_shortage(journeys)
@@ -145,6 +164,9 @@ fn report_on(journeys: [Journey], known: [Leg], allowances: Allowances) -> Repor
   claim every entry in result.ranking {
     entry.rank == 1 + result.ranking.count(other => other.loss_rate > entry.loss_rate)
   }
+
+  // The legs that are over their allowance are listed, and no others, in the ranking's order.
+  claim result.over_allowance == listed_from(result.ranking, allowances)
 
   // The suggested count is at a handover between two legs that a shipment really made uncounted.
   claim if result.next_count is some(count) {
@@ -198,13 +220,18 @@ fn report_on(journeys: [Journey], known: [Leg], allowances: Allowances) -> Repor
 
 // A group's `low` is for its legs together, so it doesn't show that any one of them is over.
 fn legs_over(ranking: [Entry], allowances: Allowances) -> List<Leg> {
-  ranking
-    .filter(
-      entry => entry.legs is [leg]
-        and allowances.for_kind(leg.kind) is some(allowance)
-        and entry.low > allowance
-    )
-    .map(entry => entry.legs[0])
+  claim result == listed_from(ranking, allowances)
+
+  var over = List<Leg>()
+  for at, entry in ranking {
+    invariant over == listed_from(ranking[..at], allowances)
+
+    [leg] = entry.legs else continue
+    allowance = allowances.for_kind(leg.kind) else continue
+    if entry.low > allowance { over.push(leg) }
+  }
+
+  over
 }
 
 // The leg of each place that was missed, on the shipments that have arrived.
@@ -309,8 +336,8 @@ proof fn disputes_hide_no_miss(journeys: [Journey]) {
       .flat_map(trip => trip.missed_legs())
 }
 
-// Leaving out uncounted scans of a planned carton changes no group, rate or range, and not the
-// suggested count.
+// Leaving out uncounted scans of a planned carton changes no group, rate or range, and neither the
+// suggested count nor the legs that are over their allowance.
 pub proof fn skipped_scans_move_no_blame(
   journeys: [Journey],
   others: [Journey],
@@ -334,6 +361,7 @@ pub proof fn skipped_scans_move_no_blame(
 
 spec fn blame_alike(one: Report, other: Report) -> Bool {
   one.next_count == other.next_count
+    and one.over_allowance == other.over_allowance
     and one.ranking.size == other.ranking.size
     and every i, entry in one.ranking {
       other.ranking[i] == Entry { ..entry, scans_missed: other.ranking[i].scans_missed }
@@ -349,6 +377,22 @@ proof fn same_stretches_same_blame(
   require identical(findings.stretches_of(journeys), findings.stretches_of(others))
   claim if report_on(journeys, known, allowances) returns one {
     if report_on(others, known, allowances) returns other { blame_alike(one, other) }
+  }
+
+  if report_on(journeys, known, allowances) returns one {
+    if report_on(others, known, allowances) returns other {
+      same_lows_same_list(one.ranking, other.ranking, allowances)
+    }
+  }
+}
+
+proof fn same_lows_same_list(one: [Entry], other: [Entry], allowances: Allowances) {
+  require one.size == other.size
+  require every i, entry in one { entry.legs == other[i].legs and entry.low == other[i].low }
+  claim listed_from(one, allowances) == listed_from(other, allowances)
+
+  if one.size > 0 {
+    same_lows_same_list(one[..one.size - 1], other[..one.size - 1], allowances)
   }
 }
 
@@ -406,6 +450,94 @@ proof fn entries_have_both(
         groups[i] == ids_of(entry.legs) and groups[i].has(a) == groups[i].has(b)
       }
     }
+  }
+}
+
+pub proof fn allowances_change_only_the_list(
+  journeys: [Journey],
+  known: [Leg],
+  allowances: Allowances,
+  others: Allowances,
+) {
+  claim if report_on(journeys, known, allowances) returns one {
+    if report_on(journeys, known, others) returns other {
+      one == Report { ..other, over_allowance: one.over_allowance }
+    }
+  }
+}
+
+// Leaving an allowance out counts as raising it.
+spec fn is_no_lower(after: Allowance?, before: Allowance?) -> Bool {
+  if after is some(raised) { before is some(share) and raised >= share } else { true }
+}
+
+pub proof fn raising_adds_no_leg(
+  journeys: [Journey],
+  known: [Leg],
+  allowances: Allowances,
+  raised: Allowances,
+) {
+  require is_no_lower(raised.depot, allowances.depot)
+  require is_no_lower(raised.carrier, allowances.carrier)
+
+  claim if report_on(journeys, known, allowances) returns before {
+    if report_on(journeys, known, raised) returns after {
+      every leg in after.over_allowance { before.over_allowance.has(leg) }
+    }
+  }
+
+  allowances_change_only_the_list(journeys, known, allowances, raised)
+}
+
+// The leg has had a carton, the ranking doesn't say that it may have lost nothing, and the routes
+// tell it from every other leg.
+spec fn is_shown_to_lose(leg: Leg, ranking: [Entry], stretches: [Stretch]) -> Bool {
+  together.has_evidence(stretches, leg.id.value)
+    and (any entry in ranking { entry.legs.has(leg) and entry.low > 0 })
+    and every other: Int {
+      other == leg.id.value or not together.never_apart(stretches, leg.id.value, other)
+    }
+}
+
+// Whatever the allowances are, no leg gets two notices, or one for what may be another's loss.
+pub proof fn no_notice_is_unfounded(journeys: [Journey], known: [Leg], allowances: Allowances) {
+  claim if report_on(journeys, known, allowances) returns report {
+    every id: Int { ids_of(report.over_allowance).count(each => each == id) <= 1 }
+  }
+
+  claim if report_on(journeys, known, allowances) returns report {
+    every leg in report.over_allowance {
+      is_shown_to_lose(leg, report.ranking, findings.stretches_of(journeys))
+    }
+  }
+
+  if report_on(journeys, known, allowances) returns report {
+    listed_no_more_than_ranked(report.ranking, allowances)
+    listed_legs_lose(report.ranking, allowances, findings.stretches_of(journeys))
+  }
+}
+
+proof fn listed_no_more_than_ranked(ranking: [Entry], allowances: Allowances) {
+  claim every id: Int {
+    ids_of(listed_from(ranking, allowances)).count(each => each == id)
+      <= ranking.map(entry => ids_of(entry.legs)).count(group => group.has(id))
+  }
+
+  if ranking.size > 0 {
+    listed_no_more_than_ranked(ranking[..ranking.size - 1], allowances)
+  }
+}
+
+proof fn listed_legs_lose(ranking: [Entry], allowances: Allowances, stretches: [Stretch]) {
+  require are_the_groups(ranking.map(entry => ids_of(entry.legs)), stretches)
+  claim every leg in listed_from(ranking, allowances) { is_shown_to_lose(leg, ranking, stretches) }
+
+  prove every i, entry in ranking {
+    if is_over(entry, allowances) { is_shown_to_lose(entry.legs[0], ranking, stretches) }
+  } by {
+    prove ranking.map(each => ids_of(each.legs))[i] == ids_of(entry.legs)
+    prove together.is_group(ids_of(entry.legs), stretches)
+    prove if is_over(entry, allowances) { ids_of(entry.legs) == [entry.legs[0].id.value] }
   }
 }
 
