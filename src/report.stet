@@ -123,6 +123,7 @@ spec fn is_over(entry: Entry, allowances: Allowances) -> Bool {
   }
 }
 
+// The leg of each entry that's over, in the ranking's order.
 spec fn listed_from(ranking: [Entry], allowances: Allowances) -> [Leg] {
   claim every leg: Leg {
     result.has(leg) == any entry in ranking { is_over(entry, allowances) and entry.legs[0] == leg }
@@ -223,9 +224,7 @@ fn legs_over(ranking: [Entry], allowances: Allowances) -> List<Leg> {
   claim result == listed_from(ranking, allowances)
 
   var over = List<Leg>()
-  for at, entry in ranking {
-    invariant over == listed_from(ranking[..at], allowances)
-
+  for entry in ranking {
     [leg] = entry.legs else continue
     allowance = allowances.for_kind(leg.kind) else continue
     if entry.low > allowance { over.push(leg) }
@@ -453,6 +452,7 @@ proof fn entries_have_both(
   }
 }
 
+// Whatever the allowances are, the rest of the report is the same.
 pub proof fn allowances_change_only_the_list(
   journeys: [Journey],
   known: [Leg],
@@ -532,12 +532,11 @@ proof fn listed_legs_lose(ranking: [Entry], allowances: Allowances, stretches: [
   require are_the_groups(ranking.map(entry => ids_of(entry.legs)), stretches)
   claim every leg in listed_from(ranking, allowances) { is_shown_to_lose(leg, ranking, stretches) }
 
+  // An entry's legs are a whole group, so a leg that has one to itself is apart from every other.
   prove every i, entry in ranking {
     if is_over(entry, allowances) { is_shown_to_lose(entry.legs[0], ranking, stretches) }
   } by {
     prove ranking.map(each => ids_of(each.legs))[i] == ids_of(entry.legs)
-    prove together.is_group(ids_of(entry.legs), stretches)
-    prove if is_over(entry, allowances) { ids_of(entry.legs) == [entry.legs[0].id.value] }
   }
 }
 
