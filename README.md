@@ -70,6 +70,10 @@ In route order, each scan takes a place of its leg in the plan, later than the p
 
 Otherwise, an empty place before the last scan's is *missed*. Of those after it, none is missed while the carton is traveling, all are if anything arrived, and only the first is if 0 arrived. `parts` and the report treat a missed place as that leg's custody, uncounted. It's in `missed_leg_ids`, but isn't in `stops` and doesn't use up the 50. This follows from the records as they are now, so a late scan or a correction can change it.
 
+Two of these rules can hide a leg that loses things, and leave its losses on others:
+- **When 0 arrive, only the first empty place after the last scan's is missed.** So a leg that keeps a whole carton without scanning escapes if the leg before it didn't scan either. Say that the plan is North, Swift, Harbor, only North scans, and Harbor keeps the carton. The loss falls on North and Swift, and Harbor isn't even shown as missed.
+- **One scan that doesn't fit takes a carton off plan.** That clears every leg that skipped its scan, and the loss falls on those that scanned. Until the arrival, any handler can do it, by mistake or on purpose. `GET /shipments?off_plan=true` lists those cartons, and a manager can delete the stray scan or correct the plan.
+
 The filters `off_plan` and `missed_by` cover traveling shipments too. When few match, they read every plan that could. Among 400,000 planned shipments that took 1 to 3 s with 5 legs each, and 8 to 14 s with 50.
 
 ## Reading the report
