@@ -48,7 +48,7 @@ Each takes a bearer token, apart from `GET /healthz`. ADMIN_TOKEN is the first m
 | `GET /shipments/:id` | any account | Has its `stops`, `off_plan`, `missed_leg_ids`, its `shortage`, and the `parts` of that between counts |
 | `GET /shipments`, `GET /legs` | any account | Shipments can be filtered by `reference`, `traveling`, `disputed`, `off_plan` and `missed_by` (a leg's id) |
 | `GET /accounts` | manager | |
-| `GET /report` | manager | `since=2027-01-31` leaves out what was packed earlier |
+| `GET /report` | manager | `since=2027-01-31` leaves out what was packed earlier. `depot_allowance` and `carrier_allowance` ask for the legs that are over them |
 
 Lists take `limit`, and a page's `next` as `after`. A write can be retried safely under an `Idempotency-Key` header. There's room for 200 legs, and a shipment may have 1,000,000 units and 50 stops.
 
@@ -87,6 +87,21 @@ The filters `off_plan` and `missed_by` cover traveling shipments too. When few m
 
 The estimate is a maximum likelihood fit, and the ranges are profile likelihood intervals, widened where losses come in clumps. Until something has been lost there are no clumps to see, so `high` is then too low if whole cartons can vanish. The fit assumes that a leg loses at the same rate on every route, and that the records and plans are honest, and between them name every leg. With 200 legs on 1,000 routes and 400,000 shipments, an unoptimized build took 16 s and 160 MB for a report. The time grows with the number of different routes, and was 33 s for 50,000 of them.
 
+## Legs that are over their allowance
+Give the share of units that the contracts let each kind of leg lose:
+
+    api GET '/report?depot_allowance=0.01&carrier_allowance=0.02&since=2027-01-01'
+
+Each is optional, and is from 0 to 1 with at most four decimal places, so 0.02 is 2%. Anything else gets 400. They aren't stored, and change nothing in the report but `over_allowance`:
+
+    "over_allowance": [{"id": 4, "name": "Rapid", "kind": "carrier"}, {"id": 1, "name": "North", "kind": "depot"}]
+
+That lists each leg whose `low`, as shown in the ranking, is above the allowance for its kind. Equal isn't over, and a high `loss_rate` isn't enough. The list is in the ranking's order, obeys `since`, and follows the records as they are now.
+
+**A leg that isn't listed hasn't been cleared.** Its `low` may only be waiting for more cartons. And a leg is never listed if its kind's allowance wasn't given, if it has no evidence, or if it's in an `indistinguishable` entry. **That entry's `low` is for its legs together, so none of them is listed, however much they lose.** Swift and Harbor in the first example are such a pair. A count between them, or a route with just one of them, tells them apart.
+
+The list is as sure as `low` is. That's one end of a 95% range, so chance will now and then list a leg that loses just its allowance. It also trusts the records and plans, so before sending a notice, see what those can hide, above.
+
 ## What's proved, and what's tested
 The numbers are those of the rules in NOTES.md. A *stretch* is the part of a trip between one count and the next. Disputed counts are left out, and missed places count as custody. The report also passes over a count that a leg made partway through its own visit, unless it's 0.
 
@@ -99,18 +114,23 @@ Proved, for every input:
 6. The writes for packers, handlers and event staff each let in only that role and managers, and always let those in unless the lookup of their token fails. That the lookup finds a good token is only tested. Unless they're a manager, a handler only gets to write for their own leg, and they and event staff only get to write a count after finding none there. Only the four routes that do those jobs can get rows to write for those roles.
 7. Unless they're a manager, a handler only gets to write after finding that the shipment has no arrival. That it still has none when the write commits rests on the database, and is only tested.
 8. The check on a shipment's counts accepts them exactly when nothing is higher than what was sent, and no count on the way is higher than an earlier one. So whatever it has accepted on the way, it accepts any arrival up to `sent`.
-9. Take a carton with no leg planned twice, one scan at each place, and an arrival above 0. Leaving out uncounted scans changes none of its parts. It leaves the report's suggested count and its ranking the same, but for `scans_missed`.
+9. Take a carton with no leg planned twice, one scan at each place, and an arrival above 0. Leaving out uncounted scans changes none of its parts. It leaves the report's suggested count, its `over_allowance` and its ranking the same, but for `scans_missed`.
 10. Only the routes for packing and for counting an arrival can get shipments to write for anyone but a manager. That their statements leave an existing plan alone is only tested.
 11. The check on a shipment's counts gives the same answer whatever its plan. That nothing else refuses a write because of a plan is only tested.
+12. Whatever the allowances are, the report is the same but for `over_allowance`.
+13. Raising either allowance, or leaving it out, adds no leg to `over_allowance`.
+
+`over_allowance` is proved to have exactly the legs with an entry to themselves whose `low` is above the allowance given for their kind, once each and in the ranking's order. So it never has a leg without evidence, one whose `low` is 0, or one that always appears together with another. That `low` itself is right is only tested (rule 4).
 
 It's also proved that plans are followed as described above. A shipment is off plan exactly when its scans have no way through its plan, and otherwise they take the best way. `missed_leg_ids` has just the missed places, in order, and each is put in its planned position among the scans. `shipments_off_plan` and `scans_missed` count those, for the shipments that have arrived.
 
-The proofs stop at the database and the JSON. Those for plans and for rules 1 to 5, 8, 9 and 11 start from the records as they were read, and end at the reply before it's encoded. Those for rules 6, 7 and 10 trust the role that sign-in found, and can't see what a SQL statement then does. None says that a call returns: a search that didn't converge would fail the report with a 500.
+The proofs stop at the database and the JSON. Those for plans, for allowances and for rules 1 to 5, 8, 9 and 11 start from the records and the query as they were read, and end at the reply before it's encoded. Those for rules 6, 7 and 10 trust the role that sign-in found, and can't see what a SQL statement then does. None says that a call returns: a search that didn't converge would fail the report with a 500.
 
 Checked on every write, by the database too: nothing is higher than what was sent, and no count on the way is higher than an earlier one.
 
 Only tested:
 - **The rates and ranges (rule 4):** against a plain fit that gives each leg its own rate, on generated routes with groups and second visits; against a search of every pair of rates for two legs; against simulated losses with known rates; and on extreme data, where a leg that others could stand in for has to have a `low` of 0. The plain fit doesn't work out the widening for clumps, which has examples, simulations, and generated histories in which one vanished carton mustn't convict a leg.
 - **The suggested count (rule 5):** the plain fit finds explanations that fit the counts and disagree there, by as much as the report says. Wherever it finds such a handover, a count has to be suggested. Which handover is best is a heuristic, tried on examples and by following it to a thief.
-- **Who may do what (rules 6, 7 and 10), the filters, the SQL and the JSON:** random calls by every role are set beside a plain model, which gives each status, the stored rows, the parts, what each shipment missed, what the `disputed`, `off_plan` and `missed_by` filters list, and the records that the report should use. It follows a plan by trying every way. Every route, including any that's added later, has to refuse each role that isn't listed for it.
+- **Who may do what (rules 6, 7 and 10), the filters, the SQL and the JSON:** random calls by every role are set beside a plain model, which gives each status, the stored rows, the parts, what each shipment missed, what the `disputed`, `off_plan` and `missed_by` filters list, the records that the report should use, and the legs that are over allowances drawn at the edge of each `low`. It follows a plan by trying every way. Every route, including any that's added later, has to refuse each role that isn't listed for it.
+- **Reading an allowance from the query,** and refusing a bad one: by examples.
 - **Sign-in, races and retries:** by examples and simulation. A handler's record is raced against the arrival, and has to be in the arrival's reply or be refused. A scan is raced against a new plan. On each of today's routes, a token is ended while its request is under way.
