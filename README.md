@@ -102,34 +102,51 @@ That lists each leg whose `low`, as shown in the ranking, is above the allowance
 
 The list is as sure as `low` is. That's one end of a 95% range, so chance will now and then list a leg that loses just its allowance. It also trusts the records and plans, so before sending a notice, see what those can hide, above.
 
+**Two known bugs can list a leg wrongly** (see REVIEWS.md). Where cartons differ much in size, the range is too narrow, and one large carton that vanishes can be enough. And a count on a leg's second scan in a row doesn't clear the legs before it, even when the shipment's `parts` show that they lost nothing.
+
 ## What's proved, and what's tested
+**No rate or range is proved, so neither is that a leg deserves its rank or its notice.** REVIEWS.md has two known cases in which `low` is too high, and a leg is wrongly listed as over its allowance.
+
 The numbers are those of the rules in NOTES.md. A *stretch* is the part of a trip between one count and the next. Disputed counts are left out, and missed places count as custody. The report also passes over a count that a leg made partway through its own visit, unless it's 0.
 
-Proved, for every input:
-1. A shipment that's still traveling shows no shortage, and changes nothing in the report but `shipments_traveling`. `units_lost` is the total shortage of those that have arrived.
-2. The parts that are shown for an arrived shipment run from each undisputed count to the next, with the legs that came between. They're whole, never negative, and add up to its shortage. No plan changes the shortage, the stops that are shown, or the counts at each end of a part. A stop is marked `disputed` exactly when its count is lower than the arrival. `shipments_disputed` is the number of shipments with such a count, and the rest of the report is the same as if those counts had never been made.
-3. Two legs share an entry in the report exactly when they've been on the same stretches, leaving out those that began empty. Each leg that has been on one is in exactly one entry, and the rest are listed as without evidence. An entry is marked `indistinguishable` exactly when it has several legs. Entries are in order of rate, and equal rates share a rank. Stretches with the same legs are pooled with no unit left out or counted twice.
-4. Nothing about the rates or their ranges is proved.
-5. The suggested count is between two different legs, and a shipment that has arrived went straight from one to the other, with no count or a disputed one. Either leg may have been missed. That explanations disagree there is only tested, and so is that a count is suggested at all.
-6. The writes for packers, handlers and event staff each let in only that role and managers, and always let those in unless the lookup of their token fails. That the lookup finds a good token is only tested. Unless they're a manager, a handler only gets to write for their own leg, and they and event staff only get to write a count after finding none there. Only the four routes that do those jobs can get rows to write for those roles.
-7. Unless they're a manager, a handler only gets to write after finding that the shipment has no arrival. That it still has none when the write commits rests on the database, and is only tested.
-8. The check on a shipment's counts accepts them exactly when nothing is higher than what was sent, and no count on the way is higher than an earlier one. So whatever it has accepted on the way, it accepts any arrival up to `sent`.
-9. Take a carton with no leg planned twice, one scan at each place, and an arrival above 0. Leaving out uncounted scans changes none of its parts. It leaves the report's suggested count, its `over_allowance` and its ranking the same, but for `scans_missed`.
-10. Only the routes for packing and for counting an arrival can get shipments to write for anyone but a manager. That their statements leave an existing plan alone is only tested.
-11. The check on a shipment's counts gives the same answer whatever its plan. That nothing else refuses a write because of a plan is only tested.
-12. Whatever the allowances are, the report is the same but for `over_allowance`.
-13. Raising either allowance, or leaving it out, adds no leg to `over_allowance`.
+Proved, for every input, except where it says "only tested":
+1. **A traveling shipment is no loss.** It shows no shortage, and changes nothing in the report but `shipments_traveling`. `units_lost` is the total shortage of those that have arrived.
+2. **A shortage divides exactly.**
+   - An arrived shipment's `parts` run from each undisputed count to the next, with the legs that came between. They're whole, never negative, and add up to its shortage.
+   - No plan changes the shortage, the stops that are shown, or the counts at each end of a part.
+   - A stop is marked `disputed` exactly when its count is lower than the arrival. `shipments_disputed` is the number of shipments with such a count, and the rest of the report is the same as if those counts had never been made.
+3. **Legs that always appear together share an entry.**
+   - Two legs share one exactly when they've been on the same stretches, leaving out those that began empty. An entry is marked `indistinguishable` exactly when it has several legs.
+   - Each leg that has been on such a stretch is in exactly one entry, and the rest are listed as without evidence.
+   - Entries are in order of rate, and equal rates share a rank.
+4. **A leg isn't called certain while the counts can be explained without it.** This is only tested, and both of the known cases break it.
+5. **The suggested count is at a real handover.** A shipment that has arrived went straight from the one leg to the other, with no count or a disputed one. Either leg may have been missed. That a count is suggested at all, and that the explanations disagree there, are only tested.
+6. **Each role keeps to its job.**
+   - The writes for packers, handlers and event staff each let in only that role and managers. They always let those in, unless the lookup of their token fails.
+   - A handler only gets to write for their own leg. Handlers and event staff only get to write a count after finding none there.
+   - Those roles' access to write is used only by their four routes: packing, scanning, counting on the way and counting an arrival.
+7. **A handler can't add to a shipment that has arrived.** They only get to write after finding that it has no arrival. That it still has none when the write commits rests on the database, and is only tested.
+8. **No count on the way blocks an arrival.** The check on a shipment's counts accepts them exactly when nothing is higher than what was sent, and no count on the way is higher than an earlier one. So it accepts any arrival up to `sent`.
+9. **Skipped scans move no blame,** on a carton with no leg planned twice, one scan at each place, and an arrival above 0. Leaving out its uncounted scans changes none of its parts. The report's ranking (but for `scans_missed`), its suggested count and its `over_allowance` stay the same.
+10. **Only a manager changes a plan.** What's proved is that packers and event staff only get to write to a shipment by packing it or counting its arrival. That those two leave an existing plan alone is only tested.
+11. **A plan never gets a write refused.** What's proved is that the check on a shipment's counts gives the same answer whatever its plan. That nothing else refuses a write because of a plan is only tested.
+12. **Allowances change nothing in the report but `over_allowance`.**
+13. **Raising an allowance, or leaving it out, adds no leg to `over_allowance`.**
 
-`over_allowance` is proved to have exactly the legs with an entry to themselves whose `low` is above the allowance given for their kind, once each and in the ranking's order. So it never has a leg without evidence, one whose `low` is 0, or one that always appears together with another. That `low` itself is right is only tested (rule 4).
+Also proved:
+- **`over_allowance` follows from the ranking.** It has exactly the legs with an entry to themselves whose `low` is above the allowance given for their kind, once each and in the ranking's order. So it never has a leg without evidence, one whose `low` is 0, or one that always appears together with another.
+- **Plans are followed as described above.** A shipment is off plan exactly when its scans have no way through its plan, and otherwise they take the best way. `missed_leg_ids` has just the missed places, in order, and each is put in its planned position among the scans. `shipments_off_plan` and `scans_missed` count those, for the shipments that have arrived.
 
-It's also proved that plans are followed as described above. A shipment is off plan exactly when its scans have no way through its plan, and otherwise they take the best way. `missed_leg_ids` has just the missed places, in order, and each is put in its planned position among the scans. `shipments_off_plan` and `scans_missed` count those, for the shipments that have arrived.
-
-The proofs stop at the database and the JSON. Those for plans, for allowances and for rules 1 to 5, 8, 9 and 11 start from the records and the query as they were read, and end at the reply before it's encoded. Those for rules 6, 7 and 10 trust the role that sign-in found, and can't see what a SQL statement then does. None says that a call returns: a search that didn't converge would fail the report with a 500.
+Where the proofs stop:
+- **They don't cover the SQL, the query or the JSON.** They start from the records and allowances as they were read, and end at the reply before it's encoded. So it's only tested that `since` picks the right shipments, and that a write stores what it should.
+- **They trust sign-in.** It's only tested that a token gives the right role and leg, and that the routes for managers refuse everyone else.
+- **They leave out four of the report's totals:** `units_handled`, `units_unattributed`, `shipments_arrived` and `shipments_traveling`.
+- **They don't say that a request gets an answer.** If the search for the rates didn't converge, the report would fail with a 500. After five minutes it gets 504.
 
 Checked on every write, by the database too: nothing is higher than what was sent, and no count on the way is higher than an earlier one.
 
 Only tested:
-- **The rates and ranges (rule 4):** against a plain fit that gives each leg its own rate, on generated routes with groups and second visits; against a search of every pair of rates for two legs; against simulated losses with known rates; and on extreme data, where a leg that others could stand in for has to have a `low` of 0. The plain fit doesn't work out the widening for clumps, which has examples, simulations, and generated histories in which one vanished carton mustn't convict a leg.
+- **The rates and ranges (rule 4):** against a plain fit that gives each leg its own rate, on generated routes with groups and second visits; against a search of every pair of rates for two legs; against simulated losses with known rates; and on extreme data, where a leg that others could stand in for has to have a `low` of 0. The plain fit doesn't work out the widening for clumps, which has examples, simulations, and generated histories in which one vanished carton mustn't convict a leg. In those histories its legs lose nothing else, and in the simulations of clumps all cartons are the same size.
 - **The suggested count (rule 5):** the plain fit finds explanations that fit the counts and disagree there, by as much as the report says. Wherever it finds such a handover, a count has to be suggested. Which handover is best is a heuristic, tried on examples and by following it to a thief.
 - **Who may do what (rules 6, 7 and 10), the filters, the SQL and the JSON:** random calls by every role are set beside a plain model, which gives each status, the stored rows, the parts, what each shipment missed, what the `disputed`, `off_plan` and `missed_by` filters list, the records that the report should use, and the legs that are over allowances drawn at the edge of each `low`. It follows a plan by trying every way. Every route, including any that's added later, has to refuse each role that isn't listed for it.
 - **Reading an allowance from the query,** and refusing a bad one: by examples.
