@@ -50,3 +50,44 @@ All of this was on the running server. Both bugs' first inputs were sent through
 - **Reports:** 2,190 random histories, with plans, second visits and cartons of 1 to 1,000,000. None failed, and in each the units lost added up and the list matched the ranking.
 - **Lists:** paging through `off_plan` and `missed_by` matched each of 5,000 shipments' own records.
 - **Size:** with 200 legs and an unoptimized build, a report on 20,000 different routes took 24 s with 5 legs each, and 52 s with 12. With 50 each it got 504 after five minutes, which isn't counted as a bug, since no agency has such routes.
+
+## 2027-01-09, a second review, of 4e65d8c
+Two more bugs, worst first. In each, one vanished carton gets a leg listed in `over_allowance` for another leg's losses, and clears the leg that took them. Neither needs cartons of different sizes or a second scan, so README.md's warnings don't cover them. Bugs 1 and 2 are still open.
+
+The legs and allowances are as above. Every carton has 100 sent, and each example starts with no shipments, and has no plan or count on the way unless it says so.
+
+### Bug 3: a carton that vanishes partway puts the later legs' losses on the earlier ones
+**Input.** 99 cartons go North, Swift, and Swift takes 10 from each, so 90 arrive. The report rightly has the two as one indistinguishable entry, and lists neither. One more carton is scanned by North, and vanishes before Swift gets it. It's recorded as an arrival of 0, as README.md says to do.
+
+**Right answer.** North isn't listed, and Swift's range includes 0.1 (rule 4). No carton was counted between them, so nothing says which took the 990 units. The counts are explained exactly if North lost 1 carton in 100, which is under its allowance, and Swift lost 10%.
+
+**What it did.** North has `loss_rate` 0.109 and `low` 0.0887, and is the only leg listed. Swift has a rate of 0 and a `high` of 0.0183, so it seems sure to be within its allowance. More cartons make it worse: with 1,000 in place of the 99, North's `low` is 0.0985 and Swift's `high` is 0.0021.
+- **It's the same if Swift scans that carton and counts 0.**
+- **A plan doesn't prevent it.** North carries 100 cartons by itself, which arrive whole. Another 99 are planned and scanned North, Swift, Harbor, and Harbor takes 10 from each. One more has that plan, is scanned only by North, and arrives with 0. Swift is listed, with a `low` of 0.0887, and Harbor's `high` is 0.0183. README.md warns that the vanished carton can fall on the wrong leg, but here the other 99 cartons' losses do too.
+- **Taking the suggested count is slow to undo it.** After the first input, ten more cartons are counted at 100 as Swift takes over, and 90 arrive in each. North is still listed, with a `low` of 0.0251.
+- **It's the usual result.** In 200 simulated histories of 200 cartons, North lost each carton with a chance of 1%, and Swift each unit with a chance of 10%. North was listed in 172, and in as many Swift's `high` was below 0.1.
+
+### Bug 4: one vanished carton moves a busy route's losses onto a clean leg
+**Input.** 1,000 cartons go Harbor, Swift, and Harbor takes 5 from each, so 95 arrive. Another 20 go North, Swift, and 20 go by North alone, and all of those arrive whole. The report rightly lists Harbor alone, with a `low` of 0.0486. Now one more carton is scanned by North and by Swift, and arrives with 0.
+
+**Right answer.** Swift's `low` stays 0, and it isn't listed (rule 4). The counts can be explained without it: Harbor loses 5%, and North lost one of its 41 cartons. Swift had 21 of those, so it's an even chance that the lost one was among them. Harbor's range still includes 0.05.
+
+**What it did.** Swift has `loss_rate` 0.0476 and `low` 0.0357, and is the only leg listed. Harbor drops off the list, with a `high` of 0.0151.
+
+In 200 simulated histories on those routes, Harbor lost each unit with a chance of 5%, North each carton with a chance of 1 in 40, and Swift nothing. Swift was listed in 54, and Harbor's `high` was below 0.05 in 63. At most about 5 of each are expected.
+
+### For the owner to decide
+Each of these was tried, and may be deliberate.
+- **Should it matter which cartons a handler chooses to count?** Of 100 cartons that go North, Swift, North takes 10 from five. Swift truthfully counts just those five, as anyone might who counts only what looks light, and takes 5 from each of the other 95. North lost 0.5%, but is listed with a `low` of 0.0482, and Swift's `high` is 0.0021.
+- **Should a monthly report miss cartons that are written off later?** `since` goes by the day of packing, and there's no end date. Ten of Swift's cartons are packed on 28 December, are traveling at that month's report, and are recorded as 0 in January. The report since 1 January leaves them out too, so neither month lists Swift.
+- **Should the last leg be able to clear itself?** There's no count on the way out, so what goes missing at the event before it's counted falls on that leg. If Swift counts 100 as it takes over ten cartons, and event staff record 90, Swift is listed.
+- **Should an empty `reference` match everything?** `GET /shipments?reference=` lists every shipment, so a scanner that sends a blank and takes the first result gets the wrong carton.
+- **Should names that look the same be one leg?** `North Depot` can be added again with two spaces or a no-break space, and `North` with a zero-width space after it, which would split a leg's evidence.
+
+### What else was tried
+All of this was on the running server. Both bugs' first inputs were sent through the API, and the large and random histories were copied into its database. Nothing else was wrong.
+- **Order:** 400 random histories, with cartons that vanish partway, gave the same ranks, rates and ranges after the legs were renumbered and the cartons shuffled. No report failed.
+- **Two copies of the server on one database,** with 200,000 shipments stored: 32 callers recorded 6,000 more, at times beside eight reports at once. Each report's `units_lost` matched its `shipments_arrived`. A token that was revoked on one copy got 401 on the other, even for a retry.
+- **A failing database:** its connections were cut six times during writes and reports. Those calls got 503, and retrying the writes lost none and doubled none.
+- **Mix-ups:** one `Idempotency-Key` on another body or shipment, a stop's id under another shipment, and searches for 23 odd references.
+- **Size:** networks with three hub depots and up to 200 legs, 1,000 routes and 200,000 cartons took at most 7 s for a report.
