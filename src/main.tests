@@ -1229,6 +1229,30 @@ test "an allowance is from 0 to 1, with at most four places, and only a manager 
   })
 }
 
+test "a misspelt query is refused by name, once the caller is known to be a manager" {
+  with_server(() => {
+    for (query, unknown) in [
+      ("carrier_alowance=0.02", "carrier_alowance"),
+      ("snce=2027-01-01", "snce"),
+      ("carrier_allowance=0.02&until=2027-01-31", "until"),
+    ] {
+      refused = admin().get("/report?{query}")
+      expect refused.status() == 400 and refused.body.contains(unknown)
+    }
+
+    for query in ["", "?", "?since=", "?since=2027-01-01&{both_at_2_percent}&"] {
+      expect admin().get("/report{query}").status() == 200
+    }
+
+    handler = add_account("hal", "handler", add_leg("North"))
+    expect handler.get("/report?carrier_alowance=0.02").status() == 403
+    expect anonymous().get("/report?carrier_alowance=0.02").status() == 401
+    for path in ["/legs", "/shipments", "/accounts"] {
+      expect admin().get("{path}?until=2027-01-31").status() == 200
+    }
+  })
+}
+
 // ## Against a plain model
 
 fn send_action(client: TestClient, id: Int, action: Action) -> Reply {
