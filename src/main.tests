@@ -1253,6 +1253,29 @@ test "a misspelt query is refused by name, once the caller is known to be a mana
   })
 }
 
+// Each name has a letter dropped, added or changed, and may come anywhere among the right ones.
+test "the report only answers a query if it has used every name in it" (seed: u32) {
+  with_server(() => {
+    var rng = random.new(seed)
+    known = [("since", "2027-01-01"), ("depot_allowance", "0.02"), ("carrier_allowance", "0.02")]
+    for _ in 0..20 {
+      (right, value) = known[rng.below(known.size)]
+      at = rng.below(right.size)
+      slip = ["", "s", "E", "_", "-"][rng.below(5)]
+      name = "{right[..at]}{slip}{right[at + rng.below(2)..]}"
+      var pairs =
+        rng.sample(known, rng.below(4)).filter(pair => pair.0 != name).map(((a, b)) => "{a}={b}")
+      is_known = known.any(pair => pair.0 == name)
+      ending = if is_known { "={value}" } else { ["={value}"[..], "=", ""][rng.below(3)] }
+      pairs.insert(rng.below(pairs.size + 1), name + ending)
+
+      reply = admin().get("/report?{pairs.join("&")}")
+      expect reply.status() == if is_known { 200 } else { 400 }
+      if not is_known { expect reply.text_at("field") == name }
+    }
+  })
+}
+
 // ## Against a plain model
 
 fn send_action(client: TestClient, id: Int, action: Action) -> Reply {
