@@ -48,7 +48,7 @@ Each takes a bearer token, apart from `GET /healthz`. ADMIN_TOKEN is the first m
 | `GET /shipments/:id` | any account | Has its `stops`, `off_plan`, `missed_leg_ids`, its `shortage`, and the `parts` of that between counts |
 | `GET /shipments`, `GET /legs` | any account | Shipments can be filtered by `reference`, `traveling`, `disputed`, `off_plan` and `missed_by` (a leg's id) |
 | `GET /accounts` | manager | |
-| `GET /report` | manager | `since=2027-01-31` leaves out what was packed earlier. `depot_allowance` and `carrier_allowance` ask for the legs that are over them |
+| `GET /report` | manager | `since=2027-01-31` leaves out what was packed earlier. `depot_allowance` and `carrier_allowance` ask for the legs that are over them. Any other name gets a 400 whose `field` is that name |
 
 Lists take `limit`, and a page's `next` as `after`. A write can be retried safely under an `Idempotency-Key` header. There's room for 200 legs, and a shipment may have 1,000,000 units and 50 stops.
 
@@ -149,5 +149,5 @@ Only tested:
 - **The rates and ranges (rule 4):** against a plain fit that gives each leg its own rate, on generated routes with groups and second visits; against a search of every pair of rates for two legs; against simulated losses with known rates; and on extreme data, where a leg that others could stand in for has to have a `low` of 0. The plain fit doesn't work out the widening for clumps, which has examples, simulations, and generated histories in which one vanished carton mustn't convict a leg. In those histories its legs lose nothing else, and in the simulations of clumps all cartons are the same size.
 - **The suggested count (rule 5):** the plain fit finds explanations that fit the counts and disagree there, by as much as the report says. Wherever it finds such a handover, a count has to be suggested. Which handover is best is a heuristic, tried on examples and by following it to a thief.
 - **Who may do what (rules 6, 7 and 10), the filters, the SQL and the JSON:** random calls by every role are set beside a plain model, which gives each status, the stored rows, the parts, what each shipment missed, what the `disputed`, `off_plan` and `missed_by` filters list, the records that the report should use, and the legs that are over allowances drawn at the edge of each `low`. It follows a plan by trying every way. Every route, including any that's added later, has to refuse each role that isn't listed for it.
-- **Reading an allowance from the query,** and refusing a bad one: by examples.
+- **Reading an allowance from the query,** and refusing a bad one or an unknown name: by examples and drawn misspellings.
 - **Sign-in, races and retries:** by examples and simulation. A handler's record is raced against the arrival, and has to be in the arrival's reply or be refused. A scan is raced against a new plan. On each of today's routes, a token is ended while its request is under way.

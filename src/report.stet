@@ -1,7 +1,9 @@
 // The manager's report, which is worked out afresh from the records each time.
+import error
 import json { Json }
 import sql { Row }
 import time { Date }
+import url
 import server/db { Tx }
 import server/http
 import server/verbs { Verbs }
@@ -31,6 +33,18 @@ Allowances is http.Query {
   depot as "depot_allowance"
   carrier as "carrier_allowance"
   null_is_none = false
+}
+
+// The library ignores other names, so a misspelt allowance would look like a clean month.
+fn refuse_unknown_names(request: http.Request) {
+  for param in url.parse_query(request.target().cut('?').1 else "") {
+    if param.name is not "since" | "depot_allowance" | "carrier_allowance" {
+      fail error.with_field(
+        error.bad_request("is unknown. Use since, depot_allowance or carrier_allowance."),
+        param.name,
+      )
+    }
+  }
 }
 
 fn Allowances.for_kind(self, kind: legs.Kind) -> Allowance? {
@@ -92,6 +106,7 @@ fn show_report(
     }
   }
 
+  refuse_unknown_names(request)
   (known, journeys) = db.snapshot(
     tx => (
       tx.all<Leg>("select id, name, kind from {access.legs()} order by id"),
