@@ -85,3 +85,118 @@ test "a leg that the counts convict is listed, whether it takes handfuls or whol
   found = Findings.of(history)
   expect found.listed() == [swift] and found.entry(north).low == 0
 }
+
+// ## Made-up agencies
+
+const leg_count = 4
+
+// The chance that a leg takes any one unit, and the chance that it loses the whole carton.
+data Habit { takes: F64 = 0.0, loses: F64 = 0.0 }
+
+fn Habit.rate(self) -> F64 { 1.0 - (1.0 - @takes) * (1.0 - @loses) }
+
+// A leg's id is its position in `habits`.
+data Agency { routes: List<List<Int>>, habits: List<Habit>, sizes: List<Int> }
+
+fn any_agency(edit rng: random.Rng, sizes: [Int]) -> Agency {
+  Agency {
+    routes: List.filled_by(rng.between(2, 6), _ => rng.sample([0, 1, 2, 3], rng.between(1, 3))),
+    habits: List.filled_by(leg_count, _ => Habit {
+      takes: [0.0, 0.0, 0.01, 0.1][rng.below(4)],
+      loses: [0.0, 0.0, 0.01, 0.1][rng.below(4)],
+    }),
+    sizes,
+  }
+}
+
+// The units that are left after one visit. It skips ahead to each unit that's taken.
+fn Habit.leaves(self, units: Int, edit rng: random.Rng) -> Int {
+  if rng.chance(@loses) { return 0 }
+  if @takes == 0.0 { return units }
+  var left = units, passed = 0.0
+  loop {
+    passed += ((1.0 - rng.float()).ln() / (1.0 - @takes).ln()).floor() + 1.0
+    if passed > F64(units) { return left }
+    left -= 1
+  }
+}
+
+fn Agency.trip(self, route: [Int], edit rng: random.Rng) -> Journey {
+  sent = @sizes[rng.below(@sizes.size)]
+  var left = sent, stops = List<Stop>()
+  for leg in route {
+    stops.push(Stop { leg })
+    left = @habits[leg].leaves(left, edit rng)
+  }
+
+  Journey { sent: Units(sent), stops, arrived: Units(left) }
+}
+
+fn Agency.history(self, edit rng: random.Rng) -> List<Journey> {
+  @routes.flat_map(route => List.filled_by(300, _ => @trip(route, edit rng)))
+}
+
+// Each end of a 95% range may miss 1 time in 40, and this allows a little for chance. A leg that
+// loses 10% on a route of its own has to be listed, or the widest ranges would pass.
+fn check_ranges(draw: fn(edit random.Rng) -> Agency) {
+  var rng = random.new(1), ranges = 0, too_high = 0, too_low = 0, convicted = 0, let_off = 0
+  for _ in 0..150 {
+    agency = draw(edit rng)
+    found = Findings.of(agency.history(edit rng))
+    for suspect in found.ranking {
+      [leg] = suspect.legs else continue
+      rate = findings.rounded(agency.habits[leg].rate())
+      ranges += 1
+      if suspect.low > rate { too_high += 1 }
+      if suspect.high < rate { too_low += 1 }
+      if rate >= 0.1 and agency.routes.has([leg]) {
+        convicted += 1
+        if not found.listed().has(leg) { let_off += 1 }
+      }
+    }
+  }
+
+  expect too_high * 30 <= ranges and too_low * 30 <= ranges
+  expect convicted > 50 and let_off * 20 <= convicted
+}
+
+test "ranges hold the true rate when legs lose both ways, whatever the cartons' sizes" {
+  sizes: List<Int> = each([100], [20, 20, 20, 100, 500], List.filled(49, 10) + [1000])
+  check_ranges(rng => any_agency(edit rng, sizes))
+}
+
+test "the size of a carton that vanishes changes no rate or range" (seed: u32) {
+  var rng = random.new(seed)
+  agency = any_agency(edit rng, [50, 100])
+  history = agency.history(edit rng) + trips(agency.routes[0], 0)
+  resized = history.map(trip => if trip.arrived == 0 {
+    Journey { ..trip, sent: [50, 5000, 1_000_000][rng.below(3)] }
+  } else {
+    trip
+  })
+
+  (before, after) = (Findings.of(history), Findings.of(resized))
+  for one in before.ranking {
+    other = after.entry(one.legs[0])
+    expect (one.rate, one.low, one.high) == (other.rate, other.low, other.high)
+  }
+}
+
+// The extra carton takes a route that 300 others took, so by itself it can add little to any rate.
+fn check_one_more(seed: Int, one_more: fn([Int], edit random.Rng) -> List<Journey>) {
+  var rng = random.new(seed)
+  var agency = any_agency(edit rng, [100])
+  for edit habit in agency.habits { habit.loses = 0.0 }
+  (history, route) = (agency.history(edit rng), agency.routes[0])
+  (before, after) = (Findings.of(history), Findings.of(history + one_more(route, edit rng)))
+  for suspect in after.ranking {
+    earlier = before.entry(suspect.legs[0])
+    expect suspect.low <= earlier.low + 0.005 and suspect.high >= earlier.high - 0.005
+  }
+}
+
+test "one vanished carton moves no other carton's losses onto a leg, or off it" (seed: u32) {
+  check_one_more(seed, (route, rng) => {
+    trips(route[..rng.between(1, route.size)], 0, sent: [100, 5000][rng.below(2)])
+  })
+}
