@@ -4,6 +4,9 @@ import ./together { are_the_groups, has_evidence, is_ascending, is_group, never_
 
 pub data Sample { entered: Units, lost: Int }
 
+// The carton never turned up, or was found empty.
+pub fn Sample.has_vanished(self) -> Bool { @lost == @entered }
+
 // All the stretches that went through the same legs in the same order.
 pub data Lane { legs: List<Int>, samples: List<Sample> }
 

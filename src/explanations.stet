@@ -13,8 +13,8 @@ const allowed_misfit = 1.92
 
 pub data Estimate { rate: F64, low: F64, high: F64 }
 
-// `least` and `most` are the standing explanations that blame some legs least and most. Each is a
-// hazard for every unknown.
+// `least` and `most` are the standing explanations that blame some legs least and most. Each has
+// every unknown's total hazard.
 pub data Extremes { estimate: Estimate, least: List<F64>, most: List<F64> }
 
 // `extremes` has an item for each of the model's `unknowns`, and `estimates` one for each group.
@@ -28,13 +28,12 @@ pub fn Explanations.of(evidence: Evidence) -> Explanations {
   thrifty = Model(evidence)
   best = fit.best(thrifty)
   fitted = thrifty.impartial()
-  best_misfit = fitted.misfit(best)
-  ceilings =
-    scatter.by_unknown(evidence, fitted, best).map(factor => best_misfit + allowed_misfit * factor)
-  lowest = ceilings.min() else return Explanations { unknowns: [], extremes: [], estimates: [] }
+  clumps = scatter.by_unknown(evidence, fitted, best)
+  smallest = clumps.min() else return Explanations { unknowns: [], extremes: [], estimates: [] }
 
-  region = Region { fitted, best, ceilings, core: fit.middle(fitted, best, lowest) }
-  extremes = List.filled_by(fitted.size(), unknown => region.extremes_of([unknown]))
+  (strictest, ceiling) = standard_for(fitted, best, smallest)
+  region = Region { fitted, best, clumps, core: fit.middle(strictest, best, ceiling) }
+  extremes = List.filled_by(fitted.unknowns.size, unknown => region.extremes_of([unknown]))
   estimates = evidence.groups.map(group => {
     unknowns = fitted.unknowns_in(group)
     if unknowns is [only] { extremes[only].estimate } else { region.extremes_of(unknowns).estimate }
@@ -43,26 +42,38 @@ pub fn Explanations.of(evidence: Evidence) -> Explanations {
   Explanations { unknowns: fitted.unknowns, extremes, estimates }
 }
 
-// Where explanations stand, which is under each unknown's own ceiling. `core` is the middle for the
-// lowest ceiling. It's well inside all the others, and so a quick way to their middles.
-type Region { fitted: read Model, best: [F64], ceilings: [F64], core: List<F64> }
+// If units go in clumps of this size, an explanation stands while its misfit by this model is under
+// this ceiling.
+fn standard_for(fitted: Model, best: [F64], clump: F64) -> (Model, F64) {
+  judge = fitted.with_clumps_of(clump)
+  ceiling = judge.misfit(best) + allowed_misfit * clump
+  (judge, ceiling)
+}
 
-// The unknowns have to be of one group, so that they share their lanes and their ceiling.
+// Where explanations stand, which depends on the size of each unknown's clumps. `core` is the
+// middle for the smallest, and so a quick way to the middles for the others.
+type Region { fitted: read Model, best: [F64], clumps: [F64], core: List<F64> }
+
+// The unknowns have to be of one group, so that they share their lanes and their clumps.
 fn Region.extremes_of(self, unknowns: [Int]) -> Extremes {
-  search = fit.Search {
-    unknowns,
-    ceiling: @ceilings[unknowns[0]],
-    best: fit.total(@best, unknowns),
+  (judge, ceiling) = standard_for(@fitted, @best, @clumps[unknowns[0]])
+  positions = judge.positions_of(unknowns)
+  search = fit.Search { positions, ceiling, best: fit.total(@best, positions) }
+
+  // Cartons weigh more here than they did for `core`, which may take it near the ceiling, or over.
+  var inside = copy @core
+  while judge.misfit(inside) > ceiling - allowed_misfit / 100.0 {
+    inside = List.filled_by(inside.size, at => (inside[at] + @best[at]) / 2.0)
   }
 
-  start = fit.middle(@fitted, @core, search.ceiling)
-  least = fit.extreme(@fitted, start, search, :down)
-  most = fit.extreme(@fitted, start, search, :up)
+  start = fit.middle(judge, inside, ceiling)
+  least = fit.extreme(judge, start, search, :down)
+  most = fit.extreme(judge, start, search, :up)
   estimate = Estimate {
     rate: model.loss_rate(search.best),
     low: model.loss_rate(least.limit),
     high: model.loss_rate(most.limit),
   }
 
-  Extremes { estimate, least: least.hazards, most: most.hazards }
+  Extremes { estimate, least: judge.totals(least.hazards), most: judge.totals(most.hazards) }
 }

@@ -15,6 +15,13 @@ test "with one leg and single units, the range is the textbook one" {
   expect 0.00191 < estimates(cartons([1], 0, 1, times: 1000))[0].high < 0.00197
 }
 
+// The likelihood interval for 20 in 200 is 0.0636 to 0.1465, and for 0 in 3 it ends at 0.473.
+test "whole cartons count as one event each, so a few clean ones say little about another leg" {
+  astray = cartons([1], 100, times: 20) + cartons([1], 0, times: 180)
+  [lossy, clean] = estimates(astray + cartons([2], 0, times: 3)) else panic("not two groups")
+  expect 0.0626 < lossy.low < 0.0637 and 0.1465 < lossy.high < 0.1476 and 0.472 < clean.high < 0.483
+}
+
 test "a shared leg isn't certain to be at fault until its partners are cleared" {
   lossy = cartons([1, 2], 10) + cartons([1, 3], 10)
   for estimate in estimates(lossy) { expect estimate.low == 0.0 and estimate.high > 0.1 }
@@ -58,8 +65,8 @@ test "one vanished pallet isn't conclusive, however many small cartons went the 
 fn any_route(edit rng: random.Rng) -> List<Int> { rng.sample([0, 1, 2, 3, 4], rng.between(1, 3)) }
 fn any_size(edit rng: random.Rng) -> Int { [1, 10, 100, 5000, 1_000_000][rng.below(5)] }
 
-// A leg that has safely carried four times as much is at most four times less likely to have lost
-// it, which is far from ruling it out.
+// A leg that has safely carried four times as many cartons is at most four times less likely to
+// have lost it, which is far from ruling it out.
 test "one loss doesn't convict a leg while another on its route is about as likely" (seed: u32) {
   var rng = random.new(seed)
   for _ in 0..20 {
@@ -71,8 +78,7 @@ test "one loss doesn't convict a leg while another on its route is about as like
     (route, units) = (any_route(edit rng), any_size(edit rng))
     steady_elsewhere = cartons([5], 1, times: [0, 1000][rng.below(2)])
     evidence = Evidence.of(clean + cartons(route, units, units, times: 1) + steady_elsewhere)
-    carried =
-      List.filled_by(6, leg => clean.sum(each => if each.legs.has(leg) { each.entered } else { 0 }))
+    carried = List.filled_by(6, leg => clean.count(each => each.legs.has(leg)))
     for group, estimate in Explanations.of(evidence).estimates {
       legs = evidence.groups[group]
       is_in_doubt =

@@ -1,7 +1,7 @@
 // Searches for the hazards that explain the counts.
 //
 // No hazard may be negative, so a search adds a barrier, which is minus the logarithm of each. It
-// finds the minimum, weakens the barrier, and repeats. The barrier treats all unknowns alike, so
+// finds the minimum, weakens the barrier, and repeats. The barrier treats all hazards alike, so
 // the answer doesn't depend on their order.
 import ./model { Model, loss_rate }
 import ./newton { Matrix }
@@ -9,7 +9,7 @@ import ./newton { Matrix }
 // How much the barrier weakens each time.
 const growth = 16.0
 
-// Returns the most likely hazard of each unknown.
+// Returns the most likely hazards.
 pub fn best(model: Model) -> List<F64> {
   var hazards = List.filled(model.size(), 0.1), weight = 1e-8 / model.thrift
 
@@ -38,10 +38,10 @@ pub table Direction | sign: F64 {
   up                | 1.0
 }
 
-// A search moves the total hazard of these unknowns, whose most likely value is `best`.
-pub data Search { unknowns: List<Int>, ceiling: F64, best: F64 }
+// A search moves the total of the hazards at these positions, whose most likely value is `best`.
+pub data Search { positions: List<Int>, ceiling: F64, best: F64 }
 
-pub fn total(hazards: [F64], unknowns: [Int]) -> F64 { unknowns.sum(unknown => hazards[unknown]) }
+pub fn total(hazards: [F64], positions: [Int]) -> F64 { positions.sum(at => hazards[at]) }
 
 // A search stops a little short. So `hazards` are under the ceiling, and `limit` is their total
 // moved on by the most that may be left.
@@ -51,13 +51,13 @@ pub data Extreme { hazards: List<F64>, limit: F64 }
 // `middle` for that ceiling.
 pub fn extreme(model: Model, start: [F64], search: Search, direction: Direction) -> Extreme {
   var hazards = copy start, pull = List.filled(model.size(), 0.0)
-  var force = 1.0 / total(start, search.unknowns)
+  var force = 1.0 / total(start, search.positions)
   loop {
     force *= growth
-    for unknown in search.unknowns { pull[unknown] = direction.sign * force }
+    for at in search.positions { pull[at] = direction.sign * force }
     settle(model, edit hazards, search.ceiling, pull)
 
-    reached = total(hazards, search.unknowns)
+    reached = total(hazards, search.positions)
     gap = (F64(model.size()) + ceiling_weight) / force
     limit = max(0.0, reached + direction.sign * gap)
     distance = (loss_rate(reached) - loss_rate(search.best)).abs()

@@ -3,7 +3,8 @@ import ./examples { cartons }
 import ./journey { Stretch }
 
 fn best_rates(stretches: [Stretch]) -> List<F64> {
-  best(Model(Evidence.of(stretches))).map(hazard => model.loss_rate(hazard).round_to(4))
+  fitted = Model(Evidence.of(stretches))
+  fitted.totals(best(fitted)).map(hazard => model.loss_rate(hazard).round_to(4))
 }
 
 test "a leg by itself loses what its cartons did" {

@@ -1,27 +1,30 @@
 // How well a guess at the legs' losses explains the counts.
 //
-// Each unit survives each visit to a leg with that leg's own probability. Its hazard is minus the
-// logarithm of that, so hazards add up along a lane. The misfit is then convex, and has no false
-// minimum to get stuck in.
+// A leg can lose things in two ways. It can take units, each of which survives a visit with that
+// leg's own probability, and it can lose a whole carton, with another probability. A hazard is
+// minus the logarithm of one of those, so hazards add up along a lane, and a leg's two add up to
+// its rate. The misfit is then convex, and has no false minimum to get stuck in.
 //
-// A guess gives a hazard to each unknown, which is one leg, or several that every lane visits
-// equally often. Only their total matters to any count. A group isn't always one unknown: if a lane
-// returns to one of its legs, it matters which of them has the loss.
+// An unknown is one leg, or several that every lane visits equally often. Only their total matters
+// to any count. A group isn't always one unknown: if a lane returns to one of its legs, it matters
+// which of them has the loss.
+//
+// A guess has each unknown's hazard of taking a unit. If any carton has vanished, those are
+// followed by each one's hazard of losing a carton.
 import ./evidence { Evidence, Lane }
 import ./newton { Matrix }
 
 pub fn loss_rate(hazard: F64) -> F64 { -(-hazard).expm1() }
 
-data Term { unknown: Int, visits: F64 }
+// `at` is a position in a guess.
+data Term { at: Int, times: F64 }
 
-// One lane, whose terms are in order of unknown.
+// The units or the cartons of one lane. Its terms are in order of position.
 pub type Row { terms: List<Term>, kept: F64, lost: F64 }
 
-pub fn Row.unknowns(self) -> List<Int> { @terms.map(term => term.unknown) }
+pub fn Row.positions(self) -> List<Int> { @terms.map(term => term.at) }
 
-pub fn Row.hazard(self, hazards: [F64]) -> F64 {
-  @terms.sum(term => term.visits * hazards[term.unknown])
-}
+pub fn Row.hazard(self, hazards: [F64]) -> F64 { @terms.sum(term => term.times * hazards[term.at]) }
 
 // Minus the log likelihood, counted from its least possible value so that the total stays small.
 fn Row.misfit(self, hazard: F64) -> F64 {
@@ -31,14 +34,31 @@ fn Row.misfit(self, hazard: F64) -> F64 {
   of_kept + of_lost
 }
 
-// `unknowns` has the legs of each, and `rows` matches the evidence's lanes.
+fn Row.add_slope(self, edit slope: List<F64>, hazards: [F64], weight: F64) {
+  own = weight * (@kept - @lost / @hazard(hazards).expm1())
+  for term in @terms { slope[term.at] += term.times * own }
+}
+
+fn Row.add_curvature(self, edit curvature: Matrix, hazards: [F64], weight: F64) {
+  if @lost == 0.0 { return }
+  odds = 1.0 / @hazard(hazards).expm1()
+  bend = weight * @lost * odds * (1.0 + odds)
+  for i, a in @terms {
+    for b in @terms[i..] { curvature.add(a.at, b.at, bend * a.times * b.times) }
+  }
+}
+
+// `unknowns` has the legs of each. `unit_rows` matches the evidence's lanes, and so does
+// `carton_rows`, unless no carton has vanished.
 //
 // `thrift` is a slight cost on all hazard. Among guesses that fit equally well, it prefers the one
 // that needs the least loss, such as one shared depot to each of its carriers. It also keeps the
 // hazard finite for a leg that lost everything.
 pub type Model {
   pub readonly unknowns: List<List<Int>>,
-  pub readonly rows: List<Row>,
+  pub readonly unit_rows: List<Row>,
+  carton_rows: List<Row> = [],
+  carton_weight: F64 = 1.0,
   pub readonly thrift: F64,
 }
 
@@ -46,24 +66,59 @@ const least_thrift = 1e-5
 
 pub fn Model.new(evidence: Evidence) -> Model {
   unknowns = evidence.groups.flat_map(group => split_by_visits(group, evidence.lanes))
-  rows = evidence.lanes.map(lane => {
+  any_vanished = evidence.lanes.any(lane => lane.samples.any(sample => sample.has_vanished()))
+  var unit_rows = List<Row>(), carton_rows = List<Row>()
+  for lane in evidence.lanes {
     var terms = List<Term>()
-    for unknown, legs in unknowns {
+    for at, legs in unknowns {
       visits = visits_to(legs[0], lane)
-      if visits > 0 { terms.push(Term { unknown, visits: F64(visits) }) }
+      if visits > 0 { terms.push(Term { at, times: F64(visits) }) }
     }
 
-    Row { terms, kept: F64(lane.entered() - lane.lost()), lost: F64(lane.lost()) }
-  })
+    if any_vanished {
+      (units, cartons) = both_rows(lane, terms, unknowns.size)
+      unit_rows.push(units)
+      carton_rows.push(cartons)
+    } else {
+      unit_rows.push(Row { terms, kept: F64(lane.entered() - lane.lost()), lost: F64(lane.lost()) })
+    }
+  }
 
   // It has to stay clear of the rounding error in the gradient, which grows with the units.
-  thrift = max(least_thrift, 1e-11 * rows.sum(row => row.kept + row.lost))
-  Model { unknowns, rows, thrift }
+  thrift = max(least_thrift, 1e-11 * unit_rows.sum(row => row.kept + row.lost))
+  Model { unknowns, unit_rows, carton_rows, thrift }
+}
+
+// A carton that vanished is one lost carton, and says nothing about who takes units. But a carton
+// of one unit is also emptied by a leg that takes units, so it counts as a carton with both
+// hazards.
+fn both_rows(lane: Lane, terms: [Term], unknown_count: Int) -> (Row, Row) {
+  var units = Row { terms, kept: 0.0, lost: 0.0 }, cartons = Row { terms: [], kept: 0.0, lost: 0.0 }
+  for sample in lane.samples {
+    if sample.has_vanished() {
+      cartons.lost += 1.0
+    } else {
+      cartons.kept += 1.0
+      if sample.entered > 1 { units.kept += F64(sample.entered - sample.lost) }
+      units.lost += F64(sample.lost)
+    }
+  }
+
+  share = F64(lane.samples.count(sample => sample.entered == 1)) / F64(lane.samples.size)
+  if share > 0.0 {
+    cartons.terms = terms.map(term => Term { ..term, times: share * term.times })
+  }
+
+  cartons.terms += terms.map(term => Term { ..term, at: unknown_count + term.at })
+  (units, cartons)
 }
 
 // With enough units, `thrift` would rule out explanations that fit just as well as the best. So a
 // search for all that fit keeps only enough of it to hold the hazards finite.
 pub fn Model.impartial(take self) -> Model { Model { ..self, thrift: least_thrift } }
+
+// Where units go in clumps of this size, it takes that many to tell as much as one carton does.
+pub fn Model.with_clumps_of(self, units: F64) -> Model { Model { ..self, carton_weight: units } }
 
 fn split_by_visits(group: [Int], lanes: [Lane]) -> List<List<Int>> {
   group.group_by(leg => lanes.map(lane => visits_to(leg, lane))).values()
@@ -71,40 +126,48 @@ fn split_by_visits(group: [Int], lanes: [Lane]) -> List<List<Int>> {
 
 fn visits_to(leg: Int, lane: Lane) -> Int { lane.legs.count(each => each == leg) }
 
-pub fn Model.size(self) -> Size { @unknowns.size }
+pub fn Model.counts_cartons(self) -> Bool { not @carton_rows.is_empty() }
+
+// How many hazards a guess has.
+pub fn Model.size(self) -> Size {
+  if @counts_cartons() { 2 * @unknowns.size } else { @unknowns.size }
+}
 
 // The positions of the unknowns that make up a group.
 pub fn Model.unknowns_in(self, group: [Int]) -> List<Int> {
-  List.filled_by(@size(), unknown => unknown).filter(unknown => group.has(@unknowns[unknown][0]))
+  List.filled_by(@unknowns.size, at => at).filter(at => group.has(@unknowns[at][0]))
+}
+
+// Where a guess has the hazards of these unknowns.
+pub fn Model.positions_of(self, unknowns: [Int]) -> List<Int> {
+  if @counts_cartons() { unknowns + unknowns.map(at => @unknowns.size + at) } else { unknowns }
+}
+
+// Each unknown's hazard of losing a unit in either way.
+pub fn Model.totals(self, hazards: [F64]) -> List<F64> {
+  List.filled_by(@unknowns.size, unknown => @positions_of([unknown]).sum(at => hazards[at]))
 }
 
 pub fn Model.misfit(self, hazards: [F64]) -> F64 {
-  @rows.sum(row => row.misfit(row.hazard(hazards))) + @thrift * hazards.sum()
+  @unit_rows.sum(row => row.misfit(row.hazard(hazards)))
+    + @carton_weight * @carton_rows.sum(row => row.misfit(row.hazard(hazards)))
+    + @thrift * hazards.sum()
 }
 
 // The gradient of `misfit`.
 pub fn Model.slope(self, hazards: [F64]) -> List<F64> {
   var slope = List.filled(@size(), @thrift)
-  for row in @rows {
-    row_slope = row.kept - row.lost / row.hazard(hazards).expm1()
-    for term in row.terms { slope[term.unknown] += term.visits * row_slope }
-  }
-
+  for row in @unit_rows { row.add_slope(edit slope, hazards, 1.0) }
+  for row in @carton_rows { row.add_slope(edit slope, hazards, @carton_weight) }
   slope
 }
 
 // The second derivatives of `misfit`, times `weight`.
 pub fn Model.curvature(self, hazards: [F64], weight: F64) -> Matrix {
   var curvature = Matrix(@size())
-  for row in @rows {
-    if row.lost == 0.0 { continue }
-    odds = 1.0 / row.hazard(hazards).expm1()
-    bend = weight * row.lost * odds * (1.0 + odds)
-    for i, a in row.terms {
-      for b in row.terms[i..] {
-        curvature.add(a.unknown, b.unknown, bend * a.visits * b.visits)
-      }
-    }
+  for row in @unit_rows { row.add_curvature(edit curvature, hazards, weight) }
+  for row in @carton_rows {
+    row.add_curvature(edit curvature, hazards, weight * @carton_weight)
   }
 
   curvature

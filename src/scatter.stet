@@ -1,9 +1,9 @@
 // How much more the losses scatter than they would if each unit took its own chances.
 //
-// Thieves take handfuls, and whole cartons go astray. A hundred units that vanished together are
-// one piece of evidence and not a hundred, so the ranges widen by this factor. It's Pearson's
-// estimate of dispersion.
-import ./evidence { Evidence }
+// Thieves take handfuls. Ten units that went together are one piece of evidence and not ten, so the
+// ranges widen by this factor. It's Pearson's estimate of dispersion. It's only for the units that
+// were taken, since the model already counts a carton that vanished as one loss.
+import ./evidence { Evidence, Sample }
 import ./model { Model }
 
 type Tally {
@@ -30,33 +30,37 @@ fn Tally.factor(self) -> F64 {
 // Returns a factor of at least 1 for each unknown. It's that of its own lanes or of all
 // lanes, whichever is more, so steady losses elsewhere don't make one lost carton look conclusive.
 pub fn by_unknown(evidence: Evidence, fitted: Model, best: [F64]) -> List<F64> {
-  var overall = Tally {}, own = List.filled(fitted.size(), Tally {})
+  var overall = Tally {}, own = List.filled(fitted.unknowns.size, Tally {})
 
   // The fit has used up one degree of freedom for each unknown, which the lanes share.
-  used = min(1.0, F64(fitted.size()) / F64(evidence.lanes.size))
+  used = min(1.0, F64(fitted.unknowns.size) / F64(evidence.lanes.size))
   for i, lane in evidence.lanes {
-    row = fitted.rows[i]
-    tally = tally_of(lane, model.loss_rate(row.hazard(best)), used)
+    row = fitted.unit_rows[i]
+    samples = lane.samples.filter(
+      sample => not fitted.counts_cartons() or (sample.entered > 1 and not sample.has_vanished())
+    )
+
+    tally = tally_of(samples, model.loss_rate(row.hazard(best)), used)
     overall.add(tally)
-    for unknown in row.unknowns() { own[unknown].add(tally) }
+    for unknown in row.positions() { own[unknown].add(tally) }
   }
 
   own.map(tally => max(tally.factor(), overall.factor()))
 }
 
-fn tally_of(lane: evidence.Lane, rate: F64, freedom_used: F64) -> Tally {
+fn tally_of(samples: [Sample], rate: F64, freedom_used: F64) -> Tally {
   var tally = Tally {
-    lost: F64(lane.lost()),
-    lost_squared: lane.samples.sum(sample => F64(sample.lost).powi(2)),
+    lost: F64(samples.sum(sample => sample.lost)),
+    lost_squared: samples.sum(sample => F64(sample.lost).powi(2)),
   }
 
   // A lane that's expected to lose everything shows nothing about scatter.
-  if F64(lane.entered()) * (1.0 - rate) < 0.5 { return tally }
+  if F64(samples.sum(sample => sample.entered)) * (1.0 - rate) < 0.5 { return tally }
 
   // Each carton counts for what it lost over what it was expected to, which is 1 on average. So
-  // clean cartons, however many, can't make the one that vanished look like many small losses.
+  // clean cartons, however many, can't make the one that was robbed look like many small losses.
   var cartons = 0.0
-  for sample in lane.samples {
+  for sample in samples {
     expected = F64(sample.entered) * rate
     tally.squared_errors += (F64(sample.lost) - expected).powi(2) / (expected * (1.0 - rate))
     cartons += F64(sample.lost) / expected

@@ -8,12 +8,16 @@ fn factors(stretches: [Stretch]) -> List<F64> {
   by_unknown(evidence, fitted, fit.best(fitted))
 }
 
-test "steady losses widen nothing, and whole cartons count as one event each" {
+test "steady losses widen nothing, and handfuls count as one event each" {
   expect factors(cartons([1], 10, times: 200)) == [1.0]
-  expect factors(cartons([1], 100, times: 20) + cartons([1], 0, times: 180))[0].is_near(100.0, 2.0)
+  expect factors(cartons([1], 10, times: 20) + cartons([1], 0, times: 180))[0].is_near(9.1, 0.2)
 }
 
-test "where whole cartons go astray, a few clean ones say little about another leg" {
-  astray = cartons([1], 100, times: 20) + cartons([1], 0, times: 180)
-  expect factors(astray + cartons([2], 0, times: 3))[1].is_near(100.0, 2.0)
+test "where handfuls are taken, a few clean cartons say less about another leg" {
+  robbed = cartons([1], 10, times: 20) + cartons([1], 0, times: 180)
+  expect factors(robbed + cartons([2], 0, times: 3))[1].is_near(9.1, 0.2)
+}
+
+test "cartons that vanish don't make steady losses look like clumps" {
+  expect factors(cartons([1], 10, times: 200) + cartons([1], 100, times: 20)) == [1.0]
 }
