@@ -25,8 +25,7 @@ pub data Explanations {
 }
 
 pub fn Explanations.of(evidence: Evidence) -> Explanations {
-  thrifty = Model(evidence)
-  best = fit.best(thrifty)
+  (thrifty, best) = fit.of(evidence)
   fitted = thrifty.impartial()
   clumps = scatter.by_unknown(evidence, fitted, best)
   smallest = clumps.min() else return Explanations { unknowns: [], extremes: [], estimates: [] }

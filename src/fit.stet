@@ -3,14 +3,33 @@
 // No hazard may be negative, so a search adds a barrier, which is minus the logarithm of each. It
 // finds the minimum, weakens the barrier, and repeats. The barrier treats all hazards alike, so
 // the answer doesn't depend on their order.
+import ./evidence { Evidence }
 import ./model { Model, loss_rate }
 import ./newton { Matrix }
 
 // How much the barrier weakens each time.
 const growth = 16.0
 
+// Returns the model of the evidence, and its most likely hazards. What an empty carton counts for
+// depends on those, so the two are worked out in turn. Only the smallest cartons need many turns.
+pub fn of(evidence: Evidence) -> (Model, List<F64>) {
+  var fitted = Model(evidence), hazards = best(fitted)
+  if not fitted.counts_cartons() { return (fitted, hazards) }
+  for _ in 0..max_turns {
+    fitted = Model(evidence, fitted.by_lane(hazards))
+    earlier = replace(edit hazards, best(fitted))
+    if every at, hazard in hazards { loss_rate(hazard).is_near(loss_rate(earlier[at]), 1e-5) } {
+      break
+    }
+  }
+
+  (fitted, hazards)
+}
+
+const max_turns = 30
+
 // Returns the most likely hazards.
-pub fn best(model: Model) -> List<F64> {
+fn best(model: Model) -> List<F64> {
   var hazards = List.filled(model.size(), 0.1), weight = 1e-8 / model.thrift
 
   // At the end, a hazard that only `thrift` holds down is under 1e-5.

@@ -3,8 +3,8 @@ import ./examples { cartons }
 import ./journey { Stretch }
 
 fn best_rates(stretches: [Stretch]) -> List<F64> {
-  fitted = Model(Evidence.of(stretches))
-  fitted.totals(best(fitted)).map(hazard => model.loss_rate(hazard).round_to(4))
+  (fitted, hazards) = of(Evidence.of(stretches))
+  fitted.totals(hazards).map(hazard => model.loss_rate(hazard).round_to(4))
 }
 
 test "a leg by itself loses what its cartons did" {

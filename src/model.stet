@@ -13,40 +13,9 @@
 // followed by each one's hazard of losing a carton.
 import ./evidence { Evidence, Lane }
 import ./newton { Matrix }
+import ./rows { Hazards, Row, Term }
 
 pub fn loss_rate(hazard: F64) -> F64 { -(-hazard).expm1() }
-
-// `at` is a position in a guess.
-data Term { at: Int, times: F64 }
-
-// The units or the cartons of one lane. Its terms are in order of position.
-pub type Row { terms: List<Term>, kept: F64, lost: F64 }
-
-pub fn Row.positions(self) -> List<Int> { @terms.map(term => term.at) }
-
-pub fn Row.hazard(self, hazards: [F64]) -> F64 { @terms.sum(term => term.times * hazards[term.at]) }
-
-// Minus the log likelihood, counted from its least possible value so that the total stays small.
-fn Row.misfit(self, hazard: F64) -> F64 {
-  (units, rate) = (@kept + @lost, loss_rate(hazard))
-  of_kept = if @kept > 0.0 { @kept * (hazard + (@kept / units).ln()) } else { 0.0 }
-  of_lost = if @lost > 0.0 { @lost * (@lost / units / rate).ln() } else { 0.0 }
-  of_kept + of_lost
-}
-
-fn Row.add_slope(self, edit slope: List<F64>, hazards: [F64], weight: F64) {
-  own = weight * (@kept - @lost / @hazard(hazards).expm1())
-  for term in @terms { slope[term.at] += term.times * own }
-}
-
-fn Row.add_curvature(self, edit curvature: Matrix, hazards: [F64], weight: F64) {
-  if @lost == 0.0 { return }
-  odds = 1.0 / @hazard(hazards).expm1()
-  bend = weight * @lost * odds * (1.0 + odds)
-  for i, a in @terms {
-    for b in @terms[i..] { curvature.add(a.at, b.at, bend * a.times * b.times) }
-  }
-}
 
 // `unknowns` has the legs of each. `unit_rows` matches the evidence's lanes, and so does
 // `carton_rows`, unless no carton has vanished.
@@ -64,11 +33,12 @@ pub type Model {
 
 const least_thrift = 1e-5
 
-pub fn Model.new(evidence: Evidence) -> Model {
+// `earlier` has each lane's hazards from an earlier fit, if there's been one.
+pub fn Model.new(evidence: Evidence, earlier: [Hazards] = []) -> Model {
   unknowns = evidence.groups.flat_map(group => split_by_visits(group, evidence.lanes))
   any_vanished = evidence.lanes.any(lane => lane.samples.any(sample => sample.has_vanished()))
   var unit_rows = List<Row>(), carton_rows = List<Row>()
-  for lane in evidence.lanes {
+  for i, lane in evidence.lanes {
     var terms = List<Term>()
     for at, legs in unknowns {
       visits = visits_to(legs[0], lane)
@@ -76,11 +46,11 @@ pub fn Model.new(evidence: Evidence) -> Model {
     }
 
     if any_vanished {
-      (units, cartons) = both_rows(lane, terms, unknowns.size)
+      (units, cartons) = rows.of_both(lane, terms, unknowns.size, earlier.get(i) else Hazards {})
       unit_rows.push(units)
       carton_rows.push(cartons)
     } else {
-      unit_rows.push(Row { terms, kept: F64(lane.entered() - lane.lost()), lost: F64(lane.lost()) })
+      unit_rows.push(rows.of_units(lane, terms))
     }
   }
 
@@ -89,28 +59,12 @@ pub fn Model.new(evidence: Evidence) -> Model {
   Model { unknowns, unit_rows, carton_rows, thrift }
 }
 
-// A carton that vanished is one lost carton, and says nothing about who takes units. But a carton
-// of one unit is also emptied by a leg that takes units, so it counts as a carton with both
-// hazards.
-fn both_rows(lane: Lane, terms: [Term], unknown_count: Int) -> (Row, Row) {
-  var units = Row { terms, kept: 0.0, lost: 0.0 }, cartons = Row { terms: [], kept: 0.0, lost: 0.0 }
-  for sample in lane.samples {
-    if sample.has_vanished() {
-      cartons.lost += 1.0
-    } else {
-      cartons.kept += 1.0
-      if sample.entered > 1 { units.kept += F64(sample.entered - sample.lost) }
-      units.lost += F64(sample.lost)
-    }
-  }
-
-  share = F64(lane.samples.count(sample => sample.entered == 1)) / F64(lane.samples.size)
-  if share > 0.0 {
-    cartons.terms = terms.map(term => Term { ..term, times: share * term.times })
-  }
-
-  cartons.terms += terms.map(term => Term { ..term, at: unknown_count + term.at })
-  (units, cartons)
+// What a guess that counts cartons comes to on each lane.
+pub fn Model.by_lane(self, hazards: [F64]) -> List<Hazards> {
+  @unit_rows.map(row => Hazards {
+    taking: row.hazard(hazards),
+    vanishing: row.hazard(hazards[@unknowns.size..]),
+  })
 }
 
 // With enough units, `thrift` would rule out explanations that fit just as well as the best. So a
@@ -149,8 +103,8 @@ pub fn Model.totals(self, hazards: [F64]) -> List<F64> {
 }
 
 pub fn Model.misfit(self, hazards: [F64]) -> F64 {
-  @unit_rows.sum(row => row.misfit(row.hazard(hazards)))
-    + @carton_weight * @carton_rows.sum(row => row.misfit(row.hazard(hazards)))
+  @unit_rows.sum(row => row.misfit(hazards))
+    + @carton_weight * @carton_rows.sum(row => row.misfit(hazards))
     + @thrift * hazards.sum()
 }
 

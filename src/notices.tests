@@ -86,6 +86,20 @@ test "a leg that the counts convict is listed, whether it takes handfuls or whol
   expect found.listed() == [swift] and found.entry(north).low == 0
 }
 
+// Swift takes each unit with a chance of a half, and so empties a quarter of the cartons of 2.
+test "small cartons that a leg empties unit by unit aren't blamed on its partner" {
+  small = trips([north, swift], 2, 100, sent: 2)
+    + trips([north, swift], 1, 200, sent: 2)
+    + trips([north, swift], 0, 100, sent: 2)
+  found = Findings.of(trips([swift], 50, times: 100) + small)
+  expect found.listed() == [swift] and found.entry(north).low == 0
+  expect found.entry(swift).low < 0.5 < found.entry(swift).high
+
+  expect Findings.of(small).entry(swift).rate == 0.5
+  expect Findings.of(trips([swift], 50, 100) + trips([north, swift], 0, sent: 2)).listed()
+    == [swift]
+}
+
 // ## Made-up agencies
 
 const leg_count = 4
@@ -161,7 +175,8 @@ fn check_ranges(draw: fn(edit random.Rng) -> Agency) {
 }
 
 test "ranges hold the true rate when legs lose both ways, whatever the cartons' sizes" {
-  sizes: List<Int> = each([100], [20, 20, 20, 100, 500], List.filled(49, 10) + [1000])
+  sizes: List<Int> =
+    each([100], [1, 2, 3], [1, 2, 100], [20, 20, 20, 100, 500], List.filled(49, 10) + [1000])
   check_ranges(rng => any_agency(edit rng, sizes))
 }
 

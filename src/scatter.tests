@@ -4,8 +4,8 @@ import ./journey { Stretch }
 
 fn factors(stretches: [Stretch]) -> List<F64> {
   evidence = Evidence.of(stretches)
-  fitted = Model(evidence)
-  by_unknown(evidence, fitted, fit.best(fitted))
+  (fitted, best) = fit.of(evidence)
+  by_unknown(evidence, fitted, best)
 }
 
 test "steady losses widen nothing, and handfuls count as one event each" {
