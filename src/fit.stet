@@ -104,7 +104,7 @@ fn settle(model: Model, edit hazards: List<F64>, ceiling: F64, pull: [F64]) {
     at => {
       room = ceiling - model.misfit(at)
       var curvature = model.curvature(at, ceiling_weight / room)
-      curvature.add_outer(model.slope(at), ceiling_weight / (room * room))
+      curvature.set_outer(model.slope(at), ceiling_weight / (room * room))
       barrier_curvature(at, curvature)
     },
   )

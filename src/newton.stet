@@ -1,7 +1,9 @@
 // Newton's method, for a convex function of positive numbers.
 
-// A symmetric matrix. Only the cells whose column isn't before their row are used.
-pub type Matrix { rows: List<List<F64>> }
+// A symmetric matrix. Only the cells whose column isn't before their row are used. `outer`
+// stands for a weight times the outer product of a vector with itself, which is added to them all.
+// It's kept apart so that it doesn't fill the cells that are 0.
+pub type Matrix { rows: List<List<F64>>, outer: (List<F64>, F64)? = none }
 
 pub fn Matrix.new(size: Size) -> Matrix {
   Matrix { rows: List.filled(size, List.filled(size, 0.0)) }
@@ -9,9 +11,8 @@ pub fn Matrix.new(size: Size) -> Matrix {
 
 pub fn Matrix.add(edit self, row: Int, column: Int, amount: F64) { @rows[row][column] += amount }
 
-// Adds `weight` times the outer product of `vector` with itself.
-pub fn Matrix.add_outer(edit self, vector: [F64], weight: F64) {
-  for i, value in vector { add_scaled(edit @rows[i][i..], vector[i..], weight * value) }
+pub fn Matrix.set_outer(edit self, take vector: List<F64>, weight: F64) {
+  @outer = (vector, weight)
 }
 
 pub fn add_scaled(edit target: [F64], source: [F64], scale: F64) {
@@ -28,26 +29,52 @@ fn dot(a: [F64], b: [F64]) -> F64 {
   total
 }
 
-// Solves `self * x = right` for a positive definite matrix, by elimination.
+// Solves `self * x = right` for a positive definite matrix. The outer product is put in afterwards,
+// by the Sherman-Morrison formula.
 fn Matrix.solve(take self, right: [F64]) -> List<F64> {
-  var rows = take @rows, x = copy right
+  rows = eliminated(take @rows)
+  var x = substituted(rows, right)
+  if @outer is some((vector, weight)) {
+    shift = substituted(rows, vector)
+    add_scaled(edit x, shift, -weight * dot(vector, x) / (1.0 + weight * dot(vector, shift)))
+  }
+
+  x
+}
+
+// Subtracts from each row the multiples of earlier ones that clear its cells before the diagonal.
+// The two ways of losing seldom have a cell in common, so it pays to skip a row's last zeros.
+fn eliminated(take cells: List<List<F64>>) -> List<List<F64>> {
+  var rows = cells
 
   // Where the function is nearly flat, all that's left of a pivot may be rounding error. Raising
   // it only shortens the step in that direction.
   least_pivots = List.filled_by(rows.size, i => rows[i][i] * 1e-13)
   for i in 0..rows.size {
     rows[i][i] = max(rows[i][i], least_pivots[i])
-    for j in i + 1..rows.size {
+    end = 1 + (rows[i].find_last_where(cell => cell != 0.0) else panic("a pivot is positive"))
+    for j in i + 1..end {
       factor = rows[i][j] / rows[i][i]
-      rows.edit_two(i, j, (pivot_row, row) => add_scaled(edit row[j..], pivot_row[j..], -factor))
-      x[j] -= factor * x[i]
+      rows.edit_two(
+        i,
+        j,
+        (pivot_row, row) => add_scaled(edit row[j..end], pivot_row[j..end], -factor),
+      )
     }
   }
 
-  for i in reverse 0..rows.size {
-    x[i] = (x[i] - dot(rows[i][i + 1..], x[i + 1..])) / rows[i][i]
+  rows
+}
+
+// Solves for `right`, given a matrix's `eliminated` rows.
+fn substituted(rows: [List<F64>], right: [F64]) -> List<F64> {
+  var x = copy right
+  for i, row in rows {
+    factor = x[i] / row[i]
+    add_scaled(edit x[i + 1..], row[i + 1..], -factor)
   }
 
+  for i, row in reverse rows { x[i] = (x[i] - dot(row[i + 1..], x[i + 1..])) / row[i] }
   x
 }
 

@@ -44,6 +44,7 @@ def load_history():
     """Copies the shipments straight into the database, and returns the units that they lost.
 
     Half have a plan, and the thief doesn't scan those that they rob. Those ids are returned too.
+    A few of the others vanish on the way.
     """
     rng = random.Random(1)
     routes = [rng.sample(range(1, LEGS + 1), STOPS) for _ in range(ROUTES)]
@@ -51,6 +52,8 @@ def load_history():
     for id in range(1, SHIPMENTS + 1):
         left, route, is_planned = 100, routes[id % ROUTES], id // ROUTES % 2 == 0
         for leg in route:
+            if left == 0:
+                break
             loses = rng.random() < (0.5 if leg == THIEF else 0.1)
             if loses:
                 left -= left // 10 if leg == THIEF else 1
@@ -58,6 +61,8 @@ def load_history():
                 skipped.append(id)
             else:
                 stops.append(f"{id}\t{leg}\t2020-01-01\t1\n")
+            if not is_planned and rng.random() < 0.001:
+                left = 0
         lost += 100 - left
         plan = "{" + ",".join(map(str, route)) + "}" if is_planned else "\\N"
         shipments.append(f"old {id}\t100\t{plan}\t1\t{left}\t1\t2020-01-02\n")
