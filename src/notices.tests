@@ -100,6 +100,24 @@ test "small cartons that a leg empties unit by unit aren't blamed on its partner
     == [swift]
 }
 
+// ## Cartons that arrive nearly empty
+
+test "a gutted carton doesn't move a busy route's losses onto a clean leg" {
+  found = Findings.of(busy_and_quiet() + trips([north, swift], each(1, 30, 60, 90)))
+  expect found.entry(swift).low == 0 and found.entry(harbor).high >= 0.05
+}
+
+test "a large carton that's gutted doesn't convict a leg" {
+  history = each(small_ones_vanish(), small_ones_vanish() + trips([swift], 10, 5000, sent: 10))
+  expect Findings.of(history + trips([north, swift], 1, sent: 1000)).entry(north).low == 0
+}
+
+test "a leg that guts cartons is still listed" {
+  gutted = trips([north], 100, 100) + trips([north, swift], 100, 80) + trips([north, swift], 30, 20)
+  found = Findings.of(gutted + trips([harbor], 95, times: each(10, 1000)))
+  expect found.listed().has(swift) and found.entry(north).low == 0
+}
+
 // ## Made-up agencies
 
 const leg_count = 4
