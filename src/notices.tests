@@ -233,3 +233,10 @@ test "one vanished carton moves no other carton's losses onto a leg, or off it" 
     trips(route[..rng.between(1, route.size)], 0, sent: [100, 5000][rng.below(2)])
   })
 }
+
+test "nor does one that loses half or more of what it held, however large it is" (seed: u32) {
+  check_one_more(seed, (route, rng) => {
+    sent = [100, 5000, 1_000_000][rng.below(3)]
+    trips(route, rng.between(1, sent / 2), sent: sent)
+  })
+}
