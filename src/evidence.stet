@@ -2,10 +2,16 @@
 import ./journey { Stretch, Units }
 import ./together { are_the_groups, has_evidence, is_ascending, is_group, never_apart }
 
-pub data Sample { entered: Units, lost: Int }
+// A gutted carton is read as one that partly vanished. doubtful.stet decides which are.
+pub data Sample { entered: Units, lost: Int, is_gutted: Bool = false }
+
+pub fn Sample.share_lost(self) -> F64 { F64(@lost) / F64(@entered) }
 
 // The carton never turned up, or was found empty.
 pub fn Sample.has_vanished(self) -> Bool { @lost == @entered }
+
+// Whether it's evidence about cartons, and not about who takes units.
+pub fn Sample.is_one_loss(self) -> Bool { @has_vanished() or @is_gutted }
 
 // All the stretches that went through the same legs in the same order.
 pub data Lane { legs: List<Int>, samples: List<Sample> }

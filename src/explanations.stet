@@ -3,6 +3,7 @@
 // One stands if its misfit is close to the best one's. That covers both what the routes can't tell
 // apart and what may be chance. A group's range runs from the explanation that blames it least to
 // the one that blames it most, which makes it a 95% profile likelihood interval.
+import ./doubtful
 import ./evidence { Evidence }
 import ./fit
 import ./model { Model }
@@ -24,7 +25,37 @@ pub data Explanations {
   estimates: List<Estimate>,
 }
 
+// The rates are from the plain reading of the records, and the ranges cover the second one too.
 pub fn Explanations.of(evidence: Evidence) -> Explanations {
+  plain = Explanations.as_read(evidence)
+  other = Explanations.as_read(doubtful.reread(evidence) else return plain)
+  Explanations {
+    unknowns: plain.unknowns,
+    extremes: List.filled_by(
+      plain.extremes.size,
+      i => plain.extremes[i].widened_to(other.extremes[i]),
+    ),
+    estimates: List.filled_by(
+      plain.estimates.size,
+      i => plain.estimates[i].widened_to(other.estimates[i]),
+    ),
+  }
+}
+
+fn Estimate.widened_to(self, other: Estimate) -> Estimate {
+  Estimate { rate: @rate, low: min(@low, other.low), high: max(@high, other.high) }
+}
+
+fn Extremes.widened_to(self, other: Extremes) -> Extremes {
+  Extremes {
+    estimate: @estimate.widened_to(other.estimate),
+    least: if other.estimate.low < @estimate.low { other.least } else { @least },
+    most: if other.estimate.high > @estimate.high { other.most } else { @most },
+  }
+}
+
+// The explanations of just one reading.
+pub fn Explanations.as_read(evidence: Evidence) -> Explanations {
   (thrifty, best) = fit.of(evidence)
   fitted = thrifty.impartial()
   clumps = scatter.by_unknown(evidence, fitted, best)

@@ -1207,6 +1207,45 @@ test "no leg of an indistinguishable group is over, until a count tells them apa
   })
 }
 
+test "one carton doesn't get a clean leg listed, however its arrival is corrected" {
+  inserts: List<Sql> = [
+    """
+      insert into leg (name, name_key, kind)
+      values ('North', 'north', 'depot'), ('Harbor', 'harbor', 'depot'), ('Swift', 'swift', 'carrier')
+      """,
+    """
+      insert into shipment (reference, sent, plan, packed_by, arrived, received_by, arrived_at)
+      select n, 100, array[2, 3], 1, 95, 1, now() from generate_series(1, 1000) n
+      """,
+  ]
+  test_db.run(main, database.Migrations.steps, inserts: inserts, () => {
+    (north, harbor, swift) = (1, 2, 3)
+    deliver([north, swift], 100, cartons: 20)
+    deliver([north], 100, cartons: 20)
+    id = send("last", [north, swift])
+    _ = arrive(admin(), id, 0)
+    expect names_over(both_at_2_percent) == ["Harbor"]
+
+    for units in [1, 30] {
+      expect arrive(admin(), id, units).status() == 200
+      report = admin().get("/report?{both_at_2_percent}")
+      expect not ids_at(report, "over_allowance").has(swift)
+      expect report.int_at("units_lost") == 5100 - units
+      expect figure_of(report, swift, "low") == 0.0 and figure_of(report, harbor, "high") >= 0.05
+    }
+  })
+}
+
+fn figure_of(report: Reply, leg: Int, name: Str) -> F64 {
+  for i in 0..report.int_at("ranking.size") {
+    if ids_at(report, "ranking.{i}.legs") == [leg] {
+      return report.json_at("ranking.{i}.{name}").to_float() else panic("it's a number")
+    }
+  }
+
+  panic("the leg has no entry to itself")
+}
+
 test "an allowance is from 0 to 1, with at most four places, and only a manager may ask" {
   with_server(() => {
     handler = add_account("hal", "handler", add_leg("North"))

@@ -36,7 +36,7 @@ const least_thrift = 1e-5
 // `earlier` has each lane's hazards from an earlier fit, if there's been one.
 pub fn Model.new(evidence: Evidence, earlier: [Hazards] = []) -> Model {
   unknowns = evidence.groups.flat_map(group => split_by_visits(group, evidence.lanes))
-  any_vanished = evidence.lanes.any(lane => lane.samples.any(sample => sample.has_vanished()))
+  counts_cartons = evidence.lanes.any(lane => lane.samples.any(sample => sample.is_one_loss()))
   var unit_rows = List<Row>(), carton_rows = List<Row>()
   for i, lane in evidence.lanes {
     var terms = List<Term>()
@@ -45,7 +45,7 @@ pub fn Model.new(evidence: Evidence, earlier: [Hazards] = []) -> Model {
       if visits > 0 { terms.push(Term { at, times: F64(visits) }) }
     }
 
-    if any_vanished {
+    if counts_cartons {
       (units, cartons) = rows.of_both(lane, terms, unknowns.size, earlier.get(i) else Hazards {})
       unit_rows.push(units)
       carton_rows.push(cartons)

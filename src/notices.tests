@@ -108,7 +108,8 @@ test "a gutted carton doesn't move a busy route's losses onto a clean leg" {
 }
 
 test "a large carton that's gutted doesn't convict a leg" {
-  history = each(small_ones_vanish(), small_ones_vanish() + trips([swift], 10, 5000, sent: 10))
+  more = trips([swift], 10, 4950, sent: 10) + trips([swift], 0, 50, sent: 10)
+  history = each(small_ones_vanish(), small_ones_vanish() + more)
   expect Findings.of(history + trips([north, swift], 1, sent: 1000)).entry(north).low == 0
 }
 

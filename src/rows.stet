@@ -58,6 +58,9 @@ pub fn of_both(lane: Lane, terms: [Term], offset: Int, near: Hazards) -> (Row, R
     if sample.has_vanished() {
       cartons.lost += 1.0
       units.lost += emptying.more_units
+    } else if sample.is_gutted {
+      cartons.lost += sample.share_lost()
+      cartons.kept += 1.0 - sample.share_lost()
     } else {
       cartons.kept += 1.0
       units.kept += F64(sample.entered - sample.lost) - emptying.share

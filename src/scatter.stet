@@ -37,7 +37,7 @@ pub fn by_unknown(evidence: Evidence, fitted: Model, best: [F64]) -> List<F64> {
   for i, lane in evidence.lanes {
     row = fitted.unit_rows[i]
     samples = lane.samples.filter(
-      sample => not fitted.counts_cartons() or (sample.entered > 1 and not sample.has_vanished())
+      sample => not fitted.counts_cartons() or (sample.entered > 1 and not sample.is_one_loss())
     )
 
     tally = tally_of(samples, model.loss_rate(row.hazard(best)), used)
