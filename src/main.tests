@@ -1246,6 +1246,23 @@ fn figure_of(report: Reply, leg: Int, name: Str) -> F64 {
   panic("the leg has no entry to itself")
 }
 
+test "a leg isn't listed for units that were counted on the next leg's second scan" {
+  with_server(() => {
+    (north, _, swift, _) = add_depots_and_carriers()
+    deliver([swift], 100)
+    for i in 0..10 {
+      id = send("recounted {i}", [north, swift])
+      _ = take_over(admin(), id, swift, counted: 100)
+      expect parts_in(arrive(admin(), id, 90)) == ["[1,3] 100 to 100", "[3] 100 to 90"]
+    }
+
+    report = admin().get("/report")
+    expect names_over(both_at_2_percent) == ["Swift"] and figure_of(report, north, "low") == 0.0
+    expect ranking_in(report) == ["[3] 0.0500", "[1] 0.0000"]
+    expect report.int_at("ranking.0.units_handled") == 2000
+  })
+}
+
 test "an allowance is from 0 to 1, with at most four places, and only a manager may ask" {
   with_server(() => {
     handler = add_account("hal", "handler", add_leg("North"))

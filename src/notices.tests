@@ -119,6 +119,44 @@ test "a leg that guts cartons is still listed" {
   expect found.listed().has(swift) and found.entry(north).low == 0
 }
 
+// ## Counts on a second scan
+
+// Ten cartons of 100 that Swift scanned twice, and counted the second time.
+fn recounted(before: [Int], counted: Int, after: [Int], arrived: Int) -> List<Journey> {
+  stops = before.map(leg => Stop { leg })
+    + [Stop { leg: swift }, Stop { leg: swift, counted: Units(counted) }]
+    + after.map(leg => Stop { leg })
+  List.filled(10, Journey { sent: 100, stops, arrived: Units(arrived) })
+}
+
+test "a count on a second scan clears the earlier legs of what it found" {
+  alone = trips([swift], 100, times: each(10, 0))
+  found = Findings.of(alone + recounted([north], 100, [], 90))
+  expect found.listed() == [swift] and found.entry(north).low == 0
+  expect not Findings.of(alone + recounted([north], 99, [], 90)).listed().has(north)
+}
+
+test "it clears them even if the carton then vanishes" {
+  found = Findings.of(trips([swift], 100, times: 10) + recounted([north], 100, [], 0))
+  expect found.listed() == [swift] and found.entry(north).rate == 0
+  expect found.entry(north).high < 0.25
+}
+
+test "what was already missing may be the earlier legs' or the counting leg's" {
+  found = Findings.of(recounted([north], 90, [], 90))
+  expect found.listed() == [] and found.entry(north).legs == [north, swift]
+
+  for (clean, guilty) in [(north, swift), (swift, north)] {
+    expect Findings.of(trips([clean], 100, 100) + recounted([north], 90, [], 90)).listed()
+      == [guilty]
+  }
+}
+
+test "what was already missing isn't a later leg's" {
+  found = Findings.of(trips([swift], 100, times: 10) + recounted([], 90, [harbor], 90))
+  expect found.listed() == [swift] and found.entry(harbor).low == 0
+}
+
 // ## Made-up agencies
 
 const leg_count = 4
