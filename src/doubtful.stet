@@ -2,7 +2,6 @@
 // The counts can't say which reading is right, so a range has to cover both.
 import ./evidence { Evidence, Lane, Sample }
 import ./fit
-import ./model
 import ./scatter
 
 // Returns none if no carton is in doubt.
@@ -25,7 +24,7 @@ fn mark_gutted(edit evidence: Evidence) -> Bool {
   var any_found = false
   for i, edit lane in evidence.lanes {
     // A large carton can pull the fit all the way to itself, but not the average carton.
-    usual = min(model.loss_rate(fitted.unit_rows[i].hazard(best)), average_share_lost(lane))
+    usual = min(fitted.taken_on(i, best), average_share_lost(lane))
     for edit sample in lane.samples {
       if sample.is_one_loss() or sample.share_lost() <= usual { continue }
 

@@ -1,9 +1,36 @@
 // What the finished stretches say: which lanes lost how much, and which legs they can tell apart.
 import ./journey { Stretch, Units }
-import ./together { are_the_groups, has_evidence, is_ascending, is_group, never_apart }
+import ./together {
+  are_the_groups, has_both_or_neither, has_evidence, is_ascending, is_group, never_apart,
+}
 
 // A gutted carton is read as one that partly vanished. doubtful.stet decides which are.
-pub data Sample { entered: Units, lost: Int, is_gutted: Bool = false }
+pub data Sample { entered: Units, lost: Int, recounts: List<Finding> = [], is_gutted: Bool = false }
+
+// The units that were missing at a recount, during the visit at this position in the lane's legs.
+pub data Finding { visit: Int, missing: Int }
+
+fn Sample.of(stretch: Stretch) -> Sample {
+  var sample = Sample { entered: stretch.entered, lost: stretch.lost() }
+
+  // If one leg had the carton all along, it doesn't matter when in its visit the units went.
+  if stretch.legs.all(leg => leg == stretch.legs[0]) { return sample }
+  sample.recounts = stretch.recounts.map(recount => Finding {
+    visit: visits_in(stretch.legs[..recount.at]).size - 1,
+    missing: stretch.entered - recount.units,
+  })
+
+  sample
+}
+
+// A leg that recorded custody twice in a row still only had the carton once.
+fn visits_in(scans: [Int]) -> List<Int> {
+  var legs = copy scans
+  legs.dedup()
+  legs
+}
+
+pub fn Sample.recounted_visits(self) -> List<Int> { @recounts.map(recount => recount.visit) }
 
 pub fn Sample.share_lost(self) -> F64 { F64(@lost) / F64(@entered) }
 
@@ -19,8 +46,9 @@ pub data Lane { legs: List<Int>, samples: List<Sample> }
 pub fn Lane.entered(self) -> Int { @samples.sum(sample => sample.entered) }
 pub fn Lane.lost(self) -> Int { @samples.sum(sample => sample.lost) }
 
-// Each group is the ids of legs that always appear together, and most have just one.
-pub data Evidence { lanes: List<Lane>, groups: List<List<Int>> }
+// Each group is the ids of legs that always appear together, and most have just one. `routes` are
+// what tells legs apart: the lanes' legs, and the sides of recounts that lost something.
+pub data Evidence { lanes: List<Lane>, routes: List<List<Int>>, groups: List<List<Int>> }
 
 pub fn Evidence.of(stretches: [Stretch]) -> Evidence {
   claim are_the_lanes(result.lanes, stretches)
@@ -36,25 +64,36 @@ pub fn Evidence.of(stretches: [Stretch]) -> Evidence {
   claim every group in result.groups {
     every a in group {
       every lane in result.lanes {
-        every b in lane.legs { group.has(b) == always_together(result.lanes, a, b) }
+        every b in lane.legs { group.has(b) == has_both_or_neither(result.routes, a, b) }
       }
     }
   }
 
   lanes = lanes_of(stretches)
   legs = legs_on(lanes)
-  groups = groups_of(legs, lanes)
+  routes = lanes.map(lane => lane.legs) + sides_of(stretches)
+  groups = groups_of(legs, routes)
   prove every a: Int {
-    every b: Int { always_together(lanes, a, b) == never_apart(stretches, a, b) }
-  } by {
-    pooling_keeps_pairs(lanes, stretches, a, b)
+    every b: Int {
+      has_both_or_neither(routes, a, b) == never_apart(stretches, a, b)
+    }
   }
 
   prove every leg: Int { groups.count(group => group.has(leg)) <= 1 } by {
     in_one_group_at_most(groups, leg)
   }
 
-  Evidence { lanes, groups }
+  Evidence { lanes, routes, groups }
+}
+
+fn sides_of(stretches: [Stretch]) -> List<List<Int>> {
+  var sides = Set<List<Int>>()
+  for stretch in stretches {
+    if stretch.entered == 0 { continue }
+    for side in stretch.short_sides() { sides.add(visits_in(side)) }
+  }
+
+  sides.keys()
 }
 
 fn legs_on(lanes: [Lane]) -> List<Int> {
@@ -133,17 +172,10 @@ fn lanes_of(stretches: [Stretch]) -> List<Lane> {
     // An empty carton can't lose anything, so it neither clears a leg nor tells two apart.
     if stretch.legs.is_empty() or stretch.entered == 0 { continue }
 
-    // A leg that recorded custody twice in a row still only had the carton once.
-    var legs = copy stretch.legs
-    legs.dedup()
-    samples.get_or_insert(legs, []).push(Sample { entered: stretch.entered, lost: stretch.lost() })
+    samples.get_or_insert(visits_in(stretch.legs), []).push(Sample.of(stretch))
   }
 
   samples.map((legs, each) => Lane { legs, samples: each })
-}
-
-pub spec fn always_together(lanes: [Lane], a: Int, b: Int) -> Bool {
-  every lane in lanes { lane.legs.has(a) == lane.legs.has(b) }
 }
 
 pub spec fn are_disjoint(groups: [List<Int>]) -> Bool {
@@ -154,7 +186,7 @@ pub spec fn are_disjoint(groups: [List<Int>]) -> Bool {
   }
 }
 
-fn groups_of(legs: [Int], lanes: [Lane]) -> List<List<Int>> {
+fn groups_of(legs: [Int], routes: [List<Int>]) -> List<List<Int>> {
   claim are_disjoint(result) and every leg in legs { result.any(group => group.has(leg)) }
   claim every group in result {
     group.size > 0 and every leg in group { legs.has(leg) }
@@ -166,14 +198,14 @@ fn groups_of(legs: [Int], lanes: [Lane]) -> List<List<Int>> {
 
   claim every group in result {
     every a in group {
-      every b in legs { group.has(b) == always_together(lanes, a, b) }
+      every b in legs { group.has(b) == has_both_or_neither(routes, a, b) }
     }
   }
 
   var groups = List<List<Int>>()
   for leg in legs {
     if groups.any(group => group.has(leg)) { continue }
-    groups.push(legs.filter(other => lanes.all(lane => lane.legs.has(leg) == lane.legs.has(other))))
+    groups.push(legs.filter(other => routes.all(route => route.has(leg) == route.has(other))))
   }
 
   groups
@@ -189,11 +221,6 @@ pub proof fn handover_was_made(lanes: [Lane], stretches: [Stretch], before: [Int
   claim stretches.any(
     stretch => journey.are_neighbors(stretch.legs, before[before.size - 1], after[0])
   )
-}
-
-proof fn pooling_keeps_pairs(lanes: [Lane], stretches: [Stretch], a: Int, b: Int) {
-  require are_the_lanes(lanes, stretches)
-  claim always_together(lanes, a, b) == never_apart(stretches, a, b)
 }
 
 proof fn in_one_group_at_most(groups: [List<Int>], leg: Int) {

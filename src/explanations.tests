@@ -225,6 +225,22 @@ fn awkward(edit rng: random.Rng) -> List<Stretch> {
   stretches
 }
 
+// The same stretch, if some of its legs scanned again and counted.
+fn with_recounts(stretch: Stretch, edit rng: random.Rng) -> Stretch {
+  var recounted = Stretch { ..stretch, legs: [] }, latest = stretch.entered
+  for leg in stretch.legs {
+    recounted.legs.push(leg)
+    while rng.chance(0.3) {
+      least = max(1, stretch.left)
+      latest = [latest, least, rng.between(least, latest)][rng.below(3)]
+      recounted.recounts.push(journey.Recount { at: recounted.legs.size, units: latest })
+      recounted.legs.push(leg)
+    }
+  }
+
+  recounted
+}
+
 fn check_awkward(seed: Int) {
   var rng = random.new(seed)
   for estimate in estimates(awkward(edit rng)) {
@@ -233,6 +249,17 @@ fn check_awkward(seed: Int) {
 }
 
 test "every search ends, with the rate inside its range" (seed: u32) { check_awkward(seed) }
+
+test "every search ends with recounts too" (seed: u32) {
+  var rng = random.new(seed), stretches = List<Stretch>()
+  for alike in awkward(edit rng).chunks_by(stretch => stretch) {
+    stretches.append(List.filled(alike.size, with_recounts(alike[0], edit rng)))
+  }
+
+  for estimate in estimates(stretches) {
+    expect 0.0 <= estimate.low <= estimate.rate <= estimate.high <= 1.0
+  }
+}
 
 // On each route, leg 0 is followed by a leg of that route's own, which could have lost what 0 did.
 test "a leg is never certain while others could stand in for it" (seed: u32) {

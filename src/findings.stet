@@ -58,14 +58,12 @@ fn findings_from(stretches: [Stretch]) -> Findings {
 // This is all that the analysis sees of the shipments.
 pub fn stretches_of(journeys: [Journey]) -> List<Stretch> {
   claim every trip in journeys { trip.without_disputed().with_missed() returns _ }
-  claim result == journeys.flat_map(
-    trip => trip.without_disputed().with_missed().without_recounts().stretches()
-  )
+  claim result == journeys.flat_map(trip => trip.without_disputed().with_missed().whole_stretches())
 
   // Those that are traveling add nothing.
   claim result == journeys
     .filter(trip => trip.arrived is not none)
-    .flat_map(trip => trip.without_disputed().with_missed().without_recounts().stretches())
+    .flat_map(trip => trip.without_disputed().with_missed().whole_stretches())
 
   claim result.sum(stretch => stretch.entered - stretch.left) == total_shortage(journeys)
   claim every stretch in result {
@@ -75,14 +73,13 @@ pub fn stretches_of(journeys: [Journey]) -> List<Stretch> {
     }
   }
 
-  stretches =
-    journeys.flat_map(trip => trip.without_disputed().with_missed().without_recounts().stretches())
+  stretches = journeys.flat_map(trip => trip.without_disputed().with_missed().whole_stretches())
 
   // The prover finds this by itself, but only in its longer search.
   proof filter_flat_map(
     journeys,
     trip => trip.arrived is not none,
-    trip => trip.without_disputed().with_missed().without_recounts().stretches(),
+    trip => trip.without_disputed().with_missed().whole_stretches(),
   )
   stretches
 }

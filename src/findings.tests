@@ -115,16 +115,17 @@ test "no leg is singled out from one that always follows it" (sketches: List<Ske
   for suspect in Findings.of(journeys).ranking { expect suspect.legs.has(1) == suspect.legs.has(6) }
 }
 
-// The same trip, if legs that had the carton recorded that again, and sometimes counted what was
-// then in it. One that's found empty is left out, since that does show where the loss had ended.
-fn with_more_records(trip: Journey, edit rng: random.Rng) -> Journey {
+// The same trip, if legs that had the carton recorded that again, and with this chance counted what
+// was then in it. One that's found empty is left out, since that does show where the loss had
+// ended.
+fn with_more_records(trip: Journey, counting: F64, edit rng: random.Rng) -> Journey {
   var stops = List<Stop>(), latest = trip.sent
   for at, stop in trip.stops {
     stops.push(stop)
     latest = stop.counted else latest
     next = trip.stops[at + 1..].filter_map(later => later.counted).first() else trip.arrived else 0
     while rng.chance(0.4) {
-      is_counted = latest > 0 and rng.chance(0.7)
+      is_counted = latest > 0 and rng.chance(counting)
       if is_counted { latest = rng.between(max(next, 1), latest) }
       stops.push(Stop { leg: stop.leg, counted: if is_counted { latest } else { none } })
     }
@@ -133,14 +134,46 @@ fn with_more_records(trip: Journey, edit rng: random.Rng) -> Journey {
   Journey { ..trip, stops }
 }
 
-test "it doesn't matter how many records a leg makes of one visit" (
+test "it doesn't matter how many uncounted records a leg makes of one visit" (
   sketches: List<Sketch>,
   seed: u32,
 ) {
   var rng = random.new(seed)
   journeys = sketches.map(sketch => sketch.journey())
-  expect Findings.of(journeys.map(trip => with_more_records(trip, edit rng)))
+  expect Findings.of(journeys.map(trip => with_more_records(trip, 0.0, edit rng)))
     == Findings.of(journeys)
+}
+
+test "counting again adds no visit and no loss" (sketches: List<Sketch>, seed: u32) {
+  var rng = random.new(seed)
+  journeys = sketches.map(sketch => sketch.journey())
+  before = Findings.of(journeys)
+  after = Findings.of(journeys.map(trip => with_more_records(trip, 0.7, edit rng)))
+  expect (after.units_lost, after.units_unattributed)
+    == (before.units_lost, before.units_unattributed)
+  for suspect in after.ranking {
+    // It may divide a group, but never joins two.
+    expect before.ranking.any(
+      group => suspect.legs.all(leg => group.legs.has(leg))
+        and group.units_handled == suspect.units_handled
+    )
+  }
+}
+
+test "counting again changes no rate or range if every leg counted as it took over" (
+  sketches: List<Sketch>,
+  seed: u32,
+) {
+  var rng = random.new(seed)
+  journeys = sketches.map(
+    sketch => Sketch {
+      ..sketch,
+      visits: sketch.visits.map(each => (each.0, each.1, true)),
+    }.journey()
+  )
+  before = Findings.of(journeys)
+  after = Findings.of(journeys.map(trip => with_more_records(trip, 0.7, edit rng)))
+  expect after == before
 }
 
 test "a suggested count is at a handover that a short shipment made uncounted" (

@@ -10,10 +10,26 @@ pub data Stop { leg: Int, counted: Units? = none }
 pub data Journey { sent: Units, stops: List<Stop>, arrived: Units?, plan: Plan? = none }
 
 // The legs between one count and the next. There are none if the first leg counted, or if no
-// custody was recorded.
-pub data Stretch { legs: List<Int>, entered: Units, left: Units }
+// custody was recorded. The analysis doesn't end one at a recount, and has those in `recounts`.
+pub data Stretch { legs: List<Int>, entered: Units, left: Units, recounts: List<Recount> = [] }
+
+// A count that a leg made partway through its own visit, on the scan at this position in `legs`.
+pub data Recount { at: Size, units: Units }
 
 pub fn Stretch.lost(self) -> Int { @entered - @left }
+
+// The legs before each recount if they lost something, and likewise those after it. The leg that
+// counted is on both sides.
+pub fn Stretch.short_sides(self) -> List<List<Int>> {
+  var sides = List<List<Int>>()
+  for recount in @recounts {
+    before = @legs.first_items(recount.at)
+    if recount.units < @entered { sides.push(before) }
+    if recount.units > @left { sides.push(@legs[before.size..]) }
+  }
+
+  sides
+}
 
 pub fn Journey.shortage(self) -> Int? { @sent - (try @arrived) }
 
@@ -244,6 +260,20 @@ pub fn Journey.without_recounts(self) -> Journey {
   }
 
   Journey { sent: @sent, stops, arrived: @arrived, plan: @plan }
+}
+
+// The stretches of whole visits, each with the recounts that were made during it.
+pub fn Journey.whole_stretches(self) -> List<Stretch> {
+  var stretches = @without_recounts().stretches(), rest = @stops[..]
+  for edit stretch in stretches {
+    own = rest.first_items(stretch.legs.size)
+    rest = rest[own.size..]
+    for at in 1..own.size {
+      if own[at].counted is some(units) { stretch.recounts.push(Recount { at, units }) }
+    }
+  }
+
+  stretches
 }
 
 // How many of these stops made a count.

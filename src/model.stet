@@ -5,28 +5,29 @@
 // minus the logarithm of one of those, so hazards add up along a lane, and a leg's two add up to
 // its rate. The misfit is then convex, and has no false minimum to get stuck in.
 //
-// An unknown is one leg, or several that every lane visits equally often. Only their total matters
+// An unknown is one leg, or several that every route visits equally often. Only their total matters
 // to any count. A group isn't always one unknown: if a lane returns to one of its legs, it matters
 // which of them has the loss.
 //
 // A guess has each unknown's hazard of taking a unit. If any carton has vanished, those are
 // followed by each one's hazard of losing a carton.
-import ./evidence { Evidence, Lane }
+import ./evidence { Evidence }
 import ./newton { Matrix }
-import ./rows { Hazards, Row, Term }
+import ./row { Term, hazard_of }
+import ./rows { Hazards, Route, Rows }
 
 pub fn loss_rate(hazard: F64) -> F64 { -(-hazard).expm1() }
 
-// `unknowns` has the legs of each. `unit_rows` matches the evidence's lanes, and so does
-// `carton_rows`, unless no carton has vanished.
+// `unknowns` has the legs of each. `lanes` matches the evidence's, and has each one's terms for
+// taking a unit. There are no rows of cartons unless one has vanished.
 //
 // `thrift` is a slight cost on all hazard. Among guesses that fit equally well, it prefers the one
 // that needs the least loss, such as one shared depot to each of its carriers. It also keeps the
 // hazard finite for a leg that lost everything.
 pub type Model {
   pub readonly unknowns: List<List<Int>>,
-  pub readonly unit_rows: List<Row>,
-  carton_rows: List<Row> = [],
+  pub readonly lanes: List<List<Term>>,
+  rows: Rows,
   carton_weight: F64 = 1.0,
   pub readonly thrift: F64,
 }
@@ -35,35 +36,41 @@ const least_thrift = 1e-5
 
 // `earlier` has each lane's hazards from an earlier fit, if there's been one.
 pub fn Model.new(evidence: Evidence, earlier: [Hazards] = []) -> Model {
-  unknowns = evidence.groups.flat_map(group => split_by_visits(group, evidence.lanes))
-  counts_cartons = evidence.lanes.any(lane => lane.samples.any(sample => sample.is_one_loss()))
-  var unit_rows = List<Row>(), carton_rows = List<Row>()
-  for i, lane in evidence.lanes {
-    var terms = List<Term>()
-    for at, legs in unknowns {
-      visits = visits_to(legs[0], lane)
-      if visits > 0 { terms.push(Term { at, times: F64(visits) }) }
-    }
+  unknowns = evidence.groups.flat_map(group => split_by_visits(group, evidence.routes))
 
-    if counts_cartons {
-      (units, cartons) = rows.of_both(lane, terms, unknowns.size, earlier.get(i) else Hazards {})
-      unit_rows.push(units)
-      carton_rows.push(cartons)
-    } else {
-      unit_rows.push(rows.of_units(lane, terms))
+  // An unknown's first leg stands for them all.
+  var terms_of = Map<Int, List<Term>>()
+  for at, legs in unknowns { terms_of[legs[0]] = [Term { at, times: 1.0 }] }
+
+  counts_cartons = evidence.lanes.any(lane => lane.samples.any(sample => sample.is_one_loss()))
+  var lanes = List<List<Term>>(), rows = Rows {}
+  for i, lane in evidence.lanes {
+    route: Route = lane.legs.map(leg => terms_of.get(leg) else [])
+    lanes.push(route.flat_map(terms => terms))
+    for _, samples in lane.samples.group_by(sample => sample.recounted_visits()) {
+      if counts_cartons {
+        rows.add_both(route, samples, unknowns.size, earlier.get(i) else Hazards {})
+      } else {
+        rows.add_units(route, samples)
+      }
     }
   }
 
   // It has to stay clear of the rounding error in the gradient, which grows with the units.
-  thrift = max(least_thrift, 1e-11 * unit_rows.sum(row => row.kept + row.lost))
-  Model { unknowns, unit_rows, carton_rows, thrift }
+  thrift = max(least_thrift, 1e-11 * rows.of_units.sum(each => each.kept + each.lost))
+  Model { unknowns, lanes, rows, thrift }
+}
+
+// The share of the units that a guess takes from a lane's cartons.
+pub fn Model.taken_on(self, lane: Int, hazards: [F64]) -> F64 {
+  loss_rate(hazard_of(@lanes[lane], hazards))
 }
 
 // What a guess that counts cartons comes to on each lane.
 pub fn Model.by_lane(self, hazards: [F64]) -> List<Hazards> {
-  @unit_rows.map(row => Hazards {
-    taking: row.hazard(hazards),
-    vanishing: row.hazard(hazards[@unknowns.size..]),
+  @lanes.map(terms => Hazards {
+    taking: hazard_of(terms, hazards),
+    vanishing: hazard_of(terms, hazards[@unknowns.size..]),
   })
 }
 
@@ -74,13 +81,11 @@ pub fn Model.impartial(take self) -> Model { Model { ..self, thrift: least_thrif
 // Where units go in clumps of this size, it takes that many to tell as much as one carton does.
 pub fn Model.with_clumps_of(self, units: F64) -> Model { Model { ..self, carton_weight: units } }
 
-fn split_by_visits(group: [Int], lanes: [Lane]) -> List<List<Int>> {
-  group.group_by(leg => lanes.map(lane => visits_to(leg, lane))).values()
+fn split_by_visits(group: [Int], routes: [List<Int>]) -> List<List<Int>> {
+  group.group_by(leg => routes.map(route => route.count(each => each == leg))).values()
 }
 
-fn visits_to(leg: Int, lane: Lane) -> Int { lane.legs.count(each => each == leg) }
-
-pub fn Model.counts_cartons(self) -> Bool { not @carton_rows.is_empty() }
+pub fn Model.counts_cartons(self) -> Bool { not @rows.of_cartons.is_empty() }
 
 // How many hazards a guess has.
 pub fn Model.size(self) -> Size {
@@ -103,25 +108,25 @@ pub fn Model.totals(self, hazards: [F64]) -> List<F64> {
 }
 
 pub fn Model.misfit(self, hazards: [F64]) -> F64 {
-  @unit_rows.sum(row => row.misfit(hazards))
-    + @carton_weight * @carton_rows.sum(row => row.misfit(hazards))
+  @rows.of_units.sum(each => each.misfit(hazards))
+    + @carton_weight * @rows.of_cartons.sum(each => each.misfit(hazards))
     + @thrift * hazards.sum()
 }
 
 // The gradient of `misfit`.
 pub fn Model.slope(self, hazards: [F64]) -> List<F64> {
   var slope = List.filled(@size(), @thrift)
-  for row in @unit_rows { row.add_slope(edit slope, hazards, 1.0) }
-  for row in @carton_rows { row.add_slope(edit slope, hazards, @carton_weight) }
+  for each in @rows.of_units { each.add_slope(edit slope, hazards, 1.0) }
+  for each in @rows.of_cartons { each.add_slope(edit slope, hazards, @carton_weight) }
   slope
 }
 
 // The second derivatives of `misfit`, times `weight`.
 pub fn Model.curvature(self, hazards: [F64], weight: F64) -> Matrix {
   var curvature = Matrix(@size())
-  for row in @unit_rows { row.add_curvature(edit curvature, hazards, weight) }
-  for row in @carton_rows {
-    row.add_curvature(edit curvature, hazards, weight * @carton_weight)
+  for each in @rows.of_units { each.add_curvature(edit curvature, hazards, weight) }
+  for each in @rows.of_cartons {
+    each.add_curvature(edit curvature, hazards, weight * @carton_weight)
   }
 
   curvature

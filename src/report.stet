@@ -410,8 +410,8 @@ proof fn same_lows_same_list(one: [Entry], other: [Entry], allowances: Allowance
   }
 }
 
-// If no shipment has had one of two legs without the other between the same counts, then no entry
-// has one without the other.
+// If no shipment has had one of two legs without the other between the same counts, and no recount
+// has placed a loss with just one of them, then no entry has one without the other.
 pub proof fn neither_is_singled_out(
   journeys: [Journey],
   known: [Leg],
@@ -430,6 +430,10 @@ pub proof fn neither_is_singled_out(
           counts,
         ).has(b)
     }
+  }
+
+  require every stretch in findings.stretches_of(journeys) {
+    together.has_both_or_neither(stretch.short_sides(), a, b)
   }
 
   claim if report_on(journeys, known, allowances) returns report {

@@ -1,79 +1,78 @@
-// What one lane says about the hazards: how many of its units or its cartons were kept and lost.
-import ./evidence { Lane }
+// Turns a lane's cartons into rows: how many units were kept and lost, and how many cartons.
+import ./evidence { Sample }
 import ./model { loss_rate }
-import ./newton { Matrix }
+import ./row { Gate, Row, Term }
 
-// `at` is a position in a guess.
-pub data Term { at: Int, times: F64 }
-
-// The units or the cartons of one lane. Its terms are in order of position.
-pub type Row { terms: List<Term>, pub readonly kept: F64, pub readonly lost: F64 }
-
-pub fn Row.positions(self) -> List<Int> { @terms.map(term => term.at) }
-
-pub fn Row.hazard(self, hazards: [F64]) -> F64 { @terms.sum(term => term.times * hazards[term.at]) }
-
-// Minus the log likelihood, counted from its least possible value so that the total stays small.
-pub fn Row.misfit(self, hazards: [F64]) -> F64 {
-  hazard = @hazard(hazards)
-  (units, rate) = (@kept + @lost, loss_rate(hazard))
-  of_kept = if @kept > 0.0 { @kept * (hazard + (@kept / units).ln()) } else { 0.0 }
-  of_lost = if @lost > 0.0 { @lost * (@lost / units / rate).ln() } else { 0.0 }
-  of_kept + of_lost
-}
-
-pub fn Row.add_slope(self, edit slope: List<F64>, hazards: [F64], weight: F64) {
-  own = weight * (@kept - @lost / @hazard(hazards).expm1())
-  for term in @terms { slope[term.at] += term.times * own }
-}
-
-pub fn Row.add_curvature(self, edit curvature: Matrix, hazards: [F64], weight: F64) {
-  if @lost == 0.0 { return }
-  odds = 1.0 / @hazard(hazards).expm1()
-  bend = weight * @lost * odds * (1.0 + odds)
-  for i, a in @terms {
-    for b in @terms[i..] { curvature.add(a.at, b.at, bend * a.times * b.times) }
-  }
-}
-
-pub fn of_units(lane: Lane, terms: [Term]) -> Row {
-  Row { terms, kept: F64(lane.entered() - lane.lost()), lost: F64(lane.lost()) }
-}
+// For each of a lane's visits, the terms that make up its hazard.
+pub type Route = List<List<Term>>
 
 // A lane's hazard of losing each unit that's in a carton, and of losing the carton.
 pub data Hazards { taking: F64 = 0.0, vanishing: F64 = 0.0 }
 
-// Returns a row for the lane's units, and one for its cartons, whose hazards are `offset` further
-// on in a guess.
+pub data Rows { of_units: List<Row> = [], of_cartons: List<Row> = [] }
+
+// Here and below, the samples have to have been recounted during the same visits.
+pub fn Rows.add_units(edit self, route: Route, samples: [Sample]) {
+  var units = blank_row(route, samples[0])
+  for sample in samples { add_to(edit units, sample, sample.lost, 1.0) }
+  @of_units.push(units)
+}
+
+// The hazards of losing a carton are `offset` further on in a guess than those of taking a unit.
 //
 // A carton that vanished is one lost carton, and says nothing about who takes units, unless it's so
 // small that they may have emptied it. The exact misfit for that isn't convex. These rows are, and
 // have the same slope at `near`.
-pub fn of_both(lane: Lane, terms: [Term], offset: Int, near: Hazards) -> (Row, Row) {
-  var units = Row { terms, kept: 0.0, lost: 0.0 }, cartons = Row { terms: [], kept: 0.0, lost: 0.0 }
-  var share = 0.0
-  for sample in lane.samples {
-    emptying = Emptying(sample.entered, near)
-    share += emptying.share / F64(lane.samples.size)
+pub fn Rows.add_both(edit self, route: Route, samples: [Sample], offset: Int, near: Hazards) {
+  emptyings = samples.map(sample => Emptying(sample.entered, near))
+  share = emptyings.sum(each => each.share) / F64(samples.size)
+  both_ways = route.map(terms => {
+    vanishing = terms.map(term => Term { ..term, at: offset + term.at })
+    if share > 0.0 {
+      vanishing + terms.map(term => Term { ..term, times: share })
+    } else {
+      vanishing
+    }
+  })
+
+  var units = blank_row(route, samples[0]), cartons = blank_row(both_ways, samples[0])
+  var until_gone = Row { ..units, is_open: true }
+  for i, sample in samples {
     if sample.has_vanished() {
       cartons.lost += 1.0
-      units.lost += emptying.more_units
+      units.lost += emptyings[i].more_units
+      if sample.recounts.last() is some(last) {
+        add_to(edit until_gone, sample, last.missing, 1.0)
+        until_gone.kept -= emptyings[i].share
+      }
     } else if sample.is_gutted {
-      cartons.lost += sample.share_lost()
-      cartons.kept += 1.0 - sample.share_lost()
+      add_to(edit cartons, sample, sample.lost, 1.0 / F64(sample.entered))
     } else {
       cartons.kept += 1.0
-      units.kept += F64(sample.entered - sample.lost) - emptying.share
-      units.lost += F64(sample.lost)
+      add_to(edit units, sample, sample.lost, 1.0)
+      units.kept -= emptyings[i].share
     }
   }
 
-  if share > 0.0 {
-    cartons.terms = terms.map(term => Term { ..term, times: share * term.times })
-  }
+  @of_units.push(units)
+  @of_cartons.push(cartons)
+  if until_gone.kept > 0.0 { @of_units.push(until_gone) }
+}
 
-  cartons.terms += terms.map(term => Term { ..term, at: offset + term.at })
-  (units, cartons)
+// A row with nothing in it yet, and a gate for each of this sample's recounts.
+fn blank_row(route: Route, like: Sample) -> Row {
+  gates = like.recounts.map(recount => Gate {
+    earliest: route[..recount.visit].sum(terms => terms.size),
+    latest: route[..recount.visit + 1].sum(terms => terms.size),
+  })
+
+  Row { terms: route.flat_map(terms => terms), gates }
+}
+
+fn add_to(edit counts: Row, sample: Sample, lost: Int, per_unit: F64) {
+  counts.kept += F64(sample.entered - lost) * per_unit
+  counts.lost += F64(lost) * per_unit
+  for i, recount in sample.recounts { counts.gates[i].lost += F64(recount.missing) * per_unit }
 }
 
 // A carton's hazard of being emptied unit by unit is this `share` of one unit's. If it's found

@@ -35,14 +35,13 @@ pub fn by_unknown(evidence: Evidence, fitted: Model, best: [F64]) -> List<F64> {
   // The fit has used up one degree of freedom for each unknown, which the lanes share.
   used = min(1.0, F64(fitted.unknowns.size) / F64(evidence.lanes.size))
   for i, lane in evidence.lanes {
-    row = fitted.unit_rows[i]
     samples = lane.samples.filter(
       sample => not fitted.counts_cartons() or (sample.entered > 1 and not sample.is_one_loss())
     )
 
-    tally = tally_of(samples, model.loss_rate(row.hazard(best)), used)
+    tally = tally_of(samples, fitted.taken_on(i, best), used)
     overall.add(tally)
-    for unknown in row.positions() { own[unknown].add(tally) }
+    for unknown in Set.of(fitted.lanes[i].map(term => term.at)) { own[unknown].add(tally) }
   }
 
   own.map(tally => max(tally.factor(), overall.factor()))

@@ -7,11 +7,18 @@ pub spec fn has_evidence(stretches: [Stretch], leg: Int) -> Bool {
   any stretch in stretches { stretch.entered > 0 and stretch.legs.has(leg) }
 }
 
-// Whether every carton with something in it went through both legs or neither.
+// Whether every carton with something in it went through both legs or neither, and no recount has
+// placed a loss with just one of them.
 pub spec fn never_apart(stretches: [Stretch], a: Int, b: Int) -> Bool {
   every stretch in stretches {
-    stretch.entered == 0 or stretch.legs.has(a) == stretch.legs.has(b)
+    stretch.entered == 0
+      or (stretch.legs.has(a) == stretch.legs.has(b)
+        and has_both_or_neither(stretch.short_sides(), a, b))
   }
+}
+
+pub spec fn has_both_or_neither(routes: [List<Int>], a: Int, b: Int) -> Bool {
+  every route in routes { route.has(a) == route.has(b) }
 }
 
 // A group has, once each, the legs that are never apart from any one of its own.
