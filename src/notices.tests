@@ -43,6 +43,18 @@ test "nor does one that vanishes partway through its plan" {
   expect found.listed() == [] and found.entry(harbor).high >= 0.1
 }
 
+test "cartons that vanish partway don't show who lost those that vanished later" {
+  early = each(trips([north], 0, times: 10), counted_by_swift(0, 0, times: 10))
+  found = Findings.of(early + trips([north, swift], 0, 100) + trips([north, swift], 100, 890))
+  expect found.listed() == [] and found.entry(swift).high >= 0.1
+  expect found.entry(north).low > 0
+}
+
+test "a leg is listed if many cartons vanish before the next leg scans them" {
+  found = Findings.of(trips([north], 0, 20) + trips([north, swift], 100, 180))
+  expect found.listed() == [north] and found.entry(swift).low == 0
+}
+
 // Harbor takes 5% on a busy route.
 fn busy_and_quiet() -> List<Journey> {
   trips([harbor, swift], 95, times: 1000)
