@@ -179,12 +179,14 @@ data Habit { takes: F64 = 0.0, loses: F64 = 0.0 }
 fn Habit.rate(self) -> F64 { 1.0 - (1.0 - @takes) * (1.0 - @loses) }
 
 // A leg's id is its position in `habits`. Those in `recounters` scan again and count, either before
-// they lose anything or afterwards.
+// they lose anything or afterwards. Those in `keepers` keep the cartons that they lose, which then
+// get no more scans. The others pass them on empty.
 data Agency {
   routes: List<List<Int>>,
   habits: List<Habit>,
   sizes: List<Int>,
   recounters: List<Int> = [],
+  keepers: List<Int> = [],
 }
 
 fn any_agency(edit rng: random.Rng, sizes: [Int]) -> Agency {
@@ -217,6 +219,7 @@ fn Agency.trip(self, route: [Int], edit rng: random.Rng) -> Journey {
     stops.push(Stop { leg })
     found = left
     left = @habits[leg].leaves(left, edit rng)
+    if left == 0 and @keepers.has(leg) { break }
     if @recounters.has(leg) {
       // When it counts depends on the route, so no one share of its loss comes before the count.
       stops.push(Stop { leg, counted: Units(if route.size % 2 == 0 { found } else { left }) })
@@ -266,6 +269,12 @@ test "ranges hold the true rate when legs count partway through their visits" {
     for edit habit in agency.habits { habit.loses = 0.0 }
     Agency { ..agency, recounters: [0, 1] }
   })
+}
+
+test "ranges hold the true rate when a carton's scans may stop where it vanished" {
+  keepers: List<Int> = each([0, 1, 2, 3], [1, 3])
+  recounters: List<Int> = each([], [0, 1])
+  check_ranges(rng => Agency { ..any_agency(edit rng, [100]), keepers, recounters })
 }
 
 // The legs lose different shares of different cartons, so the routes alone would mislead.
