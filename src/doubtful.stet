@@ -10,7 +10,54 @@ pub fn reread(evidence: Evidence) -> Evidence? {
 
   // One gutted carton can hide a smaller one.
   while mark_gutted(edit second) {}
+  second.gone_by = shared_out(evidence.lanes)
   if second == evidence { none } else { second }
+}
+
+data Cartons { all: Int = 0, vanished: Int = 0 }
+
+// A carton that's gone gets no more scans, so it may have been on any path that starts like its
+// own. This shares such cartons among those paths, by how many others took each. They still can't
+// have been lost after their records ended.
+fn shared_out(lanes: [Lane]) -> Map<List<Int>, List<F64>> {
+  var on_path = Map<List<Int>, Cartons>()
+  for lane in lanes {
+    for sample in lane.samples {
+      edit cartons = on_path.get_or_insert(lane.path_of(sample), Cartons {})
+      cartons.all += 1
+      if sample.has_vanished() { cartons.vanished += 1 }
+    }
+  }
+
+  // For each path on which a carton vanished, how many took the same steps and went further.
+  var went_on = Map<List<Int>, Int>()
+  for path, cartons in on_path {
+    for steps in 1..path.size {
+      if on_path.get(path[..steps]) is some(shorter) and shorter.vanished > 0 {
+        went_on.get_or_insert(path[..steps], 0) += cartons.all
+      }
+    }
+  }
+
+  var gone_by = Map<List<Int>, List<F64>>()
+  if went_on.is_empty() { return gone_by }
+  for path, own in on_path {
+    var gone = List.filled(path.size, 0.0), cartons = F64(own.all - own.vanished)
+    if not went_on.has(path) {
+      (gone[path.size - 1], cartons) = (F64(own.vanished), F64(own.all))
+    }
+
+    for steps in reverse 1..=path.size {
+      further = went_on.get(path[..steps]) else continue
+      ended = on_path.get(path[..steps]) else panic("it's a path that a carton took")
+      gone[steps - 1] = cartons * F64(ended.vanished) / F64(further + ended.all - ended.vanished)
+      cartons += gone[steps - 1]
+    }
+
+    gone_by[path] = gone
+  }
+
+  gone_by
 }
 
 // Marks the cartons that lost far more than the others' scatter explains, and returns whether it

@@ -46,9 +46,24 @@ pub data Lane { legs: List<Int>, samples: List<Sample> }
 pub fn Lane.entered(self) -> Int { @samples.sum(sample => sample.entered) }
 pub fn Lane.lost(self) -> Int { @samples.sum(sample => sample.lost) }
 
+// A carton's path has a step for each of its lane's legs, and another for each recount by that leg.
+pub fn Lane.path_of(self, sample: Sample) -> List<Int> {
+  var path = copy @legs
+  for recount in reverse sample.recounts { path.insert(recount.visit, @legs[recount.visit]) }
+  path
+}
+
 // Each group is the ids of legs that always appear together, and most have just one. `routes` are
 // what tells legs apart: the lanes' legs, and the sides of recounts that lost something.
-pub data Evidence { lanes: List<Lane>, routes: List<List<Int>>, groups: List<List<Int>> }
+//
+// A path that's in `gone_by` doesn't use its own vanished cartons. It has this many whose records
+// ended at each of its steps, as doubtful.stet has shared them out.
+pub data Evidence {
+  lanes: List<Lane>,
+  routes: List<List<Int>>,
+  groups: List<List<Int>>,
+  gone_by: Map<List<Int>, List<F64>> = Map(),
+}
 
 pub fn Evidence.of(stretches: [Stretch]) -> Evidence {
   claim are_the_lanes(result.lanes, stretches)

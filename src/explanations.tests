@@ -98,7 +98,7 @@ test "the ranges of two legs agree with a search of every pair of rates" {
 
   top = fits.max_by(fit => fit.2) else panic("the grid isn't empty")
   standing = fits.filter(fit => fit.2 >= top.2 - 1.92)
-  found = estimates(singles([1], alone) + singles([1, 2], paired))
+  found = estimates(singles([1], alone) + singles([2, 1], paired))
   for leg, rates in [standing.map(fit => fit.0), standing.map(fit => fit.1)] {
     expect found[leg].rate.is_near([top.0, top.1][leg], 0.004)
     expect found[leg].low.is_near(rates.min() else -1.0, 0.004)
@@ -119,12 +119,16 @@ test "a range is that of the explanations which give each leg its own rate" (see
   stretches = plain.agency(edit rng).sampled(edit rng, 200)
   singles = plain.one_by_one(stretches)
   (evidence, widest) = (Evidence.of(singles), widest_allowance(singles))
-  for group, estimate in Explanations.of(evidence).estimates {
+  both_readings = Explanations.of(evidence).estimates
+  for group, estimate in Explanations.as_read(evidence).estimates {
     legs = evidence.groups[group]
 
     // It leaves out none that fits.
     expect estimate.low <= plain.loss_over(legs, plain.least(stretches, legs, 1.9))
     expect estimate.high >= plain.loss_over(legs, plain.most(stretches, legs, 1.9))
+
+    // The plain fit knows no second reading, which can only widen it.
+    expect both_readings[group].low <= estimate.low and estimate.high <= both_readings[group].high
 
     // It's hardly wider than they are.
     expect estimate.low > plain.loss_over(legs, plain.least(stretches, legs, widest)) - 0.01

@@ -49,7 +49,8 @@ pub fn Model.new(evidence: Evidence, earlier: [Hazards] = []) -> Model {
     lanes.push(route.flat_map(terms => terms))
     for _, samples in lane.samples.group_by(sample => sample.recounted_visits()) {
       if counts_cartons {
-        rows.add_both(route, samples, unknowns.size, earlier.get(i) else Hazards {})
+        gone_by = evidence.gone_by.get(lane.path_of(samples[0])) else []
+        rows.add_both(route, samples, gone_by, unknowns.size, earlier.get(i) else Hazards {})
       } else {
         rows.add_units(route, samples)
       }

@@ -51,6 +51,14 @@ test "it separates a depot from its carriers, though no two always appear togeth
   expect handover(cartons([1, 2], 10, times: 30) + cartons([1, 3], 10)) == (1, 2)
 }
 
+test "it separates cartons that vanished before a leg scanned from those that vanished after" {
+  history = cartons([1], 100, times: 100)
+    + cartons([1, 2], 100, times: 100)
+    + cartons([1, 2], 0, times: 800)
+  place = place_for(history) else panic("there's no place")
+  expect place.before == [1] and place.loss_before.low < 0.1 and place.loss_before.high > 0.2
+}
+
 test "a route that returns to a leg is cut where its legs differ" {
   expect handover(cartons([1, 2, 1, 2], 10)) == (1, 2)
 }
@@ -93,7 +101,11 @@ test "explanations that fit disagree at the handover, by as much as is said" (se
   var rng = random.new(seed)
   stretches = plain.agency(edit rng).sampled(edit rng, 1000)
   singles = plain.one_by_one(stretches)
-  (said, allowance) = (place_for(singles) else return, widest_allowance(singles))
+
+  // The plain fit takes the records as they are, with no second reading.
+  evidence = Evidence.of(singles)
+  said = best_place(evidence, Explanations.as_read(evidence)) else return
+  allowance = widest_allowance(singles)
   before = plain_range(stretches, said.before, allowance)
   expect before.shows() and plain_range(stretches, said.after, allowance).shows()
   expect said.loss_before.shows()

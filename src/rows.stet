@@ -19,11 +19,19 @@ pub fn Rows.add_units(edit self, route: Route, samples: [Sample]) {
 }
 
 // The hazards of losing a carton are `offset` further on in a guess than those of taking a unit.
+// `gone_by` is the evidence's for the samples' path, or is empty.
 //
 // A carton that vanished is one lost carton, and says nothing about who takes units, unless it's so
 // small that they may have emptied it. The exact misfit for that isn't convex. These rows are, and
 // have the same slope at `near`.
-pub fn Rows.add_both(edit self, route: Route, samples: [Sample], offset: Int, near: Hazards) {
+pub fn Rows.add_both(
+  edit self,
+  route: Route,
+  samples: [Sample],
+  gone_by: [F64],
+  offset: Int,
+  near: Hazards,
+) {
   emptyings = samples.map(sample => Emptying(sample.entered, near))
   share = emptyings.sum(each => each.share) / F64(samples.size)
   both_ways = route.map(terms => {
@@ -39,7 +47,7 @@ pub fn Rows.add_both(edit self, route: Route, samples: [Sample], offset: Int, ne
   var until_gone = Row { ..units, is_open: true }
   for i, sample in samples {
     if sample.has_vanished() {
-      cartons.lost += 1.0
+      if gone_by.is_empty() { cartons.lost += 1.0 }
       units.lost += emptyings[i].more_units
       if sample.recounts.last() is some(last) {
         add_to(edit until_gone, sample, last.missing, 1.0)
@@ -54,16 +62,44 @@ pub fn Rows.add_both(edit self, route: Route, samples: [Sample], offset: Int, ne
     }
   }
 
+  if not gone_by.is_empty() { add_gone(edit cartons, both_ways, samples[0], gone_by) }
   @of_units.push(units)
   @of_cartons.push(cartons)
   if until_gone.kept > 0.0 { @of_units.push(until_gone) }
 }
 
+// Adds the cartons whose records ended at each step of this sample's path. They were lost by the
+// end of that step's visit. This goes backward, so that a new gate doesn't move those still to be
+// used.
+fn add_gone(edit cartons: Row, route: Route, like: Sample, gone_by: [F64]) {
+  var visit = route.size - 1, recounts = like.recounts.size
+  for step, gone in reverse gone_by {
+    if gone > 0.0 and step < gone_by.size - 1 {
+      earlier = if recounts == 0 { 0.0 } else { cartons.gates[recounts - 1].lost }
+      cartons.gates.insert(recounts, Gate {
+        earliest: 0,
+        latest: terms_before(route, visit + 1),
+        lost: earlier,
+      })
+    }
+
+    cartons.lost += gone
+    for edit gate in cartons.gates[recounts..] { gate.lost += gone }
+    if recounts > 0 and like.recounts[recounts - 1].visit == visit {
+      recounts -= 1
+    } else {
+      visit -= 1
+    }
+  }
+}
+
+fn terms_before(route: Route, visit: Int) -> Int { route[..visit].sum(terms => terms.size) }
+
 // A row with nothing in it yet, and a gate for each of this sample's recounts.
 fn blank_row(route: Route, like: Sample) -> Row {
   gates = like.recounts.map(recount => Gate {
-    earliest: route[..recount.visit].sum(terms => terms.size),
-    latest: route[..recount.visit + 1].sum(terms => terms.size),
+    earliest: terms_before(route, recount.visit),
+    latest: terms_before(route, recount.visit + 1),
   })
 
   Row { terms: route.flat_map(terms => terms), gates }
