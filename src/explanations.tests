@@ -254,15 +254,60 @@ fn check_awkward(seed: Int) {
 
 test "every search ends, with the rate inside its range" (seed: u32) { check_awkward(seed) }
 
-test "every search ends with recounts too" (seed: u32) {
-  var rng = random.new(seed), stretches = List<Stretch>()
-  for alike in awkward(edit rng).chunks_by(stretch => stretch) {
-    stretches.append(List.filled(alike.size, with_recounts(alike[0], edit rng)))
+// This has recounts too, and small cartons, and routes that start alike or are the same.
+fn more_awkward(edit rng: random.Rng) -> List<Stretch> {
+  var stretches = List<Stretch>(), kinds = List<Stretch>()
+  leg_count = rng.between(1, 10)
+  recounting = [0.0, 0.5, 1.0][rng.below(3)]
+  for _ in 0..rng.between(1, 20) {
+    var legs = List.filled_by(rng.between(1, 6), _ => rng.below(leg_count))
+    if not kinds.is_empty() and rng.chance(0.6) {
+      earlier = kinds[rng.below(kinds.size)].legs
+      legs = earlier[..rng.between(1, earlier.size)]
+    }
+
+    entered = [1, 2, 3, 10, 100, 100, 5000, 1_000_000][rng.below(8)]
+    lost = [0, 0, 1, entered / 10, rng.below(entered), entered - 1, entered, entered][rng.below(8)]
+    var kind = cartons(legs, lost, entered, times: 1)[0]
+    if rng.chance(recounting) { kind = with_recounts(kind, edit rng) }
+    kinds.push(kind)
+    stretches.append(List.filled([1, 1, 3, 30, 1000][rng.below(5)], kind))
   }
 
-  for estimate in estimates(stretches) {
+  stretches
+}
+
+fn check_more_awkward(seed: Int) {
+  var rng = random.new(seed)
+  for estimate in estimates(more_awkward(edit rng)) {
     expect 0.0 <= estimate.low <= estimate.rate <= estimate.high <= 1.0
   }
+}
+
+test "every search ends with recounts and second readings too" (seed: u32) {
+  check_more_awkward(seed)
+}
+
+// These once jammed, within a rounding error of where a recount moves to the end of its visit.
+test "recounts that found nearly everything gone" {
+  check_more_awkward(each(2076481337, 3273064748))
+}
+
+// Leg 0 is followed by a leg of that route's own, which recounts at some point in its visit.
+test "a leg is never certain while the next could have lost it all before its recount" (seed: u32) {
+  var rng = random.new(seed), stretches = List<Stretch>()
+  for route, alike in awkward(edit rng).chunks_by(stretch => stretch) {
+    (like, stand_in) = (alike[0], 100 + route)
+    units = rng.between(max(1, like.left), like.entered)
+    legs = [0, stand_in, stand_in] + like.legs.filter(leg => leg != 0)
+    stretches.append(List.filled(alike.size, Stretch {
+      ..like,
+      legs,
+      recounts: [journey.Recount { at: 2, units }],
+    }))
+  }
+
+  expect estimates(stretches)[0].low == 0.0 or Evidence.of(stretches).groups[0] != [0]
 }
 
 // On each route, leg 0 is followed by a leg of that route's own, which could have lost what 0 did.

@@ -98,13 +98,14 @@ pub fn minimize(
     if promise < tolerance { return }
 
     // Shorten the step until it stays in the domain, and ends at most a little past the bottom.
+    // Where the curvature jumps, that may be less than a rounding error, so a tiny step may cross.
     var length = 1.0
     loop {
       var next = copy point
       add_scaled(edit next, uphill, -length)
       if next.all(x => x > 0.0)
           and slope_at(next) is some(next_slope)
-          and dot(next_slope, uphill) >= -promise / 2.0 {
+          and (dot(next_slope, uphill) >= -promise / 2.0 or length < 1e-12) {
         (point, slope) = (next, next_slope)
         break
       }

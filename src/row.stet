@@ -67,15 +67,19 @@ fn Row.divide(
 ) {
   decreases gates.size
 
-  (entered, lost) = (@kept + @lost - start.lost, end.lost - start.lost)
-  (counted, guessed) = if is_open { (entered, 1.0) } else { (lost, @loss(hazards, start, end.at)) }
   var worst: (Int, Pin)? = none, farthest = 0.0
   for i, gate in gates {
-    if counted == 0.0 { break }
-    wanted = guessed * ((gate.lost - start.lost) / counted)
+    // In an open row, it's as if all that was kept were lost after the last gate.
+    (before, after) =
+      (gate.lost - start.lost, end.lost - gate.lost + if is_open { @kept } else { 0.0 })
     for (edge, sign) in [(gate.earliest, 1.0), (gate.latest, -1.0)] {
       at = edge.clamp(start.at, end.at)
-      distance = sign * (@loss(hazards, start, at) - wanted)
+      early = hazard_of(@terms[start.at..at], hazards)
+      late = if is_open { 1.0 } else { loss_rate(hazard_of(@terms[at..end.at], hazards)) }
+
+      // Comparing the two sides, and not one with the total, keeps a tiny hazard from being rounded
+      // away.
+      distance = sign * (loss_rate(early) * after - (-early).exp() * late * before)
       if distance > farthest {
         (worst, farthest) = ((i, Pin { at, lost: gate.lost }), distance)
       }
@@ -87,13 +91,9 @@ fn Row.divide(
     @divide(hazards, start, gates[..i], pin, false, visit)
     @divide(hazards, pin, gates[i + 1..], end, is_open, visit)
   } else if not is_open {
-    visit(Span { terms: @terms[start.at..end.at], kept: @kept + (@lost - end.lost), lost })
+    (kept, lost) = (@kept + (@lost - end.lost), end.lost - start.lost)
+    visit(Span { terms: @terms[start.at..end.at], kept, lost })
   }
-}
-
-// The share that the guess loses from a pin to a later position.
-fn Row.loss(self, hazards: [F64], from: Pin, to: Int) -> F64 {
-  loss_rate(hazard_of(@terms[from.at..to], hazards))
 }
 
 // A part of a row that was counted at each end.
