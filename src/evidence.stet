@@ -25,6 +25,8 @@ fn Sample.of(stretch: Stretch) -> Sample {
 
 // A leg that recorded custody twice in a row still only had the carton once.
 fn visits_in(scans: [Int]) -> List<Int> {
+  claim result == scans.deduped() and every leg: Int { result.has(leg) == scans.has(leg) }
+
   var legs = copy scans
   legs.dedup()
   legs
@@ -86,14 +88,8 @@ pub fn Evidence.of(stretches: [Stretch]) -> Evidence {
 
   lanes = lanes_of(stretches)
   legs = legs_on(lanes)
-  routes = lanes.map(lane => lane.legs) + sides_of(stretches)
+  routes = routes_of(lanes, stretches)
   groups = groups_of(legs, routes)
-  prove every a: Int {
-    every b: Int {
-      has_both_or_neither(routes, a, b) == never_apart(stretches, a, b)
-    }
-  }
-
   prove every leg: Int { groups.count(group => group.has(leg)) <= 1 } by {
     in_one_group_at_most(groups, leg)
   }
@@ -101,14 +97,66 @@ pub fn Evidence.of(stretches: [Stretch]) -> Evidence {
   Evidence { lanes, routes, groups }
 }
 
-fn sides_of(stretches: [Stretch]) -> List<List<Int>> {
-  var sides = Set<List<Int>>()
-  for stretch in stretches {
-    if stretch.entered == 0 { continue }
-    for side in stretch.short_sides() { sides.add(visits_in(side)) }
+fn routes_of(lanes: [Lane], stretches: [Stretch]) -> List<List<Int>> {
+  proved require are_the_lanes(lanes, stretches)
+  claim every a: Int {
+    every b: Int {
+      has_both_or_neither(result, a, b) == never_apart(stretches, a, b)
+    }
   }
 
-  sides.keys()
+  sides = sides_of(stretches)
+  spec all_sides = sides
+  routes = lanes.map(lane => lane.legs) + sides
+  prove every a: Int {
+    every b: Int {
+      has_both_or_neither(routes, a, b) == never_apart(stretches, a, b)
+    }
+  } by {
+    pooling_keeps_pairs(lanes, all_sides, stretches, a, b)
+  }
+
+  routes
+}
+
+fn sides_of(stretches: [Stretch]) -> List<List<Int>> {
+  claim every a: Int {
+    every b: Int {
+      has_both_or_neither(result, a, b) == every stretch in stretches {
+        stretch.entered == 0 or has_both_or_neither(stretch.short_sides(), a, b)
+      }
+    }
+  }
+
+  sides =
+    stretches.filter(stretch => stretch.entered > 0).flat_map(stretch => stretch.short_sides())
+  prove every a: Int {
+    every b: Int {
+      has_both_or_neither(sides, a, b) == every stretch in stretches {
+        stretch.entered == 0 or has_both_or_neither(stretch.short_sides(), a, b)
+      }
+    }
+  }
+
+  distinct_visits(sides)
+}
+
+fn distinct_visits(routes: [List<Int>]) -> List<List<Int>> {
+  claim every a: Int {
+    every b: Int {
+      has_both_or_neither(result, a, b) == has_both_or_neither(routes, a, b)
+    }
+  }
+
+  visits = routes.map(route => visits_in(route))
+  distinct = Set.of(visits).keys()
+  prove every route in distinct { visits.has(route) }
+  prove every route in visits { distinct.has(route) }
+  prove every i, route in routes {
+    every leg: Int { visits[i].has(leg) == route.has(leg) }
+  }
+
+  distinct
 }
 
 fn legs_on(lanes: [Lane]) -> List<Int> {
@@ -236,6 +284,31 @@ pub proof fn handover_was_made(lanes: [Lane], stretches: [Stretch], before: [Int
   claim stretches.any(
     stretch => journey.are_neighbors(stretch.legs, before[before.size - 1], after[0])
   )
+}
+
+proof fn pooling_keeps_pairs(
+  lanes: [Lane],
+  sides: [List<Int>],
+  stretches: [Stretch],
+  a: Int,
+  b: Int,
+) {
+  require are_the_lanes(lanes, stretches)
+  require has_both_or_neither(sides, a, b) == every stretch in stretches {
+    stretch.entered == 0 or has_both_or_neither(stretch.short_sides(), a, b)
+  }
+
+  claim has_both_or_neither(lanes.map(lane => lane.legs) + sides, a, b)
+    == never_apart(stretches, a, b)
+
+  prove (every lane in lanes { lane.legs.has(a) == lane.legs.has(b) })
+    == every stretch in stretches {
+      stretch.entered == 0 or stretch.legs.has(a) == stretch.legs.has(b)
+    }
+
+  prove has_both_or_neither(lanes.map(lane => lane.legs) + sides, a, b)
+    == (has_both_or_neither(sides, a, b)
+      and every lane in lanes { lane.legs.has(a) == lane.legs.has(b) })
 }
 
 proof fn in_one_group_at_most(groups: [List<Int>], leg: Int) {

@@ -264,6 +264,17 @@ pub fn Journey.without_recounts(self) -> Journey {
 
 // The stretches of whole visits, each with the recounts that were made during it.
 pub fn Journey.whole_stretches(self) -> List<Stretch> {
+  claim result.size == @without_recounts().stretches().size
+  claim every i, stretch in @without_recounts().stretches() {
+    result[i].legs == stretch.legs
+      and result[i].entered == stretch.entered
+      and result[i].left == stretch.left
+  }
+
+  claim every i, stretch in result {
+    stretch.legs == legs_after_counts(@without_recounts().stops, i)
+  }
+
   var stretches = @without_recounts().stretches(), rest = @stops[..]
   for edit stretch in stretches {
     own = rest.first_items(stretch.legs.size)

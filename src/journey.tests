@@ -42,3 +42,30 @@ test "a count is disputed if it's lower than the arrival, and not if it's equal"
   expect carton([9, 0], 0).without_disputed() == carton([9, 0], 0)
   expect carton([9, 0], none).without_disputed() == carton([9, 0], none)
 }
+
+type FewLegs = Int where 1 <= it <= 2
+type FewUnits = Int where 0 <= it <= 3
+
+// Each scan is a leg, what's gone since the last scan, and whether it counts.
+test "the analysis sees every count, in its place" (scans: List<(FewLegs, FewUnits, Bool)>) {
+  var left = 20, stops = List<Stop>()
+  for (leg, gone, counts) in scans {
+    left -= min(gone, left)
+    stops.push(Stop { leg, counted: if counts { left } else { none } })
+  }
+
+  trip = Journey { sent: 20, stops, arrived: left }
+  var parts = List<Stretch>()
+  for stretch in trip.whole_stretches() {
+    var from = 0, entered = stretch.entered
+    for recount in stretch.recounts {
+      expect stretch.legs[recount.at] == stretch.legs[recount.at - 1]
+      parts.push(Stretch { legs: stretch.legs[from..recount.at], entered, left: recount.units })
+      (from, entered) = (recount.at, recount.units)
+    }
+
+    parts.push(Stretch { legs: stretch.legs[from..], entered, left: stretch.left })
+  }
+
+  expect parts == trip.stretches()
+}
