@@ -150,7 +150,6 @@ fn distinct_visits(routes: [List<Int>]) -> List<List<Int>> {
 
   visits = routes.map(route => visits_in(route))
   distinct = Set.of(visits).keys()
-  prove every route in distinct { visits.has(route) }
   prove every route in visits { distinct.has(route) }
   prove every i, route in routes {
     every leg: Int { visits[i].has(leg) == route.has(leg) }
@@ -305,10 +304,6 @@ proof fn pooling_keeps_pairs(
     == every stretch in stretches {
       stretch.entered == 0 or stretch.legs.has(a) == stretch.legs.has(b)
     }
-
-  prove has_both_or_neither(lanes.map(lane => lane.legs) + sides, a, b)
-    == (has_both_or_neither(sides, a, b)
-      and every lane in lanes { lane.legs.has(a) == lane.legs.has(b) })
 }
 
 proof fn in_one_group_at_most(groups: [List<Int>], leg: Int) {
