@@ -20,22 +20,13 @@ data Cartons { all: Int = 0, vanished: Int = 0 }
 // own. This shares such cartons among those paths, by how many others took each. They still can't
 // have been lost after their records ended.
 fn shared_out(lanes: [Lane]) -> Map<List<Int>, List<F64>> {
-  var on_path = Map<List<Int>, Cartons>()
-  for lane in lanes {
-    for sample in lane.samples {
-      edit cartons = on_path.get_or_insert(lane.path_of(sample), Cartons {})
-      cartons.all += 1
-      if sample.has_vanished() { cartons.vanished += 1 }
-    }
-  }
+  on_path = by_last_loss(lanes)
 
-  // For each path on which a carton vanished, how many took the same steps and went further.
+  // For each of those paths, how many cartons took the same steps and went on to a longer one.
   var went_on = Map<List<Int>, Int>()
   for path, cartons in on_path {
     for steps in 1..path.size {
-      if on_path.get(path[..steps]) is some(shorter) and shorter.vanished > 0 {
-        went_on.get_or_insert(path[..steps], 0) += cartons.all
-      }
+      if on_path.has(path[..steps]) { went_on.get_or_insert(path[..steps], 0) += cartons.all }
     }
   }
 
@@ -49,7 +40,7 @@ fn shared_out(lanes: [Lane]) -> Map<List<Int>, List<F64>> {
 
     for steps in reverse 1..=path.size {
       further = went_on.get(path[..steps]) else continue
-      ended = on_path.get(path[..steps]) else panic("it's a path that a carton took")
+      ended = on_path.get(path[..steps]) else panic("a carton vanished there")
       gone[steps - 1] = cartons * F64(ended.vanished) / F64(further + ended.all - ended.vanished)
       cartons += gone[steps - 1]
     }
@@ -58,6 +49,32 @@ fn shared_out(lanes: [Lane]) -> Map<List<Int>, List<F64>> {
   }
 
   gone_by
+}
+
+// The paths on which cartons vanished. Each also has the cartons that went on from it to where none
+// did, since their share would be lost on just the same legs.
+fn by_last_loss(lanes: [Lane]) -> Map<List<Int>, Cartons> {
+  var on_path = Map<List<Int>, Cartons>()
+  for lane in lanes {
+    for sample in lane.samples {
+      if sample.has_vanished() {
+        on_path.get_or_insert(lane.path_of(sample), Cartons {}).vanished += 1
+      }
+    }
+  }
+
+  for lane in lanes {
+    for sample in lane.samples {
+      path = lane.path_of(sample)
+      for steps in reverse 1..=path.size {
+        edit cartons = on_path.get(path[..steps]) else continue
+        cartons.all += 1
+        break
+      }
+    }
+  }
+
+  on_path
 }
 
 // Marks the cartons that lost far more than the others' scatter explains, and returns whether it

@@ -3,6 +3,7 @@ import ./examples { cartons }
 test "ordinary losses need no second reading" {
   expect reread(Evidence.of(cartons([1], 10) + cartons([1, 2], 0) + cartons([1, 2], 100))) is none
   expect reread(Evidence.of(cartons([1], 0) + cartons([1], 10, times: 1))) is none
+  expect reread(Evidence.of(cartons([1], 100, times: 1) + cartons([1, 2], 10))) is none
 }
 
 test "one gutted carton doesn't hide a smaller one" {
@@ -16,10 +17,6 @@ test "one gutted carton doesn't hide a smaller one" {
 test "cartons that vanished partway are shared among the paths that start like theirs" {
   gone = cartons([1], 100, times: 25) + cartons([1, 2], 100, times: 10)
   whole = cartons([1], 0, times: 20) + cartons([1, 2, 3], 0, times: 50) + cartons([3], 0)
-  expect shared_out(Evidence.of(gone + whole).lanes) == Map.of_pairs([
-    ([1], [6.25]),
-    ([1, 2], [0.0, 0.0]),
-    ([1, 2, 3], [18.75, 10.0, 0.0]),
-    ([3], [0.0]),
-  ])
+  expect shared_out(Evidence.of(gone + whole).lanes)
+    == Map.of_pairs([([1], [6.25]), ([1, 2], [18.75, 10.0])])
 }

@@ -13,7 +13,7 @@
 // followed by each one's hazard of losing a carton.
 import ./evidence { Evidence }
 import ./newton { Matrix }
-import ./row { Term, hazard_of }
+import ./row { Term, condensed, hazard_of }
 import ./rows { Hazards, Route, Rows }
 
 pub fn loss_rate(hazard: F64) -> F64 { -(-hazard).expm1() }
@@ -59,6 +59,7 @@ pub fn Model.new(evidence: Evidence, earlier: [Hazards] = []) -> Model {
 
   // It has to stay clear of the rounding error in the gradient, which grows with the units.
   thrift = max(least_thrift, 1e-11 * rows.of_units.sum(each => each.kept + each.lost))
+  rows = Rows { of_units: condensed(rows.of_units), of_cartons: condensed(rows.of_cartons) }
   Model { unknowns, lanes, rows, thrift }
 }
 

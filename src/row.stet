@@ -125,3 +125,22 @@ fn Span.add_curvature(self, edit curvature: Matrix, hazards: [F64], weight: F64)
     }
   }
 }
+
+// Returns rows with the same misfit, in which all those that lost nothing are one. Each of those
+// only costs a multiple of its hazards, and with many routes they're most of the rows.
+pub fn condensed(take rows: List<Row>) -> List<Row> {
+  var rest = List<Row>(), times = Map<Int, F64>()
+  for each in take rows {
+    if each.lost > 0.0 or each.is_open {
+      rest.push(each)
+    } else {
+      for term in each.terms { times.get_or_insert(term.at, 0.0) += each.kept * term.times }
+    }
+  }
+
+  if not times.is_empty() {
+    rest.push(Row { terms: times.map((at, sum) => Term { at, times: sum }), gates: [], kept: 1.0 })
+  }
+
+  rest
+}
