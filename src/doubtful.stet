@@ -8,6 +8,13 @@ import ./scatter
 pub fn reread(evidence: Evidence) -> Evidence? {
   var second = copy evidence
 
+  // What was taken from a carton before it vanished mustn't be needed to convict a leg.
+  for edit lane in second.lanes {
+    for edit sample in lane.samples {
+      sample.is_gutted = sample.has_vanished() and sample.recounts.any(each => each.missing > 0)
+    }
+  }
+
   // One gutted carton can hide a smaller one.
   while mark_gutted(edit second) {}
   second.gone_by = shared_out(evidence.lanes)

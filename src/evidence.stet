@@ -4,7 +4,8 @@ import ./together {
   are_the_groups, has_both_or_neither, has_evidence, is_ascending, is_group, never_apart,
 }
 
-// A gutted carton is read as one that partly vanished. doubtful.stet decides which are.
+// What a gutted carton lost is read as that share of one lost carton, and not as units that were
+// taken. doubtful.stet decides which are.
 pub data Sample { entered: Units, lost: Int, recounts: List<Finding> = [], is_gutted: Bool = false }
 
 // The units that were missing at a recount, during the visit at this position in the lane's legs.

@@ -154,6 +154,15 @@ test "it clears them even if the carton then vanishes" {
   expect found.entry(north).high < 0.25
 }
 
+test "what it found missing from a carton that then vanished convicts nobody" {
+  gone = recounted([north], each(1, 30, 90), [], 0)[..1]
+  found = Findings.of(busy_and_quiet() + gone)
+  expect found.entry(harbor).high >= 0.05 and not found.listed().has(swift)
+
+  // The carton did vanish after the count, when only Swift had it.
+  expect found.entry(swift).low <= 0.0001
+}
+
 test "what was already missing may be the earlier legs' or the counting leg's" {
   found = Findings.of(recounted([north], 90, [], 90))
   expect found.listed() == [] and found.entry(north).legs == [north, swift]

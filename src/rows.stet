@@ -49,7 +49,7 @@ pub fn Rows.add_both(
     if sample.has_vanished() {
       if gone_by.is_empty() { cartons.lost += 1.0 }
       units.lost += emptyings[i].more_units
-      if sample.recounts.last() is some(last) {
+      if not sample.is_gutted and sample.recounts.last() is some(last) {
         add_to(edit until_gone, sample, last.missing, 1.0)
         until_gone.kept -= emptyings[i].share
       }
