@@ -1,7 +1,7 @@
 # Notes
 
 ## Open questions
-- Should a group that's over its allowance be shown somewhere? Its `low` is for its legs together, so a notice to any one of them would break rules 3 and 4. None of them is in `over_allowance`, however much the group loses, until a count or another route tells them apart.
+- Should a finished plan show that a vanished carton wasn't going any further? Today its plan only adds the missed places. So a leg that loses whole cartons on a route of its own may go unlisted, if a busier route starts with it and loses as many. The range is widened, which is the safer choice under rule 4, but rule 15 may want more.
 
 ## What must always hold
 1. A shipment that's still traveling never counts as a loss, even if a count on the way found it short.
@@ -17,9 +17,12 @@
 11. A plan never makes a scan, a count or an arrival be refused.
 12. An allowance changes nothing in the report but `over_allowance`.
 13. Raising an allowance never adds a leg to `over_allowance`.
+14. No leg is blamed for units that an undisputed count found still there after it last had the carton.
+15. A leg that the counts do convict is listed, whether it takes handfuls or whole cartons. Where they can't settle who lost something, the range widens instead.
+16. A carton that vanishes, or is counted empty without dispute, is evidence of one lost carton, whatever its size. It doesn't show who took units from cartons that didn't vanish.
 
 ## Other rules
-- "Together" means between the same two counts, on shipments that have arrived, whether a leg scanned or was missed. So a count between two legs tells them apart, which is what the suggested count is for.
+- "Together" means between the same two counts, on shipments that have arrived, whether a leg scanned or was missed. So a count between two legs tells them apart, which is what the suggested count is for. A count on a later scan in a row only tells two legs apart if units went missing on a side of it that has just one of them. The leg that counted is on both sides.
 - A shipment's route is its custody records (*scans*), in order of `taken_at` and then of recording, with the places that its plan shows were missed. `taken_at` can't be in the future, and a manager who adds custody after the arrival has to give one that's no later than that.
 - While a shipment has an arrival, a handler's new custody or count gets 409 `already_arrived`, whatever its `taken_at`. Deleting the arrival lets handlers record again.
 - Every account may read every shipment.
@@ -28,7 +31,7 @@
 - A count belongs to a takeover. There's no count on the way out.
 - What a handler records before the arrival is taken on trust, unless it's disputed.
 - A surplus is refused. A write gets 409 `count_rises` if it would leave the arrival above `sent`, or a count on the way above `sent` or an earlier count, even a disputed one.
-- Records in a row by one leg are one visit, unless a missed place comes between them. An undisputed count on any but the first still divides the shipment's `parts`, but the report only uses it if it's 0. A leg that's really visited twice gets two chances to lose things.
+- Records in a row by one leg are one visit, unless a missed place comes between them. Counting again never adds a visit. A leg that's really visited twice gets two chances to lose things.
 - A group's rate is for one pass through each of its legs. If routes return to only some of them, the counts may pin the loss on one. They're still reported as one group, but may then need no extra count.
 - Legs that a carton passes after it was counted empty get no credit for it, unless that count is disputed.
 - When 0 arrive, only the first empty place after the last scan's is missed.

@@ -76,6 +76,15 @@ Two of these rules can hide a leg that loses things, and leave its losses on oth
 
 The filters `off_plan` and `missed_by` cover traveling shipments too. When few match, they read every plan that could. Among 400,000 planned shipments that took 1 to 3 s with 5 legs each, and 8 to 14 s with 50.
 
+## Cartons that vanish, and counts on a second scan
+**A carton that vanishes, or is counted empty without dispute, is evidence of one lost carton, whatever its size.** It doesn't show who took units from cartons that didn't vanish. So the report works out how often each leg loses a whole carton, and what share it takes from the rest. A leg's rate and range cover both together, and `units_lost` and `parts` count every unit. A carton of very few units may have been emptied one unit at a time, and the report allows for that.
+
+**Where the counts can't settle who lost something, the range widens.** These cartons are read in two ways, and `low` and `high` cover both. `loss_rate` is from the first.
+- **One that lost far more than the others on its route,** such as 70 of 100 where the rest are whole, may be so many units taken, or most of one lost carton.
+- **One that vanished** may have finished its route, or may have been on any longer route that starts the same way. Either way, only the legs that had it can have lost it.
+
+**An undisputed count on a leg's later scan in a row clears the earlier legs of the units that it found.** What was already missing may be theirs or the counting leg's, and what goes missing afterwards may be the counting leg's or a later one's. It's still one visit, so scanning or counting again doesn't water down a rate.
+
 ## Reading the report
 - **`ranking`** has an entry for each leg, worst first. Legs that always appear together share one entry, marked `indistinguishable`, whose figures are for all of them together.
 - **`loss_rate`** is the most likely share of units lost on one pass, so 0.1 is 10%. If the routes allow several explanations equally, it's from the one that needs the least loss.
@@ -85,7 +94,18 @@ The filters `off_plan` and `missed_by` cover traveling shipments too. When few m
 - **`scans_missed`** is how many places an entry's legs missed between them, and **`shipments_off_plan`** is how many shipments didn't keep to their plan. Both count only those in the period that have arrived.
 - **`units_unattributed`** went missing before the first leg's count, or with no leg scanned or missed. **`legs_without_evidence`** haven't yet carried anything that has been counted at both ends of its trip.
 
-The estimate is a maximum likelihood fit, and the ranges are profile likelihood intervals, widened where losses come in clumps. Until something has been lost there are no clumps to see, so `high` is then too low if whole cartons can vanish. The fit assumes that a leg loses at the same rate on every route, and that the records and plans are honest, and between them name every leg. With 200 legs on 1,000 routes and 400,000 shipments, an unoptimized build took 16 s and 160 MB for a report. The time grows with the number of different routes, and was 33 s for 50,000 of them.
+The estimate is a maximum likelihood fit, and the ranges are profile likelihood intervals, widened where units are taken in handfuls.
+
+With 200 legs on 1,000 routes and 400,000 shipments, some of which vanished partway, a report took about 30 s and 220 MB. The time grows with the number of legs and of different routes, and was 110 s for 50,000 routes. It's several times less if no carton has vanished or lost far more than the rest.
+
+### Where the ranges can still mislead
+- **Counting only the cartons that look light puts too much blame on the legs before.** Those legs are then judged by their worst cartons. Count every carton at a handover, or choose them without looking.
+- **`since` goes by the day of packing.** A carton that's written off in a later month is missed, unless you look back to when it was packed.
+- **The fit assumes that a leg loses at the same rate on every route, in each of the two ways,** and that the records and plans are honest, and between them name every leg. If a leg takes handfuls on one route and whole cartons on another, or its handful is all that a small carton holds, its partner on the second route may be blamed.
+- **`high` leaves out a way of losing that hasn't been seen.** Until some carton in the period has vanished, it's too low if cartons can vanish. Likewise for handfuls, until one has been taken.
+- **The size of a handful is an average over many routes.** The range is too narrow for a leg whose handfuls are much larger, or grow with the carton, if no one carton stands out. One carton that's a few units short can also give a leg a `low` just above 0.
+- **A few cartons can be enough.** If a leg's only carton vanishes, its `low` is about 0.15.
+- **A guilty leg may go unlisted.** One nearly empty carton can widen the ranges of the legs around it. And a leg that loses whole cartons on a route of its own is hard to convict if a busier route starts with it and loses as many. The suggested count helps to settle both.
 
 ## Legs that are over their allowance
 Give the share of units that the contracts let each kind of leg lose:
@@ -100,14 +120,12 @@ That lists each leg whose `low`, as shown in the ranking, is above the allowance
 
 **A leg that isn't listed hasn't been cleared.** Its `low` may only be waiting for more cartons. And a leg is never listed if its kind's allowance wasn't given, if it has no evidence, or if it's in an `indistinguishable` entry. **That entry's `low` is for its legs together, so none of them is listed, however much they lose.** Swift and Harbor in the first example are such a pair. A count between them, or a route with just one of them, tells them apart.
 
-The list is as sure as `low` is. That's one end of a 95% range, so chance will now and then list a leg that loses just its allowance. It also trusts the records and plans, so before sending a notice, see what those can hide, above.
-
-**Two known bugs can list a leg wrongly** (see REVIEWS.md). Where cartons differ much in size, the range is too narrow, and one large carton that vanishes can be enough. And a count on a leg's second scan in a row doesn't clear the legs before it, even when the shipment's `parts` show that they lost nothing.
+The list is as sure as `low` is. That's one end of a 95% range, so chance will now and then list a leg that loses just its allowance. It also trusts the records and plans, so before sending a notice, see what those can hide, and where the ranges can still mislead, above.
 
 ## What's proved, and what's tested
-**No rate or range is proved, so neither is that a leg deserves its rank or its notice.** REVIEWS.md has two known cases in which `low` is too high, and a leg is wrongly listed as over its allowance.
+**No rate or range is proved, so neither is that a leg deserves its rank or its notice.**
 
-The numbers are those of the rules in NOTES.md. A *stretch* is the part of a trip between one count and the next. Disputed counts are left out, and missed places count as custody. The report also passes over a count that a leg made partway through its own visit, unless it's 0.
+The numbers are those of the rules in NOTES.md. A *stretch* is the part of a trip between one count and the next. Disputed counts are left out, and missed places count as custody. In the report, a count that a leg made partway through its own visit (a *recount*) doesn't end a stretch, unless it's 0.
 
 Proved, for every input, except where it says "only tested":
 1. **A traveling shipment is no loss.** It shows no shortage, and changes nothing in the report but `shipments_traveling`. `units_lost` is the total shortage of those that have arrived.
@@ -116,10 +134,10 @@ Proved, for every input, except where it says "only tested":
    - No plan changes the shortage, the stops that are shown, or the counts at each end of a part.
    - A stop is marked `disputed` exactly when its count is lower than the arrival. `shipments_disputed` is the number of shipments with such a count, and the rest of the report is the same as if those counts had never been made.
 3. **Legs that always appear together share an entry.**
-   - Two legs share one exactly when they've been on the same stretches, leaving out those that began empty. An entry is marked `indistinguishable` exactly when it has several legs.
+   - Two legs share one exactly when they've been on the same stretches, leaving out those that began empty, and no recount has placed a loss on a side that has just one of them. That the report picks out the right recounts is only tested. An entry is marked `indistinguishable` exactly when it has several legs.
    - Each leg that has been on such a stretch is in exactly one entry, and the rest are listed as without evidence.
    - Entries are in order of rate, and equal rates share a rank.
-4. **A leg isn't called certain while the counts can be explained without it.** This is only tested, and both of the known cases break it.
+4. **A leg isn't called certain while the counts can be explained without it.** This is only tested, as are rules 14 to 16.
 5. **The suggested count is at a real handover.** A shipment that has arrived went straight from the one leg to the other, with no count or a disputed one. Either leg may have been missed. That a count is suggested at all, and that the explanations disagree there, are only tested.
 6. **Each role keeps to its job.**
    - The writes for packers, handlers and event staff each let in only that role and managers. They always let those in, unless the lookup of their token fails.
@@ -146,7 +164,8 @@ Where the proofs stop:
 Checked on every write, by the database too: nothing is higher than what was sent, and no count on the way is higher than an earlier one.
 
 Only tested:
-- **The rates and ranges (rule 4):** against a plain fit that gives each leg its own rate, on generated routes with groups and second visits; against a search of every pair of rates for two legs; against simulated losses with known rates; and on extreme data, where a leg that others could stand in for has to have a `low` of 0. The plain fit doesn't work out the widening for clumps, which has examples, simulations, and generated histories in which one vanished carton mustn't convict a leg. In those histories its legs lose nothing else, and in the simulations of clumps all cartons are the same size.
+- **The rates and ranges (rule 4):** against a plain fit that gives each leg its own rate, on generated routes with groups and second visits; against a search of every pair of rates for two legs; against simulated losses with known rates; and on extreme data, where a leg that others could stand in for has to have a `low` of 0. The plain fit doesn't work out the widening for handfuls or for a second reading, which have examples and simulations.
+- **Vanished cartons and recounts (rules 14 to 16):** in simulated agencies whose legs lose both ways, with cartons of 1 to 1,000 units, recounts, and scans that stop where a carton vanished. Each end of the ranges may miss the true rate at most 1 time in 30, and a leg that loses 10% on a route of its own has to be listed 19 times in 20. In drawn histories, a vanished carton's size mustn't matter, one vanished or nearly empty carton mustn't move other losses, and a leg that the counts on each side clear mustn't be blamed. Where a recount is put in its visit is set beside a search of every place.
 - **The suggested count (rule 5):** the plain fit finds explanations that fit the counts and disagree there, by as much as the report says. Wherever it finds such a handover, a count has to be suggested. Which handover is best is a heuristic, tried on examples and by following it to a thief.
 - **Who may do what (rules 6, 7 and 10), the filters, the SQL and the JSON:** random calls by every role are set beside a plain model, which gives each status, the stored rows, the parts, what each shipment missed, what the `disputed`, `off_plan` and `missed_by` filters list, the records that the report should use, and the legs that are over allowances drawn at the edge of each `low`. It follows a plan by trying every way. Every route, including any that's added later, has to refuse each role that isn't listed for it.
 - **Reading an allowance from the query,** and refusing a bad one or an unknown name: by examples and drawn misspellings.

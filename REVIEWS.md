@@ -1,4 +1,5 @@
 # Reviews
+Bugs 1 to 4 below have since been fixed, and a misspelled query is now refused. README.md says what holds today.
 
 ## 2027-01-09, of 5d27982
 Two bugs, each of which puts a leg in `over_allowance` that the counts don't convict. Below, North and Harbor are depots, Swift and Rapid are carriers, and both allowances are 0.02. Each example starts with no shipments, and has no plan or count on the way unless it says so.
