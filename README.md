@@ -105,7 +105,7 @@ With 200 legs on 1,000 routes and 400,000 shipments, some of which vanished part
 - **`high` leaves out a way of losing that hasn't been seen.** Until some carton in the period has vanished, it's too low if cartons can vanish. Likewise for handfuls, until one has been taken.
 - **The size of a handful is an average over many routes.** The range is too narrow for a leg whose handfuls are much larger, or grow with the carton, if no one carton stands out. One carton that's a few units short can also give a leg a `low` just above 0.
 - **A few cartons can be enough.** If a leg's only carton vanishes, its `low` is about 0.15.
-- **A guilty leg may go unlisted.** One nearly empty carton can widen the ranges of the legs around it. And a leg that loses whole cartons on a route of its own is hard to convict if a busier route starts with it and loses as many. The suggested count helps to settle both.
+- **A guilty leg may go unlisted.** One nearly empty carton can widen the ranges of the legs around it. And a leg that loses whole cartons on a route of its own is hard to convict if a busier route starts with it and loses as many, since even a finished plan doesn't show that a vanished carton was going no further. The suggested count helps to settle both.
 
 ## Legs that are over their allowance
 Give the share of units that the contracts let each kind of leg lose:
@@ -137,19 +137,17 @@ Proved, for every input, except where it says "only tested":
    - Two legs share one exactly when they've been on the same stretches, leaving out those that began empty, and no recount has placed a loss on a side that has just one of them. That the report picks out the right recounts is only tested. An entry is marked `indistinguishable` exactly when it has several legs.
    - Each leg that has been on such a stretch is in exactly one entry, and the rest are listed as without evidence.
    - Entries are in order of rate, and equal rates share a rank.
-4. **A leg isn't called certain while the counts can be explained without it.** This is only tested, as are rules 14 to 16.
+4. **Blame follows the counts.** This is only tested.
 5. **The suggested count is at a real handover.** A shipment that has arrived went straight from the one leg to the other, with no count or a disputed one. Either leg may have been missed. That a count is suggested at all, and that the explanations disagree there, are only tested.
 6. **Each role keeps to its job.**
    - The writes for packers, handlers and event staff each let in only that role and managers. They always let those in, unless the lookup of their token fails.
    - A handler only gets to write for their own leg. Handlers and event staff only get to write a count after finding none there.
-   - Those roles' access to write is used only by their four routes: packing, scanning, counting on the way and counting an arrival.
+   - Those roles' access to write is used only by their four routes: packing, scanning, counting on the way and counting an arrival. That packing and counting an arrival leave an existing plan alone is only tested.
 7. **A handler can't add to a shipment that has arrived.** They only get to write after finding that it has no arrival. That it still has none when the write commits rests on the database, and is only tested.
-8. **No count on the way blocks an arrival.** The check on a shipment's counts accepts them exactly when nothing is higher than what was sent, and no count on the way is higher than an earlier one. So it accepts any arrival up to `sent`.
+8. **No count on the way blocks an arrival, and no plan gets a write refused.** The check on a shipment's counts accepts them exactly when nothing is higher than what was sent, and no count on the way is higher than an earlier one. So it accepts any arrival up to `sent`, and gives the same answer whatever the plan. That nothing else refuses a write because of a plan is only tested.
 9. **Skipped scans move no blame,** on a carton with no leg planned twice, one scan at each place, and an arrival above 0. Leaving out its uncounted scans changes none of its parts. The report's ranking (but for `scans_missed`), its suggested count and its `over_allowance` stay the same.
-10. **Only a manager changes a plan.** What's proved is that packers and event staff only get to write to a shipment by packing it or counting its arrival. That those two leave an existing plan alone is only tested.
-11. **A plan never gets a write refused.** What's proved is that the check on a shipment's counts gives the same answer whatever its plan. That nothing else refuses a write because of a plan is only tested.
-12. **Allowances change nothing in the report but `over_allowance`.**
-13. **Raising an allowance, or leaving it out, adds no leg to `over_allowance`.**
+10. **Allowances change nothing in the report but `over_allowance`.** Raising one, or leaving it out, adds no leg to that list.
+11. **A carton that vanishes is evidence of one lost carton.** This is only tested.
 
 Also proved:
 - **`over_allowance` follows from the ranking.** It has exactly the legs with an entry to themselves whose `low` is above the allowance given for their kind, once each and in the ranking's order. So it never has a leg without evidence, one whose `low` is 0, or one that always appears together with another.
@@ -165,8 +163,8 @@ Checked on every write, by the database too: nothing is higher than what was sen
 
 Only tested:
 - **The rates and ranges (rule 4):** against a plain fit that gives each leg its own rate, on generated routes with groups and second visits; against a search of every pair of rates for two legs; against simulated losses with known rates; and on extreme data, where a leg that others could stand in for has to have a `low` of 0. The plain fit doesn't work out the widening for handfuls or for a second reading, which have examples and simulations.
-- **Vanished cartons and recounts (rules 14 to 16):** in simulated agencies whose legs lose both ways, with cartons of 1 to 1,000 units, recounts, and scans that stop where a carton vanished. Each end of the ranges may miss the true rate at most 1 time in 30, and a leg that loses 10% on a route of its own has to be listed 19 times in 20. In drawn histories, a vanished carton's size mustn't matter, one vanished or nearly empty carton mustn't move other losses, and a leg that the counts on each side clear mustn't be blamed. Where a recount is put in its visit is set beside a search of every place.
+- **Vanished cartons and recounts (rules 4 and 11):** in simulated agencies whose legs lose both ways, with cartons of 1 to 1,000 units, recounts, and scans that stop where a carton vanished. Each end of the ranges may miss the true rate at most 1 time in 30, and a leg that loses 10% on a route of its own has to be listed 19 times in 20. In drawn histories, a vanished carton's size mustn't matter, one vanished or nearly empty carton mustn't move other losses, and a leg that the counts on each side clear mustn't be blamed. Where a recount is put in its visit is set beside a search of every place.
 - **The suggested count (rule 5):** the plain fit finds explanations that fit the counts and disagree there, by as much as the report says. Wherever it finds such a handover, a count has to be suggested. Which handover is best is a heuristic, tried on examples and by following it to a thief.
-- **Who may do what (rules 6, 7 and 10), the filters, the SQL and the JSON:** random calls by every role are set beside a plain model, which gives each status, the stored rows, the parts, what each shipment missed, what the `disputed`, `off_plan` and `missed_by` filters list, the records that the report should use, and the legs that are over allowances drawn at the edge of each `low`. It follows a plan by trying every way. Every route, including any that's added later, has to refuse each role that isn't listed for it.
+- **Who may do what (rules 6 and 7), the filters, the SQL and the JSON:** random calls by every role are set beside a plain model, which gives each status, the stored rows, the parts, what each shipment missed, what the `disputed`, `off_plan` and `missed_by` filters list, the records that the report should use, and the legs that are over allowances drawn at the edge of each `low`. It follows a plan by trying every way. Every route, including any that's added later, has to refuse each role that isn't listed for it.
 - **Reading an allowance from the query,** and refusing a bad one or an unknown name: by examples and drawn misspellings.
 - **Sign-in, races and retries:** by examples and simulation. A handler's record is raced against the arrival, and has to be in the arrival's reply or be refused. A scan is raced against a new plan. On each of today's routes, a token is ended while its request is under way.
