@@ -198,6 +198,15 @@ test "quantities are whole, in range, and never more than was sent" {
   })
 }
 
+test "references that differ in case are different shipments" {
+  with_server(() => {
+    expect pack(admin(), "A-1").status() == 201
+    second = pack(admin(), "a-1")
+    expect second.status() == 201 and pack(admin(), "A-1").status() == 409
+    expect listed("reference=a-1") == [second.int_at("id")]
+  })
+}
+
 test "of two different counts of one arrival, only the first stands" {
   with_server(() => {
     staff = [add_account("eve", "event_staff"), add_account("ed", "event_staff")]
@@ -1003,6 +1012,23 @@ test "the arrival decides which places after the last scan are missed" {
   })
 }
 
+test "a place that's missed after a count of 0 only shows once its leg has an entry" {
+  with_server(() => {
+    (_, sam, _, eve) = add_crew()
+    id = send_planned("emptied", [1, 2, 3], [1])
+    _ = take_over(sam, id, 2, counted: 0)
+    expect missed_in(arrive(eve, id, 0)) == "[3]"
+    before = admin().get("/report")
+    expect ranking_in(before) == ["[1] 1.0000"]
+    expect ids_at(before, "legs_without_evidence") == [2, 3]
+
+    _ = arrive(eve, send("whole", [3]), 100)
+    after = admin().get("/report")
+    expect ranking_in(after) == ["[1] 1.0000", "[3] 0.0000"] and scans_missed_in(after) == [0, 1]
+    expect after.int_at("ranking.1.units_handled") == 100
+  })
+}
+
 test "a scan whose count is disputed still fills its place" {
   with_server(() => {
     (_, _, hal, eve) = add_crew()
@@ -1236,6 +1262,22 @@ test "one carton doesn't get a clean leg listed, however its arrival is correcte
   })
 }
 
+test "a nearly empty carton on another route can take a leg off the list, and a vanished one can't" {
+  with_server(() => {
+    (_, _, swift, rapid) = add_depots_and_carriers()
+    deliver([swift], 90)
+    id = pack(admin(), "large", 1000).int_at("id")
+    _ = take_over(admin(), id, rapid)
+    _ = arrive(admin(), id, 0)
+    expect names_over(both_at_2_percent) == ["Rapid", "Swift"]
+    expect lows_in(admin().get("/report")) == ["0.1465", "0.0824"]
+
+    _ = arrive(admin(), id, 1)
+    expect names_over(both_at_2_percent) == ["Rapid"]
+    expect figure_of(admin().get("/report"), swift, "low") == 0.0071
+  })
+}
+
 fn figure_of(report: Reply, leg: Int, name: Str) -> F64 {
   for i in 0..report.int_at("ranking.size") {
     if ids_at(report, "ranking.{i}.legs") == [leg] {
@@ -1260,6 +1302,43 @@ test "a leg isn't listed for units that were counted on the next leg's second sc
     expect names_over(both_at_2_percent) == ["Swift"] and figure_of(report, north, "low") == 0.0
     expect ranking_in(report) == ["[3] 0.0500", "[1] 0.0000"]
     expect report.int_at("ranking.0.units_handled") == 2000
+  })
+}
+
+test "a disputed count on a second scan clears nobody, until a manager corrects it" {
+  with_server(() => {
+    (north, _, swift, _) = add_depots_and_carriers()
+    deliver([swift], 100)
+    counts = List.filled_by(10, i => {
+      id = send("recounted {i}", [north, swift])
+      stop_id = take_over(admin(), id, swift, counted: 80).int_at("stops.2.id")
+      _ = arrive(admin(), id, 90)
+      "/shipments/{id}/stops/{stop_id}/count"
+    })
+
+    expect admin().get("/report").int_at("shipments_disputed") == 10
+    expect names_over(both_at_2_percent) == ["North"]
+
+    for count in counts { expect put_count(admin(), count, 100).status() == 200 }
+    expect admin().get("/report").int_at("shipments_disputed") == 0
+    expect names_over(both_at_2_percent) == ["Swift"]
+  })
+}
+
+test "what goes missing after a count on a second scan may fall on a leg that missed its scan" {
+  with_server(() => {
+    (north, harbor, swift, _) = add_depots_and_carriers()
+    deliver([swift], 100)
+    for i in 0..10 {
+      id = send_planned("recounted {i}", [north, swift, harbor], [north, swift])
+      _ = take_over(admin(), id, swift, counted: 100)
+      expect parts_in(arrive(admin(), id, 90)) == ["[1,3] 100 to 100", "[3,2] 100 to 90"]
+    }
+
+    report = admin().get("/report")
+    expect names_over(both_at_2_percent) == ["Harbor"]
+    expect figure_of(report, harbor, "low") == 0.0824
+    expect figure_of(report, harbor, "scans_missed") == 10.0
   })
 }
 
@@ -1306,6 +1385,17 @@ test "a misspelt query is refused by name, once the caller is known to be a mana
     for path in ["/legs", "/shipments", "/accounts"] {
       expect admin().get("{path}?until=2027-01-31").status() == 200
     }
+  })
+}
+
+test "a name in the report's query is sent once and in lower case, but may be percent-encoded" {
+  with_server(() => {
+    expect admin().get("/report?carrier_allowance=0.02&carrier_allowance=0.02").status() == 400
+    expect admin().get("/report?%73ince=2027-01-01").status() == 200
+
+    refused = admin().get("/report?Since=2027-01-01")
+    expect refused.status() == 400 and refused.text_at("field") == "Since"
+    expect refused.contains("is unknown. Use since, depot_allowance or carrier_allowance.")
   })
 }
 

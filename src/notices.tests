@@ -55,6 +55,23 @@ test "a leg is listed if many cartons vanish before the next leg scans them" {
   expect found.listed() == [north] and found.entry(swift).low == 0
 }
 
+// Those that vanished on North's own route may have been going on to Swift, whatever was planned.
+test "a leg that loses whole cartons is hard to convict if a busier route starts with it" {
+  own = trips([north], 0, times: 20) + trips([north], 100, times: 80)
+  busier = trips([north, swift], 0, times: 200) + trips([north, swift], 100, times: 800)
+  found = Findings.of(own + busier)
+  expect found.listed() == [] and found.entry(north).rate == 0.2
+  expect found.entry(north).low == 0.0114
+  expect Findings.of((own + busier).map(trip => Journey { ..trip, plan: trip.scans() })) == found
+}
+
+test "a leg is listed for whole cartons if its partner only takes handfuls when it's alone" {
+  shared = trips([north, swift], 0, times: 20) + trips([north, swift], 90, times: 80)
+  found = Findings.of(trips([swift], 90, times: 100) + shared)
+  expect found.listed() == [north, swift]
+  expect found.entry(north).rate == 0.2 and found.entry(swift).rate == 0.1
+}
+
 // Harbor takes 5% on a busy route.
 fn busy_and_quiet() -> List<Journey> {
   trips([harbor, swift], 95, times: 1000)
