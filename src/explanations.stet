@@ -6,6 +6,7 @@
 import ./doubtful
 import ./evidence { Evidence }
 import ./fit
+import ./hazard { loss_rate }
 import ./model { Model }
 import ./scatter
 
@@ -100,9 +101,9 @@ fn Region.extremes_of(self, unknowns: [Int]) -> Extremes {
   least = fit.extreme(judge, start, search, :down)
   most = fit.extreme(judge, start, search, :up)
   estimate = Estimate {
-    rate: model.loss_rate(search.best),
-    low: model.loss_rate(least.limit),
-    high: model.loss_rate(most.limit),
+    rate: loss_rate(search.best),
+    low: loss_rate(least.limit),
+    high: loss_rate(most.limit),
   }
 
   Extremes { estimate, least: judge.totals(least.hazards), most: judge.totals(most.hazards) }

@@ -4,7 +4,8 @@
 // finds the minimum, weakens the barrier, and repeats. The barrier treats all hazards alike, so
 // the answer doesn't depend on their order.
 import ./evidence { Evidence }
-import ./model { Model, loss_rate }
+import ./hazard { loss_rate }
+import ./model { Model }
 import ./newton { Matrix }
 
 // How much the barrier weakens each time.

@@ -4,7 +4,7 @@ import ./journey { Stretch }
 
 fn best_rates(stretches: [Stretch]) -> List<F64> {
   (fitted, hazards) = of(Evidence.of(stretches))
-  fitted.totals(hazards).map(hazard => model.loss_rate(hazard).round_to(4))
+  fitted.totals(hazards).map(hazard => loss_rate(hazard).round_to(4))
 }
 
 test "a leg by itself loses what its cartons did" {

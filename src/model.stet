@@ -1,25 +1,24 @@
 // How well a guess at the legs' losses explains the counts.
 //
 // A leg can lose things in two ways. It can take units, each of which survives a visit with that
-// leg's own probability, and it can lose a whole carton, with another probability. A hazard is
-// minus the logarithm of one of those, so hazards add up along a lane, and a leg's two add up to
-// its rate. The misfit is then convex, and has no false minimum to get stuck in.
+// leg's own probability, and it can lose a whole carton, with another probability. Each has a
+// hazard, and a leg's rate is from the two added up. The misfit is convex in the hazards, so it has
+// no false minimum to get stuck in.
 //
 // An unknown is one leg, or several that every route visits equally often. Only their total matters
 // to any count. A group isn't always one unknown: if a lane returns to one of its legs, it matters
 // which of them has the loss.
 //
-// A guess has each unknown's hazard of taking a unit. If any carton has vanished, those are
-// followed by each one's hazard of losing a carton.
+// A guess has each unknown's hazard of taking a unit. If any carton is read as vanished or as
+// gutted, those are followed by each one's hazard of losing a carton.
+import ./batch { Route, Rows }
 import ./evidence { Evidence }
+import ./hazard { Hazards, Term, hazard_of, loss_rate }
 import ./newton { Matrix }
-import ./row { Term, condensed, hazard_of }
-import ./rows { Hazards, Route, Rows }
-
-pub fn loss_rate(hazard: F64) -> F64 { -(-hazard).expm1() }
+import ./row { condensed }
 
 // `unknowns` has the legs of each. `lanes` matches the evidence's, and has each one's terms for
-// taking a unit. There are no rows of cartons unless one has vanished.
+// taking a unit. There are no rows of cartons unless one is read as vanished or as gutted.
 //
 // `thrift` is a slight cost on all hazard. Among guesses that fit equally well, it prefers the one
 // that needs the least loss, such as one shared depot to each of its carriers. It also keeps the

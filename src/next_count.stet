@@ -5,7 +5,7 @@
 // halves.
 import ./evidence { Evidence, Lane }
 import ./explanations { Explanations }
-import ./model
+import ./hazard { loss_rate }
 
 // The least and the most that the explanations lose on some legs, as rates.
 pub data Range { low: F64, high: F64 }
@@ -128,8 +128,8 @@ fn Doubts.running_losses(self, legs: [Int]) -> List<Range> {
     }
 
     ranges.push(Range {
-      low: model.loss_rate(lows.min() else panic("there's a leg")),
-      high: model.loss_rate(highs.max() else panic("there's a leg")),
+      low: loss_rate(lows.min() else panic("there's a leg")),
+      high: loss_rate(highs.max() else panic("there's a leg")),
     })
   }
 

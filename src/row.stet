@@ -4,15 +4,8 @@
 // came before it. So it's put wherever in the visit it fits the guess best. If that's at one end,
 // it divides the row into two spans, and anywhere else it fits exactly and adds nothing. Either
 // way, the visit's hazard counts once, and the misfit stays convex.
-import ./model { loss_rate }
+import ./hazard { Term, hazard_of, loss_rate }
 import ./newton { Matrix }
-
-// `at` is a position in a guess.
-pub data Term { at: Int, times: F64 }
-
-pub fn hazard_of(terms: [Term], hazards: [F64]) -> F64 {
-  terms.sum(term => term.times * hazards[term.at])
-}
 
 // This much had been lost by some point from `earliest` to `latest`, which are positions in a row's
 // terms.

@@ -1,13 +1,10 @@
 // Turns a lane's cartons into rows: how many units were kept and lost, and how many cartons.
 import ./evidence { Sample }
-import ./model { loss_rate }
-import ./row { Gate, Row, Term }
+import ./hazard { Hazards, Term, loss_rate }
+import ./row { Gate, Row }
 
 // For each of a lane's visits, the terms that make up its hazard.
 pub type Route = List<List<Term>>
-
-// A lane's hazard of losing each unit that's in a carton, and of losing the carton.
-pub data Hazards { taking: F64 = 0.0, vanishing: F64 = 0.0 }
 
 pub data Rows { of_units: List<Row> = [], of_cartons: List<Row> = [] }
 
