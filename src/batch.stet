@@ -1,130 +1,127 @@
-// Turns a lane's cartons into rows: how many units were kept and lost, and how many cartons.
+// Turns the cartons that took one path into rows: how many units were kept and lost, and how many
+// cartons.
+import ./emptying { Emptying }
 import ./evidence { Sample }
-import ./hazard { Hazards, Term, loss_rate }
+import ./hazard { Hazards, Term }
+import ./reading { Carton, Vanishings }
 import ./row { Gate, Row }
 
-// For each of a lane's visits, the terms that make up its hazard.
-pub type Route = List<List<Term>>
+// The cartons of one lane that were recounted during the same visits. `visits` has, for each of the
+// lane's, the terms that make up its hazard of taking a unit.
+pub data Batch { visits: [List<Term>], cartons: [Carton] }
 
-pub data Rows { of_units: List<Row> = [], of_cartons: List<Row> = [] }
-
-// Here and below, the samples have to have been recounted during the same visits.
-pub fn Rows.add_units(edit self, route: Route, samples: [Sample]) {
-  var units = blank_row(route, samples[0])
-  for sample in samples { add_to(edit units, sample, sample.lost, 1.0) }
-  @of_units.push(units)
+// The only row that's needed if the reading has no lost cartons.
+pub fn Batch.only_row(self) -> Row {
+  var units = @blank_row()
+  for carton in @cartons { add_to(edit units, carton.sample, carton.sample.lost, 1.0) }
+  units
 }
 
-// The hazards of losing a carton are `offset` further on in a guess than those of taking a unit.
-// `gone_by` is the evidence's for the samples' path, or is empty.
-//
-// A carton that vanished is one lost carton, and says nothing about who takes units, unless it's so
-// small that they may have emptied it. The exact misfit for that isn't convex. These rows are, and
-// have the same slope at `near`.
-pub fn Rows.add_both(
-  edit self,
-  route: Route,
-  samples: [Sample],
-  gone_by: [F64],
-  offset: Int,
-  near: Hazards,
-) {
-  emptyings = samples.map(sample => Emptying(sample.entered, near))
-  share = emptyings.sum(each => each.share) / F64(samples.size)
-  both_ways = route.map(terms => {
-    vanishing = terms.map(term => Term { ..term, at: offset + term.at })
-    if share > 0.0 {
-      vanishing + terms.map(term => Term { ..term, times: share })
-    } else {
-      vanishing
-    }
-  })
+// The three rows below take these, one for each carton.
+pub fn Batch.emptyings(self, near: Hazards) -> List<Emptying> {
+  @cartons.map(carton => Emptying(carton.sample.entered, near))
+}
 
-  var units = blank_row(route, samples[0]), cartons = blank_row(both_ways, samples[0])
-  var until_gone = Row { ..units, is_open: true }
-  for i, sample in samples {
-    if sample.has_vanished() {
-      if gone_by.is_empty() { cartons.lost += 1.0 }
-      units.lost += emptyings[i].more_units
-      if not sample.is_gutted and sample.recounts.last() is some(last) {
-        add_to(edit until_gone, sample, last.missing, 1.0)
-        until_gone.kept -= emptyings[i].share
+// A carton that vanished says nothing here, unless it's so small that it may have been emptied unit
+// by unit.
+pub fn Batch.row_of_units(self, emptyings: [Emptying]) -> Row {
+  var units = @blank_row()
+  for i, carton in @cartons {
+    match carton.fate {
+      :survived => {
+        add_to(edit units, carton.sample, carton.sample.lost, 1.0)
+        units.kept -= emptyings[i].share
       }
-    } else if sample.is_gutted {
-      add_to(edit cartons, sample, sample.lost, 1.0 / F64(sample.entered))
-    } else {
-      cartons.kept += 1.0
-      add_to(edit units, sample, sample.lost, 1.0)
+      :vanished | :vanished_short => units.lost += emptyings[i].more_units
+      :gutted => {}
+    }
+  }
+
+  units
+}
+
+// The units in the cartons that vanished, as far as their last recount, if they had one.
+pub fn Batch.row_of_units_until_gone(self, emptyings: [Emptying]) -> Row? {
+  var units = Row { ..@blank_row(), is_open: true }
+  for i, carton in @cartons {
+    if carton.fate is :vanished and carton.sample.recounts.last() is some(last) {
+      add_to(edit units, carton.sample, last.missing, 1.0)
       units.kept -= emptyings[i].share
     }
   }
 
-  if not gone_by.is_empty() { add_gone(edit cartons, both_ways, samples[0], gone_by) }
-  @of_units.push(units)
-  @of_cartons.push(cartons)
-  if until_gone.kept > 0.0 { @of_units.push(until_gone) }
+  if units.kept > 0.0 { units } else { none }
 }
 
-// Adds the cartons whose records ended at each step of this sample's path. They were lost by the
-// end of that step's visit. This goes backward, so that a new gate doesn't move those still to be
-// used.
-fn add_gone(edit cartons: Row, route: Route, like: Sample, gone_by: [F64]) {
-  var visit = route.size - 1, recounts = like.recounts.size
-  for step, gone in reverse gone_by {
-    if gone > 0.0 and step < gone_by.size - 1 {
+// The hazards of losing a carton are `offset` further on in a guess than those of taking a unit.
+pub fn Batch.row_of_cartons(
+  self,
+  emptyings: [Emptying],
+  vanishings: Vanishings,
+  offset: Int,
+) -> Row {
+  share = emptyings.sum(each => each.share) / F64(emptyings.size)
+  visits = @visits.map(terms => terms_of_losing_a_carton(terms, offset, share))
+  whole = Batch { visits, cartons: @cartons }
+  var cartons = whole.blank_row()
+  for carton in @cartons {
+    sample = carton.sample
+    match carton.fate {
+      :survived => cartons.kept += 1.0
+      :gutted => add_to(edit cartons, sample, sample.lost, 1.0 / F64(sample.entered))
+      :vanished | :vanished_short => if vanishings is :as_recorded { cartons.lost += 1.0 }
+    }
+  }
+
+  if vanishings is :shared_out(by_step) { whole.add_shared(edit cartons, by_step) }
+  cartons
+}
+
+// A visit loses a carton by losing it whole, or by emptying it.
+fn terms_of_losing_a_carton(taking: [Term], offset: Int, share: F64) -> List<Term> {
+  vanishing = taking.map(term => Term { ..term, at: offset + term.at })
+  if share > 0.0 {
+    vanishing + taking.map(term => Term { ..term, times: share })
+  } else {
+    vanishing
+  }
+}
+
+// Adds the cartons whose records ended at each step of the path. They were lost by the end of that
+// step's visit. This goes backward, so that a new gate doesn't move those still to be used.
+fn Batch.add_shared(self, edit cartons: Row, by_step: [F64]) {
+  recounted = @cartons[0].sample.recounted_visits()
+  var visit = @visits.size - 1, recounts = recounted.size
+  for step, gone in reverse by_step {
+    if gone > 0.0 and step < by_step.size - 1 {
       earlier = if recounts == 0 { 0.0 } else { cartons.gates[recounts - 1].lost }
       cartons.gates.insert(recounts, Gate {
         earliest: 0,
-        latest: terms_before(route, visit + 1),
+        latest: @terms_before(visit + 1),
         lost: earlier,
       })
     }
 
     cartons.lost += gone
     for edit gate in cartons.gates[recounts..] { gate.lost += gone }
-    if recounts > 0 and like.recounts[recounts - 1].visit == visit {
-      recounts -= 1
-    } else {
-      visit -= 1
-    }
+    if recounts > 0 and recounted[recounts - 1] == visit { recounts -= 1 } else { visit -= 1 }
   }
 }
 
-fn terms_before(route: Route, visit: Int) -> Int { route[..visit].sum(terms => terms.size) }
+fn Batch.terms_before(self, visit: Int) -> Int { @visits[..visit].sum(terms => terms.size) }
 
-// A row with nothing in it yet, and a gate for each of this sample's recounts.
-fn blank_row(route: Route, like: Sample) -> Row {
-  gates = like.recounts.map(recount => Gate {
-    earliest: terms_before(route, recount.visit),
-    latest: terms_before(route, recount.visit + 1),
+// A row with nothing in it yet, and a gate for each recount.
+fn Batch.blank_row(self) -> Row {
+  gates = @cartons[0].sample.recounts.map(recount => Gate {
+    earliest: @terms_before(recount.visit),
+    latest: @terms_before(recount.visit + 1),
   })
 
-  Row { terms: route.flat_map(terms => terms), gates }
+  Row { terms: @visits.flat_map(terms => terms), gates }
 }
 
 fn add_to(edit counts: Row, sample: Sample, lost: Int, per_unit: F64) {
   counts.kept += F64(sample.entered - lost) * per_unit
   counts.lost += F64(lost) * per_unit
   for i, recount in sample.recounts { counts.gates[i].lost += F64(recount.missing) * per_unit }
-}
-
-// A carton's hazard of being emptied unit by unit is this `share` of one unit's. If it's found
-// empty, it stands for `more_units` that were taken, besides what it counts for as a carton.
-data Emptying { share: F64 = 0.0, more_units: F64 = 0.0 }
-
-fn Emptying.new(size: Int, near: Hazards) -> Emptying {
-  if size == 1 { return Emptying { share: 1.0 } }
-
-  // Past this, a rate would round to 1.
-  taking = min(near.taking, 20.0)
-  chance = loss_rate(taking).pow(F64(size))
-  if chance < 1e-9 { return Emptying {} }
-
-  hazard = -(1.0 - chance).ln()
-  share = hazard / taking
-  was_emptied = chance / (chance + near.vanishing.expm1())
-  Emptying {
-    share,
-    more_units: was_emptied * (F64(size) - share * taking.expm1() / hazard.expm1()),
-  }
 }

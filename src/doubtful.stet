@@ -1,31 +1,37 @@
-// A second way to read the same records, for the cartons that a plain reading makes too much of.
-// The counts can't say which reading is right, so a range has to cover both.
-import ./evidence { Evidence, Lane, Sample }
+// A second reading of the same evidence, for the cartons that the first makes too much of. The
+// counts can't say which reading is right, so a range has to cover both.
+import ./evidence { Lane, Sample }
 import ./fit
+import ./reading { Carton, Reading }
 import ./scatter
 
 // Returns none if no carton is in doubt.
-pub fn reread(evidence: Evidence) -> Evidence? {
-  var second = copy evidence
-
-  // What was taken from a carton before it vanished mustn't be needed to convict a leg.
-  for edit lane in second.lanes {
-    for edit sample in lane.samples {
-      sample.is_gutted = sample.has_vanished() and sample.recounts.any(each => each.missing > 0)
-    }
-  }
+pub fn second_reading(first: Reading) -> Reading? {
+  var second = copy first
+  mark_vanished_short(edit second)
 
   // One gutted carton can hide a smaller one.
   while mark_gutted(edit second) {}
-  second.gone_by = shared_out(evidence.lanes)
-  if second == evidence { none } else { second }
+  second.shares = shared_out(first.evidence.lanes)
+  if second.shares.is_empty() and second.cartons == first.cartons { none } else { second }
 }
 
-data Cartons { all: Int = 0, vanished: Int = 0 }
+// What was taken from a carton before it vanished mustn't be needed to convict a leg.
+fn mark_vanished_short(edit reading: Reading) {
+  for edit on_lane in reading.cartons {
+    for edit carton in on_lane {
+      if carton.fate is :vanished and carton.sample.recounts.any(each => each.missing > 0) {
+        carton.fate = :vanished_short
+      }
+    }
+  }
+}
+
+data Traffic { all: Int = 0, vanished: Int = 0 }
 
 // A carton that's gone gets no more scans, so it may have been on any path that starts like its
 // own. This shares such cartons among those paths, by how many others took each. They still can't
-// have been lost after their records ended.
+// have been lost after their records ended, so each path gets how many ended at each of its steps.
 fn shared_out(lanes: [Lane]) -> Map<List<Int>, List<F64>> {
   on_path = by_last_loss(lanes)
 
@@ -37,8 +43,8 @@ fn shared_out(lanes: [Lane]) -> Map<List<Int>, List<F64>> {
     }
   }
 
-  var gone_by = Map<List<Int>, List<F64>>()
-  if went_on.is_empty() { return gone_by }
+  var shares = Map<List<Int>, List<F64>>()
+  if went_on.is_empty() { return shares }
   for path, own in on_path {
     var gone = List.filled(path.size, 0.0), cartons = F64(own.all - own.vanished)
     if not went_on.has(path) {
@@ -52,20 +58,20 @@ fn shared_out(lanes: [Lane]) -> Map<List<Int>, List<F64>> {
       cartons += gone[steps - 1]
     }
 
-    gone_by[path] = gone
+    shares[path] = gone
   }
 
-  gone_by
+  shares
 }
 
 // The paths on which cartons vanished. Each also has the cartons that went on from it to where none
 // did, since their share would be lost on just the same legs.
-fn by_last_loss(lanes: [Lane]) -> Map<List<Int>, Cartons> {
-  var on_path = Map<List<Int>, Cartons>()
+fn by_last_loss(lanes: [Lane]) -> Map<List<Int>, Traffic> {
+  var on_path = Map<List<Int>, Traffic>()
   for lane in lanes {
     for sample in lane.samples {
       if sample.has_vanished() {
-        on_path.get_or_insert(lane.path_of(sample), Cartons {}).vanished += 1
+        on_path.get_or_insert(lane.path_of(sample), Traffic {}).vanished += 1
       }
     }
   }
@@ -86,23 +92,23 @@ fn by_last_loss(lanes: [Lane]) -> Map<List<Int>, Cartons> {
 
 // Marks the cartons that lost far more than the others' scatter explains, and returns whether it
 // found any new ones.
-fn mark_gutted(edit evidence: Evidence) -> Bool {
-  (fitted, best) = fit.of(evidence)
-  clump = scatter.by_unknown(evidence, fitted, best).min() else return false
+fn mark_gutted(edit reading: Reading) -> Bool {
+  (fitted, best) = fit.of(reading)
+  clump = scatter.by_unknown(reading, fitted, best).min() else return false
 
   // Chance would take one of this many cartons so far in under 1 history in 20.
-  limit = 3.0 + F64(evidence.lanes.sum(lane => lane.samples.size)).ln()
+  limit = 3.0 + F64(reading.cartons.sum(on_lane => on_lane.size)).ln()
   var any_found = false
-  for i, edit lane in evidence.lanes {
+  for i, edit on_lane in reading.cartons {
     // A large carton can pull the fit all the way to itself, but not the average carton.
-    usual = min(fitted.taken_on(i, best), average_share_lost(lane))
-    for edit sample in lane.samples {
-      if sample.is_one_loss() or sample.share_lost() <= usual { continue }
+    usual = min(fitted.taken_on(i, best), average_share_taken(on_lane))
+    for edit carton in on_lane {
+      if carton.fate is not :survived or carton.sample.share_lost() <= usual { continue }
 
       // Half of a carton is no handful, even if that's the only scatter there is.
-      scale = if sample.share_lost() >= 0.5 { 1.0 } else { clump }
-      if surprise(sample, usual) > limit * scale {
-        sample.is_gutted = true
+      scale = if carton.sample.share_lost() >= 0.5 { 1.0 } else { clump }
+      if surprise(carton.sample, usual) > limit * scale {
+        carton.fate = :gutted
         any_found = true
       }
     }
@@ -111,9 +117,10 @@ fn mark_gutted(edit evidence: Evidence) -> Bool {
   any_found
 }
 
-fn average_share_lost(lane: Lane) -> F64 {
-  taken = lane.samples.filter(sample => not sample.is_one_loss())
-  if taken.is_empty() { 0.0 } else { taken.sum(sample => sample.share_lost()) / F64(taken.size) }
+fn average_share_taken(cartons: [Carton]) -> F64 {
+  survivors = cartons.filter(carton => carton.fate is :survived)
+  if survivors.is_empty() { return 0.0 }
+  survivors.sum(carton => carton.sample.share_lost()) / F64(survivors.size)
 }
 
 // How much less likely the carton's loss is at this rate than at its own, as a logarithm.

@@ -1,15 +1,23 @@
+import ./evidence { Evidence }
 import ./examples { cartons }
+import ./journey { Stretch }
+
+fn is_read_twice(stretches: [Stretch]) -> Bool {
+  evidence = Evidence.of(stretches)
+  second_reading(Reading.first(evidence)) is not none
+}
 
 test "ordinary losses need no second reading" {
-  expect reread(Evidence.of(cartons([1], 10) + cartons([1, 2], 0) + cartons([1, 2], 100))) is none
-  expect reread(Evidence.of(cartons([1], 0) + cartons([1], 10, times: 1))) is none
-  expect reread(Evidence.of(cartons([1], 100, times: 1) + cartons([1, 2], 10))) is none
+  expect not is_read_twice(cartons([1], 10) + cartons([1, 2], 0) + cartons([1, 2], 100))
+  expect not is_read_twice(cartons([1], 0) + cartons([1], 10, times: 1))
+  expect not is_read_twice(cartons([1], 100, times: 1) + cartons([1, 2], 10))
 }
 
 test "one gutted carton doesn't hide a smaller one" {
   odd = cartons([1], 400_000, 1_000_000, times: 1) + cartons([1], 40, times: 1)
-  second = reread(Evidence.of(cartons([1], 5, times: 1000) + odd)) else panic("there's no doubt")
-  expect second.lanes[0].samples.filter(each => each.is_gutted).map(each => each.lost)
+  evidence = Evidence.of(cartons([1], 5, times: 1000) + odd)
+  second = second_reading(Reading.first(evidence)) else panic("there's no doubt")
+  expect second.cartons[0].filter(each => each.fate is :gutted).map(each => each.sample.lost)
     == [400_000, 40]
 }
 

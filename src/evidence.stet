@@ -4,9 +4,7 @@ import ./together {
   are_the_groups, has_both_or_neither, has_evidence, is_ascending, is_group, never_apart,
 }
 
-// What a gutted carton lost is read as that share of one lost carton, and not as units that were
-// taken. doubtful.stet decides which are.
-pub data Sample { entered: Units, lost: Int, recounts: List<Finding> = [], is_gutted: Bool = false }
+pub data Sample { entered: Units, lost: Int, recounts: List<Finding> = [] }
 
 // The units that were missing at a recount, during the visit at this position in the lane's legs.
 pub data Finding { visit: Int, missing: Int }
@@ -40,9 +38,6 @@ pub fn Sample.share_lost(self) -> F64 { F64(@lost) / F64(@entered) }
 // The carton never turned up, or was found empty.
 pub fn Sample.has_vanished(self) -> Bool { @lost == @entered }
 
-// Whether it's evidence about cartons, and not about who takes units.
-pub fn Sample.is_one_loss(self) -> Bool { @has_vanished() or @is_gutted }
-
 // All the stretches that went through the same legs in the same order.
 pub data Lane { legs: List<Int>, samples: List<Sample> }
 
@@ -58,15 +53,7 @@ pub fn Lane.path_of(self, sample: Sample) -> List<Int> {
 
 // Each group is the ids of legs that always appear together, and most have just one. `routes` are
 // what tells legs apart: the lanes' legs, and the sides of recounts that lost something.
-//
-// A path that's in `gone_by` doesn't use its own vanished cartons. It has this many whose records
-// ended at each of its steps, as doubtful.stet has shared them out.
-pub data Evidence {
-  lanes: List<Lane>,
-  routes: List<List<Int>>,
-  groups: List<List<Int>>,
-  gone_by: Map<List<Int>, List<F64>> = Map(),
-}
+pub data Evidence { lanes: List<Lane>, routes: List<List<Int>>, groups: List<List<Int>> }
 
 pub fn Evidence.of(stretches: [Stretch]) -> Evidence {
   claim are_the_lanes(result.lanes, stretches)

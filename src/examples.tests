@@ -2,6 +2,7 @@
 import ./evidence { Evidence }
 import ./fit
 import ./journey { Stretch }
+import ./reading { Reading }
 import ./scatter
 
 // Cartons that each went through these legs with `entered` units, and lost `lost` of them.
@@ -12,6 +13,7 @@ pub fn cartons(legs: [Int], lost: Int, entered: Int = 100, times: Int = 20) -> L
 // How much worse than the best an explanation may fit, given how these losses scatter.
 pub fn widest_allowance(stretches: [Stretch]) -> F64 {
   evidence = Evidence.of(stretches)
-  (fitted, best) = fit.of(evidence)
-  1.92 * (scatter.by_unknown(evidence, fitted, best).max() else 1.0)
+  first = Reading.first(evidence)
+  (fitted, best) = fit.of(first)
+  1.92 * (scatter.by_unknown(first, fitted, best).max() else 1.0)
 }

@@ -8,6 +8,7 @@ import ./evidence { Evidence }
 import ./fit
 import ./hazard { loss_rate }
 import ./model { Model }
+import ./reading { Reading }
 import ./scatter
 
 // Half the 95th percentile of chi-squared with one degree of freedom.
@@ -26,19 +27,20 @@ pub data Explanations {
   estimates: List<Estimate>,
 }
 
-// The rates are from the plain reading of the records, and the ranges cover the second one too.
+// The rates are from the first reading of the records, and the ranges cover the second one too.
 pub fn Explanations.of(evidence: Evidence) -> Explanations {
-  plain = Explanations.as_read(evidence)
-  other = Explanations.as_read(doubtful.reread(evidence) else return plain)
+  reading = Reading.first(evidence)
+  first = Explanations.as_read(reading)
+  second = Explanations.as_read(doubtful.second_reading(reading) else return first)
   Explanations {
-    unknowns: plain.unknowns,
+    unknowns: first.unknowns,
     extremes: List.filled_by(
-      plain.extremes.size,
-      i => plain.extremes[i].widened_to(other.extremes[i]),
+      first.extremes.size,
+      i => first.extremes[i].widened_to(second.extremes[i]),
     ),
     estimates: List.filled_by(
-      plain.estimates.size,
-      i => plain.estimates[i].widened_to(other.estimates[i]),
+      first.estimates.size,
+      i => first.estimates[i].widened_to(second.estimates[i]),
     ),
   }
 }
@@ -56,16 +58,16 @@ fn Extremes.widened_to(self, other: Extremes) -> Extremes {
 }
 
 // The explanations of just one reading.
-pub fn Explanations.as_read(evidence: Evidence) -> Explanations {
-  (thrifty, best) = fit.of(evidence)
+pub fn Explanations.as_read(reading: Reading) -> Explanations {
+  (thrifty, best) = fit.of(reading)
   fitted = thrifty.impartial()
-  clumps = scatter.by_unknown(evidence, fitted, best)
+  clumps = scatter.by_unknown(reading, fitted, best)
   smallest = clumps.min() else return Explanations { unknowns: [], extremes: [], estimates: [] }
 
   (strictest, ceiling) = standard_for(fitted, best, smallest)
   region = Region { fitted, best, clumps, core: fit.middle(strictest, best, ceiling) }
   extremes = List.filled_by(fitted.unknowns.size, unknown => region.extremes_of([unknown]))
-  estimates = evidence.groups.map(group => {
+  estimates = reading.evidence.groups.map(group => {
     unknowns = fitted.unknowns_in(group)
     if unknowns is [only] { extremes[only].estimate } else { region.extremes_of(unknowns).estimate }
   })

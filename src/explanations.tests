@@ -120,7 +120,7 @@ test "a range is that of the explanations which give each leg its own rate" (see
   singles = plain.one_by_one(stretches)
   (evidence, widest) = (Evidence.of(singles), widest_allowance(singles))
   both_readings = Explanations.of(evidence).estimates
-  for group, estimate in Explanations.as_read(evidence).estimates {
+  for group, estimate in Explanations.as_read(Reading.first(evidence)).estimates {
     legs = evidence.groups[group]
 
     // It leaves out none that fits.

@@ -3,21 +3,21 @@
 // No hazard may be negative, so a search adds a barrier, which is minus the logarithm of each. It
 // finds the minimum, weakens the barrier, and repeats. The barrier treats all hazards alike, so
 // the answer doesn't depend on their order.
-import ./evidence { Evidence }
 import ./hazard { loss_rate }
 import ./model { Model }
 import ./newton { Matrix }
+import ./reading { Reading }
 
 // How much the barrier weakens each time.
 const growth = 16.0
 
-// Returns the model of the evidence, and its most likely hazards. What an empty carton counts for
+// Returns the model of the reading, and its most likely hazards. What an empty carton counts for
 // depends on those, so the two are worked out in turn. Only the smallest cartons need many turns.
-pub fn of(evidence: Evidence) -> (Model, List<F64>) {
-  var fitted = Model(evidence), hazards = best(fitted)
+pub fn of(reading: Reading) -> (Model, List<F64>) {
+  var fitted = Model(reading), hazards = best(fitted)
   if not fitted.counts_cartons() { return (fitted, hazards) }
   for _ in 0..max_turns {
-    fitted = Model(evidence, fitted.by_lane(hazards))
+    fitted = Model(reading, fitted.by_lane(hazards))
     earlier = replace(edit hazards, best(fitted))
     if every at, hazard in hazards { loss_rate(hazard).is_near(loss_rate(earlier[at]), 1e-5) } {
       break

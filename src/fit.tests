@@ -3,7 +3,8 @@ import ./examples { cartons }
 import ./journey { Stretch }
 
 fn best_rates(stretches: [Stretch]) -> List<F64> {
-  (fitted, hazards) = of(Evidence.of(stretches))
+  evidence = Evidence.of(stretches)
+  (fitted, hazards) = of(Reading.first(evidence))
   fitted.totals(hazards).map(hazard => loss_rate(hazard).round_to(4))
 }
 

@@ -11,11 +11,11 @@
 //
 // A guess has each unknown's hazard of taking a unit. If any carton is read as vanished or as
 // gutted, those are followed by each one's hazard of losing a carton.
-import ./batch { Route, Rows }
-import ./evidence { Evidence }
+import ./batch { Batch }
 import ./hazard { Hazards, Term, hazard_of, loss_rate }
 import ./newton { Matrix }
-import ./row { condensed }
+import ./reading { Reading }
+import ./row { Row, condensed }
 
 // `unknowns` has the legs of each. `lanes` matches the evidence's, and has each one's terms for
 // taking a unit. There are no rows of cartons unless one is read as vanished or as gutted.
@@ -26,7 +26,8 @@ import ./row { condensed }
 pub type Model {
   pub readonly unknowns: List<List<Int>>,
   pub readonly lanes: List<List<Term>>,
-  rows: Rows,
+  unit_rows: List<Row>,
+  carton_rows: List<Row>,
   carton_weight: F64 = 1.0,
   pub readonly thrift: F64,
 }
@@ -34,32 +35,42 @@ pub type Model {
 const least_thrift = 1e-5
 
 // `earlier` has each lane's hazards from an earlier fit, if there's been one.
-pub fn Model.new(evidence: Evidence, earlier: [Hazards] = []) -> Model {
+pub fn Model.new(reading: Reading, earlier: [Hazards] = []) -> Model {
+  evidence = reading.evidence
   unknowns = evidence.groups.flat_map(group => split_by_visits(group, evidence.routes))
 
   // An unknown's first leg stands for them all.
   var terms_of = Map<Int, List<Term>>()
   for at, legs in unknowns { terms_of[legs[0]] = [Term { at, times: 1.0 }] }
 
-  counts_cartons = evidence.lanes.any(lane => lane.samples.any(sample => sample.is_one_loss()))
-  var lanes = List<List<Term>>(), rows = Rows {}
+  counts_cartons = reading.has_lost_cartons()
+  var lanes = List<List<Term>>(), unit_rows = List<Row>(), carton_rows = List<Row>()
   for i, lane in evidence.lanes {
-    route: Route = lane.legs.map(leg => terms_of.get(leg) else [])
-    lanes.push(route.flat_map(terms => terms))
-    for _, samples in lane.samples.group_by(sample => sample.recounted_visits()) {
+    visits: List<List<Term>> = lane.legs.map(leg => terms_of.get(leg) else [])
+    lanes.push(visits.flat_map(terms => terms))
+    for _, cartons in reading.cartons[i].group_by(carton => carton.sample.recounted_visits()) {
+      batch = Batch { visits, cartons }
       if counts_cartons {
-        gone_by = evidence.gone_by.get(lane.path_of(samples[0])) else []
-        rows.add_both(route, samples, gone_by, unknowns.size, earlier.get(i) else Hazards {})
+        emptyings = batch.emptyings(earlier.get(i) else Hazards {})
+        vanishings = reading.vanishings_on(lane.path_of(cartons[0].sample))
+        carton_rows.push(batch.row_of_cartons(emptyings, vanishings, unknowns.size))
+        unit_rows.push(batch.row_of_units(emptyings))
+        if batch.row_of_units_until_gone(emptyings) is some(more) { unit_rows.push(more) }
       } else {
-        rows.add_units(route, samples)
+        unit_rows.push(batch.only_row())
       }
     }
   }
 
   // It has to stay clear of the rounding error in the gradient, which grows with the units.
-  thrift = max(least_thrift, 1e-11 * rows.of_units.sum(each => each.kept + each.lost))
-  rows = Rows { of_units: condensed(rows.of_units), of_cartons: condensed(rows.of_cartons) }
-  Model { unknowns, lanes, rows, thrift }
+  thrift = max(least_thrift, 1e-11 * unit_rows.sum(each => each.kept + each.lost))
+  Model {
+    unknowns,
+    lanes,
+    unit_rows: condensed(unit_rows),
+    carton_rows: condensed(carton_rows),
+    thrift,
+  }
 }
 
 // The share of the units that a guess takes from a lane's cartons.
@@ -86,7 +97,7 @@ fn split_by_visits(group: [Int], routes: [List<Int>]) -> List<List<Int>> {
   group.group_by(leg => routes.map(route => route.count(each => each == leg))).values()
 }
 
-pub fn Model.counts_cartons(self) -> Bool { not @rows.of_cartons.is_empty() }
+pub fn Model.counts_cartons(self) -> Bool { not @carton_rows.is_empty() }
 
 // How many hazards a guess has.
 pub fn Model.size(self) -> Size {
@@ -109,24 +120,24 @@ pub fn Model.totals(self, hazards: [F64]) -> List<F64> {
 }
 
 pub fn Model.misfit(self, hazards: [F64]) -> F64 {
-  @rows.of_units.sum(each => each.misfit(hazards))
-    + @carton_weight * @rows.of_cartons.sum(each => each.misfit(hazards))
+  @unit_rows.sum(each => each.misfit(hazards))
+    + @carton_weight * @carton_rows.sum(each => each.misfit(hazards))
     + @thrift * hazards.sum()
 }
 
 // The gradient of `misfit`.
 pub fn Model.slope(self, hazards: [F64]) -> List<F64> {
   var slope = List.filled(@size(), @thrift)
-  for each in @rows.of_units { each.add_slope(edit slope, hazards, 1.0) }
-  for each in @rows.of_cartons { each.add_slope(edit slope, hazards, @carton_weight) }
+  for each in @unit_rows { each.add_slope(edit slope, hazards, 1.0) }
+  for each in @carton_rows { each.add_slope(edit slope, hazards, @carton_weight) }
   slope
 }
 
 // The second derivatives of `misfit`, times `weight`.
 pub fn Model.curvature(self, hazards: [F64], weight: F64) -> Matrix {
   var curvature = Matrix(@size())
-  for each in @rows.of_units { each.add_curvature(edit curvature, hazards, weight) }
-  for each in @rows.of_cartons {
+  for each in @unit_rows { each.add_curvature(edit curvature, hazards, weight) }
+  for each in @carton_rows {
     each.add_curvature(edit curvature, hazards, weight * @carton_weight)
   }
 

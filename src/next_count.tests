@@ -2,6 +2,7 @@ import random
 import ./examples { cartons, widest_allowance }
 import ./journey { Stretch }
 import ./plain
+import ./reading { Reading }
 
 fn place_for(stretches: [Stretch]) -> Place? {
   evidence = Evidence.of(stretches)
@@ -104,7 +105,7 @@ test "explanations that fit disagree at the handover, by as much as is said" (se
 
   // The plain fit takes the records as they are, with no second reading.
   evidence = Evidence.of(singles)
-  said = best_place(evidence, Explanations.as_read(evidence)) else return
+  said = best_place(evidence, Explanations.as_read(Reading.first(evidence))) else return
   allowance = widest_allowance(singles)
   before = plain_range(stretches, said.before, allowance)
   expect before.shows() and plain_range(stretches, said.after, allowance).shows()

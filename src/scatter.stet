@@ -3,8 +3,8 @@
 // Thieves take handfuls. Ten units that went together are one piece of evidence and not ten, so the
 // ranges widen by this factor. It's Pearson's estimate of dispersion. It's only for the units that
 // were taken, since the model already counts a carton that vanished as one loss.
-import ./evidence { Evidence, Sample }
 import ./model { Model }
+import ./reading { Carton, Reading }
 
 type Tally {
   squared_errors: F64 = 0.0,
@@ -29,17 +29,14 @@ fn Tally.factor(self) -> F64 {
 
 // Returns a factor of at least 1 for each unknown. It's that of its own lanes or of all
 // lanes, whichever is more, so steady losses elsewhere don't make one lost carton look conclusive.
-pub fn by_unknown(evidence: Evidence, fitted: Model, best: [F64]) -> List<F64> {
+pub fn by_unknown(reading: Reading, fitted: Model, best: [F64]) -> List<F64> {
   var overall = Tally {}, own = List.filled(fitted.unknowns.size, Tally {})
 
   // The fit has used up one degree of freedom for each unknown, which the lanes share.
-  used = min(1.0, F64(fitted.unknowns.size) / F64(evidence.lanes.size))
-  for i, lane in evidence.lanes {
-    samples = lane.samples.filter(
-      sample => not fitted.counts_cartons() or (sample.entered > 1 and not sample.is_one_loss())
-    )
-
-    tally = tally_of(samples, fitted.taken_on(i, best), used)
+  used = min(1.0, F64(fitted.unknowns.size) / F64(reading.cartons.size))
+  for i, on_lane in reading.cartons {
+    cartons = on_lane.filter(carton => shows_scatter(carton, fitted))
+    tally = tally_of(cartons, fitted.taken_on(i, best), used)
     overall.add(tally)
     for unknown in Set.of(fitted.lanes[i].map(term => term.at)) { own[unknown].add(tally) }
   }
@@ -47,24 +44,31 @@ pub fn by_unknown(evidence: Evidence, fitted: Model, best: [F64]) -> List<F64> {
   own.map(tally => max(tally.factor(), overall.factor()))
 }
 
-fn tally_of(samples: [Sample], rate: F64, freedom_used: F64) -> Tally {
+// Lost cartons are set aside. That includes every carton of 1 that had its unit taken, so the other
+// cartons of 1 are all whole, however much is taken, and would pass for scatter. If no carton was
+// lost, none has been set aside, and the cartons of 1 are as fair a sample as the rest.
+fn shows_scatter(carton: Carton, fitted: Model) -> Bool {
+  carton.fate is :survived and (carton.sample.entered > 1 or not fitted.counts_cartons())
+}
+
+fn tally_of(cartons: [Carton], rate: F64, freedom_used: F64) -> Tally {
   var tally = Tally {
-    lost: F64(samples.sum(sample => sample.lost)),
-    lost_squared: samples.sum(sample => F64(sample.lost).powi(2)),
+    lost: F64(cartons.sum(carton => carton.sample.lost)),
+    lost_squared: cartons.sum(carton => F64(carton.sample.lost).powi(2)),
   }
 
   // A lane that's expected to lose everything shows nothing about scatter.
-  if F64(samples.sum(sample => sample.entered)) * (1.0 - rate) < 0.5 { return tally }
+  if F64(cartons.sum(carton => carton.sample.entered)) * (1.0 - rate) < 0.5 { return tally }
 
   // Each carton counts for what it lost over what it was expected to, which is 1 on average. So
   // clean cartons, however many, can't make the one that was robbed look like many small losses.
-  var cartons = 0.0
-  for sample in samples {
-    expected = F64(sample.entered) * rate
-    tally.squared_errors += (F64(sample.lost) - expected).powi(2) / (expected * (1.0 - rate))
-    cartons += F64(sample.lost) / expected
+  var counted = 0.0
+  for carton in cartons {
+    (lost, expected) = (F64(carton.sample.lost), F64(carton.sample.entered) * rate)
+    tally.squared_errors += (lost - expected).powi(2) / (expected * (1.0 - rate))
+    counted += lost / expected
   }
 
-  tally.freedom = max(0.0, cartons - freedom_used)
+  tally.freedom = max(0.0, counted - freedom_used)
   tally
 }

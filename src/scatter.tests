@@ -1,11 +1,13 @@
+import ./evidence { Evidence }
 import ./examples { cartons }
 import ./fit
 import ./journey { Stretch }
 
 fn factors(stretches: [Stretch]) -> List<F64> {
   evidence = Evidence.of(stretches)
-  (fitted, best) = fit.of(evidence)
-  by_unknown(evidence, fitted, best)
+  first = Reading.first(evidence)
+  (fitted, best) = fit.of(first)
+  by_unknown(first, fitted, best)
 }
 
 test "steady losses widen nothing, and handfuls count as one event each" {
