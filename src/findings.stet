@@ -57,13 +57,13 @@ fn findings_from(stretches: [Stretch]) -> Findings {
 
 // This is all that the analysis sees of the shipments.
 pub fn stretches_of(journeys: [Journey]) -> List<Stretch> {
-  claim every trip in journeys { trip.without_disputed().with_missed() returns _ }
-  claim result == journeys.flat_map(trip => trip.without_disputed().with_missed().whole_stretches())
+  claim every trip in journeys { trip.as_judged() returns _ }
+  claim result == journeys.flat_map(trip => trip.as_judged().whole_stretches())
 
   // Those that are traveling add nothing.
   claim result == journeys
     .filter(trip => trip.arrived is not none)
-    .flat_map(trip => trip.without_disputed().with_missed().whole_stretches())
+    .flat_map(trip => trip.as_judged().whole_stretches())
 
   claim result.sum(stretch => stretch.entered - stretch.left) == total_shortage(journeys)
   claim every stretch in result {
@@ -73,13 +73,13 @@ pub fn stretches_of(journeys: [Journey]) -> List<Stretch> {
     }
   }
 
-  stretches = journeys.flat_map(trip => trip.without_disputed().with_missed().whole_stretches())
+  stretches = journeys.flat_map(trip => trip.as_judged().whole_stretches())
 
   // The prover finds this by itself, but only in its longer search.
   proof filter_flat_map(
     journeys,
     trip => trip.arrived is not none,
-    trip => trip.without_disputed().with_missed().whole_stretches(),
+    trip => trip.as_judged().whole_stretches(),
   )
   stretches
 }
@@ -88,8 +88,8 @@ pub fn stretches_of(journeys: [Journey]) -> List<Stretch> {
 pub proof fn same_route_same_stretches(journeys: [Journey], others: [Journey], at: Int) {
   require others.size == journeys.size, 0 <= at < journeys.size
   require every i, trip in journeys { i == at or others[i] == trip }
-  require if others[at].without_disputed().with_missed() returns one {
-    if journeys[at].without_disputed().with_missed() returns other { identical(one, other) }
+  require if others[at].as_judged() returns one {
+    if journeys[at].as_judged() returns other { identical(one, other) }
   }
 
   claim identical(stretches_of(journeys), stretches_of(others))
@@ -99,8 +99,7 @@ pub proof fn same_route_same_stretches(journeys: [Journey], others: [Journey], a
 // or a disputed one. Either may have been missed.
 pub spec fn went_uncounted(journeys: [Journey], from: Int, to: Int) -> Bool {
   journeys.any(
-    trip => trip.arrived is not none
-      and journey.passes_uncounted(trip.without_disputed().with_missed().stops, from, to)
+    trip => trip.arrived is not none and journey.passes_uncounted(trip.as_judged().stops, from, to)
   )
 }
 

@@ -221,6 +221,10 @@ pub fn Journey.with_missed(take self) -> Journey {
   Journey { ..self, stops }
 }
 
+// The trip that its parts and the report go by: a disputed count is left out, and a missed place is
+// an uncounted stop.
+pub fn Journey.as_judged(self) -> Journey { @without_disputed().with_missed() }
+
 // The scans that took this place.
 pub spec fn scans_at(place: Int, stops: [Stop], places: [Int]) -> [Stop] {
   last = stops.last() else return []

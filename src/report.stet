@@ -420,15 +420,9 @@ pub proof fn neither_is_singled_out(
   b: Int,
 ) {
   require every trip in journeys {
-    every counts in 0..=trip.without_disputed().with_missed().stops.size {
-      journey.legs_after_counts(
-        trip.without_disputed().with_missed().without_recounts().stops,
-        counts,
-      ).has(a)
-        == journey.legs_after_counts(
-          trip.without_disputed().with_missed().without_recounts().stops,
-          counts,
-        ).has(b)
+    every counts in 0..=trip.as_judged().stops.size {
+      journey.legs_after_counts(trip.as_judged().without_recounts().stops, counts).has(a)
+        == journey.legs_after_counts(trip.as_judged().without_recounts().stops, counts).has(b)
     }
   }
 

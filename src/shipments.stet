@@ -137,10 +137,8 @@ fn details(shipment: Shipment, stops: [Stop]) -> Details {
   claim if succeeds {
     every i, part in result.parts {
       part.lost == part.entered - part.left
-        and part.leg_ids == journey.legs_after_counts(
-          journey_of(shipment, stops).without_disputed().with_missed().stops,
-          i,
-        )
+        and part.leg_ids
+          == journey.legs_after_counts(journey_of(shipment, stops).as_judged().stops, i)
     }
   }
 
@@ -153,7 +151,7 @@ fn details(shipment: Shipment, stops: [Stop]) -> Details {
     )
   }
 
-  parts = trip.without_disputed().with_missed().stretches().map(stretch => Part {
+  parts = trip.as_judged().stretches().map(stretch => Part {
     leg_ids: stretch.legs,
     entered: stretch.entered,
     left: stretch.left,

@@ -26,7 +26,7 @@ pub spec fn has_no_repeat(legs: [Int]) -> Bool {
 
 pub proof fn route_is_the_same(fewer: Journey, full: Journey, kept: [Int]) {
   require only_skips(fewer, full, kept)
-  claim identical(fewer.without_disputed().with_missed(), full.without_disputed().with_missed())
+  claim identical(fewer.as_judged(), full.as_judged())
 
   spec believed = full.without_disputed()
   spec all = range_list(0, full.stops.size)
