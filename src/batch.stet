@@ -45,7 +45,7 @@ pub fn Batch.row_of_units_until_gone(self, emptyings: [Emptying]) -> Row? {
   var units = Row { ..@blank_row(), is_open: true }
   for i, carton in @cartons {
     if carton.fate is :vanished and carton.sample.recounts.last() is some(last) {
-      add_to(edit units, carton.sample, last.missing, 1.0)
+      add_to(edit units, carton.sample, carton.sample.missing_at(last), 1.0)
       units.kept -= emptyings[i].share
     }
   }
@@ -123,5 +123,7 @@ fn Batch.blank_row(self) -> Row {
 fn add_to(edit counts: Row, sample: Sample, lost: Int, per_unit: F64) {
   counts.kept += F64(sample.entered - lost) * per_unit
   counts.lost += F64(lost) * per_unit
-  for i, recount in sample.recounts { counts.gates[i].lost += F64(recount.missing) * per_unit }
+  for i, recount in sample.recounts {
+    counts.gates[i].lost += F64(sample.missing_at(recount)) * per_unit
+  }
 }

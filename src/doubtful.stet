@@ -20,7 +20,8 @@ pub fn second_reading(first: Reading) -> Reading? {
 fn mark_vanished_short(edit reading: Reading) {
   for edit on_lane in reading.cartons {
     for edit carton in on_lane {
-      if carton.fate is :vanished and carton.sample.recounts.any(each => each.missing > 0) {
+      sample = carton.sample
+      if carton.fate is :vanished and sample.recounts.any(each => sample.missing_at(each) > 0) {
         carton.fate = :vanished_short
       }
     }

@@ -1,6 +1,6 @@
 import ./evidence { Evidence }
 import ./examples { cartons }
-import ./journey { Stretch }
+import ./stretch { Stretch }
 
 fn is_read_twice(stretches: [Stretch]) -> Bool {
   evidence = Evidence.of(stretches)

@@ -1,35 +1,21 @@
 // What the finished stretches say: which lanes lost how much, and which legs they can tell apart.
-import ./journey { Stretch, Units }
+import ./journey { Units }
+import ./stretch { Recount, Stretch, are_neighbors }
 import ./together {
   are_the_groups, has_both_or_neither, has_evidence, is_ascending, is_group, never_apart,
+  share_short_sides,
 }
 
-pub data Sample { entered: Units, lost: Int, recounts: List<Finding> = [] }
-
-// The units that were missing at a recount, during the visit at this position in the lane's legs.
-pub data Finding { visit: Int, missing: Int }
+// One carton's counts on a lane.
+pub data Sample { entered: Units, lost: Int, recounts: List<Recount> }
 
 fn Sample.of(stretch: Stretch) -> Sample {
-  var sample = Sample { entered: stretch.entered, lost: stretch.lost() }
-
   // If one leg had the carton all along, it doesn't matter when in its visit the units went.
-  if stretch.legs.all(leg => leg == stretch.legs[0]) { return sample }
-  sample.recounts = stretch.recounts.map(recount => Finding {
-    visit: visits_in(stretch.legs[..recount.at]).size - 1,
-    missing: stretch.entered - recount.units,
-  })
-
-  sample
+  recounts: [Recount] = if stretch.legs.size > 1 { stretch.recounts } else { [] }
+  Sample { entered: stretch.entered, lost: stretch.lost(), recounts }
 }
 
-// A leg that recorded custody twice in a row still only had the carton once.
-fn visits_in(scans: [Int]) -> List<Int> {
-  claim result == scans.deduped() and every leg: Int { result.has(leg) == scans.has(leg) }
-
-  var legs = copy scans
-  legs.dedup()
-  legs
-}
+pub fn Sample.missing_at(self, recount: Recount) -> Int { @entered - recount.units }
 
 pub fn Sample.recounted_visits(self) -> List<Int> { @recounts.map(recount => recount.visit) }
 
@@ -110,9 +96,8 @@ fn routes_of(lanes: [Lane], stretches: [Stretch]) -> List<List<Int>> {
 fn sides_of(stretches: [Stretch]) -> List<List<Int>> {
   claim every a: Int {
     every b: Int {
-      has_both_or_neither(result, a, b) == every stretch in stretches {
-        stretch.entered == 0 or has_both_or_neither(stretch.short_sides(), a, b)
-      }
+      has_both_or_neither(result, a, b)
+        == every stretch in stretches { stretch.entered == 0 or share_short_sides(stretch, a, b) }
     }
   }
 
@@ -120,29 +105,23 @@ fn sides_of(stretches: [Stretch]) -> List<List<Int>> {
     stretches.filter(stretch => stretch.entered > 0).flat_map(stretch => stretch.short_sides())
   prove every a: Int {
     every b: Int {
-      has_both_or_neither(sides, a, b) == every stretch in stretches {
-        stretch.entered == 0 or has_both_or_neither(stretch.short_sides(), a, b)
-      }
+      has_both_or_neither(sides, a, b)
+        == every stretch in stretches { stretch.entered == 0 or share_short_sides(stretch, a, b) }
     }
   }
 
-  distinct_visits(sides)
+  without_repeats(sides)
 }
 
-fn distinct_visits(routes: [List<Int>]) -> List<List<Int>> {
+fn without_repeats(routes: [List<Int>]) -> List<List<Int>> {
   claim every a: Int {
     every b: Int {
       has_both_or_neither(result, a, b) == has_both_or_neither(routes, a, b)
     }
   }
 
-  visits = routes.map(route => visits_in(route))
-  distinct = Set.of(visits).keys()
-  prove every route in visits { distinct.has(route) }
-  prove every i, route in routes {
-    every leg: Int { visits[i].has(leg) == route.has(leg) }
-  }
-
+  distinct = Set.of(routes).keys()
+  prove every route in routes { distinct.has(route) }
   distinct
 }
 
@@ -166,7 +145,7 @@ fn legs_on(lanes: [Lane]) -> List<Int> {
 
 // Whether the stretch is one of those that are pooled as the lane with these legs.
 pub spec fn is_on_lane(stretch: Stretch, legs: [Int]) -> Bool {
-  stretch.entered > 0 and stretch.legs.size > 0 and stretch.legs.deduped() == legs
+  stretch.entered > 0 and stretch.legs.size > 0 and stretch.legs == legs
 }
 
 // The lanes are the routes that stretches with legs and units took.
@@ -206,9 +185,7 @@ fn lanes_of(stretches: [Stretch]) -> List<Lane> {
     }
 
     invariant every i in 0..at {
-      stretches[i].entered == 0
-        or stretches[i].legs.size == 0
-        or samples.has(stretches[i].legs.deduped())
+      stretches[i].entered == 0 or stretches[i].legs.size == 0 or samples.has(stretches[i].legs)
     }
 
     invariant every legs: List<Int> {
@@ -222,7 +199,7 @@ fn lanes_of(stretches: [Stretch]) -> List<Lane> {
     // An empty carton can't lose anything, so it neither clears a leg nor tells two apart.
     if stretch.legs.is_empty() or stretch.entered == 0 { continue }
 
-    samples.get_or_insert(visits_in(stretch.legs), []).push(Sample.of(stretch))
+    samples.get_or_insert(stretch.legs, []).push(Sample.of(stretch))
   }
 
   samples.map((legs, each) => Lane { legs, samples: each })
@@ -268,9 +245,7 @@ pub proof fn handover_was_made(lanes: [Lane], stretches: [Stretch], before: [Int
   require are_the_lanes(lanes, stretches), before.size > 0, after.size > 0
   require lanes.any(lane => lane.legs == before + after)
   claim before[before.size - 1] != after[0]
-  claim stretches.any(
-    stretch => journey.are_neighbors(stretch.legs, before[before.size - 1], after[0])
-  )
+  claim stretches.any(stretch => are_neighbors(stretch.legs, before[before.size - 1], after[0]))
 }
 
 proof fn pooling_keeps_pairs(
@@ -281,9 +256,8 @@ proof fn pooling_keeps_pairs(
   b: Int,
 ) {
   require are_the_lanes(lanes, stretches)
-  require has_both_or_neither(sides, a, b) == every stretch in stretches {
-    stretch.entered == 0 or has_both_or_neither(stretch.short_sides(), a, b)
-  }
+  require has_both_or_neither(sides, a, b)
+    == every stretch in stretches { stretch.entered == 0 or share_short_sides(stretch, a, b) }
 
   claim has_both_or_neither(lanes.map(lane => lane.legs) + sides, a, b)
     == never_apart(stretches, a, b)

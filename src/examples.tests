@@ -1,13 +1,20 @@
 // Evidence for the tests of the analysis.
 import ./evidence { Evidence }
 import ./fit
-import ./journey { Stretch }
+import ./journey { Journey, Stop, Units }
+import ./stretch { Stretch, stretches_on }
 import ./reading { Reading }
 import ./scatter
 
-// Cartons that each went through these legs with `entered` units, and lost `lost` of them.
+// Shipments that these legs scanned without counting.
+pub fn trips(legs: [Int], arrived: Int, times: Int, sent: Int = 100) -> List<Journey> {
+  stops = legs.map(leg => Stop { leg })
+  List.filled(times, Journey { sent: Units(sent), stops, arrived: Units(arrived) })
+}
+
+// The stretches of such shipments, which each had `entered` units and lost `lost` of them.
 pub fn cartons(legs: [Int], lost: Int, entered: Int = 100, times: Int = 20) -> List<Stretch> {
-  List.filled(times, Stretch { legs, entered, left: entered - lost })
+  List.filled(times, stretches_on(trips(legs, entered - lost, 1, sent: entered)[0])[0])
 }
 
 // How much worse than the best an explanation may fit, given how these losses scatter.

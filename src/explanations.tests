@@ -1,6 +1,8 @@
 import random
-import ./examples { cartons, widest_allowance }
-import ./journey { Stretch }
+import ./examples { cartons, trips, widest_allowance }
+import ./findings { stretches_of }
+import ./journey { Journey, Stop, Units }
+import ./stretch { Stretch }
 import ./plain
 
 fn estimates(stretches: [Stretch]) -> List<Estimate> {
@@ -216,38 +218,37 @@ test "the range holds the true rate 19 times in 20, whether units go singly or b
 }
 
 // Mixes the tiny with the huge, and clean cartons with empty ones, to strain the arithmetic.
-fn awkward(edit rng: random.Rng) -> List<Stretch> {
-  var stretches = List<Stretch>()
+fn awkward(edit rng: random.Rng) -> List<Journey> {
+  var history = List<Journey>()
   leg_count = rng.between(1, 12)
   for _ in 0..rng.between(1, 15) {
     legs = List.filled_by(rng.between(1, 6), _ => rng.below(leg_count))
-    entered = [1, 2, 100, 1_000_000][rng.below(4)]
-    lost = [0, 1, entered / 10, rng.below(entered), entered - 1, entered][rng.below(6)]
-    stretches.append(cartons(legs, lost, entered, times: [1, 1, 3, 1000][rng.below(4)]))
+    sent = [1, 2, 100, 1_000_000][rng.below(4)]
+    lost = [0, 1, sent / 10, rng.below(sent), sent - 1, sent][rng.below(6)]
+    history.append(trips(legs, sent - lost, [1, 1, 3, 1000][rng.below(4)], sent))
   }
 
-  stretches
+  history
 }
 
-// The same stretch, if some of its legs scanned again and counted.
-fn with_recounts(stretch: Stretch, edit rng: random.Rng) -> Stretch {
-  var recounted = Stretch { ..stretch, legs: [] }, latest = stretch.entered
-  for leg in stretch.legs {
-    recounted.legs.push(leg)
+// The same trip, if some of its legs scanned again and counted.
+fn with_recounts(trip: Journey, edit rng: random.Rng) -> Journey {
+  var stops = List<Stop>(), latest = trip.sent
+  least = max(1, trip.arrived else 0)
+  for stop in trip.stops {
+    stops.push(stop)
     while rng.chance(0.3) {
-      least = max(1, stretch.left)
       latest = [latest, least, rng.between(least, latest)][rng.below(3)]
-      recounted.recounts.push(journey.Recount { at: recounted.legs.size, units: latest })
-      recounted.legs.push(leg)
+      stops.push(Stop { leg: stop.leg, counted: latest })
     }
   }
 
-  recounted
+  Journey { ..trip, stops }
 }
 
 fn check_awkward(seed: Int) {
   var rng = random.new(seed)
-  for estimate in estimates(awkward(edit rng)) {
+  for estimate in estimates(stretches_of(awkward(edit rng))) {
     expect 0.0 <= estimate.low <= estimate.rate <= estimate.high <= 1.0
   }
 }
@@ -255,31 +256,31 @@ fn check_awkward(seed: Int) {
 test "every search ends, with the rate inside its range" (seed: u32) { check_awkward(seed) }
 
 // This has recounts too, and small cartons, and routes that start alike or are the same.
-fn more_awkward(edit rng: random.Rng) -> List<Stretch> {
-  var stretches = List<Stretch>(), kinds = List<Stretch>()
+fn more_awkward(edit rng: random.Rng) -> List<Journey> {
+  var history = List<Journey>(), kinds = List<Journey>()
   leg_count = rng.between(1, 10)
   recounting = [0.0, 0.5, 1.0][rng.below(3)]
   for _ in 0..rng.between(1, 20) {
     var legs = List.filled_by(rng.between(1, 6), _ => rng.below(leg_count))
     if not kinds.is_empty() and rng.chance(0.6) {
-      earlier = kinds[rng.below(kinds.size)].legs
+      earlier = kinds[rng.below(kinds.size)].scans()
       legs = earlier[..rng.between(1, earlier.size)]
     }
 
-    entered = [1, 2, 3, 10, 100, 100, 5000, 1_000_000][rng.below(8)]
-    lost = [0, 0, 1, entered / 10, rng.below(entered), entered - 1, entered, entered][rng.below(8)]
-    var kind = cartons(legs, lost, entered, times: 1)[0]
+    sent = [1, 2, 3, 10, 100, 100, 5000, 1_000_000][rng.below(8)]
+    lost = [0, 0, 1, sent / 10, rng.below(sent), sent - 1, sent, sent][rng.below(8)]
+    var kind = trips(legs, sent - lost, 1, sent)[0]
     if rng.chance(recounting) { kind = with_recounts(kind, edit rng) }
     kinds.push(kind)
-    stretches.append(List.filled([1, 1, 3, 30, 1000][rng.below(5)], kind))
+    history.append(List.filled([1, 1, 3, 30, 1000][rng.below(5)], kind))
   }
 
-  stretches
+  history
 }
 
 fn check_more_awkward(seed: Int) {
   var rng = random.new(seed)
-  for estimate in estimates(more_awkward(edit rng)) {
+  for estimate in estimates(stretches_of(more_awkward(edit rng))) {
     expect 0.0 <= estimate.low <= estimate.rate <= estimate.high <= 1.0
   }
 }
@@ -295,34 +296,32 @@ test "recounts that found nearly everything gone" {
 
 // Leg 0 is followed by a leg of that route's own, which recounts at some point in its visit.
 test "a leg is never certain while the next could have lost it all before its recount" (seed: u32) {
-  var rng = random.new(seed), stretches = List<Stretch>()
-  for route, alike in awkward(edit rng).chunks_by(stretch => stretch) {
+  var rng = random.new(seed), history = List<Journey>()
+  for route, alike in awkward(edit rng).chunks_by(trip => trip) {
     (like, stand_in) = (alike[0], 100 + route)
-    units = rng.between(max(1, like.left), like.entered)
-    legs = [0, stand_in, stand_in] + like.legs.filter(leg => leg != 0)
-    stretches.append(List.filled(alike.size, Stretch {
-      ..like,
-      legs,
-      recounts: [journey.Recount { at: 2, units }],
-    }))
+    counted = Units(rng.between(max(1, like.arrived else 0), like.sent))
+    start: List<Stop> = [Stop { leg: 0 }, Stop { leg: stand_in }, Stop { leg: stand_in, counted }]
+    stops = start + like.stops.filter(stop => stop.leg != 0)
+    history.append(List.filled(alike.size, Journey { ..like, stops }))
   }
 
+  stretches = stretches_of(history)
   expect estimates(stretches)[0].low == 0.0 or Evidence.of(stretches).groups[0] != [0]
 }
 
 // On each route, leg 0 is followed by a leg of that route's own, which could have lost what 0 did.
 test "a leg is never certain while others could stand in for it" (seed: u32) {
   var rng = random.new(seed), stand_ins = Map<List<Int>, Int>()
-  var stretches = awkward(edit rng)
-  for edit stretch in stretches {
-    stand_in = stand_ins.get_or_insert(stretch.legs, 100 + stand_ins.size)
-    stretch.legs = stretch.legs.flat_map(leg => {
-      followed: List<Int> = if leg == 0 { [0, stand_in] } else { [leg] }
+  var history = awkward(edit rng)
+  for edit trip in history {
+    stand_in = stand_ins.get_or_insert(trip.scans(), 100 + stand_ins.size)
+    trip.stops = trip.stops.flat_map(stop => {
+      followed: List<Stop> = if stop.leg == 0 { [stop, Stop { leg: stand_in }] } else { [stop] }
       followed
     })
   }
 
-  evidence = Evidence.of(stretches)
+  evidence = Evidence.of(stretches_of(history))
   if evidence.groups.first() == [0] { expect Explanations.of(evidence).estimates[0].low == 0.0 }
 }
 

@@ -1,8 +1,9 @@
 // The whole analysis, from shipments to a ranked list and the place for the next count.
 import ./evidence { Evidence, handover_was_made }
 import ./explanations { Explanations }
-import ./journey { Journey, Stretch }
+import ./journey { Journey }
 import ./next_count { Place }
+import ./stretch { Stretch, are_neighbors, passes_uncounted, stretches_on }
 import ./together { are_the_groups }
 
 // A share of the units, to a hundredth of a percent.
@@ -33,7 +34,7 @@ fn findings_from(stretches: [Stretch]) -> Findings {
     place.before.last() is some(from)
       and place.after.first() is some(to)
       and from != to
-      and stretches.any(stretch => journey.are_neighbors(stretch.legs, from, to))
+      and stretches.any(stretch => are_neighbors(stretch.legs, from, to))
   }
 
   evidence = Evidence.of(stretches)
@@ -58,28 +59,27 @@ fn findings_from(stretches: [Stretch]) -> Findings {
 // This is all that the analysis sees of the shipments.
 pub fn stretches_of(journeys: [Journey]) -> List<Stretch> {
   claim every trip in journeys { trip.as_judged() returns _ }
-  claim result == journeys.flat_map(trip => trip.as_judged().whole_stretches())
+  claim result == journeys.flat_map(trip => stretches_on(trip.as_judged()))
 
   // Those that are traveling add nothing.
   claim result == journeys
     .filter(trip => trip.arrived is not none)
-    .flat_map(trip => trip.as_judged().whole_stretches())
+    .flat_map(trip => stretches_on(trip.as_judged()))
 
   claim result.sum(stretch => stretch.entered - stretch.left) == total_shortage(journeys)
   claim every stretch in result {
     every i in 1..stretch.legs.size {
-      stretch.legs[i - 1] == stretch.legs[i]
-        or went_uncounted(journeys, stretch.legs[i - 1], stretch.legs[i])
+      went_uncounted(journeys, stretch.legs[i - 1], stretch.legs[i])
     }
   }
 
-  stretches = journeys.flat_map(trip => trip.as_judged().whole_stretches())
+  stretches = journeys.flat_map(trip => stretches_on(trip.as_judged()))
 
   // The prover finds this by itself, but only in its longer search.
   proof filter_flat_map(
     journeys,
     trip => trip.arrived is not none,
-    trip => trip.as_judged().whole_stretches(),
+    trip => stretches_on(trip.as_judged()),
   )
   stretches
 }
@@ -99,7 +99,7 @@ pub proof fn same_route_same_stretches(journeys: [Journey], others: [Journey], a
 // or a disputed one. Either may have been missed.
 pub spec fn went_uncounted(journeys: [Journey], from: Int, to: Int) -> Bool {
   journeys.any(
-    trip => trip.arrived is not none and journey.passes_uncounted(trip.as_judged().stops, from, to)
+    trip => trip.arrived is not none and passes_uncounted(trip.as_judged().stops, from, to)
   )
 }
 

@@ -1,6 +1,6 @@
 import ./evidence { Evidence }
 import ./examples { cartons }
-import ./journey { Stretch }
+import ./stretch { Stretch }
 
 fn best_rates(stretches: [Stretch]) -> List<F64> {
   evidence = Evidence.of(stretches)

@@ -9,27 +9,11 @@ pub data Stop { leg: Int, counted: Units? = none }
 // `arrived` is none while the shipment is traveling.
 pub data Journey { sent: Units, stops: List<Stop>, arrived: Units?, plan: Plan? = none }
 
-// The legs between one count and the next. There are none if the first leg counted, or if no
-// custody was recorded. The analysis doesn't end one at a recount, and has those in `recounts`.
-pub data Stretch { legs: List<Int>, entered: Units, left: Units, recounts: List<Recount> = [] }
+// The scans between one count and the next, with the leg of each. There are none if the first leg
+// counted, or if no custody was recorded.
+pub data Part { legs: List<Int>, entered: Units, left: Units }
 
-// A count that a leg made partway through its own visit, on the scan at this position in `legs`.
-pub data Recount { at: Size, units: Units }
-
-pub fn Stretch.lost(self) -> Int { @entered - @left }
-
-// The legs before each recount if they lost something, and likewise those after it. The leg that
-// counted is on both sides.
-pub fn Stretch.short_sides(self) -> List<List<Int>> {
-  var sides = List<List<Int>>()
-  for recount in @recounts {
-    before = @legs.first_items(recount.at)
-    if recount.units < @entered { sides.push(before) }
-    if recount.units > @left { sides.push(@legs[before.size..]) }
-  }
-
-  sides
-}
+pub fn Part.lost(self) -> Int { @entered - @left }
 
 pub fn Journey.shortage(self) -> Int? { @sent - (try @arrived) }
 
@@ -244,53 +228,6 @@ pub spec fn route_before(end: Int, trip: Journey, plan: Plan, places: [Int]) -> 
   }
 }
 
-// The same trip, without the counts that a leg made partway through its own visit. A rate is for a
-// whole visit, and nothing says how much of one came before such a count. A count of 0 stays, since
-// nothing could be lost after it.
-pub fn Journey.without_recounts(self) -> Journey {
-  claim result.sent == @sent and result.arrived == @arrived and result.stops.size == @stops.size
-  claim every i, stop in @stops {
-    result.stops[i].leg == stop.leg
-      and if i == 0 or @stops[i - 1].leg != stop.leg or stop.counted == 0 {
-        result.stops[i].counted == stop.counted
-      } else {
-        result.stops[i].counted is none
-      }
-  }
-
-  var stops = copy @stops
-  for i in 1..stops.size {
-    if stops[i].leg == stops[i - 1].leg and stops[i].counted != 0 { stops[i].counted = none }
-  }
-
-  Journey { sent: @sent, stops, arrived: @arrived, plan: @plan }
-}
-
-// The stretches of whole visits, each with the recounts that were made during it.
-pub fn Journey.whole_stretches(self) -> List<Stretch> {
-  claim result.size == @without_recounts().stretches().size
-  claim every i, stretch in @without_recounts().stretches() {
-    result[i].legs == stretch.legs
-      and result[i].entered == stretch.entered
-      and result[i].left == stretch.left
-  }
-
-  claim every i, stretch in result {
-    stretch.legs == legs_after_counts(@without_recounts().stops, i)
-  }
-
-  var stretches = @without_recounts().stretches(), rest = @stops[..]
-  for edit stretch in stretches {
-    own = rest.first_items(stretch.legs.size)
-    rest = rest[own.size..]
-    for at in 1..own.size {
-      if own[at].counted is some(units) { stretch.recounts.push(Recount { at, units }) }
-    }
-  }
-
-  stretches
-}
-
 // How many of these stops made a count.
 pub spec fn counts_in(stops: [Stop]) -> Int { stops.count(stop => stop.counted is not none) }
 
@@ -303,67 +240,48 @@ pub spec fn legs_after_counts(stops: [Stop], counts: Int) -> [Int] {
   if counts_in(stops) == counts { earlier + [last.leg] } else { earlier }
 }
 
-// Whether `to` took the shipment over straight from `from`, and didn't count it.
-pub spec fn passes_uncounted(stops: [Stop], from: Int, to: Int) -> Bool {
-  any i in 1..stops.size {
-    stops[i - 1].leg == from and stops[i].leg == to and stops[i].counted is none
-  }
-}
-
-pub spec fn are_neighbors(legs: [Int], from: Int, to: Int) -> Bool {
-  any i in 1..legs.size { legs[i - 1] == from and legs[i] == to }
-}
-
-// Cuts the route at each count. A shipment that's still traveling has no stretches, so whatever is
-// worked out from them leaves it out.
-pub fn Journey.stretches(self) -> List<Stretch> {
+// Cuts the route at each count. A shipment that's still traveling has no parts.
+pub fn Journey.parts(self) -> List<Part> {
   claim result.is_empty() == (@arrived is none)
   claim if @arrived is some(arrived) {
-    result.sum(stretch => stretch.entered - stretch.left) == @sent - arrived
+    result.sum(part => part.entered - part.left) == @sent - arrived
   }
 
   claim if never_gains(self) {
-    every stretch in result { stretch.left <= stretch.entered }
+    every part in result { part.left <= part.entered }
   }
 
-  // Each stop is in exactly one stretch, in order.
+  // Each stop is in exactly one part, in order.
   claim if @arrived is not none {
-    result.flat_map(stretch => stretch.legs) == @stops.map(stop => stop.leg)
+    result.flat_map(part => part.legs) == @stops.map(stop => stop.leg)
   }
 
-  // The stretches run from each count to the next, and have the legs that came between.
+  // The parts run from each count to the next, and have the legs that came between.
   claim if @arrived is some(arrived) {
-    result.map(stretch => stretch.entered) == [@sent] + @stops.filter_map(stop => stop.counted)
-      and result.map(stretch => stretch.left) == @stops.filter_map(stop => stop.counted) + [arrived]
+    result.map(part => part.entered) == [@sent] + @stops.filter_map(stop => stop.counted)
+      and result.map(part => part.left) == @stops.filter_map(stop => stop.counted) + [arrived]
   }
 
-  claim every i, stretch in result { stretch.legs == legs_after_counts(@stops, i) }
-
-  claim every stretch in result {
-    every i in 1..stretch.legs.size {
-      passes_uncounted(@stops, stretch.legs[i - 1], stretch.legs[i])
-    }
-  }
+  claim every i, part in result { part.legs == legs_after_counts(@stops, i) }
 
   arrived = @arrived else return []
-  var stretches = List<Stretch>(), legs = List<Int>(), entered = @sent
+  var parts = List<Part>(), legs = List<Int>(), entered = @sent
   for at, stop in @stops {
     invariant entered == @sent or any j in 0..at { @stops[j].counted == entered }
 
-    invariant stretches.size == counts_in(@stops[..at])
-    invariant stretches.map(stretch => stretch.left)
-      == @stops[..at].filter_map(each => each.counted)
+    invariant parts.size == counts_in(@stops[..at])
+    invariant parts.map(part => part.left) == @stops[..at].filter_map(each => each.counted)
 
     if stop.counted is some(count) {
-      stretches.push(Stretch { legs: replace(edit legs, []), entered, left: count })
+      parts.push(Part { legs: replace(edit legs, []), entered, left: count })
       entered = count
     }
 
     legs.push(stop.leg)
   }
 
-  stretches.push(Stretch { legs, entered, left: arrived })
-  stretches
+  parts.push(Part { legs, entered, left: arrived })
+  parts
 }
 
 // ## Lemmas

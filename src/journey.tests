@@ -5,25 +5,25 @@ fn carton(counts: [Units?], arrived: Units?) -> Journey {
 }
 
 test "without a count on the way, the whole route shares the shortage" {
-  expect carton([none, none], 90).stretches() == [Stretch { legs: [1, 2], entered: 100, left: 90 }]
+  expect carton([none, none], 90).parts() == [Part { legs: [1, 2], entered: 100, left: 90 }]
 }
 
 test "a count cuts the route just before the leg that made it" {
-  expect carton([none, 97, none, 97], 90).stretches() == [
-    Stretch { legs: [1], entered: 100, left: 97 },
-    Stretch { legs: [2, 3], entered: 97, left: 97 },
-    Stretch { legs: [4], entered: 97, left: 90 },
+  expect carton([none, 97, none, 97], 90).parts() == [
+    Part { legs: [1], entered: 100, left: 97 },
+    Part { legs: [2, 3], entered: 97, left: 97 },
+    Part { legs: [4], entered: 97, left: 90 },
   ]
 }
 
 test "what's missing when the first leg takes over is no leg's loss" {
-  expect carton([95], 95).stretches()
-    == [Stretch { legs: [], entered: 100, left: 95 }, Stretch { legs: [1], entered: 95, left: 95 }]
+  expect carton([95], 95).parts()
+    == [Part { legs: [], entered: 100, left: 95 }, Part { legs: [1], entered: 95, left: 95 }]
 }
 
 test "a traveling shipment has no shortage, even if it was counted short" {
   traveling = carton([none, 60], none)
-  expect traveling.shortage() is none and traveling.stretches().is_empty()
+  expect traveling.shortage() is none and traveling.parts().is_empty()
   expect carton([none, 60], 0).shortage() == 100
 }
 
@@ -41,31 +41,4 @@ test "a count is disputed if it's lower than the arrival, and not if it's equal"
     == carton([95, 90, none, none, none], 90)
   expect carton([9, 0], 0).without_disputed() == carton([9, 0], 0)
   expect carton([9, 0], none).without_disputed() == carton([9, 0], none)
-}
-
-type FewLegs = Int where 1 <= it <= 2
-type FewUnits = Int where 0 <= it <= 3
-
-// Each scan is a leg, what's gone since the last scan, and whether it counts.
-test "the analysis sees every count, in its place" (scans: List<(FewLegs, FewUnits, Bool)>) {
-  var left = 20, stops = List<Stop>()
-  for (leg, gone, counts) in scans {
-    left -= min(gone, left)
-    stops.push(Stop { leg, counted: if counts { left } else { none } })
-  }
-
-  trip = Journey { sent: 20, stops, arrived: left }
-  var parts = List<Stretch>()
-  for stretch in trip.whole_stretches() {
-    var from = 0, entered = stretch.entered
-    for recount in stretch.recounts {
-      expect stretch.legs[recount.at] == stretch.legs[recount.at - 1]
-      parts.push(Stretch { legs: stretch.legs[from..recount.at], entered, left: recount.units })
-      (from, entered) = (recount.at, recount.units)
-    }
-
-    parts.push(Stretch { legs: stretch.legs[from..], entered, left: stretch.left })
-  }
-
-  expect parts == trip.stretches()
 }

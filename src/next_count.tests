@@ -1,6 +1,6 @@
 import random
 import ./examples { cartons, widest_allowance }
-import ./journey { Stretch }
+import ./stretch { Stretch }
 import ./plain
 import ./reading { Reading }
 

@@ -1,7 +1,7 @@
 // A slow, plain version of the estimate, for tests to compare with. It gives every leg a rate of
 // its own, knows nothing of lanes or groups, and has to share no code with the analysis.
 import random
-import ./journey { Stretch }
+import ./stretch { Stretch }
 
 pub const leg_count = 6
 

@@ -9,10 +9,11 @@ import server/http
 import server/verbs { Verbs }
 import ./access { Manager }
 import ./findings { Findings, Rate }
-import ./journey { Journey, Stop, Stretch, Units }
+import ./journey { Journey, Stop, Units }
 import ./legs { Leg }
 import ./plans { Plan }
 import ./skipping
+import ./stretch { Stretch, visits_after_cuts }
 import ./together { are_the_groups }
 
 pub fn add_routes(edit router: http.Router<access.Bearer>) {
@@ -421,13 +422,13 @@ pub proof fn neither_is_singled_out(
 ) {
   require every trip in journeys {
     every counts in 0..=trip.as_judged().stops.size {
-      journey.legs_after_counts(trip.as_judged().without_recounts().stops, counts).has(a)
-        == journey.legs_after_counts(trip.as_judged().without_recounts().stops, counts).has(b)
+      visits_after_cuts(trip.as_judged().stops, counts).has(a)
+        == visits_after_cuts(trip.as_judged().stops, counts).has(b)
     }
   }
 
   require every stretch in findings.stretches_of(journeys) {
-    together.has_both_or_neither(stretch.short_sides(), a, b)
+    together.share_short_sides(stretch, a, b)
   }
 
   claim if report_on(journeys, known, allowances) returns report {

@@ -1,7 +1,7 @@
 import ./evidence { Evidence }
 import ./examples { cartons }
 import ./fit
-import ./journey { Stretch }
+import ./stretch { Stretch }
 
 fn factors(stretches: [Stretch]) -> List<F64> {
   evidence = Evidence.of(stretches)

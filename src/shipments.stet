@@ -151,11 +151,11 @@ fn details(shipment: Shipment, stops: [Stop]) -> Details {
     )
   }
 
-  parts = trip.as_judged().stretches().map(stretch => Part {
-    leg_ids: stretch.legs,
-    entered: stretch.entered,
-    left: stretch.left,
-    lost: stretch.lost(),
+  parts = trip.as_judged().parts().map(part => Part {
+    leg_ids: part.legs,
+    entered: part.entered,
+    left: part.left,
+    lost: part.lost(),
   })
 
   shown = stops.map(stop => ShownStop {

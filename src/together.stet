@@ -1,6 +1,6 @@
 // What it means for legs to always appear together. These terms are only for claims, and are about
 // the stretches between counts as they were recorded, before any pooling.
-import ./journey { Stretch }
+import ./stretch { Stretch }
 
 // Whether the leg has had a carton with something in it.
 pub spec fn has_evidence(stretches: [Stretch], leg: Int) -> Bool {
@@ -12,8 +12,17 @@ pub spec fn has_evidence(stretches: [Stretch], leg: Int) -> Bool {
 pub spec fn never_apart(stretches: [Stretch], a: Int, b: Int) -> Bool {
   every stretch in stretches {
     stretch.entered == 0
-      or (stretch.legs.has(a) == stretch.legs.has(b)
-        and has_both_or_neither(stretch.short_sides(), a, b))
+      or (stretch.legs.has(a) == stretch.legs.has(b) and share_short_sides(stretch, a, b))
+  }
+}
+
+// Whether each side of a recount on which units went missing has both legs or neither. The leg that
+// counted is on both sides.
+pub spec fn share_short_sides(stretch: Stretch, a: Int, b: Int) -> Bool {
+  every recount in stretch.recounts {
+    (before, after) = (stretch.legs[..recount.visit + 1], stretch.legs[recount.visit..])
+    (recount.units >= stretch.entered or before.has(a) == before.has(b))
+      and (recount.units <= stretch.left or after.has(a) == after.has(b))
   }
 }
 
