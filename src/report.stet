@@ -9,11 +9,13 @@ import server/http
 import server/verbs { Verbs }
 import ./access { Manager }
 import ./findings { Findings, Rate }
-import ./journey { Journey, Stop, Units }
+import ./journey { Journey, Stop, Units, legs_after_counts }
 import ./legs { Leg }
 import ./plans { Plan }
 import ./skipping
-import ./stretch { Stretch, visits_after_cuts }
+import ./stretch {
+  Stretch, has_no_recount, judging_adds_no_recount, stretches_on, visits_after_cuts,
+}
 import ./together { are_the_groups }
 
 pub fn add_routes(edit router: http.Router<access.Bearer>) {
@@ -411,9 +413,41 @@ proof fn same_lows_same_list(one: [Entry], other: [Entry], allowances: Allowance
   }
 }
 
-// If no shipment has had one of two legs without the other between the same counts, and no recount
-// has placed a loss with just one of them, then no entry has one without the other.
+// If no leg counted on a later scan in a row, and no shipment has had one of two legs without the
+// other between the same counts, then no entry has one without the other.
 pub proof fn neither_is_singled_out(
+  journeys: [Journey],
+  known: [Leg],
+  allowances: Allowances,
+  a: Int,
+  b: Int,
+) {
+  require every trip in journeys { has_no_recount(trip.stops) }
+  require every trip in journeys {
+    every counts in 0..=trip.as_judged().stops.size {
+      legs_after_counts(trip.as_judged().stops, counts).has(a)
+        == legs_after_counts(trip.as_judged().stops, counts).has(b)
+    }
+  }
+
+  claim if report_on(journeys, known, allowances) returns report {
+    every entry in report.ranking { ids_of(entry.legs).has(a) == ids_of(entry.legs).has(b) }
+  }
+
+  prove every trip in journeys {
+    if stretches_on(trip.as_judged()) returns stretches { together.never_apart(stretches, a, b) }
+  } by {
+    judging_adds_no_recount(trip)
+    together.parts_keep_them_together(trip.as_judged(), a, b)
+  }
+
+  prove together.never_apart(findings.stretches_of(journeys), a, b)
+
+  entries_have_both(journeys, known, allowances, a, b)
+}
+
+// Recounts don't change that, unless one has placed a loss with just one of the two legs.
+pub proof fn neither_is_singled_out_by_recounts(
   journeys: [Journey],
   known: [Leg],
   allowances: Allowances,

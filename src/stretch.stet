@@ -2,6 +2,7 @@
 // came before a count that was made partway through it. So such a count doesn't end a stretch,
 // though it does end one of the shipment's parts.
 import ./journey { Journey, Stop, Units }
+import ./plans { Plan }
 import ./together
 
 // A count that a leg made partway through its own visit, which is at this position in `legs`.
@@ -25,7 +26,14 @@ pub fn Stretch.short_sides(self) -> List<List<Int>> {
   }
 
   var sides = List<List<Int>>()
-  for recount in @recounts {
+  for at, recount in @recounts {
+    invariant every a: Int {
+      every b: Int {
+        together.has_both_or_neither(sides, a, b)
+          == every i in 0..at { together.are_on_same_sides(self, @recounts[i], a, b) }
+      }
+    }
+
     if recount.units < @entered { sides.push(@legs[..recount.visit + 1]) }
     if recount.units > @left { sides.push(@legs[recount.visit..]) }
   }
@@ -65,7 +73,28 @@ pub fn stretches_on(trip: Journey) -> List<Stretch> {
   arrived = trip.arrived else return []
   var stretches = List<Stretch>(), legs = List<Int>(), recounts = List<Recount>()
   var entered = trip.sent
-  for stop in trip.stops {
+  for at, stop in trip.stops {
+    invariant legs.last() == trip.stops[..at].last()?.leg
+    invariant entered == trip.sent or any j in 0..at { trip.stops[j].counted == entered }
+    invariant stretches.sum(each => each.entered - each.left) == trip.sent - entered
+    invariant stretches.size == cuts_in(trip.stops[..at]).size
+    invariant stretches.map(each => each.left) == cuts_in(trip.stops[..at])
+    invariant stretches.map(each => each.entered) + [entered]
+      == [trip.sent] + cuts_in(trip.stops[..at])
+    invariant legs == visits_after_cuts(trip.stops[..at], stretches.size)
+    invariant every i, stretch in stretches {
+      stretch.legs == visits_after_cuts(trip.stops[..at], i)
+    }
+
+    invariant recounts.map(each => (each.visit, each.units))
+      == recounts_after_cuts(trip.stops[..at], stretches.size)
+    invariant every i, stretch in stretches {
+      stretch.recounts.map(each => (each.visit, each.units))
+        == recounts_after_cuts(trip.stops[..at], i)
+    }
+
+    invariant every i in 1..legs.size { passes_uncounted(trip.stops, legs[i - 1], legs[i]) }
+
     if stop.counted is some(units) {
       if legs.last() == stop.leg and units > 0 {
         recounts.push(Recount { visit: legs.size - 1, units })
@@ -94,6 +123,10 @@ pub fn stretches_on(trip: Journey) -> List<Stretch> {
 // recount, since nothing could be lost after it.
 pub spec fn is_recount(stops: [Stop], at: Int) -> Bool {
   0 < at < stops.size and stops[at - 1].leg == stops[at].leg and (stops[at].counted else 0) > 0
+}
+
+pub spec fn has_no_recount(stops: [Stop]) -> Bool {
+  every at in 0..stops.size { not is_recount(stops, at) }
 }
 
 // The counts that end a stretch, which are all but the recounts.
@@ -138,4 +171,56 @@ pub spec fn passes_uncounted(stops: [Stop], from: Int, to: Int) -> Bool {
 
 pub spec fn are_neighbors(legs: [Int], from: Int, to: Int) -> Bool {
   any i in 1..legs.size { legs[i - 1] == from and legs[i] == to }
+}
+
+// ## Lemmas
+
+// With no recount, each stretch has the legs of one of the shipment's parts.
+pub proof fn every_count_cuts(stops: [Stop], cuts: Int) {
+  require has_no_recount(stops)
+  claim cuts_in(stops).size == journey.counts_in(stops)
+  claim recounts_after_cuts(stops, cuts).is_empty()
+  claim every leg: Int {
+    visits_after_cuts(stops, cuts).has(leg) == journey.legs_after_counts(stops, cuts).has(leg)
+  }
+
+  if stops.size > 0 { every_count_cuts(stops[..stops.size - 1], cuts) }
+}
+
+// A missed place never comes just before a scan by its own leg, so it can't turn a count into a
+// recount.
+pub proof fn judging_adds_no_recount(trip: Journey) {
+  require has_no_recount(trip.stops)
+  claim if trip.as_judged() returns judged { has_no_recount(judged.stops) }
+
+  spec believed = trip.without_disputed()
+  prove has_no_recount(believed.stops)
+  plan = trip.plan else return
+  places = plans.places_of(believed.scans(), plan) else return
+  no_recount_before(plan.size, believed, plan, places)
+}
+
+proof fn no_recount_before(end: Int, trip: Journey, plan: Plan, places: [Int]) {
+  require 0 <= end <= plan.size,
+    has_no_recount(trip.stops),
+    plans.is_way(places, trip.scans(), plan)
+  claim has_no_recount(journey.route_before(end, trip, plan, places))
+  claim if end > 0 and places.any(taken => taken >= end) {
+    journey.route_before(end, trip, plan, places).last()?.leg == plan[end - 1]
+  }
+
+  if end == 0 { return }
+  no_recount_before(end - 1, trip, plan, places)
+  no_recount_at(end - 1, plan[end - 1], trip.stops, places)
+}
+
+proof fn no_recount_at(place: Int, leg: Int, stops: [Stop], places: [Int]) {
+  require has_no_recount(stops), stops.size <= places.size, places.is_sorted()
+  require every i, stop in stops { places[i] != place or stop.leg == leg }
+  claim has_no_recount(journey.scans_at(place, stops, places))
+  claim every stop in journey.scans_at(place, stops, places) { stop.leg == leg }
+  claim journey.scans_at(place, stops, places).is_empty()
+    == every i in 0..stops.size { places[i] != place }
+
+  if stops.size > 0 { no_recount_at(place, leg, stops[..stops.size - 1], places) }
 }

@@ -1,6 +1,7 @@
 // What it means for legs to always appear together. These terms are only for claims, and are about
 // the stretches between counts as they were recorded, before any pooling.
-import ./stretch { Stretch }
+import ./journey { Journey, legs_after_counts }
+import ./stretch { Recount, Stretch, every_count_cuts, has_no_recount, stretches_on }
 
 // Whether the leg has had a carton with something in it.
 pub spec fn has_evidence(stretches: [Stretch], leg: Int) -> Bool {
@@ -16,14 +17,16 @@ pub spec fn never_apart(stretches: [Stretch], a: Int, b: Int) -> Bool {
   }
 }
 
-// Whether each side of a recount on which units went missing has both legs or neither. The leg that
-// counted is on both sides.
 pub spec fn share_short_sides(stretch: Stretch, a: Int, b: Int) -> Bool {
-  every recount in stretch.recounts {
-    (before, after) = (stretch.legs[..recount.visit + 1], stretch.legs[recount.visit..])
-    (recount.units >= stretch.entered or before.has(a) == before.has(b))
-      and (recount.units <= stretch.left or after.has(a) == after.has(b))
-  }
+  every recount in stretch.recounts { are_on_same_sides(stretch, recount, a, b) }
+}
+
+// Whether each side of the recount on which units went missing has both legs or neither. The leg
+// that counted is on both sides.
+pub spec fn are_on_same_sides(stretch: Stretch, recount: Recount, a: Int, b: Int) -> Bool {
+  (before, after) = (stretch.legs[..recount.visit + 1], stretch.legs[recount.visit..])
+  (recount.units >= stretch.entered or before.has(a) == before.has(b))
+    and (recount.units <= stretch.left or after.has(a) == after.has(b))
 }
 
 pub spec fn has_both_or_neither(routes: [List<Int>], a: Int, b: Int) -> Bool {
@@ -53,4 +56,21 @@ pub spec fn are_the_groups(groups: [List<Int>], stretches: [Stretch]) -> Bool {
 pub proof fn groups_have_both(groups: [List<Int>], stretches: [Stretch], a: Int, b: Int) {
   require are_the_groups(groups, stretches), never_apart(stretches, a, b)
   claim every group in groups { group.has(a) == group.has(b) }
+}
+
+pub proof fn parts_keep_them_together(trip: Journey, a: Int, b: Int) {
+  require has_no_recount(trip.stops)
+  require every counts in 0..=trip.stops.size {
+    legs_after_counts(trip.stops, counts).has(a) == legs_after_counts(trip.stops, counts).has(b)
+  }
+
+  claim if stretches_on(trip) returns stretches { never_apart(stretches, a, b) }
+
+  if stretches_on(trip) returns stretches {
+    prove every i, each in stretches {
+      each.legs.has(a) == each.legs.has(b) and each.recounts.is_empty()
+    } by {
+      every_count_cuts(trip.stops, i)
+    }
+  }
 }
