@@ -37,41 +37,38 @@ pub fn Lane.path_of(self, sample: Sample) -> List<Int> {
   path
 }
 
-// Each group is the ids of legs that always appear together, and most have just one. `routes` are
-// what tells legs apart: the lanes' legs, and the sides of recounts that lost something.
-pub data Evidence { lanes: List<Lane>, routes: List<List<Int>>, groups: List<List<Int>> }
+// Each group is the ids of legs that always appear together, and most have just one. They're told
+// apart by `counted_runs`, each of which is some visits with a count at both ends: a lane, or a
+// side of a recount on which units went missing.
+pub data Evidence { lanes: List<Lane>, counted_runs: List<List<Int>>, groups: List<List<Int>> }
 
 pub fn Evidence.of(stretches: [Stretch]) -> Evidence {
   claim are_the_lanes(result.lanes, stretches)
   claim are_the_groups(result.groups, stretches)
 
-  // Every leg is in exactly one group.
-  claim are_disjoint(result.groups)
-  claim every lane in result.lanes {
-    every leg in lane.legs { result.groups.any(group => group.has(leg)) }
-  }
-
-  // A group has all the legs that always appear with any one of its own, and no others.
+  // The model divides each group by the counted runs, so those have to agree with the groups.
   claim every group in result.groups {
     every a in group {
       every lane in result.lanes {
-        every b in lane.legs { group.has(b) == has_both_or_neither(result.routes, a, b) }
+        every b in lane.legs {
+          group.has(b) == has_both_or_neither(result.counted_runs, a, b)
+        }
       }
     }
   }
 
   lanes = lanes_of(stretches)
   legs = legs_on(lanes)
-  routes = routes_of(lanes, stretches)
-  groups = groups_of(legs, routes)
+  runs = counted_runs_of(lanes, stretches)
+  groups = groups_of(legs, runs)
   prove every leg: Int { groups.count(group => group.has(leg)) <= 1 } by {
     in_one_group_at_most(groups, leg)
   }
 
-  Evidence { lanes, routes, groups }
+  Evidence { lanes, counted_runs: runs, groups }
 }
 
-fn routes_of(lanes: [Lane], stretches: [Stretch]) -> List<List<Int>> {
+fn counted_runs_of(lanes: [Lane], stretches: [Stretch]) -> List<List<Int>> {
   proved require are_the_lanes(lanes, stretches)
   claim every a: Int {
     every b: Int {
@@ -81,16 +78,16 @@ fn routes_of(lanes: [Lane], stretches: [Stretch]) -> List<List<Int>> {
 
   sides = sides_of(stretches)
   spec all_sides = sides
-  routes = lanes.map(lane => lane.legs) + sides
+  runs = lanes.map(lane => lane.legs) + sides
   prove every a: Int {
     every b: Int {
-      has_both_or_neither(routes, a, b) == never_apart(stretches, a, b)
+      has_both_or_neither(runs, a, b) == never_apart(stretches, a, b)
     }
   } by {
     pooling_keeps_pairs(lanes, all_sides, stretches, a, b)
   }
 
-  routes
+  runs
 }
 
 fn sides_of(stretches: [Stretch]) -> List<List<Int>> {
@@ -113,15 +110,15 @@ fn sides_of(stretches: [Stretch]) -> List<List<Int>> {
   without_repeats(sides)
 }
 
-fn without_repeats(routes: [List<Int>]) -> List<List<Int>> {
+fn without_repeats(runs: [List<Int>]) -> List<List<Int>> {
   claim every a: Int {
     every b: Int {
-      has_both_or_neither(result, a, b) == has_both_or_neither(routes, a, b)
+      has_both_or_neither(result, a, b) == has_both_or_neither(runs, a, b)
     }
   }
 
-  distinct = Set.of(routes).keys()
-  prove every route in routes { distinct.has(route) }
+  distinct = Set.of(runs).keys()
+  prove every run in runs { distinct.has(run) }
   distinct
 }
 
@@ -205,7 +202,7 @@ fn lanes_of(stretches: [Stretch]) -> List<Lane> {
   samples.map((legs, each) => Lane { legs, samples: each })
 }
 
-pub spec fn are_disjoint(groups: [List<Int>]) -> Bool {
+spec fn are_disjoint(groups: [List<Int>]) -> Bool {
   every i, group in groups {
     every j in 0..i {
       every leg in group { not groups[j].has(leg) }
@@ -213,7 +210,7 @@ pub spec fn are_disjoint(groups: [List<Int>]) -> Bool {
   }
 }
 
-fn groups_of(legs: [Int], routes: [List<Int>]) -> List<List<Int>> {
+fn groups_of(legs: [Int], runs: [List<Int>]) -> List<List<Int>> {
   claim are_disjoint(result) and every leg in legs { result.any(group => group.has(leg)) }
   claim every group in result {
     group.size > 0 and every leg in group { legs.has(leg) }
@@ -225,14 +222,14 @@ fn groups_of(legs: [Int], routes: [List<Int>]) -> List<List<Int>> {
 
   claim every group in result {
     every a in group {
-      every b in legs { group.has(b) == has_both_or_neither(routes, a, b) }
+      every b in legs { group.has(b) == has_both_or_neither(runs, a, b) }
     }
   }
 
   var groups = List<List<Int>>()
   for leg in legs {
     if groups.any(group => group.has(leg)) { continue }
-    groups.push(legs.filter(other => routes.all(route => route.has(leg) == route.has(other))))
+    groups.push(legs.filter(other => runs.all(run => run.has(leg) == run.has(other))))
   }
 
   groups

@@ -5,9 +5,9 @@
 // hazard, and a leg's rate is from the two added up. The misfit is convex in the hazards, so it has
 // no false minimum to get stuck in.
 //
-// An unknown is one leg, or several that every route visits equally often. Only their total matters
-// to any count. A group isn't always one unknown: if a lane returns to one of its legs, it matters
-// which of them has the loss.
+// An unknown is one leg, or several that every counted run visits equally often. Only their total
+// matters to any count. A group isn't always one unknown: if a lane returns to one of its legs, it
+// matters which of them has the loss.
 //
 // A guess has each unknown's hazard of taking a unit. If any carton is read as vanished or as
 // gutted, those are followed by each one's hazard of losing a carton.
@@ -37,7 +37,7 @@ const least_thrift = 1e-5
 // `earlier` has each lane's hazards from an earlier fit, if there's been one.
 pub fn Model.new(reading: Reading, earlier: [Hazards] = []) -> Model {
   evidence = reading.evidence
-  unknowns = evidence.groups.flat_map(group => split_by_visits(group, evidence.routes))
+  unknowns = evidence.groups.flat_map(group => split_by_visits(group, evidence.counted_runs))
 
   // An unknown's first leg stands for them all.
   var terms_of = Map<Int, List<Term>>()
@@ -93,8 +93,8 @@ pub fn Model.impartial(take self) -> Model { Model { ..self, thrift: least_thrif
 // Where units go in clumps of this size, it takes that many to tell as much as one carton does.
 pub fn Model.with_clumps_of(self, units: F64) -> Model { Model { ..self, carton_weight: units } }
 
-fn split_by_visits(group: [Int], routes: [List<Int>]) -> List<List<Int>> {
-  group.group_by(leg => routes.map(route => route.count(each => each == leg))).values()
+fn split_by_visits(group: [Int], runs: [List<Int>]) -> List<List<Int>> {
+  group.group_by(leg => runs.map(run => run.count(each => each == leg))).values()
 }
 
 pub fn Model.counts_cartons(self) -> Bool { not @carton_rows.is_empty() }

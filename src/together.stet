@@ -29,8 +29,8 @@ pub spec fn are_on_same_sides(stretch: Stretch, recount: Recount, a: Int, b: Int
     and (recount.units <= stretch.left or after.has(a) == after.has(b))
 }
 
-pub spec fn has_both_or_neither(routes: [List<Int>], a: Int, b: Int) -> Bool {
-  every route in routes { route.has(a) == route.has(b) }
+pub spec fn has_both_or_neither(runs: [List<Int>], a: Int, b: Int) -> Bool {
+  every run in runs { run.has(a) == run.has(b) }
 }
 
 // A group has, once each, the legs that are never apart from any one of its own.
