@@ -1,9 +1,6 @@
 // The manager's report, which is worked out afresh from the records each time.
-import error
 import json { Json }
 import sql { Row }
-import time { Date }
-import url
 import server/db { Tx }
 import server/http
 import server/verbs { Verbs }
@@ -12,6 +9,7 @@ import ./findings { Findings, Rate }
 import ./journey { Journey, Stop, Units, legs_after_counts }
 import ./legs { Leg }
 import ./plans { Plan }
+import ./report_query { Allowance, Allowances, Period, refuse_unknown_names }
 import ./skipping
 import ./stretch {
   Stretch, has_no_recount, judging_adds_no_recount, stretches_on, visits_after_cuts,
@@ -21,40 +19,6 @@ import ./together { are_the_groups }
 pub fn add_routes(edit router: http.Router<access.Bearer>) {
   options = http.Options { time_limit: 5m, memory: 2 << 30, cpu: 2s }
   router.with(options, group => group.read("GET /report", show_report))
-}
-
-// `since` leaves out shipments that were packed before that day, in UTC.
-data Period is http.Query { since: Date? = none }
-
-type Allowance = Rate where 0 <= it <= 1
-
-// The share of the units that each kind of leg may lose.
-data Allowances { depot: Allowance? = none, carrier: Allowance? = none }
-
-// An empty one is refused. If it were ignored, the report would seem to clear that kind of leg.
-Allowances is http.Query {
-  depot as "depot_allowance"
-  carrier as "carrier_allowance"
-  null_is_none = false
-}
-
-// The library ignores other names, so a misspelt allowance would look like a clean month.
-fn refuse_unknown_names(request: http.Request) {
-  for param in url.parse_query(request.target().cut('?').1 else "") {
-    if param.name is not "since" | "depot_allowance" | "carrier_allowance" {
-      fail error.with_field(
-        error.bad_request("is unknown. Use since, depot_allowance or carrier_allowance."),
-        param.name,
-      )
-    }
-  }
-}
-
-fn Allowances.for_kind(self, kind: legs.Kind) -> Allowance? {
-  match kind {
-    :depot => @depot
-    :carrier => @carrier
-  }
 }
 
 data Report {
