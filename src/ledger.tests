@@ -120,20 +120,21 @@ pub fn Carton.missed(self) -> List<Int> {
   @route().filter(custody => custody.is_missed).map(custody => custody.leg)
 }
 
-pub fn Carton.parts(self) -> List<Text> {
+// Each part's legs, and the counts at its start and its end.
+pub fn Carton.parts(self) -> List<(List<Int>, Int, Int)> {
   arrival = @arrival else return []
-  var parts = List<Text>(), legs = List<Text>(), entered = @sent
+  var parts = List<(List<Int>, Int, Int)>(), legs = List<Int>(), entered = @sent
   for custody in @route() {
     if custody.counted is some(units) {
-      parts.push("[{legs.join(",")}] {entered} to {units}")
+      parts.push((legs, entered, units))
       legs.clear()
       entered = units
     }
 
-    legs.push("{custody.leg}")
+    legs.push(custody.leg)
   }
 
-  parts + ["[{legs.join(",")}] {entered} to {arrival.units}"]
+  parts + [(legs, entered, arrival.units)]
 }
 
 fn Carton.apply(edit self, person: Person, action: Action) -> Int {

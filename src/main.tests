@@ -31,6 +31,17 @@ fn with_token(name: Str, token: Str) -> TestClient {
 
 fn admin() -> TestClient { with_token("admin", admin_token) }
 
+// One field from each item of a list in the reply.
+fn column<T: json.Json + Owned>(reply: Reply, list: Str, field: Str) -> List<T> {
+  List.filled_by(
+    reply.int_at("{list}.size"),
+    i => json.try_decode<T>(reply.json_at("{list}.{i}.{field}"))
+      else panic("{field} has another type"),
+  )
+}
+
+fn ids_at(reply: Reply, list: Str) -> List<Int> { column<Int>(reply, list, "id") }
+
 // ## Legs
 
 fn post_leg(client: TestClient, name: Str, kind: Str = "depot") -> Reply {
@@ -153,8 +164,10 @@ test "a handler works for a leg, and nobody else does" {
 
 // ## Shipments
 
-fn pack(client: TestClient, reference: Str, sent: Int = 100) -> Reply {
-  client.post("/shipments", json.object().text("reference", reference).int("sent", sent).finish())
+fn pack(client: TestClient, reference: Str, sent: Int = 100, plan: [Int]? = none) -> Reply {
+  var body = json.object().text("reference", reference).int("sent", sent)
+  if plan is some(legs) { body = body.put("plan", copy legs) }
+  client.post("/shipments", body.finish())
 }
 
 fn put_count(client: TestClient, path: Str, units: Int) -> Reply {
@@ -347,7 +360,7 @@ test "a low count that races the arrival is disputed, whichever is recorded firs
     )
 
     expect (on_the_way, at_the_end) == (200, 200)
-    expect disputed_in(admin().get("/shipments/{id}")) == ["true"]
+    expect disputed_in(admin().get("/shipments/{id}")) == [true]
   })
 }
 
@@ -432,10 +445,10 @@ test "only a manager corrects a record" {
 
 // ## The report
 
-// Sends a carton of 100 along these legs, and returns its id. It's still traveling.
-fn send(reference: Str, legs: [Int]) -> Int {
-  id = pack(admin(), reference).int_at("id")
-  for leg in legs { expect take_over(admin(), id, leg).status() == 201 }
+// Packs a carton of 100, has these legs scan it, and returns its id. It's still traveling.
+fn send(reference: Str, scans: [Int], plan: [Int]? = none) -> Int {
+  id = pack(admin(), reference, plan: plan).int_at("id")
+  for leg in scans { expect take_over(admin(), id, leg).status() == 201 }
   id
 }
 
@@ -572,21 +585,22 @@ fn is_conflict(reply: Reply, code: Str) -> Bool {
   reply.status() == 409 and reply.text_at("code") == code
 }
 
-// Each entry's legs and rate.
-fn ranking_in(report: Reply) -> List<Text> {
-  List.filled_by(
-    report.int_at("ranking.size"),
-    i => "{ids_at(report, "ranking.{i}.legs")} {report.json_at("ranking.{i}.loss_rate")}",
-  )
+fn groups_in(report: Reply) -> List<List<Int>> {
+  List.filled_by(report.int_at("ranking.size"), i => ids_at(report, "ranking.{i}.legs"))
 }
 
-fn parts_in(shipment: Reply) -> List<Text> {
-  List.filled_by(shipment.int_at("parts.size"), i => {
-    [legs, entered, left] = ["leg_ids", "entered", "left"].map(
-      field => shipment.json_at("parts.{i}.{field}")
-    ) else panic("there are three fields")
-    "{legs} {entered} to {left}"
-  })
+// Each entry's legs and rate.
+fn ranking_in(report: Reply) -> List<(List<Int>, Rate)> {
+  (groups, rates) = (groups_in(report), column<Rate>(report, "ranking", "loss_rate"))
+  List.filled_by(groups.size, i => (groups[i], rates[i]))
+}
+
+// Each part's legs, and the counts at its start and its end.
+fn parts_in(shipment: Reply) -> List<(List<Int>, Int, Int)> {
+  legs = column<List<Int>>(shipment, "parts", "leg_ids")
+  (entered, left) =
+    (column<Int>(shipment, "parts", "entered"), column<Int>(shipment, "parts", "left"))
+  List.filled_by(legs.size, i => (legs[i], entered[i], left[i]))
 }
 
 test "a handler can't clear their leg by filling in counts after the arrivals" {
@@ -605,10 +619,10 @@ test "a handler can't clear their leg by filling in counts after the arrivals" {
       expect is_conflict(refused, "already_arrived") and refused.contains("Ask a manager")
     }
 
-    expect ranking_in(admin().get("/report")) == ["[1, 2] 0.1000"]
+    expect ranking_in(admin().get("/report")) == [([1, 2], 0.1000)]
 
     added = put_count(admin(), counts[0], 90)
-    expect added.status() == 200 and parts_in(added) == ["[1] 100 to 90", "[2] 90 to 90"]
+    expect added.status() == 200 and parts_in(added) == [([1], 100, 90), ([2], 90, 90)]
     repeated = put_count(sam, counts[0], 90)
     expect repeated.status() == 200 and repeated.body == added.body
     expect is_conflict(put_count(sam, counts[0], 95), "already_counted")
@@ -663,9 +677,7 @@ test "a handler's record that races the arrival is either in its reply, or refus
 
 // ## Disputed counts
 
-fn disputed_in(shipment: Reply) -> List<Text> {
-  List.filled_by(shipment.int_at("stops.size"), i => copy shipment.json_at("stops.{i}.disputed"))
-}
+fn disputed_in(shipment: Reply) -> List<Bool> { column<Bool>(shipment, "stops", "disputed") }
 
 fn listed(query: Str) -> List<Int> { ids_at(admin().get("/shipments?{query}"), "items") }
 
@@ -678,26 +690,26 @@ test "a low count is disputed by the arrival, for as long as the records disagre
 
     arrived = arrive(eve, id, 90)
     expect arrived.status() == 200 and arrived.int_at("stops.1.counted") == 9
-    expect disputed_in(arrived) == ["false", "true"]
-    expect arrived.int_at("shortage") == 10 and parts_in(arrived) == ["[1,2] 100 to 90"]
+    expect disputed_in(arrived) == [false, true]
+    expect arrived.int_at("shortage") == 10 and parts_in(arrived) == [([1, 2], 100, 90)]
     report = admin().get("/report")
     expect report.int_at("units_lost") == 10 and report.int_at("shipments_disputed") == 1
-    expect ranking_in(report) == ["[1, 2] 0.1000"]
+    expect ranking_in(report) == [([1, 2], 0.1000)]
     expect listed("disputed=true") == [id] and listed("disputed=false").is_empty()
     expect listed("disputed=true&traveling=true").is_empty()
     expect eve.get("/shipments?disputed=maybe").status() == 400
 
     corrected = put_count(admin(), "/shipments/{id}/stops/{stop_id}/count", 90)
-    expect disputed_in(corrected) == ["false", "false"]
-    expect parts_in(corrected) == ["[1] 100 to 90", "[2] 90 to 90"]
+    expect disputed_in(corrected) == [false, false]
+    expect parts_in(corrected) == [([1], 100, 90), ([2], 90, 90)]
     expect admin().get("/report").int_at("shipments_disputed") == 0
 
     raised = arrive(admin(), id, 91)
-    expect raised.status() == 200 and disputed_in(raised) == ["false", "true"]
-    expect parts_in(raised) == ["[1,2] 100 to 91"]
+    expect raised.status() == 200 and disputed_in(raised) == [false, true]
+    expect parts_in(raised) == [([1, 2], 100, 91)]
 
     traveling = admin().delete("/shipments/{id}/arrival")
-    expect disputed_in(traveling) == ["false", "false"] and parts_in(traveling).is_empty()
+    expect disputed_in(traveling) == [false, false] and parts_in(traveling).is_empty()
     expect admin().get("/report").int_at("shipments_disputed") == 0
   })
 }
@@ -711,10 +723,10 @@ test "a disputed count of 0 is passed over, and the other counts stand" {
     _ = take_over(hal, id, 3, counted: 0)
 
     arrived = arrive(eve, id, 90)
-    expect arrived.status() == 200 and disputed_in(arrived) == ["false", "false", "true"]
-    expect parts_in(arrived) == ["[1] 100 to 95", "[2,3] 95 to 90"]
+    expect arrived.status() == 200 and disputed_in(arrived) == [false, false, true]
+    expect parts_in(arrived) == [([1], 100, 95), ([2, 3], 95, 90)]
     report = admin().get("/report")
-    expect ranking_in(report) == ["[2, 3] 0.0526", "[1] 0.0500"]
+    expect ranking_in(report) == [([2, 3], 0.0526), ([1], 0.0500)]
     expect report.json_at("legs_without_evidence") == "[]"
   })
 }
@@ -729,8 +741,8 @@ test "counts on the way still can't rise, and nor can more arrive than was sent"
     expect is_conflict(arrive(eve, id, 101), "count_rises")
 
     arrived = arrive(eve, id, 100)
-    expect arrived.status() == 200 and disputed_in(arrived) == ["true", "true"]
-    expect parts_in(arrived) == ["[1,2] 100 to 100"]
+    expect arrived.status() == 200 and disputed_in(arrived) == [true, true]
+    expect parts_in(arrived) == [([1, 2], 100, 100)]
     report = admin().get("/report")
     expect report.int_at("shipments_disputed") == 1
     expect report.int_at("units_lost") == 0 and report.int_at("units_unattributed") == 0
@@ -776,17 +788,12 @@ test "a shipment from before counts could be disputed can now arrive" {
       """,
   ]
   test_db.run(main, database.Migrations.steps[..7], inserts: inserts, () => {
-    expect disputed_in(admin().get("/shipments/1")) == ["false"]
-    expect disputed_in(arrive(admin(), 1, 90)) == ["true"]
+    expect disputed_in(admin().get("/shipments/1")) == [false]
+    expect disputed_in(arrive(admin(), 1, 90)) == [true]
   })
 }
 
 // ## Plans
-
-fn pack_planned(client: TestClient, reference: Str, plan: [Int], sent: Int = 100) -> Reply {
-  body = json.object().text("reference", reference).int("sent", sent).put("plan", copy plan)
-  client.post("/shipments", body.finish())
-}
 
 fn put_plan(client: TestClient, id: Int, plan: [Int]) -> Reply {
   client.put("/shipments/{id}/plan", json.object().put("plan", copy plan).finish())
@@ -794,12 +801,17 @@ fn put_plan(client: TestClient, id: Int, plan: [Int]) -> Reply {
 
 fn north_and_swift_in_turn(size: Size) -> List<Int> { List.filled_by(size, i => 1 + i % 2) }
 
-// The legs that a shipment missed, or that it's off plan.
-fn missed_in(shipment: Reply) -> Text {
-  if shipment.json_at("off_plan") == "false" { return shipment.json_at("missed_leg_ids") }
+// The legs that a shipment missed, or none if it's off plan.
+fn missed_in(shipment: Reply) -> List<Int>? {
+  if shipment.json_at("off_plan") == "false" {
+    return json.decode<List<Int>>(shipment.json_at("missed_leg_ids"))
+  }
+
   expect shipment.json_at("off_plan") == "true" and shipment.json_at("missed_leg_ids") == "[]"
-  "off plan"
+  none
 }
+
+fn is_off_plan(shipment: Reply) -> Bool { missed_in(shipment) is none }
 
 test "a plan has 1 to 50 legs that exist, and none twice in a row" {
   with_server(() => {
@@ -808,11 +820,11 @@ test "a plan has 1 to 50 legs that exist, and none twice in a row" {
     id = pack(pat, "A-1").int_at("id")
     malformed: List<List<Int>> = [[], north_and_swift_in_turn(51), [1, 1], [2, 1, 1]]
     for plan in malformed {
-      expect pack_planned(pat, "A-2", plan).status() == 400
+      expect pack(pat, "A-2", plan: plan).status() == 400
       expect put_plan(admin(), id, plan).status() == 400
     }
 
-    for refused in [pack_planned(pat, "A-2", [1, 999]), put_plan(admin(), id, [1, 999])] {
+    for refused in [pack(pat, "A-2", plan: [1, 999]), put_plan(admin(), id, [1, 999])] {
       expect refused.status() == 400 and refused.text_at("code") == "unknown_leg"
     }
 
@@ -822,7 +834,7 @@ test "a plan has 1 to 50 legs that exist, and none twice in a row" {
 
     expect listed("") == [id]
     unplanned = pat.get("/shipments/{id}")
-    expect unplanned.json_at("plan") == "null" and missed_in(unplanned) == "[]"
+    expect unplanned.json_at("plan") == "null" and missed_in(unplanned) == []
 
     longest = put_plan(admin(), id, north_and_swift_in_turn(50))
     expect longest.status() == 200 and longest.int_at("plan.size") == 50
@@ -838,7 +850,7 @@ test "once a carton is packed, only a manager changes its plan" {
   with_server(() => {
     (nan, _, _, eve) = add_crew()
     pat = add_account("pat", "packer")
-    expect pack_planned(pat, "A-1", [2, 3, 2]).json_at("plan") == "[2,3,2]"
+    expect pack(pat, "A-1", plan: [2, 3, 2]).json_at("plan") == "[2,3,2]"
     expect pat.post("/shipments", `{"reference":"A-2","sent":5,"plan":null}`).status() == 201
     for client in [pat, nan, eve] {
       for id in 1..=2 {
@@ -847,7 +859,7 @@ test "once a carton is packed, only a manager changes its plan" {
       }
     }
 
-    expect is_conflict(pack_planned(pat, "A-1", [1]), "reference_taken")
+    expect is_conflict(pack(pat, "A-1", plan: [1]), "reference_taken")
     expect arrive(eve, 1, 90).json_at("plan") == "[2,3,2]"
     list = nan.get("/shipments")
     expect list.json_at("items.0.plan") == "[2,3,2]" and list.json_at("items.1.plan") == "null"
@@ -861,16 +873,7 @@ test "once a carton is packed, only a manager changes its plan" {
 
 // ## Missed scans
 
-// Packs a carton of 100 with this plan, has these legs scan it, and returns its id.
-fn send_planned(reference: Str, plan: [Int], scans: [Int]) -> Int {
-  id = pack_planned(admin(), reference, plan).int_at("id")
-  for leg in scans { expect take_over(admin(), id, leg).status() == 201 }
-  id
-}
-
-fn scans_missed_in(report: Reply) -> List<Int> {
-  List.filled_by(report.int_at("ranking.size"), i => report.int_at("ranking.{i}.scans_missed"))
-}
+fn scans_missed_in(report: Reply) -> List<Int> { column<Int>(report, "ranking", "scans_missed") }
 
 // The ids on each page of a list of shipments.
 fn pages_of(query: Str) -> List<List<Int>> {
@@ -887,14 +890,14 @@ test "a leg can't move the blame by skipping the scan on the cartons that it rob
   with_server(() => {
     (_, _, _, eve) = add_crew()
     for i in 0..10 {
-      _ = arrive(eve, send_planned("whole {i}", [1, 2], [1, 2]), 100)
-      robbed = arrive(eve, send_planned("robbed {i}", [1, 2], [1]), 90)
-      expect robbed.int_at("stops.size") == 1 and missed_in(robbed) == "[2]"
-      expect parts_in(robbed) == ["[1,2] 100 to 90"]
+      _ = arrive(eve, send("whole {i}", [1, 2], plan: [1, 2]), 100)
+      robbed = arrive(eve, send("robbed {i}", [1], plan: [1, 2]), 90)
+      expect robbed.int_at("stops.size") == 1 and missed_in(robbed) == [2]
+      expect parts_in(robbed) == [([1, 2], 100, 90)]
     }
 
     report = admin().get("/report")
-    expect ranking_in(report) == ["[1, 2] 0.0500"] and scans_missed_in(report) == [10]
+    expect ranking_in(report) == [([1, 2], 0.0500)] and scans_missed_in(report) == [10]
     expect report.json_at("ranking.0.low") == "0.0303"
     expect report.json_at("ranking.0.high") == "0.0763"
     expect report.int_at("next_count.from.id") == 1 and report.int_at("next_count.to.id") == 2
@@ -909,7 +912,7 @@ test "a leg can't move the blame by skipping the scan on the cartons that it rob
     }
 
     unplanned = admin().get("/report")
-    expect ranking_in(unplanned) == ["[1] 0.0500", "[2] 0.0000"]
+    expect ranking_in(unplanned) == [([1], 0.0500), ([2], 0.0000)]
     expect scans_missed_in(unplanned) == [0, 0]
   })
 }
@@ -917,41 +920,42 @@ test "a leg can't move the blame by skipping the scan on the cartons that it rob
 test "a leg that was passed over is missed, until a manager adds its scan" {
   with_server(() => {
     (nan, sam, hal, eve) = add_crew()
-    id = send_planned("A-1", [1, 2, 3], [])
-    expect missed_in(take_over(nan, id, 1)) == "[]"
+    id = send("A-1", [], plan: [1, 2, 3])
+    expect missed_in(take_over(nan, id, 1)) == []
     move_clock(day * 2)
     traveling = take_over(hal, id, 3, counted: 90)
-    expect missed_in(traveling) == "[2]" and parts_in(traveling).is_empty()
+    expect missed_in(traveling) == [2] and parts_in(traveling).is_empty()
     expect listed("missed_by=2&traveling=true") == [id]
     expect ranking_in(admin().get("/report")).is_empty()
 
     arrived = arrive(eve, id, 85)
-    expect parts_in(arrived) == ["[1,2] 100 to 90", "[3] 90 to 85"]
+    expect parts_in(arrived) == [([1, 2], 100, 90), ([3], 90, 85)]
     expect arrived.int_at("stops.size") == 2
     report = admin().get("/report")
-    expect ranking_in(report) == ["[1, 2] 0.1000", "[3] 0.0556"]
+    expect ranking_in(report) == [([1, 2], 0.1000), ([3], 0.0556)]
       and scans_missed_in(report) == [1, 0]
 
     between = "2027-03-02T09:00:00Z"
     expect is_conflict(take_over(sam, id, 2, 98, between), "already_arrived")
     mended = take_over(admin(), id, 2, 98, between)
-    expect missed_in(mended) == "[]"
-    expect parts_in(mended) == ["[1] 100 to 98", "[2] 98 to 90", "[3] 90 to 85"]
+    expect missed_in(mended) == []
+    expect parts_in(mended) == [([1], 100, 98), ([2], 98, 90), ([3], 90, 85)]
   })
 }
 
 test "a loss before the first scan, or with no scan, is on the planned legs" {
   with_server(() => {
     (_, sam, _, eve) = add_crew()
-    _ = take_over(sam, send_planned("A-1", [1, 2], []), 2, counted: 96)
+    _ = take_over(sam, send("A-1", [], plan: [1, 2]), 2, counted: 96)
     first = arrive(eve, 1, 96)
-    expect missed_in(first) == "[1]" and parts_in(first) == ["[1] 100 to 96", "[2] 96 to 96"]
-    second = arrive(eve, send_planned("A-2", [1, 2], []), 90)
-    expect missed_in(second) == "[1,2]" and parts_in(second) == ["[1,2] 100 to 90"]
+    expect missed_in(first) == [1] and parts_in(first) == [([1], 100, 96), ([2], 96, 96)]
+    second = arrive(eve, send("A-2", [], plan: [1, 2]), 90)
+    expect missed_in(second) == [1, 2] and parts_in(second) == [([1, 2], 100, 90)]
 
     report = admin().get("/report")
     expect report.int_at("units_lost") == 14 and report.int_at("units_unattributed") == 0
-    expect ranking_in(report) == ["[1] 0.0700", "[2] 0.0000"] and scans_missed_in(report) == [2, 1]
+    expect ranking_in(report) == [([1], 0.0700), ([2], 0.0000)]
+      and scans_missed_in(report) == [2, 1]
     expect ranking_in(admin().get("/report?since=2027-03-02")).is_empty()
   })
 }
@@ -959,18 +963,18 @@ test "a loss before the first scan, or with no scan, is on the planned legs" {
 test "a carton that's off plan is judged by its scans, until its plan is corrected" {
   with_server(() => {
     (nan, _, hal, eve) = add_crew()
-    id = send_planned("A-1", [1, 2], [])
+    id = send("A-1", [], plan: [1, 2])
     expect take_over(nan, id, 1).status() == 201 and take_over(hal, id, 3).status() == 201
     arrived = arrive(eve, id, 90)
-    expect missed_in(arrived) == "off plan" and parts_in(arrived) == ["[1,3] 100 to 90"]
-    expect missed_in(eve.get("/shipments/{send_planned("A-2", [1, 2], [2, 1])}")) == "off plan"
+    expect is_off_plan(arrived) and parts_in(arrived) == [([1, 3], 100, 90)]
+    expect is_off_plan(eve.get("/shipments/{send("A-2", [2, 1], plan: [1, 2])}"))
     expect listed("off_plan=true") == [1, 2] and listed("off_plan=false").is_empty()
     report = admin().get("/report")
     expect report.int_at("shipments_off_plan") == 1
       and ids_at(report, "legs_without_evidence") == [2]
 
     corrected = put_plan(admin(), id, [1, 2, 3])
-    expect missed_in(corrected) == "[2]" and parts_in(corrected) == ["[1,2,3] 100 to 90"]
+    expect missed_in(corrected) == [2] and parts_in(corrected) == [([1, 2, 3], 100, 90)]
     expect admin().get("/report").int_at("shipments_off_plan") == 0
   })
 }
@@ -979,52 +983,52 @@ test "a leg that's planned twice fills as many places as it can, earliest first"
   with_server(() => {
     (_, sam, _, eve) = add_crew()
     plan = [2, 3, 2]
-    _ = take_over(sam, send_planned("twice", plan, [2]), 2, counted: 90)
+    _ = take_over(sam, send("twice", [2], plan: plan), 2, counted: 90)
     twice = arrive(eve, 1, 90)
-    expect missed_in(twice) == "[3]" and parts_in(twice) == ["[2,3] 100 to 90", "[2] 90 to 90"]
-    expect ranking_in(admin().get("/report")) == ["[3] 0.1000", "[2] 0.0000"]
+    expect missed_in(twice) == [3] and parts_in(twice) == [([2, 3], 100, 90), ([2], 90, 90)]
+    expect ranking_in(admin().get("/report")) == [([3], 0.1000), ([2], 0.0000)]
 
-    expect missed_in(arrive(eve, send_planned("all", plan, [2, 2, 3, 2]), 90)) == "[]"
-    expect missed_in(arrive(eve, send_planned("once", plan, [2]), 90)) == "[3,2]"
+    expect missed_in(arrive(eve, send("all", [2, 2, 3, 2], plan: plan), 90)) == []
+    expect missed_in(arrive(eve, send("once", [2], plan: plan), 90)) == [3, 2]
 
-    id = send_planned("three times", plan, [2])
+    id = send("three times", [2], plan: plan)
     _ = take_over(sam, id, 2, counted: 95)
     _ = take_over(sam, id, 2)
     thrice = arrive(eve, id, 90)
-    expect missed_in(thrice) == "[3]" and parts_in(thrice) == ["[2] 100 to 95", "[2,3,2] 95 to 90"]
+    expect missed_in(thrice) == [3] and parts_in(thrice) == [([2], 100, 95), ([2, 3, 2], 95, 90)]
   })
 }
 
 test "the arrival decides which places after the last scan are missed" {
   with_server(() => {
     (_, _, _, eve) = add_crew()
-    id = send_planned("A-1", [1, 2, 3], [1])
+    id = send("A-1", [1], plan: [1, 2, 3])
     vanished = arrive(eve, id, 0)
-    expect missed_in(vanished) == "[2]" and parts_in(vanished) == ["[1,2] 100 to 0"]
+    expect missed_in(vanished) == [2] and parts_in(vanished) == [([1, 2], 100, 0)]
     expect ids_at(admin().get("/report"), "legs_without_evidence") == [3]
 
     found = arrive(admin(), id, 1)
-    expect missed_in(found) == "[2,3]" and parts_in(found) == ["[1,2,3] 100 to 1"]
-    expect missed_in(admin().delete("/shipments/{id}/arrival")) == "[]"
+    expect missed_in(found) == [2, 3] and parts_in(found) == [([1, 2, 3], 100, 1)]
+    expect missed_in(admin().delete("/shipments/{id}/arrival")) == []
 
-    expect missed_in(arrive(eve, send_planned("unscanned", [1, 2], []), 0)) == "[1]"
-    expect missed_in(arrive(eve, send_planned("scanned", [1, 2], [1, 2]), 0)) == "[]"
+    expect missed_in(arrive(eve, send("unscanned", [], plan: [1, 2]), 0)) == [1]
+    expect missed_in(arrive(eve, send("scanned", [1, 2], plan: [1, 2]), 0)) == []
   })
 }
 
 test "a place that's missed after a count of 0 only shows once its leg has an entry" {
   with_server(() => {
     (_, sam, _, eve) = add_crew()
-    id = send_planned("emptied", [1, 2, 3], [1])
+    id = send("emptied", [1], plan: [1, 2, 3])
     _ = take_over(sam, id, 2, counted: 0)
-    expect missed_in(arrive(eve, id, 0)) == "[3]"
+    expect missed_in(arrive(eve, id, 0)) == [3]
     before = admin().get("/report")
-    expect ranking_in(before) == ["[1] 1.0000"]
+    expect ranking_in(before) == [([1], 1.0000)]
     expect ids_at(before, "legs_without_evidence") == [2, 3]
 
     _ = arrive(eve, send("whole", [3]), 100)
     after = admin().get("/report")
-    expect ranking_in(after) == ["[1] 1.0000", "[3] 0.0000"] and scans_missed_in(after) == [0, 1]
+    expect ranking_in(after) == [([1], 1.0000), ([3], 0.0000)] and scans_missed_in(after) == [0, 1]
     expect after.int_at("ranking.1.units_handled") == 100
   })
 }
@@ -1032,11 +1036,11 @@ test "a place that's missed after a count of 0 only shows once its leg has an en
 test "a scan whose count is disputed still fills its place" {
   with_server(() => {
     (_, _, hal, eve) = add_crew()
-    id = send_planned("A-1", [1, 2, 3], [1])
+    id = send("A-1", [1], plan: [1, 2, 3])
     _ = take_over(hal, id, 3, counted: 9)
     arrived = arrive(eve, id, 90)
-    expect disputed_in(arrived) == ["false", "true"] and missed_in(arrived) == "[2]"
-    expect parts_in(arrived) == ["[1,2,3] 100 to 90"]
+    expect disputed_in(arrived) == [false, true] and missed_in(arrived) == [2]
+    expect parts_in(arrived) == [([1, 2, 3], 100, 90)]
     expect listed("disputed=true&missed_by=2") == [id]
   })
 }
@@ -1046,10 +1050,10 @@ test "the report only counts misses and strays that have arrived, in its period"
     (_, _, _, eve) = add_crew()
     for round in 0..2 {
       move_clock(day)
-      _ = arrive(eve, send_planned("missed {round}", [1, 2, 1, 3], [3]), 90)
-      _ = arrive(eve, send_planned("strayed {round}", [2], [1, 2, 3]), 90)
-      _ = send_planned("missing {round}", [1, 2, 3], [3])
-      _ = send_planned("straying {round}", [2], [1])
+      _ = arrive(eve, send("missed {round}", [3], plan: [1, 2, 1, 3]), 90)
+      _ = arrive(eve, send("strayed {round}", [1, 2, 3], plan: [2]), 90)
+      _ = send("missing {round}", [3], plan: [1, 2, 3])
+      _ = send("straying {round}", [1], plan: [2])
     }
 
     (whole, latest) = (admin().get("/report"), admin().get("/report?since=2027-03-03"))
@@ -1062,9 +1066,9 @@ test "the filters on plans combine with each other and with the rest" {
   with_server(() => {
     (_, _, _, eve) = add_crew()
     _ = send("unplanned", [1])
-    _ = send_planned("strayed", [1, 2], [3])
-    _ = send_planned("traveling", [1, 2], [2])
-    _ = arrive(eve, send_planned("arrived", [1, 2], [2]), 90)
+    _ = send("strayed", [3], plan: [1, 2])
+    _ = send("traveling", [2], plan: [1, 2])
+    _ = arrive(eve, send("arrived", [2], plan: [1, 2]), 90)
 
     expect listed("off_plan=false") == [1, 3, 4] and listed("off_plan=true") == [2]
     expect listed("off_plan=false&missed_by=1") == [3, 4]
@@ -1103,7 +1107,7 @@ test "a page of shipments that missed a leg is full, however far apart they are"
 test "missed places don't use up a shipment's 50 stops" {
   with_server(() => {
     _ = add_crew()
-    id = send_planned("A-1", [3] + north_and_swift_in_turn(49), List.filled(50, 2))
+    id = send("A-1", List.filled(50, 2), plan: [3] + north_and_swift_in_turn(49))
     arrived = arrive(admin(), id, 90)
     expect arrived.int_at("stops.size") == 50 and arrived.int_at("missed_leg_ids.size") == 26
     expect arrived.int_at("parts.0.leg_ids.size") == 76
@@ -1134,22 +1138,16 @@ fn deliver_ten_by_each_leg() {
 }
 
 fn names_over(query: Str) -> List<Text> {
-  report = admin().get("/report?{query}")
-  List.filled_by(
-    report.int_at("over_allowance.size"),
-    i => report.text_at("over_allowance.{i}.name"),
-  )
+  column<Text>(admin().get("/report?{query}"), "over_allowance", "name")
 }
 
-fn lows_in(report: Reply) -> List<Text> {
-  List.filled_by(report.int_at("ranking.size"), i => report.json_at("ranking.{i}.low"))
-}
+fn lows_in(report: Reply) -> List<Rate> { column<Rate>(report, "ranking", "low") }
 
 test "each kind of leg is held to its own allowance, which changes nothing else" {
   with_server(() => {
     deliver_ten_by_each_leg()
     plain = admin().get("/report")
-    expect lows_in(plain) == ["0.1665", "0.0824", "0.0376", "0.0000"]
+    expect lows_in(plain) == [0.1665, 0.0824, 0.0376, 0.0000]
 
     north = `{"id":1,"name":"North","kind":"depot"}`
     swift = `{"id":3,"name":"Swift","kind":"carrier"}`
@@ -1183,7 +1181,7 @@ test "the legs that are over follow the evidence, the period and corrections" {
   with_server(() => {
     (_, _, swift, _) = add_depots_and_carriers()
     deliver([swift], 90, cartons: 1)
-    expect lows_in(admin().get("/report")) == ["0.0059"]
+    expect lows_in(admin().get("/report")) == [0.0059]
     expect names_over("carrier_allowance=0.02").is_empty()
 
     deliver([swift], 90, cartons: 9, batch: "B")
@@ -1200,17 +1198,17 @@ test "a leg that skips its scans is over, for as long as the plans name it" {
   with_server(() => {
     (north, _, swift, _) = add_depots_and_carriers()
     deliver([north], 100)
-    planned = List.filled_by(10, i => send_planned("planned {i}", [north, swift], [north]))
+    planned = List.filled_by(10, i => send("planned {i}", [north], plan: [north, swift]))
     for id in planned { expect arrive(admin(), id, 90).status() == 200 }
     expect names_over(both_at_2_percent) == ["Swift"]
-    expect lows_in(admin().get("/report"))[0] == "0.0824"
+    expect lows_in(admin().get("/report"))[0] == 0.0824
 
     for id in planned {
       expect admin().delete("/shipments/{id}/plan").status() == 200
     }
 
     expect names_over(both_at_2_percent) == ["North"]
-    expect lows_in(admin().get("/report")) == ["0.0303"]
+    expect lows_in(admin().get("/report")) == [0.0303]
   })
 }
 
@@ -1221,8 +1219,8 @@ test "no leg of an indistinguishable group is over, until a count tells them apa
     deliver([north, partner], 50)
     deliver([rapid], 90)
     report = admin().get("/report")
-    expect ranking_in(report) == ["[1, {partner}] 0.5000", "[4] 0.1000"]
-    expect lows_in(report)[0] != "0.0000"
+    expect ranking_in(report) == [([1, partner], 0.5000), ([4], 0.1000)]
+    expect lows_in(report)[0] != 0.0000
     for query in [both_at_0, "carrier_allowance=0"] { expect names_over(query) == ["Rapid"] }
     expect names_over("depot_allowance=0").is_empty()
 
@@ -1270,7 +1268,7 @@ test "a nearly empty carton on another route can take a leg off the list, and a 
     _ = take_over(admin(), id, rapid)
     _ = arrive(admin(), id, 0)
     expect names_over(both_at_2_percent) == ["Rapid", "Swift"]
-    expect lows_in(admin().get("/report")) == ["0.1465", "0.0824"]
+    expect lows_in(admin().get("/report")) == [0.1465, 0.0824]
 
     _ = arrive(admin(), id, 1)
     expect names_over(both_at_2_percent) == ["Rapid"]
@@ -1278,14 +1276,10 @@ test "a nearly empty carton on another route can take a leg off the list, and a 
   })
 }
 
-fn figure_of(report: Reply, leg: Int, name: Str) -> F64 {
-  for i in 0..report.int_at("ranking.size") {
-    if ids_at(report, "ranking.{i}.legs") == [leg] {
-      return report.json_at("ranking.{i}.{name}").to_float() else panic("it's a number")
-    }
-  }
-
-  panic("the leg has no entry to itself")
+// A figure from the entry that the leg has to itself.
+fn figure_of(report: Reply, leg: Int, field: Str) -> Rate {
+  at = groups_in(report).find([leg]) else panic("the leg has no entry to itself")
+  column<Rate>(report, "ranking", field)[at]
 }
 
 test "a leg isn't listed for units that were counted on the next leg's second scan" {
@@ -1295,12 +1289,12 @@ test "a leg isn't listed for units that were counted on the next leg's second sc
     for i in 0..10 {
       id = send("recounted {i}", [north, swift])
       _ = take_over(admin(), id, swift, counted: 100)
-      expect parts_in(arrive(admin(), id, 90)) == ["[1,3] 100 to 100", "[3] 100 to 90"]
+      expect parts_in(arrive(admin(), id, 90)) == [([1, 3], 100, 100), ([3], 100, 90)]
     }
 
     report = admin().get("/report")
     expect names_over(both_at_2_percent) == ["Swift"] and figure_of(report, north, "low") == 0.0
-    expect ranking_in(report) == ["[3] 0.0500", "[1] 0.0000"]
+    expect ranking_in(report) == [([3], 0.0500), ([1], 0.0000)]
     expect report.int_at("ranking.0.units_handled") == 2000
   })
 }
@@ -1330,15 +1324,15 @@ test "what goes missing after a count on a second scan may fall on a leg that mi
     (north, harbor, swift, _) = add_depots_and_carriers()
     deliver([swift], 100)
     for i in 0..10 {
-      id = send_planned("recounted {i}", [north, swift, harbor], [north, swift])
+      id = send("recounted {i}", [north, swift], plan: [north, swift, harbor])
       _ = take_over(admin(), id, swift, counted: 100)
-      expect parts_in(arrive(admin(), id, 90)) == ["[1,3] 100 to 100", "[3,2] 100 to 90"]
+      expect parts_in(arrive(admin(), id, 90)) == [([1, 3], 100, 100), ([3, 2], 100, 90)]
     }
 
     report = admin().get("/report")
     expect names_over(both_at_2_percent) == ["Harbor"]
     expect figure_of(report, harbor, "low") == 0.0824
-    expect figure_of(report, harbor, "scans_missed") == 10.0
+    expect figure_of(report, harbor, "scans_missed") == 10
   })
 }
 
@@ -1475,15 +1469,11 @@ fn Carton.journey(self) -> Journey {
   }
 }
 
-fn ids_at(reply: Reply, path: Str) -> List<Int> {
-  List.filled_by(reply.int_at("{path}.size"), i => reply.int_at("{path}.{i}.id"))
-}
-
 fn check_details(reply: Reply, carton: Carton) {
-  expect disputed_in(reply) == carton.visits.map(visit => "{carton.disputes(visit)}")
+  expect disputed_in(reply) == carton.visits.map(visit => carton.disputes(visit))
   expect parts_in(reply) == carton.parts()
-  expect missed_in(reply)
-    == if carton.is_off_plan() { "off plan" } else { json.encode(carton.missed()) }
+  expect is_off_plan(reply) == carton.is_off_plan()
+  expect (missed_in(reply) else []) == carton.missed()
 }
 
 fn check_filters(cartons: [Carton]) {
@@ -1623,7 +1613,7 @@ test "however a plan is scanned, the replies, the lists and the report match the
     for id in 1..=4 {
       plan = ledger.random_plan(edit rng)
       var carton = Carton { sent: 6, plan }, actions = List<Action>(), left = 6
-      check_details(pack_planned(admin(), "A-{id}", plan, 6), carton)
+      check_details(pack(admin(), "A-{id}", 6, plan: plan), carton)
       for leg in plan {
         for _ in 0..[0, 0, 1, 1, 2][rng.below(5)] {
           if rng.chance(0.3) { left = rng.between(0, left) }
@@ -1652,7 +1642,7 @@ test "however a plan is scanned, the replies, the lists and the report match the
 test "a scan that races a new plan is judged by it, and neither is refused" {
   with_server(() => {
     (_, _, hal, _) = add_crew()
-    id = send_planned("A-1", [1, 2], [1])
+    id = send("A-1", [1], plan: [1, 2])
     (scanned, planned, missed) = simulate(
       only: [],
       () => tasks.all(
@@ -1662,7 +1652,12 @@ test "a scan that races a new plan is judged by it, and neither is refused" {
       ),
     )
 
-    expect (missed_in(scanned), missed_in(planned)) is ("off plan", "[2]") | ("[2]", "[]")
+    if is_off_plan(scanned) {
+      expect missed_in(planned) == [2]
+    } else {
+      expect missed_in(scanned) == [2] and missed_in(planned) == []
+    }
+
     expect missed.int_at("items.size") == 0 or missed.json_at("items.0.plan") == "[1,2,3]"
     expect listed("missed_by=2&off_plan=false") == [id]
   })
@@ -1676,7 +1671,7 @@ fn set_up_agency(name: Str) -> Customer {
   handler = add_account("{name} handler", "handler", depot)
   staff = add_account("{name} staff", "event_staff")
   for reference in ["{name} 1", "{name} 2"] {
-    id = pack_planned(packer, reference, [depot, carrier, depot], 5).int_at("id")
+    id = pack(packer, reference, 5, plan: [depot, carrier, depot]).int_at("id")
     _ = take_over(admin(), id, carrier)
     stop_id = take_over(handler, id, depot).int_at("stops.1.id")
     _ = put_count(handler, "/shipments/{id}/stops/{stop_id}/count", 4)
