@@ -6,6 +6,12 @@ import ./stretch { Stretch, stretches_on }
 import ./reading { Reading }
 import ./scatter
 
+// The ids of the legs that tests name. North and Harbor are depots, and the others are carriers.
+pub const north = 1
+pub const swift = 2
+pub const harbor = 3
+pub const rapid = 4
+
 // Shipments that these legs scanned without counting.
 pub fn trips(legs: [Int], arrived: Int, times: Int, sent: Int = 100) -> List<Journey> {
   stops = legs.map(leg => Stop { leg })

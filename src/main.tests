@@ -11,6 +11,7 @@ import server/scenarios {
   Reply, TestClient, anonymous, as_user, day, kill, move_clock, start, wait,
 }
 import server/test_db
+import ./examples { harbor, north, rapid, swift }
 import ./findings { Findings, Rate }
 import ./journey { Journey }
 import ./ledger { Action, Carton }
@@ -69,6 +70,18 @@ test "there's room for 200 legs" {
 }
 
 fn add_leg(name: Str, kind: Str = "depot") -> Int { post_leg(admin(), name, kind).int_at("id") }
+
+// Adds North, Swift, Harbor and Rapid in turn, as far as this one, so that each has its id.
+fn add_legs_up_to(last: Int) {
+  for (id, name, kind) in [
+    (north, "North", "depot"),
+    (swift, "Swift", "carrier"),
+    (harbor, "Harbor", "depot"),
+    (rapid, "Rapid", "carrier"),
+  ] {
+    if id <= last { expect add_leg(name, kind) == id }
+  }
+}
 
 // ## Accounts
 
@@ -151,7 +164,7 @@ test "a revoked manager can't get a new token by a request that they kept open" 
 
 test "a handler works for a leg, and nobody else does" {
   with_server(() => {
-    _ = add_leg("North")
+    add_legs_up_to(north)
     for body in [
       `{"name":"a","role":"handler"}`,
       `{"name":"a","role":"handler","leg_id":2}`,
@@ -273,11 +286,11 @@ fn take_over(
 
 test "a count on the way divides the shortage, once the shipment has arrived" {
   with_server(() => {
-    (north, swift, south) = (add_leg("North"), add_leg("Swift"), add_leg("South"))
+    add_legs_up_to(harbor)
     id = pack(admin(), "A-1").int_at("id")
     _ = take_over(admin(), id, north)
     _ = take_over(admin(), id, swift)
-    traveling = take_over(admin(), id, south, counted: 93)
+    traveling = take_over(admin(), id, harbor, counted: 93)
     expect traveling.json_at("shortage") == "null" and traveling.json_at("parts") == "[]"
 
     arrived = arrive(admin(), id, 90)
@@ -289,7 +302,7 @@ test "a count on the way divides the shortage, once the shipment has arrived" {
 
 test "a handler only records for their own leg, and can't change a count" {
   with_server(() => {
-    (north, swift) = (add_leg("North"), add_leg("Swift"))
+    add_legs_up_to(swift)
     (nan, sam) = (add_account("nan", "handler", north), add_account("sam", "handler", swift))
     (id, other) = (pack(admin(), "A-1").int_at("id"), pack(admin(), "A-2").int_at("id"))
     expect pack(nan, "A-3").status() == 403 and arrive(nan, id, 100).status() == 403
@@ -313,7 +326,7 @@ test "a handler only records for their own leg, and can't change a count" {
 // The clock starts on 2027-03-01.
 test "a late record takes its place on the route, if it's from before the arrival" {
   with_server(() => {
-    (north, swift) = (add_leg("North"), add_leg("Swift"))
+    add_legs_up_to(swift)
     id = pack(admin(), "A-1").int_at("id")
     expect take_over(admin(), id, north, taken_at: "2999-01-01T00:00:00Z").status() == 400
     _ = take_over(admin(), id, swift, counted: 95)
@@ -334,7 +347,8 @@ test "a late record takes its place on the route, if it's from before the arriva
 
 test "of two counts on the way that contradict each other and race, one is refused" {
   with_server(() => {
-    id = send("A-1", [add_leg("North"), add_leg("Swift")])
+    add_legs_up_to(swift)
+    id = send("A-1", [north, swift])
     statuses = simulate(
       only: [],
       () => tasks.all(
@@ -366,7 +380,8 @@ test "a low count that races the arrival is disputed, whichever is recorded firs
 
 test "of two different counts of one stop, only the first stands" {
   with_server(() => {
-    (id, north) = (pack(admin(), "A-1").int_at("id"), add_leg("North"))
+    add_legs_up_to(north)
+    id = pack(admin(), "A-1").int_at("id")
     handlers = [add_account("nan", "handler", north), add_account("ned", "handler", north)]
     count = "/shipments/{id}/stops/{take_over(admin(), id, north).int_at("stops.0.id")}/count"
     statuses = simulate(
@@ -384,7 +399,8 @@ test "of two different counts of one stop, only the first stands" {
 
 test "a shipment has room for 50 stops" {
   with_server(() => {
-    (id, north) = (pack(admin(), "A-1").int_at("id"), add_leg("North"))
+    add_legs_up_to(north)
+    id = pack(admin(), "A-1").int_at("id")
     for _ in 0..50 { expect take_over(admin(), id, north).status() == 201 }
     expect take_over(admin(), id, north).text_at("code") == "too_many_stops"
   })
@@ -415,7 +431,7 @@ test "the database itself refuses a count that rises" {
 
 test "only a manager corrects a record" {
   with_server(() => {
-    north = add_leg("North")
+    add_legs_up_to(north)
     (id, other) = (pack(admin(), "A-1").int_at("id"), pack(admin(), "A-2").int_at("id"))
     stop_id = take_over(admin(), id, north, counted: 95).int_at("stops.0.id")
     _ = arrive(admin(), id, 90)
@@ -470,12 +486,11 @@ test "only a manager sees the report, which starts empty" {
 
 test "the report finds the leg that loses things, and ignores what's traveling" {
   with_server(() => {
-    (north, south, swift, steady) =
-      (add_leg("North"), add_leg("South"), add_leg("Swift"), add_leg("Steady"))
+    add_legs_up_to(rapid)
     for round in 0..3 {
-      for depot in [north, south] {
+      for depot in [north, harbor] {
         _ = arrive(admin(), send("{round} {depot} swift", [depot, swift]), 90)
-        _ = arrive(admin(), send("{round} {depot} steady", [depot, steady]), 100)
+        _ = arrive(admin(), send("{round} {depot} rapid", [depot, rapid]), 100)
       }
     }
 
@@ -499,10 +514,10 @@ test "the report finds the leg that loses things, and ignores what's traveling" 
 
 test "the suggested count tells two indistinguishable legs apart" {
   with_server(() => {
-    (north, swift, south) = (add_leg("North"), add_leg("Swift"), add_leg("South"))
+    add_legs_up_to(harbor)
     for round in 0..3 {
-      _ = arrive(admin(), send("long {round}", [south, north, swift]), 90)
-      _ = arrive(admin(), send("short {round}", [south]), 100)
+      _ = arrive(admin(), send("long {round}", [harbor, north, swift]), 90)
+      _ = arrive(admin(), send("short {round}", [harbor]), 100)
     }
 
     before = admin().get("/report")
@@ -512,7 +527,7 @@ test "the suggested count tells two indistinguishable legs apart" {
       and before.int_at("next_count.to.id") == swift
     expect before.int_at("next_count.legs_before.size") == 2
 
-    id = send("counted", [south, north])
+    id = send("counted", [harbor, north])
     _ = take_over(admin(), id, swift, counted: 90)
     _ = arrive(admin(), id, 90)
     after = admin().get("/report")
@@ -523,7 +538,7 @@ test "the suggested count tells two indistinguishable legs apart" {
 
 test "a custody record that's sent twice doesn't put the blame on the next leg" {
   with_server(() => {
-    (north, swift) = (add_leg("North"), add_leg("Swift"))
+    add_legs_up_to(swift)
     for round in 0..3 {
       id = send("A-{round}", [])
       for _ in 0..2 {
@@ -542,7 +557,7 @@ test "a custody record that's sent twice doesn't put the blame on the next leg" 
 
 test "the report can leave out old shipments" {
   with_server(() => {
-    north = add_leg("North")
+    add_legs_up_to(north)
     _ = arrive(admin(), send("old", [north]), 50)
     move_clock(day)
     _ = arrive(admin(), send("new", [north]), 99)
@@ -554,7 +569,7 @@ test "the report can leave out old shipments" {
 
 test "the report puts a late record in its place on the route" {
   with_server(() => {
-    (north, swift) = (add_leg("North"), add_leg("Swift"))
+    add_legs_up_to(swift)
     id = send("A-1", [])
     _ = take_over(admin(), id, swift, counted: 80)
     _ = arrive(admin(), id, 80)
@@ -570,13 +585,13 @@ test "the report puts a late record in its place on the route" {
 
 // ## After the arrival
 
-// Adds North, Swift and Harbor as legs 1, 2 and 3, and returns their handlers and a member of event
-// staff.
+// Adds North, Swift and Harbor, and returns their handlers and a member of event staff.
 fn add_crew() -> (TestClient, TestClient, TestClient, TestClient) {
+  add_legs_up_to(harbor)
   (
-    add_account("nan", "handler", add_leg("North")),
-    add_account("sam", "handler", add_leg("Swift", "carrier")),
-    add_account("hal", "handler", add_leg("Harbor")),
+    add_account("nan", "handler", north),
+    add_account("sam", "handler", swift),
+    add_account("hal", "handler", harbor),
     add_account("eve", "event_staff"),
   )
 }
@@ -608,8 +623,8 @@ test "a handler can't clear their leg by filling in counts after the arrivals" {
     (nan, sam, _, eve) = add_crew()
     counts = List.filled_by(10, i => {
       id = send("A-{i}", [])
-      _ = take_over(nan, id, 1)
-      stop_id = take_over(sam, id, 2).int_at("stops.1.id")
+      _ = take_over(nan, id, north)
+      stop_id = take_over(sam, id, swift).int_at("stops.1.id")
       _ = arrive(eve, id, 90)
       "/shipments/{id}/stops/{stop_id}/count"
     })
@@ -619,10 +634,10 @@ test "a handler can't clear their leg by filling in counts after the arrivals" {
       expect is_conflict(refused, "already_arrived") and refused.contains("Ask a manager")
     }
 
-    expect ranking_in(admin().get("/report")) == [([1, 2], 0.1000)]
+    expect ranking_in(admin().get("/report")) == [([north, swift], 0.1000)]
 
     added = put_count(admin(), counts[0], 90)
-    expect added.status() == 200 and parts_in(added) == [([1], 100, 90), ([2], 90, 90)]
+    expect added.status() == 200 and parts_in(added) == [([north], 100, 90), ([swift], 90, 90)]
     repeated = put_count(sam, counts[0], 90)
     expect repeated.status() == 200 and repeated.body == added.body
     expect is_conflict(put_count(sam, counts[0], 95), "already_counted")
@@ -635,30 +650,33 @@ test "a handler can't backdate custody onto a carton that has arrived" {
     (nan, sam, hal, eve) = add_crew()
     times = List.filled_by(2, i => {
       id = send("A-{i}", [])
-      _ = take_over(hal, id, 3)
+      _ = take_over(hal, id, harbor)
       copy arrive(eve, id, 100).text_at("stops.0.taken_at")
     })
 
     for taken_at in [some(times[0][..]), none, some("2999-01-01T00:00:00Z")] {
-      refused = take_over(sam, 1, 2, taken_at: taken_at)
+      refused = take_over(sam, 1, swift, taken_at: taken_at)
       expect is_conflict(refused, "already_arrived") and refused.contains("Ask a manager")
     }
 
-    expect take_over(nan, 1, 2, taken_at: times[0]).status() == 403
+    expect take_over(nan, 1, swift, taken_at: times[0]).status() == 403
     expect admin().get("/shipments/1").int_at("stops.size") == 1
 
     expect admin().delete("/shipments/1/arrival").status() == 200
-    expect take_over(sam, 1, 2, taken_at: times[0]).status() == 201
-    expect take_over(admin(), 2, 2, taken_at: times[1]).status() == 201
+    expect take_over(sam, 1, swift, taken_at: times[0]).status() == 201
+    expect take_over(admin(), 2, swift, taken_at: times[1]).status() == 201
   })
 }
 
 test "a handler's record that races the arrival is either in its reply, or refused" {
-  action =
-    each(Action.count(0, 95), Action.take_over(1, none, true), Action.take_over(1, 95, false))
+  action = each(
+    Action.count(0, 95),
+    Action.take_over(north, none, true),
+    Action.take_over(north, 95, false),
+  )
   with_server(() => {
     (nan, _, _, eve) = add_crew()
-    id = send("A-1", [1])
+    id = send("A-1", [north])
     before = admin().get("/shipments/{id}").json_at("stops")
     (recorded, arrived) = simulate(
       only: [],
@@ -685,28 +703,28 @@ test "a low count is disputed by the arrival, for as long as the records disagre
   with_server(() => {
     (nan, sam, _, eve) = add_crew()
     id = send("A-1", [])
-    _ = take_over(nan, id, 1)
-    stop_id = take_over(sam, id, 2, counted: 9).int_at("stops.1.id")
+    _ = take_over(nan, id, north)
+    stop_id = take_over(sam, id, swift, counted: 9).int_at("stops.1.id")
 
     arrived = arrive(eve, id, 90)
     expect arrived.status() == 200 and arrived.int_at("stops.1.counted") == 9
     expect disputed_in(arrived) == [false, true]
-    expect arrived.int_at("shortage") == 10 and parts_in(arrived) == [([1, 2], 100, 90)]
+    expect arrived.int_at("shortage") == 10 and parts_in(arrived) == [([north, swift], 100, 90)]
     report = admin().get("/report")
     expect report.int_at("units_lost") == 10 and report.int_at("shipments_disputed") == 1
-    expect ranking_in(report) == [([1, 2], 0.1000)]
+    expect ranking_in(report) == [([north, swift], 0.1000)]
     expect listed("disputed=true") == [id] and listed("disputed=false").is_empty()
     expect listed("disputed=true&traveling=true").is_empty()
     expect eve.get("/shipments?disputed=maybe").status() == 400
 
     corrected = put_count(admin(), "/shipments/{id}/stops/{stop_id}/count", 90)
     expect disputed_in(corrected) == [false, false]
-    expect parts_in(corrected) == [([1], 100, 90), ([2], 90, 90)]
+    expect parts_in(corrected) == [([north], 100, 90), ([swift], 90, 90)]
     expect admin().get("/report").int_at("shipments_disputed") == 0
 
     raised = arrive(admin(), id, 91)
     expect raised.status() == 200 and disputed_in(raised) == [false, true]
-    expect parts_in(raised) == [([1, 2], 100, 91)]
+    expect parts_in(raised) == [([north, swift], 100, 91)]
 
     traveling = admin().delete("/shipments/{id}/arrival")
     expect disputed_in(traveling) == [false, false] and parts_in(traveling).is_empty()
@@ -718,15 +736,15 @@ test "a disputed count of 0 is passed over, and the other counts stand" {
   with_server(() => {
     (nan, sam, hal, eve) = add_crew()
     id = send("A-1", [])
-    _ = take_over(nan, id, 1)
-    _ = take_over(sam, id, 2, counted: 95)
-    _ = take_over(hal, id, 3, counted: 0)
+    _ = take_over(nan, id, north)
+    _ = take_over(sam, id, swift, counted: 95)
+    _ = take_over(hal, id, harbor, counted: 0)
 
     arrived = arrive(eve, id, 90)
     expect arrived.status() == 200 and disputed_in(arrived) == [false, false, true]
-    expect parts_in(arrived) == [([1], 100, 95), ([2, 3], 95, 90)]
+    expect parts_in(arrived) == [([north], 100, 95), ([swift, harbor], 95, 90)]
     report = admin().get("/report")
-    expect ranking_in(report) == [([2, 3], 0.0526), ([1], 0.0500)]
+    expect ranking_in(report) == [([swift, harbor], 0.0526), ([north], 0.0500)]
     expect report.json_at("legs_without_evidence") == "[]"
   })
 }
@@ -735,14 +753,14 @@ test "counts on the way still can't rise, and nor can more arrive than was sent"
   with_server(() => {
     (nan, sam, _, eve) = add_crew()
     id = send("A-1", [])
-    _ = take_over(nan, id, 1, counted: 9)
-    expect is_conflict(take_over(sam, id, 2, counted: 95), "count_rises")
-    expect take_over(sam, id, 2, counted: 8).status() == 201
+    _ = take_over(nan, id, north, counted: 9)
+    expect is_conflict(take_over(sam, id, swift, counted: 95), "count_rises")
+    expect take_over(sam, id, swift, counted: 8).status() == 201
     expect is_conflict(arrive(eve, id, 101), "count_rises")
 
     arrived = arrive(eve, id, 100)
     expect arrived.status() == 200 and disputed_in(arrived) == [true, true]
-    expect parts_in(arrived) == [([1, 2], 100, 100)]
+    expect parts_in(arrived) == [([north, swift], 100, 100)]
     report = admin().get("/report")
     expect report.int_at("shipments_disputed") == 1
     expect report.int_at("units_lost") == 0 and report.int_at("units_unattributed") == 0
@@ -755,7 +773,7 @@ test "counts on the way still can't rise, and nor can more arrive than was sent"
 
 test "disputed shipments are found with the other filters, by page and by period" {
   with_server(() => {
-    north = add_leg("North")
+    add_legs_up_to(north)
     for i, counted in [9, 90, 89, 9, 0, 9] {
       id = send("A-{i + 1}", [])
       _ = take_over(admin(), id, north, counted: counted)
@@ -799,7 +817,9 @@ fn put_plan(client: TestClient, id: Int, plan: [Int]) -> Reply {
   client.put("/shipments/{id}/plan", json.object().put("plan", copy plan).finish())
 }
 
-fn north_and_swift_in_turn(size: Size) -> List<Int> { List.filled_by(size, i => 1 + i % 2) }
+fn north_and_swift_in_turn(size: Size) -> List<Int> {
+  List.filled_by(size, i => [north, swift][i % 2])
+}
 
 // The legs that a shipment missed, or none if it's off plan.
 fn missed_in(shipment: Reply) -> List<Int>? {
@@ -818,13 +838,18 @@ test "a plan has 1 to 50 legs that exist, and none twice in a row" {
     (nan, _, _, _) = add_crew()
     pat = add_account("pat", "packer")
     id = pack(pat, "A-1").int_at("id")
-    malformed: List<List<Int>> = [[], north_and_swift_in_turn(51), [1, 1], [2, 1, 1]]
+    malformed: List<List<Int>> = [
+      [],
+      north_and_swift_in_turn(51),
+      [north, north],
+      [swift, north, north],
+    ]
     for plan in malformed {
       expect pack(pat, "A-2", plan: plan).status() == 400
       expect put_plan(admin(), id, plan).status() == 400
     }
 
-    for refused in [pack(pat, "A-2", plan: [1, 999]), put_plan(admin(), id, [1, 999])] {
+    for refused in [pack(pat, "A-2", plan: [north, 999]), put_plan(admin(), id, [north, 999])] {
       expect refused.status() == 400 and refused.text_at("code") == "unknown_leg"
     }
 
@@ -838,9 +863,9 @@ test "a plan has 1 to 50 legs that exist, and none twice in a row" {
 
     longest = put_plan(admin(), id, north_and_swift_in_turn(50))
     expect longest.status() == 200 and longest.int_at("plan.size") == 50
-    expect take_over(nan, id, 1).status() == 201
+    expect take_over(nan, id, north).status() == 201
 
-    expect put_plan(admin(), 99, [1]).status() == 404
+    expect put_plan(admin(), 99, [north]).status() == 404
       and put_plan(admin(), 99, [999]).status() == 404
     expect admin().delete("/shipments/99/plan").status() == 404
   })
@@ -850,21 +875,23 @@ test "once a carton is packed, only a manager changes its plan" {
   with_server(() => {
     (nan, _, _, eve) = add_crew()
     pat = add_account("pat", "packer")
-    expect pack(pat, "A-1", plan: [2, 3, 2]).json_at("plan") == "[2,3,2]"
+    expect pack(pat, "A-1", plan: [swift, harbor, swift]).json_at("plan")
+      == "[{swift},{harbor},{swift}]"
     expect pat.post("/shipments", `{"reference":"A-2","sent":5,"plan":null}`).status() == 201
     for client in [pat, nan, eve] {
       for id in 1..=2 {
-        expect put_plan(client, id, [1]).status() == 403
+        expect put_plan(client, id, [north]).status() == 403
         expect client.delete("/shipments/{id}/plan").status() == 403
       }
     }
 
-    expect is_conflict(pack(pat, "A-1", plan: [1]), "reference_taken")
-    expect arrive(eve, 1, 90).json_at("plan") == "[2,3,2]"
+    expect is_conflict(pack(pat, "A-1", plan: [north]), "reference_taken")
+    expect arrive(eve, 1, 90).json_at("plan") == "[{swift},{harbor},{swift}]"
     list = nan.get("/shipments")
-    expect list.json_at("items.0.plan") == "[2,3,2]" and list.json_at("items.1.plan") == "null"
+    expect list.json_at("items.0.plan") == "[{swift},{harbor},{swift}]"
+      and list.json_at("items.1.plan") == "null"
 
-    expect put_plan(admin(), 1, [3, 1]).json_at("plan") == "[3,1]"
+    expect put_plan(admin(), 1, [harbor, north]).json_at("plan") == "[{harbor},{north}]"
     for _ in 0..2 {
       expect admin().delete("/shipments/1/plan").json_at("plan") == "null"
     }
@@ -890,29 +917,30 @@ test "a leg can't move the blame by skipping the scan on the cartons that it rob
   with_server(() => {
     (_, _, _, eve) = add_crew()
     for i in 0..10 {
-      _ = arrive(eve, send("whole {i}", [1, 2], plan: [1, 2]), 100)
-      robbed = arrive(eve, send("robbed {i}", [1], plan: [1, 2]), 90)
-      expect robbed.int_at("stops.size") == 1 and missed_in(robbed) == [2]
-      expect parts_in(robbed) == [([1, 2], 100, 90)]
+      _ = arrive(eve, send("whole {i}", [north, swift], plan: [north, swift]), 100)
+      robbed = arrive(eve, send("robbed {i}", [north], plan: [north, swift]), 90)
+      expect robbed.int_at("stops.size") == 1 and missed_in(robbed) == [swift]
+      expect parts_in(robbed) == [([north, swift], 100, 90)]
     }
 
     report = admin().get("/report")
-    expect ranking_in(report) == [([1, 2], 0.0500)] and scans_missed_in(report) == [10]
+    expect ranking_in(report) == [([north, swift], 0.0500)] and scans_missed_in(report) == [10]
     expect report.json_at("ranking.0.low") == "0.0303"
     expect report.json_at("ranking.0.high") == "0.0763"
-    expect report.int_at("next_count.from.id") == 1 and report.int_at("next_count.to.id") == 2
+    expect report.int_at("next_count.from.id") == north
+      and report.int_at("next_count.to.id") == swift
 
     robbed = List.filled_by(10, i => 2 * i + 2)
-    expect listed("missed_by=2") == robbed and listed("missed_by=1").is_empty()
-    expect pages_of("missed_by=2&limit=3") == [[2, 4, 6], [8, 10, 12], [14, 16, 18], [20]]
-    expect pages_of("missed_by=2&limit=5") == [robbed[..5], robbed[5..]]
+    expect listed("missed_by={swift}") == robbed and listed("missed_by={north}").is_empty()
+    expect pages_of("missed_by={swift}&limit=3") == [[2, 4, 6], [8, 10, 12], [14, 16, 18], [20]]
+    expect pages_of("missed_by={swift}&limit=5") == [robbed[..5], robbed[5..]]
 
     for id in robbed {
       expect admin().delete("/shipments/{id}/plan").status() == 200
     }
 
     unplanned = admin().get("/report")
-    expect ranking_in(unplanned) == [([1], 0.0500), ([2], 0.0000)]
+    expect ranking_in(unplanned) == [([north], 0.0500), ([swift], 0.0000)]
     expect scans_missed_in(unplanned) == [0, 0]
   })
 }
@@ -920,42 +948,43 @@ test "a leg can't move the blame by skipping the scan on the cartons that it rob
 test "a leg that was passed over is missed, until a manager adds its scan" {
   with_server(() => {
     (nan, sam, hal, eve) = add_crew()
-    id = send("A-1", [], plan: [1, 2, 3])
-    expect missed_in(take_over(nan, id, 1)) == []
+    id = send("A-1", [], plan: [north, swift, harbor])
+    expect missed_in(take_over(nan, id, north)) == []
     move_clock(day * 2)
-    traveling = take_over(hal, id, 3, counted: 90)
-    expect missed_in(traveling) == [2] and parts_in(traveling).is_empty()
-    expect listed("missed_by=2&traveling=true") == [id]
+    traveling = take_over(hal, id, harbor, counted: 90)
+    expect missed_in(traveling) == [swift] and parts_in(traveling).is_empty()
+    expect listed("missed_by={swift}&traveling=true") == [id]
     expect ranking_in(admin().get("/report")).is_empty()
 
     arrived = arrive(eve, id, 85)
-    expect parts_in(arrived) == [([1, 2], 100, 90), ([3], 90, 85)]
+    expect parts_in(arrived) == [([north, swift], 100, 90), ([harbor], 90, 85)]
     expect arrived.int_at("stops.size") == 2
     report = admin().get("/report")
-    expect ranking_in(report) == [([1, 2], 0.1000), ([3], 0.0556)]
-      and scans_missed_in(report) == [1, 0]
+    expect ranking_in(report) == [([north, swift], 0.1000), ([harbor], 0.0556)]
+      and scans_missed_in(report) == [north, 0]
 
     between = "2027-03-02T09:00:00Z"
-    expect is_conflict(take_over(sam, id, 2, 98, between), "already_arrived")
-    mended = take_over(admin(), id, 2, 98, between)
+    expect is_conflict(take_over(sam, id, swift, 98, between), "already_arrived")
+    mended = take_over(admin(), id, swift, 98, between)
     expect missed_in(mended) == []
-    expect parts_in(mended) == [([1], 100, 98), ([2], 98, 90), ([3], 90, 85)]
+    expect parts_in(mended) == [([north], 100, 98), ([swift], 98, 90), ([harbor], 90, 85)]
   })
 }
 
 test "a loss before the first scan, or with no scan, is on the planned legs" {
   with_server(() => {
     (_, sam, _, eve) = add_crew()
-    _ = take_over(sam, send("A-1", [], plan: [1, 2]), 2, counted: 96)
+    _ = take_over(sam, send("A-1", [], plan: [north, swift]), swift, counted: 96)
     first = arrive(eve, 1, 96)
-    expect missed_in(first) == [1] and parts_in(first) == [([1], 100, 96), ([2], 96, 96)]
-    second = arrive(eve, send("A-2", [], plan: [1, 2]), 90)
-    expect missed_in(second) == [1, 2] and parts_in(second) == [([1, 2], 100, 90)]
+    expect missed_in(first) == [north]
+      and parts_in(first) == [([north], 100, 96), ([swift], 96, 96)]
+    second = arrive(eve, send("A-2", [], plan: [north, swift]), 90)
+    expect missed_in(second) == [north, swift] and parts_in(second) == [([north, swift], 100, 90)]
 
     report = admin().get("/report")
     expect report.int_at("units_lost") == 14 and report.int_at("units_unattributed") == 0
-    expect ranking_in(report) == [([1], 0.0700), ([2], 0.0000)]
-      and scans_missed_in(report) == [2, 1]
+    expect ranking_in(report) == [([north], 0.0700), ([swift], 0.0000)]
+      and scans_missed_in(report) == [swift, north]
     expect ranking_in(admin().get("/report?since=2027-03-02")).is_empty()
   })
 }
@@ -963,18 +992,19 @@ test "a loss before the first scan, or with no scan, is on the planned legs" {
 test "a carton that's off plan is judged by its scans, until its plan is corrected" {
   with_server(() => {
     (nan, _, hal, eve) = add_crew()
-    id = send("A-1", [], plan: [1, 2])
-    expect take_over(nan, id, 1).status() == 201 and take_over(hal, id, 3).status() == 201
+    id = send("A-1", [], plan: [north, swift])
+    expect take_over(nan, id, north).status() == 201 and take_over(hal, id, harbor).status() == 201
     arrived = arrive(eve, id, 90)
-    expect is_off_plan(arrived) and parts_in(arrived) == [([1, 3], 100, 90)]
-    expect is_off_plan(eve.get("/shipments/{send("A-2", [2, 1], plan: [1, 2])}"))
+    expect is_off_plan(arrived) and parts_in(arrived) == [([north, harbor], 100, 90)]
+    expect is_off_plan(eve.get("/shipments/{send("A-2", [swift, north], plan: [north, swift])}"))
     expect listed("off_plan=true") == [1, 2] and listed("off_plan=false").is_empty()
     report = admin().get("/report")
     expect report.int_at("shipments_off_plan") == 1
-      and ids_at(report, "legs_without_evidence") == [2]
+      and ids_at(report, "legs_without_evidence") == [swift]
 
-    corrected = put_plan(admin(), id, [1, 2, 3])
-    expect missed_in(corrected) == [2] and parts_in(corrected) == [([1, 2, 3], 100, 90)]
+    corrected = put_plan(admin(), id, [north, swift, harbor])
+    expect missed_in(corrected) == [swift]
+      and parts_in(corrected) == [([north, swift, harbor], 100, 90)]
     expect admin().get("/report").int_at("shipments_off_plan") == 0
   })
 }
@@ -982,53 +1012,57 @@ test "a carton that's off plan is judged by its scans, until its plan is correct
 test "a leg that's planned twice fills as many places as it can, earliest first" {
   with_server(() => {
     (_, sam, _, eve) = add_crew()
-    plan = [2, 3, 2]
-    _ = take_over(sam, send("twice", [2], plan: plan), 2, counted: 90)
+    plan = [swift, harbor, swift]
+    _ = take_over(sam, send("twice", [swift], plan: plan), swift, counted: 90)
     twice = arrive(eve, 1, 90)
-    expect missed_in(twice) == [3] and parts_in(twice) == [([2, 3], 100, 90), ([2], 90, 90)]
-    expect ranking_in(admin().get("/report")) == [([3], 0.1000), ([2], 0.0000)]
+    expect missed_in(twice) == [harbor]
+      and parts_in(twice) == [([swift, harbor], 100, 90), ([swift], 90, 90)]
+    expect ranking_in(admin().get("/report")) == [([harbor], 0.1000), ([swift], 0.0000)]
 
-    expect missed_in(arrive(eve, send("all", [2, 2, 3, 2], plan: plan), 90)) == []
-    expect missed_in(arrive(eve, send("once", [2], plan: plan), 90)) == [3, 2]
+    expect missed_in(arrive(eve, send("all", [swift, swift, harbor, swift], plan: plan), 90)) == []
+    expect missed_in(arrive(eve, send("once", [swift], plan: plan), 90)) == [harbor, swift]
 
-    id = send("three times", [2], plan: plan)
-    _ = take_over(sam, id, 2, counted: 95)
-    _ = take_over(sam, id, 2)
+    id = send("three times", [swift], plan: plan)
+    _ = take_over(sam, id, swift, counted: 95)
+    _ = take_over(sam, id, swift)
     thrice = arrive(eve, id, 90)
-    expect missed_in(thrice) == [3] and parts_in(thrice) == [([2], 100, 95), ([2, 3, 2], 95, 90)]
+    expect missed_in(thrice) == [harbor]
+      and parts_in(thrice) == [([swift], 100, 95), ([swift, harbor, swift], 95, 90)]
   })
 }
 
 test "the arrival decides which places after the last scan are missed" {
   with_server(() => {
     (_, _, _, eve) = add_crew()
-    id = send("A-1", [1], plan: [1, 2, 3])
+    id = send("A-1", [north], plan: [north, swift, harbor])
     vanished = arrive(eve, id, 0)
-    expect missed_in(vanished) == [2] and parts_in(vanished) == [([1, 2], 100, 0)]
-    expect ids_at(admin().get("/report"), "legs_without_evidence") == [3]
+    expect missed_in(vanished) == [swift] and parts_in(vanished) == [([north, swift], 100, 0)]
+    expect ids_at(admin().get("/report"), "legs_without_evidence") == [harbor]
 
     found = arrive(admin(), id, 1)
-    expect missed_in(found) == [2, 3] and parts_in(found) == [([1, 2, 3], 100, 1)]
+    expect missed_in(found) == [swift, harbor]
+      and parts_in(found) == [([north, swift, harbor], 100, 1)]
     expect missed_in(admin().delete("/shipments/{id}/arrival")) == []
 
-    expect missed_in(arrive(eve, send("unscanned", [], plan: [1, 2]), 0)) == [1]
-    expect missed_in(arrive(eve, send("scanned", [1, 2], plan: [1, 2]), 0)) == []
+    expect missed_in(arrive(eve, send("unscanned", [], plan: [north, swift]), 0)) == [north]
+    expect missed_in(arrive(eve, send("scanned", [north, swift], plan: [north, swift]), 0)) == []
   })
 }
 
 test "a place that's missed after a count of 0 only shows once its leg has an entry" {
   with_server(() => {
     (_, sam, _, eve) = add_crew()
-    id = send("emptied", [1], plan: [1, 2, 3])
-    _ = take_over(sam, id, 2, counted: 0)
-    expect missed_in(arrive(eve, id, 0)) == [3]
+    id = send("emptied", [north], plan: [north, swift, harbor])
+    _ = take_over(sam, id, swift, counted: 0)
+    expect missed_in(arrive(eve, id, 0)) == [harbor]
     before = admin().get("/report")
-    expect ranking_in(before) == [([1], 1.0000)]
-    expect ids_at(before, "legs_without_evidence") == [2, 3]
+    expect ranking_in(before) == [([north], 1.0000)]
+    expect ids_at(before, "legs_without_evidence") == [swift, harbor]
 
-    _ = arrive(eve, send("whole", [3]), 100)
+    _ = arrive(eve, send("whole", [harbor]), 100)
     after = admin().get("/report")
-    expect ranking_in(after) == [([1], 1.0000), ([3], 0.0000)] and scans_missed_in(after) == [0, 1]
+    expect ranking_in(after) == [([north], 1.0000), ([harbor], 0.0000)]
+      and scans_missed_in(after) == [0, north]
     expect after.int_at("ranking.1.units_handled") == 100
   })
 }
@@ -1036,12 +1070,12 @@ test "a place that's missed after a count of 0 only shows once its leg has an en
 test "a scan whose count is disputed still fills its place" {
   with_server(() => {
     (_, _, hal, eve) = add_crew()
-    id = send("A-1", [1], plan: [1, 2, 3])
-    _ = take_over(hal, id, 3, counted: 9)
+    id = send("A-1", [north], plan: [north, swift, harbor])
+    _ = take_over(hal, id, harbor, counted: 9)
     arrived = arrive(eve, id, 90)
-    expect disputed_in(arrived) == [false, true] and missed_in(arrived) == [2]
-    expect parts_in(arrived) == [([1, 2, 3], 100, 90)]
-    expect listed("disputed=true&missed_by=2") == [id]
+    expect disputed_in(arrived) == [false, true] and missed_in(arrived) == [swift]
+    expect parts_in(arrived) == [([north, swift, harbor], 100, 90)]
+    expect listed("disputed=true&missed_by={swift}") == [id]
   })
 }
 
@@ -1050,36 +1084,37 @@ test "the report only counts misses and strays that have arrived, in its period"
     (_, _, _, eve) = add_crew()
     for round in 0..2 {
       move_clock(day)
-      _ = arrive(eve, send("missed {round}", [3], plan: [1, 2, 1, 3]), 90)
-      _ = arrive(eve, send("strayed {round}", [1, 2, 3], plan: [2]), 90)
-      _ = send("missing {round}", [3], plan: [1, 2, 3])
-      _ = send("straying {round}", [1], plan: [2])
+      _ = arrive(eve, send("missed {round}", [harbor], plan: [north, swift, north, harbor]), 90)
+      _ = arrive(eve, send("strayed {round}", [north, swift, harbor], plan: [swift]), 90)
+      _ = send("missing {round}", [harbor], plan: [north, swift, harbor])
+      _ = send("straying {round}", [north], plan: [swift])
     }
 
     (whole, latest) = (admin().get("/report"), admin().get("/report?since=2027-03-03"))
     expect whole.int_at("shipments_off_plan") == 2 and scans_missed_in(whole) == [6]
-    expect latest.int_at("shipments_off_plan") == 1 and scans_missed_in(latest) == [3]
+    expect latest.int_at("shipments_off_plan") == 1 and scans_missed_in(latest) == [harbor]
   })
 }
 
 test "the filters on plans combine with each other and with the rest" {
   with_server(() => {
     (_, _, _, eve) = add_crew()
-    _ = send("unplanned", [1])
-    _ = send("strayed", [3], plan: [1, 2])
-    _ = send("traveling", [2], plan: [1, 2])
-    _ = arrive(eve, send("arrived", [2], plan: [1, 2]), 90)
+    _ = send("unplanned", [north])
+    _ = send("strayed", [harbor], plan: [north, swift])
+    _ = send("traveling", [swift], plan: [north, swift])
+    _ = arrive(eve, send("arrived", [swift], plan: [north, swift]), 90)
 
     expect listed("off_plan=false") == [1, 3, 4] and listed("off_plan=true") == [2]
-    expect listed("off_plan=false&missed_by=1") == [3, 4]
-    expect listed("off_plan=true&missed_by=1").is_empty()
+    expect listed("off_plan=false&missed_by={north}") == [3, 4]
+    expect listed("off_plan=true&missed_by={north}").is_empty()
     expect listed("off_plan=false&traveling=false") == [4]
-    expect listed("missed_by=1&reference=traveling") == [3]
-    expect listed("missed_by=1&disputed=true").is_empty() and listed("missed_by=999").is_empty()
-    expect eve.get("/shipments?missed_by=1").json_at("items.1")
+    expect listed("missed_by={north}&reference=traveling") == [3]
+    expect listed("missed_by={north}&disputed=true").is_empty()
+      and listed("missed_by=999").is_empty()
+    expect eve.get("/shipments?missed_by={north}").json_at("items.1")
       == eve.get("/shipments").json_at("items.3")
 
-    for query in ["off_plan=maybe", "missed_by=swift", "missed_by=1&after=nonsense"] {
+    for query in ["off_plan=maybe", "missed_by=swift", "missed_by={north}&after=nonsense"] {
       expect eve.get("/shipments?{query}").status() == 400
     }
   })
@@ -1098,16 +1133,16 @@ test "a page of shipments that missed a leg is full, however far apart they are"
       """,
   ]
   test_db.run(main, database.Migrations.steps, inserts: inserts, () => {
-    expect pages_of("missed_by=1") == [[7, 1000, 1001, 2100]]
-    expect pages_of("missed_by=1&limit=2") == [[7, 1000], [1001, 2100]]
-    expect pages_of("missed_by=1&limit=3") == [[7, 1000, 1001], [2100]]
+    expect pages_of("missed_by={north}") == [[7, 1000, 1001, 2100]]
+    expect pages_of("missed_by={north}&limit=2") == [[7, 1000], [1001, 2100]]
+    expect pages_of("missed_by={north}&limit=3") == [[7, 1000, 1001], [2100]]
   })
 }
 
 test "missed places don't use up a shipment's 50 stops" {
   with_server(() => {
     _ = add_crew()
-    id = send("A-1", List.filled(50, 2), plan: [3] + north_and_swift_in_turn(49))
+    id = send("A-1", List.filled(50, swift), plan: [harbor] + north_and_swift_in_turn(49))
     arrived = arrive(admin(), id, 90)
     expect arrived.int_at("stops.size") == 50 and arrived.int_at("missed_leg_ids.size") == 26
     expect arrived.int_at("parts.0.leg_ids.size") == 76
@@ -1119,10 +1154,6 @@ test "missed places don't use up a shipment's 50 stops" {
 const both_at_2_percent: Str = "depot_allowance=0.02&carrier_allowance=0.02"
 const both_at_0: Str = "depot_allowance=0&carrier_allowance=0"
 
-fn add_depots_and_carriers() -> (Int, Int, Int, Int) {
-  (add_leg("North"), add_leg("Harbor"), add_leg("Swift", "carrier"), add_leg("Rapid", "carrier"))
-}
-
 // Sends cartons of 100 along these legs, and counts what arrives in each.
 fn deliver(legs: [Int], arrived: Int, cartons: Int = 10, batch: Str = "A") {
   for i in 0..cartons {
@@ -1131,7 +1162,7 @@ fn deliver(legs: [Int], arrived: Int, cartons: Int = 10, batch: Str = "A") {
 }
 
 fn deliver_ten_by_each_leg() {
-  (north, harbor, swift, rapid) = add_depots_and_carriers()
+  add_legs_up_to(rapid)
   for (leg, arrived) in [(north, 95), (harbor, 100), (swift, 90), (rapid, 80)] {
     deliver([leg], arrived)
   }
@@ -1149,13 +1180,13 @@ test "each kind of leg is held to its own allowance, which changes nothing else"
     plain = admin().get("/report")
     expect lows_in(plain) == [0.1665, 0.0824, 0.0376, 0.0000]
 
-    north = `{"id":1,"name":"North","kind":"depot"}`
-    swift = `{"id":3,"name":"Swift","kind":"carrier"}`
-    rapid = `{"id":4,"name":"Rapid","kind":"carrier"}`
+    of_north = `{"id":1,"name":"North","kind":"depot"}`
+    of_swift = `{"id":2,"name":"Swift","kind":"carrier"}`
+    of_rapid = `{"id":4,"name":"Rapid","kind":"carrier"}`
     for (query, over) in [
-      (both_at_2_percent, "[{rapid},{swift},{north}]"),
-      ("carrier_allowance=0.02", "[{rapid},{swift}]"),
-      ("depot_allowance=0.02", "[{north}]"),
+      (both_at_2_percent, "[{of_rapid},{of_swift},{of_north}]"),
+      ("carrier_allowance=0.02", "[{of_rapid},{of_swift}]"),
+      ("depot_allowance=0.02", "[{of_north}]"),
       ("", "[]"),
     ] {
       report = admin().get("/report?{query}")
@@ -1179,7 +1210,7 @@ test "a leg is only over if its low, as shown, is above the allowance" {
 
 test "the legs that are over follow the evidence, the period and corrections" {
   with_server(() => {
-    (_, _, swift, _) = add_depots_and_carriers()
+    add_legs_up_to(rapid)
     deliver([swift], 90, cartons: 1)
     expect lows_in(admin().get("/report")) == [0.0059]
     expect names_over("carrier_allowance=0.02").is_empty()
@@ -1196,7 +1227,7 @@ test "the legs that are over follow the evidence, the period and corrections" {
 
 test "a leg that skips its scans is over, for as long as the plans name it" {
   with_server(() => {
-    (north, _, swift, _) = add_depots_and_carriers()
+    add_legs_up_to(rapid)
     deliver([north], 100)
     planned = List.filled_by(10, i => send("planned {i}", [north], plan: [north, swift]))
     for id in planned { expect arrive(admin(), id, 90).status() == 200 }
@@ -1214,12 +1245,12 @@ test "a leg that skips its scans is over, for as long as the plans name it" {
 
 test "no leg of an indistinguishable group is over, until a count tells them apart" {
   with_server(() => {
-    (north, harbor, swift, rapid) = add_depots_and_carriers()
+    add_legs_up_to(rapid)
     partner = each(harbor, swift)
     deliver([north, partner], 50)
     deliver([rapid], 90)
     report = admin().get("/report")
-    expect ranking_in(report) == [([1, partner], 0.5000), ([4], 0.1000)]
+    expect ranking_in(report) == [([north, partner], 0.5000), ([rapid], 0.1000)]
     expect lows_in(report)[0] != 0.0000
     for query in [both_at_0, "carrier_allowance=0"] { expect names_over(query) == ["Rapid"] }
     expect names_over("depot_allowance=0").is_empty()
@@ -1235,15 +1266,15 @@ test "one carton doesn't get a clean leg listed, however its arrival is correcte
   inserts: List<Sql> = [
     """
       insert into leg (name, name_key, kind)
-      values ('North', 'north', 'depot'), ('Harbor', 'harbor', 'depot'), ('Swift', 'swift', 'carrier')
+      values ('North', 'north', 'depot'), ('Swift', 'swift', 'carrier'), ('Harbor', 'harbor', 'depot')
       """,
     """
       insert into shipment (reference, sent, plan, packed_by, arrived, received_by, arrived_at)
-      select n, 100, array[2, 3], 1, 95, 1, now() from generate_series(1, 1000) n
+      select n, 100, array[{harbor}::bigint, {swift}::bigint], 1, 95, 1, now()
+      from generate_series(1, 1000) n
       """,
   ]
   test_db.run(main, database.Migrations.steps, inserts: inserts, () => {
-    (north, harbor, swift) = (1, 2, 3)
     deliver([north, swift], 100, cartons: 20)
     deliver([north], 100, cartons: 20)
     id = send("last", [north, swift])
@@ -1262,7 +1293,7 @@ test "one carton doesn't get a clean leg listed, however its arrival is correcte
 
 test "a nearly empty carton on another route can take a leg off the list, and a vanished one can't" {
   with_server(() => {
-    (_, _, swift, rapid) = add_depots_and_carriers()
+    add_legs_up_to(rapid)
     deliver([swift], 90)
     id = pack(admin(), "large", 1000).int_at("id")
     _ = take_over(admin(), id, rapid)
@@ -1284,24 +1315,24 @@ fn figure_of(report: Reply, leg: Int, field: Str) -> Rate {
 
 test "a leg isn't listed for units that were counted on the next leg's second scan" {
   with_server(() => {
-    (north, _, swift, _) = add_depots_and_carriers()
+    add_legs_up_to(rapid)
     deliver([swift], 100)
     for i in 0..10 {
       id = send("recounted {i}", [north, swift])
       _ = take_over(admin(), id, swift, counted: 100)
-      expect parts_in(arrive(admin(), id, 90)) == [([1, 3], 100, 100), ([3], 100, 90)]
+      expect parts_in(arrive(admin(), id, 90)) == [([north, swift], 100, 100), ([swift], 100, 90)]
     }
 
     report = admin().get("/report")
     expect names_over(both_at_2_percent) == ["Swift"] and figure_of(report, north, "low") == 0.0
-    expect ranking_in(report) == [([3], 0.0500), ([1], 0.0000)]
+    expect ranking_in(report) == [([swift], 0.0500), ([north], 0.0000)]
     expect report.int_at("ranking.0.units_handled") == 2000
   })
 }
 
 test "a disputed count on a second scan clears nobody, until a manager corrects it" {
   with_server(() => {
-    (north, _, swift, _) = add_depots_and_carriers()
+    add_legs_up_to(rapid)
     deliver([swift], 100)
     counts = List.filled_by(10, i => {
       id = send("recounted {i}", [north, swift])
@@ -1321,18 +1352,19 @@ test "a disputed count on a second scan clears nobody, until a manager corrects 
 
 test "what goes missing after a count on a second scan may fall on a leg that missed its scan" {
   with_server(() => {
-    (north, harbor, swift, _) = add_depots_and_carriers()
+    add_legs_up_to(rapid)
     deliver([swift], 100)
     for i in 0..10 {
       id = send("recounted {i}", [north, swift], plan: [north, swift, harbor])
       _ = take_over(admin(), id, swift, counted: 100)
-      expect parts_in(arrive(admin(), id, 90)) == [([1, 3], 100, 100), ([3, 2], 100, 90)]
+      expect parts_in(arrive(admin(), id, 90))
+        == [([north, swift], 100, 100), ([swift, harbor], 100, 90)]
     }
 
     report = admin().get("/report")
     expect names_over(both_at_2_percent) == ["Harbor"]
     expect figure_of(report, harbor, "low") == 0.0824
-    expect figure_of(report, harbor, "scans_missed") == 10
+    expect groups_in(report)[0] == [harbor] and scans_missed_in(report)[0] == 10
   })
 }
 
@@ -1483,7 +1515,7 @@ fn check_filters(cartons: [Carton]) {
     expect listed("off_plan={wanted}") == ids.filter(id => cartons[id - 1].is_off_plan() == wanted)
   }
 
-  for leg in 1..=3 {
+  for leg in [north, swift, harbor] {
     expect listed("missed_by={leg}") == ids.filter(id => cartons[id - 1].missed().has(leg))
   }
 }
@@ -1498,12 +1530,12 @@ fn random_allowance(edit rng: random.Rng, found: Findings) -> Rate? {
   choices[rng.below(choices.size)]
 }
 
-// Swift, which is leg 2, is the only carrier.
+// Swift is the only carrier.
 fn expected_over(found: Findings, depot: Rate?, carrier: Rate?) -> List<Int> {
   var over = List<Int>()
   for suspect in found.ranking {
     [leg] = suspect.legs else continue
-    allowance = (if leg == 2 { carrier } else { depot }) else continue
+    allowance = (if leg == swift { carrier } else { depot }) else continue
     if suspect.low > allowance { over.push(leg) }
   }
 
@@ -1556,12 +1588,12 @@ fn check_report(cartons: [Carton], edit rng: random.Rng) {
 test "whoever sends what, the replies, the records and the report match a plain model" (seed: u32) {
   set_time_limit(2m)
   with_server(() => {
-    _ = (add_leg("North"), add_leg("Swift", "carrier"), add_leg("Harbor"))
+    add_legs_up_to(harbor)
     people = [
       admin(),
       add_account("pat", "packer"),
-      add_account("nan", "handler", 1),
-      add_account("sam", "handler", 2),
+      add_account("nan", "handler", north),
+      add_account("sam", "handler", swift),
       add_account("eve", "event_staff"),
     ]
 
@@ -1588,7 +1620,7 @@ test "whatever was counted on the way, any arrival up to what was sent is taken"
       id = pack(admin(), "A-{i}", 6).int_at("id")
       for _ in 0..4 {
         counted: Int? = if rng.chance(0.7) { rng.between(0, 6) } else { none }
-        action = Action.take_over(rng.between(1, 3), counted, rng.chance(0.3))
+        action = Action.take_over(rng.between(north, harbor), counted, rng.chance(0.3))
         expect send_action(admin(), id, action).status() == carton.answer(:manager, action)
       }
 
@@ -1642,24 +1674,25 @@ test "however a plan is scanned, the replies, the lists and the report match the
 test "a scan that races a new plan is judged by it, and neither is refused" {
   with_server(() => {
     (_, _, hal, _) = add_crew()
-    id = send("A-1", [1], plan: [1, 2])
+    id = send("A-1", [north], plan: [north, swift])
     (scanned, planned, missed) = simulate(
       only: [],
       () => tasks.all(
-        () => take_over(hal, id, 3),
-        () => put_plan(admin(), id, [1, 2, 3]),
-        () => admin().get("/shipments?missed_by=2"),
+        () => take_over(hal, id, harbor),
+        () => put_plan(admin(), id, [north, swift, harbor]),
+        () => admin().get("/shipments?missed_by={swift}"),
       ),
     )
 
     if is_off_plan(scanned) {
-      expect missed_in(planned) == [2]
+      expect missed_in(planned) == [swift]
     } else {
-      expect missed_in(scanned) == [2] and missed_in(planned) == []
+      expect missed_in(scanned) == [swift] and missed_in(planned) == []
     }
 
-    expect missed.int_at("items.size") == 0 or missed.json_at("items.0.plan") == "[1,2,3]"
-    expect listed("missed_by=2&off_plan=false") == [id]
+    expect missed.int_at("items.size") == 0
+      or missed.json_at("items.0.plan") == "[{north},{swift},{harbor}]"
+    expect listed("missed_by={swift}&off_plan=false") == [id]
   })
 }
 
@@ -1692,7 +1725,7 @@ test "no sequence of requests breaks a rule or gets a 500" (seed: request_search
 test "on every route, a request only goes through if its token lasts until then" {
   ending = each("DELETE", "POST")
   with_server(() => {
-    north = add_leg("North")
+    add_legs_up_to(north)
     _ = take_over(admin(), pack(admin(), "A-1").int_at("id"), north)
     for i, (role, method, path, body) in [
       ("packer", "GET", "/legs", "\{}"),

@@ -1,11 +1,8 @@
 // Which legs the findings would send a notice to, with an allowance of 2%.
 import random
+import ./examples { harbor, north, swift }
 import ./findings { Findings, Suspect }
 import ./journey { Journey, Stop, Units }
-
-const north = 1
-const swift = 2
-const harbor = 3
 
 fn trips(legs: [Int], arrived: Int, times: Int = 1, sent: Int = 100) -> List<Journey> {
   stops = legs.map(leg => Stop { leg })
