@@ -1,4 +1,4 @@
-// Evidence for the tests of the analysis.
+// Legs, shipments and evidence for the tests to share.
 import ./evidence { Evidence }
 import ./fit
 import ./journey { Journey, Stop, Units }
@@ -24,7 +24,7 @@ pub fn cartons(legs: [Int], lost: Int, entered: Int = 100, times: Int = 20) -> L
 }
 
 // How much worse than the best an explanation may fit, given how these losses scatter.
-pub fn widest_allowance(stretches: [Stretch]) -> F64 {
+pub fn most_extra_misfit(stretches: [Stretch]) -> F64 {
   evidence = Evidence.of(stretches)
   first = Reading.first(evidence)
   (fitted, best) = fit.of(first)

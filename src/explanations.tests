@@ -1,5 +1,5 @@
 import random
-import ./examples { cartons, trips, widest_allowance }
+import ./examples { cartons, most_extra_misfit, trips }
 import ./findings { stretches_of }
 import ./journey { Journey, Stop, Units }
 import ./stretch { Stretch }
@@ -120,7 +120,7 @@ test "a range is that of the explanations which give each leg its own rate" (see
   var rng = random.new(seed)
   stretches = plain.agency(edit rng).sampled(edit rng, 200)
   singles = plain.one_by_one(stretches)
-  (evidence, widest) = (Evidence.of(singles), widest_allowance(singles))
+  (evidence, extra) = (Evidence.of(singles), most_extra_misfit(singles))
   both_readings = Explanations.of(evidence).estimates
   for group, estimate in Explanations.as_read(Reading.first(evidence)).estimates {
     legs = evidence.groups[group]
@@ -133,8 +133,8 @@ test "a range is that of the explanations which give each leg its own rate" (see
     expect both_readings[group].low <= estimate.low and estimate.high <= both_readings[group].high
 
     // It's hardly wider than they are.
-    expect estimate.low > plain.loss_over(legs, plain.least(stretches, legs, widest)) - 0.01
-    expect estimate.high < plain.loss_over(legs, plain.most(stretches, legs, widest)) + 0.01
+    expect estimate.low > plain.loss_over(legs, plain.least(stretches, legs, extra)) - 0.01
+    expect estimate.high < plain.loss_over(legs, plain.most(stretches, legs, extra)) + 0.01
   }
 }
 
@@ -143,7 +143,7 @@ test "the explanations that blame a leg least and most really fit" (seed: u32) {
   var rng = random.new(seed)
   agency = plain.agency(edit rng)
   history = agency.expected(1_000_000).flat_map(stretch => List.filled(100, stretch))
-  ceiling = plain.misfit(history, agency.rates) + widest_allowance(history) + 0.01
+  ceiling = plain.misfit(history, agency.rates) + most_extra_misfit(history) + 0.01
   found = Explanations.of(Evidence.of(history))
   for extremes in found.extremes {
     for hazards in [extremes.least, extremes.most] {
@@ -217,8 +217,10 @@ test "the range holds the true rate 19 times in 20, whether units go singly or b
   expect width < 0.02 * F64(handful).sqrt()
 }
 
+// ## Histories that strain the search
+
 // Mixes the tiny with the huge, and clean cartons with empty ones, to strain the arithmetic.
-fn awkward(edit rng: random.Rng) -> List<Journey> {
+fn extreme_history(edit rng: random.Rng) -> List<Journey> {
   var history = List<Journey>()
   leg_count = rng.between(1, 12)
   for _ in 0..rng.between(1, 15) {
@@ -246,17 +248,9 @@ fn with_recounts(trip: Journey, edit rng: random.Rng) -> Journey {
   Journey { ..trip, stops }
 }
 
-fn check_awkward(seed: Int) {
-  var rng = random.new(seed)
-  for estimate in estimates(stretches_of(awkward(edit rng))) {
-    expect 0.0 <= estimate.low <= estimate.rate <= estimate.high <= 1.0
-  }
-}
-
-test "every search ends, with the rate inside its range" (seed: u32) { check_awkward(seed) }
-
-// This has recounts too, and small cartons, and routes that start alike or are the same.
-fn more_awkward(edit rng: random.Rng) -> List<Journey> {
+// Besides extreme counts, this has recounts, more small cartons, and routes that start alike or are
+// the same, which call for a second reading.
+fn recounted_history(edit rng: random.Rng) -> List<Journey> {
   var history = List<Journey>(), kinds = List<Journey>()
   leg_count = rng.between(1, 10)
   recounting = [0.0, 0.5, 1.0][rng.below(3)]
@@ -278,26 +272,58 @@ fn more_awkward(edit rng: random.Rng) -> List<Journey> {
   history
 }
 
-fn check_more_awkward(seed: Int) {
-  var rng = random.new(seed)
-  for estimate in estimates(stretches_of(more_awkward(edit rng))) {
+fn check_search_ends(history: [Journey]) {
+  for estimate in estimates(stretches_of(history)) {
     expect 0.0 <= estimate.low <= estimate.rate <= estimate.high <= 1.0
   }
 }
 
-test "every search ends with recounts and second readings too" (seed: u32) {
-  check_more_awkward(seed)
+test "with extreme counts, every search ends with the rate inside its range" (seed: u32) {
+  var rng = random.new(seed)
+  check_search_ends(extreme_history(edit rng))
 }
 
-// These once jammed, within a rounding error of where a recount moves to the end of its visit.
-test "recounts that found nearly everything gone" {
-  check_more_awkward(each(2076481337, 3273064748))
+test "with recounts and second readings, every search ends with the rate inside its range" (
+  seed: u32,
+) {
+  var rng = random.new(seed)
+  check_search_ends(recounted_history(edit rng))
+}
+
+// The next two tests draw histories that once jammed. Each seed comes with the units that its
+// history lost, so that a change to the draws can't quietly swap that for another.
+fn units_lost_in(history: [Journey]) -> Int { stretches_of(history).sum(each => each.lost()) }
+
+// A search began from the middle for another group's ceiling.
+test "the search ends when groups have very different scatter" {
+  (seed, lost) = each(
+    (2783, 1_000_999_001),
+    (33110, 1_001_992_733),
+    (89051, 1_001_788_282),
+    (143992, 194_393_535),
+    (247220, 835_739_006),
+    (247850, 1_725_900_007),
+    (251796, 248_024),
+  )
+  var rng = random.new(seed)
+  history = extreme_history(edit rng)
+  expect units_lost_in(history) == lost
+  check_search_ends(history)
+}
+
+// A search came within a rounding error of where a recount moves to the end of its visit.
+test "the search ends when recounts found nearly everything gone" {
+  (seed, lost) = each((2076481337, 1_000_043_000), (3273064748, 4_007_316))
+  var rng = random.new(seed)
+  history = recounted_history(edit rng)
+  expect units_lost_in(history) == lost
+  check_search_ends(history)
 }
 
 // Leg 0 is followed by a leg of that route's own, which recounts at some point in its visit.
 test "a leg is never certain while the next could have lost it all before its recount" (seed: u32) {
   var rng = random.new(seed), history = List<Journey>()
-  for route, alike in awkward(edit rng).chunks_by(trip => trip) {
+  for route, alike in extreme_history(edit rng).chunks_by(trip => trip) {
     (like, stand_in) = (alike[0], 100 + route)
     counted = Units(rng.between(max(1, like.arrived else 0), like.sent))
     start: List<Stop> = [Stop { leg: 0 }, Stop { leg: stand_in }, Stop { leg: stand_in, counted }]
@@ -312,7 +338,7 @@ test "a leg is never certain while the next could have lost it all before its re
 // On each route, leg 0 is followed by a leg of that route's own, which could have lost what 0 did.
 test "a leg is never certain while others could stand in for it" (seed: u32) {
   var rng = random.new(seed), stand_ins = Map<List<Int>, Int>()
-  var history = awkward(edit rng)
+  var history = extreme_history(edit rng)
   for edit trip in history {
     stand_in = stand_ins.get_or_insert(trip.scans(), 100 + stand_ins.size)
     trip.stops = trip.stops.flat_map(stop => {
@@ -329,9 +355,4 @@ test "a leg is never certain while others could stand in for it" (seed: u32) {
 test "a shared depot isn't certain, however many carriers and units it has" {
   stretches = List.filled_by(100, carrier => cartons([0, carrier + 1], 500_000, 1_000_000, 1000))
   expect estimates(stretches.flat_map(lane => lane))[0].low == 0.0
-}
-
-// These once jammed, since a search began from the middle for another group's ceiling.
-test "groups with very different scatter" {
-  check_awkward(each(2783, 33110, 89051, 143992, 247220, 247850, 251796))
 }

@@ -1,14 +1,6 @@
 import random
+import ./examples { trips }
 import ./journey { Stop }
-
-fn trips(legs: [Int], arrived: Int?, times: Int = 20) -> List<Journey> {
-  stops = legs.map(leg => Stop { leg })
-  List.filled(times, Journey {
-    sent: 100,
-    stops,
-    arrived: arrived.map(units => journey.Units(units)),
-  })
-}
 
 fn summary(journeys: [Journey]) -> List<Text> {
   findings = Findings.of(journeys)
@@ -16,21 +8,22 @@ fn summary(journeys: [Journey]) -> List<Text> {
 }
 
 test "the worst leg comes first, and equal ones share a rank" {
-  expect summary(trips([1, 3], 90) + trips([2, 3], 90) + trips([1, 4], 100) + trips([2], 100)) == [
-    "1. [3] 0.1000",
-    "2. [1] 0.0000",
-    "2. [2] 0.0000",
-    "2. [4] 0.0000",
-  ]
+  lossy = trips([1, 3], 90, times: 20) + trips([2, 3], 90, times: 20)
+  clean = trips([1, 4], 100, times: 20) + trips([2], 100, times: 20)
+  expect summary(lossy + clean)
+    == ["1. [3] 0.1000", "2. [1] 0.0000", "2. [2] 0.0000", "2. [4] 0.0000"]
 }
 
 test "legs that the routes treat alike aren't ranked by their ids" {
-  square = trips([1, 3], 81) + trips([1, 4], 81) + trips([2, 3], 81) + trips([2, 4], 81)
+  square = trips([1, 3], 81, times: 20)
+    + trips([1, 4], 81, times: 20)
+    + trips([2, 3], 81, times: 20)
+    + trips([2, 4], 81, times: 20)
   expect summary(square) == ["1. [1] 0.1000", "1. [2] 0.1000", "1. [3] 0.1000", "1. [4] 0.1000"]
 }
 
 test "legs that always appear together share one entry, until a count comes between them" {
-  together = trips([1, 2, 3], 90) + trips([3], 100)
+  together = trips([1, 2, 3], 90, times: 20) + trips([3], 100, times: 20)
   expect summary(together) == ["1. [1, 2] 0.1000", "2. [3] 0.0000"]
 
   counted = Journey {
@@ -59,14 +52,15 @@ test "a leg can't lower its rate by counting a carton again and again" {
     arrived: 90,
   }
 
-  expect summary(List.filled(20, watched) + trips([2], 97)) == ["1. [1] 0.1000", "2. [2] 0.0300"]
+  expect summary(List.filled(20, watched) + trips([2], 97, times: 20))
+    == ["1. [1] 0.1000", "2. [2] 0.0300"]
 }
 
 // Each of the two legs loses 10%.
 test "a depot that counts a carton in and out isn't blamed for its carrier's loss" {
   stops: List<Stop> = [Stop { leg: 1, counted: 100 }, Stop { leg: 1, counted: 90 }, Stop { leg: 2 }]
-  expect summary(List.filled(20, Journey { sent: 100, stops, arrived: 81 }) + trips([1], 90))
-    == ["1. [1] 0.1000", "1. [2] 0.1000"]
+  counted = List.filled(20, Journey { sent: 100, stops, arrived: 81 })
+  expect summary(counted + trips([1], 90, times: 20)) == ["1. [1] 0.1000", "1. [2] 0.1000"]
 }
 
 test "a carton that a leg finds empty on a second count clears the legs after it" {
@@ -95,7 +89,9 @@ fn Sketch.journey(self) -> Journey {
   Journey { sent: 30, stops, arrived: if @has_arrived { left } else { none } }
 }
 
-test "traveling shipments change nothing, and the rest add up" (sketches: List<Sketch>) {
+test "traveling shipments change no finding, and the others' shortages add up" (
+  sketches: List<Sketch>,
+) {
   journeys = sketches.map(sketch => sketch.journey())
   arrived = journeys.filter(trip => trip.arrived is not none)
   findings = Findings.of(journeys)

@@ -1,13 +1,8 @@
 // Which legs the findings would send a notice to, with an allowance of 2%.
 import random
-import ./examples { harbor, north, swift }
+import ./examples { harbor, north, swift, trips }
 import ./findings { Findings, Suspect }
 import ./journey { Journey, Stop, Units }
-
-fn trips(legs: [Int], arrived: Int, times: Int = 1, sent: Int = 100) -> List<Journey> {
-  stops = legs.map(leg => Stop { leg })
-  List.filled(times, Journey { sent: Units(sent), stops, arrived: Units(arrived) })
-}
 
 // Cartons of 100 that North scanned, and Swift counted as it took over.
 fn counted_by_swift(counted: Int, arrived: Int, times: Int) -> List<Journey> {
@@ -26,16 +21,17 @@ fn Findings.entry(self, leg: Int) -> Suspect {
 // ## Cartons that vanish
 
 test "a carton that vanishes partway doesn't show who took units from the others" {
-  vanished = each(trips([north], 0), counted_by_swift(0, 0, times: 1))
+  vanished = each(trips([north], 0, times: 1), counted_by_swift(0, 0, times: 1))
   history = trips([north, swift], 90, times: 99) + vanished
   found = Findings.of(history)
   expect found.listed() == [] and found.entry(swift).high >= 0.1 and found.units_lost == 1090
   expect Findings.of(history + counted_by_swift(100, 90, times: 10)).listed() == [swift]
 }
 
-test "nor does one that vanishes partway through its plan" {
+test "a carton that vanishes partway through its plan doesn't show who took from the others" {
   plan: List<Int> = [north, swift, harbor]
-  planned = (trips(plan, 90, times: 99) + trips([north], 0)).map(trip => Journey { ..trip, plan })
+  planned =
+    (trips(plan, 90, times: 99) + trips([north], 0, times: 1)).map(trip => Journey { ..trip, plan })
   found = Findings.of(trips([north], 100, times: 100) + planned)
   expect found.listed() == [] and found.entry(harbor).high >= 0.1
 }
@@ -77,7 +73,7 @@ fn busy_and_quiet() -> List<Journey> {
 }
 
 test "a vanished carton doesn't move a busy route's losses onto a clean leg" {
-  found = Findings.of(busy_and_quiet() + trips([north, swift], 0))
+  found = Findings.of(busy_and_quiet() + trips([north, swift], 0, times: 1))
   expect found.listed() == [harbor] and found.entry(swift).low == 0
   expect found.entry(harbor).low <= 0.05 <= found.entry(harbor).high
 }
@@ -91,13 +87,13 @@ fn small_ones_vanish() -> List<Journey> {
 }
 
 test "a large carton that vanishes is one lost carton, like the small ones" {
-  found = Findings.of(small_ones_vanish() + trips([north, swift], 0, sent: 1000))
+  found = Findings.of(small_ones_vanish() + trips([north, swift], 0, times: 1, sent: 1000))
   expect found.listed() == [] and found.entry(north).low == 0
 }
 
 test "a large carton that vanishes doesn't add to steady losses as thousands of units" {
   steady = trips([north], 99, 500) + trips([swift], 99, 1500) + trips([north, swift], 98, 500)
-  expect Findings.of(steady + trips([north, swift], 0, sent: 5000)).listed() == []
+  expect Findings.of(steady + trips([north, swift], 0, times: 1, sent: 5000)).listed() == []
 }
 
 test "a leg that the counts convict is listed, whether it takes handfuls or whole cartons" {
@@ -122,21 +118,21 @@ test "small cartons that a leg empties unit by unit aren't blamed on its partner
   expect found.entry(swift).low < 0.5 < found.entry(swift).high
 
   expect Findings.of(small).entry(swift).rate == 0.5
-  expect Findings.of(trips([swift], 50, 100) + trips([north, swift], 0, sent: 2)).listed()
+  expect Findings.of(trips([swift], 50, 100) + trips([north, swift], 0, times: 1, sent: 2)).listed()
     == [swift]
 }
 
 // ## Cartons that arrive nearly empty
 
 test "a gutted carton doesn't move a busy route's losses onto a clean leg" {
-  found = Findings.of(busy_and_quiet() + trips([north, swift], each(1, 30, 60, 90)))
+  found = Findings.of(busy_and_quiet() + trips([north, swift], each(1, 30, 60, 90), times: 1))
   expect found.entry(swift).low == 0 and found.entry(harbor).high >= 0.05
 }
 
 test "a large carton that's gutted doesn't convict a leg" {
   more = trips([swift], 10, 4950, sent: 10) + trips([swift], 0, 50, sent: 10)
   history = each(small_ones_vanish(), small_ones_vanish() + more)
-  expect Findings.of(history + trips([north, swift], 1, sent: 1000)).entry(north).low == 0
+  expect Findings.of(history + trips([north, swift], 1, times: 1, sent: 1000)).entry(north).low == 0
 }
 
 test "a leg that guts cartons is still listed" {
@@ -162,13 +158,13 @@ test "a count on a second scan clears the earlier legs of what it found" {
   expect not Findings.of(alone + recounted([north], 99, [], 90)).listed().has(north)
 }
 
-test "it clears them even if the carton then vanishes" {
+test "a count on a second scan clears the earlier legs even if the carton then vanishes" {
   found = Findings.of(trips([swift], 100, times: 10) + recounted([north], 100, [], 0))
   expect found.listed() == [swift] and found.entry(north).rate == 0
   expect found.entry(north).high < 0.25
 }
 
-test "what it found missing from a carton that then vanished convicts nobody" {
+test "what a recount found missing from a carton that then vanished convicts nobody" {
   gone = recounted([north], each(1, 30, 90), [], 0)[..1]
   found = Findings.of(busy_and_quiet() + gone)
   expect found.entry(harbor).high >= 0.05 and not found.listed().has(swift)
@@ -177,7 +173,7 @@ test "what it found missing from a carton that then vanished convicts nobody" {
   expect found.entry(swift).low <= 0.0001
 }
 
-test "what was already missing may be the earlier legs' or the counting leg's" {
+test "what a recount found missing may be the earlier legs' or the counting leg's" {
   found = Findings.of(recounted([north], 90, [], 90))
   expect found.listed() == [] and found.entry(north).legs == [north, swift]
 
@@ -187,7 +183,7 @@ test "what was already missing may be the earlier legs' or the counting leg's" {
   }
 }
 
-test "what was already missing isn't a later leg's" {
+test "what a recount found missing isn't a later leg's" {
   found = Findings.of(trips([swift], 100, times: 10) + recounted([], 90, [harbor], 90))
   expect found.listed() == [swift] and found.entry(harbor).low == 0
 }
@@ -332,7 +328,7 @@ test "a leg is never blamed if every carton was as full after it as before" (see
 test "the size of a carton that vanishes changes no rate or range" (seed: u32) {
   var rng = random.new(seed)
   agency = any_agency(edit rng, [50, 100])
-  history = agency.history(edit rng) + trips(agency.routes[0], 0)
+  history = agency.history(edit rng) + trips(agency.routes[0], 0, times: 1)
   resized = history.map(trip => if trip.arrived == 0 {
     Journey { ..trip, sent: [50, 5000, 1_000_000][rng.below(3)] }
   } else {
@@ -361,13 +357,13 @@ fn check_one_more(seed: Int, one_more: fn([Int], edit random.Rng) -> List<Journe
 
 test "one vanished carton moves no other carton's losses onto a leg, or off it" (seed: u32) {
   check_one_more(seed, (route, rng) => {
-    trips(route[..rng.between(1, route.size)], 0, sent: [100, 5000][rng.below(2)])
+    trips(route[..rng.between(1, route.size)], 0, times: 1, sent: [100, 5000][rng.below(2)])
   })
 }
 
-test "nor does one that loses half or more of what it held, however large it is" (seed: u32) {
+test "one carton of any size that loses half or more moves no other carton's losses" (seed: u32) {
   check_one_more(seed, (route, rng) => {
     sent = [100, 5000, 1_000_000][rng.below(3)]
-    trips(route, rng.between(1, sent / 2), sent: sent)
+    trips(route, rng.between(1, sent / 2), times: 1, sent: sent)
   })
 }

@@ -58,22 +58,22 @@ fn best_fit(trials: [Trial]) -> Rates {
   rates
 }
 
-// Of the explanations whose misfit is within `allowance` of the best, these lose least and most
+// Of the explanations whose misfit is within `extra_misfit` of the best, these lose least and most
 // over `legs`.
-pub fn least(stretches: [Stretch], legs: [Int], allowance: F64) -> Rates {
-  farthest(stretches, legs, allowance, 0.0)
+pub fn least(stretches: [Stretch], legs: [Int], extra_misfit: F64) -> Rates {
+  farthest(stretches, legs, extra_misfit, 0.0)
 }
 
-pub fn most(stretches: [Stretch], legs: [Int], allowance: F64) -> Rates {
-  farthest(stretches, legs, allowance, 1.0)
+pub fn most(stretches: [Stretch], legs: [Int], extra_misfit: F64) -> Rates {
+  farthest(stretches, legs, extra_misfit, 1.0)
 }
 
 // Pretends that some more units went along `legs` and lost this share, and bisects for the most of
 // them that leave the real counts explained.
-fn farthest(stretches: [Stretch], legs: [Int], allowance: F64, share: F64) -> Rates {
+fn farthest(stretches: [Stretch], legs: [Int], extra_misfit: F64, share: F64) -> Rates {
   var inside = best(stretches), few = 0.01, many = 1e6
   var outside = copy inside
-  ceiling = misfit(stretches, inside) + allowance
+  ceiling = misfit(stretches, inside) + extra_misfit
   for _ in 0..12 {
     units = (few * many).sqrt()
     rates = best_fit(trials_of(stretches) + [Trial { legs, entered: units, lost: share * units }])

@@ -42,7 +42,9 @@ test "on every short route, the places are the best of all the ways" {
   }
 }
 
-test "so they are on a long one, where legs scan once, often or never" (seed: u32) {
+test "on a long route whose legs scan once, often or never, the places are the best way" (
+  seed: u32,
+) {
   var rng = random.new(seed), plan = List.filled_by(14, _ => rng.between(1, 4))
   plan.dedup()
   scans = plan.flat_map(leg => List.filled([0, 0, 1, 2][rng.below(4)], leg))

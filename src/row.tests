@@ -49,7 +49,7 @@ test "recounts are put where a search of every pair of places finds that they fi
   expect least - 0.02 < counts.misfit(hazards) < least + 1e-9
 }
 
-test "the slope is the misfit's" (seed: u32) {
+test "a row's slope is that of its misfit" (seed: u32) {
   var rng = random.new(seed), slope = List.filled(4, 0.0)
   (counts, hazards) = (any_row(edit rng), any_hazards(edit rng))
   counts.add_slope(edit slope, hazards, 1.0)

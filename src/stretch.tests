@@ -22,7 +22,9 @@ type FewLegs = Int where 1 <= it <= 2
 type FewUnits = Int where 0 <= it <= 3
 
 // Each scan is a leg, what's gone since the last scan, and whether it counts.
-test "the analysis sees every count, in its place" (scans: List<(FewLegs, FewUnits, Bool)>) {
+test "a trip's stretches have each of its counts, in its place" (
+  scans: List<(FewLegs, FewUnits, Bool)>,
+) {
   var left = 20, stops = List<Stop>()
   for (leg, gone, counts) in scans {
     left -= min(gone, left)

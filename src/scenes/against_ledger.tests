@@ -10,7 +10,7 @@ import ../ledger { Action, Carton }
 import ../main { test_keys, with_server }
 import ./calls { add_account, add_crew, add_legs_up_to, admin, arrive, pack, send_action }
 import ./replies {
-  disputed_in, ids_at, is_off_plan, shipments_with, missed_in, parts_in, scans_missed_in,
+  disputed_in, ids_at, is_off_plan, missed_in, parts_in, scans_missed_in, shipments_with,
 }
 
 with scenarios

@@ -5,7 +5,7 @@ import server/scenarios { day, move_clock }
 import ../examples { harbor, north, swift }
 import ../main { test_keys, with_server, with_stored_rows }
 import ./calls { add_crew, add_legs_up_to, admin, arrive, put_count, send, take_over }
-import ./replies { disputed_in, ids_at, is_conflict, shipments_with, parts_in, ranking_in }
+import ./replies { disputed_in, ids_at, is_conflict, parts_in, ranking_in, shipments_with }
 
 with scenarios
 with Keys, KeyChecks = test_keys()

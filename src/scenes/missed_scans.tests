@@ -6,8 +6,8 @@ import ../examples { harbor, north, swift }
 import ../main { test_keys, with_server, with_stored_rows }
 import ./calls { add_crew, admin, arrive, north_and_swift_in_turn, put_plan, send, take_over }
 import ./replies {
-  disputed_in, ids_at, is_conflict, is_off_plan, shipments_with, missed_in, parts_in, ranking_in,
-  scans_missed_in,
+  disputed_in, ids_at, is_conflict, is_off_plan, missed_in, parts_in, ranking_in, scans_missed_in,
+  shipments_with,
 }
 
 with scenarios

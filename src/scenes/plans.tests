@@ -7,7 +7,7 @@ import ../main { test_keys, with_server }
 import ./calls {
   add_account, add_crew, admin, arrive, north_and_swift_in_turn, pack, put_plan, send, take_over,
 }
-import ./replies { is_conflict, is_off_plan, shipments_with, missed_in }
+import ./replies { is_conflict, is_off_plan, missed_in, shipments_with }
 
 with scenarios
 with Keys, KeyChecks = test_keys()
