@@ -76,18 +76,7 @@ fn counted_runs_of(lanes: [Lane], stretches: [Stretch]) -> List<List<Int>> {
     }
   }
 
-  sides = sides_of(stretches)
-  spec all_sides = sides
-  runs = lanes.map(lane => lane.legs) + sides
-  prove every a: Int {
-    every b: Int {
-      has_both_or_neither(runs, a, b) == never_apart(stretches, a, b)
-    }
-  } by {
-    pooling_keeps_pairs(lanes, all_sides, stretches, a, b)
-  }
-
-  runs
+  lanes.map(lane => lane.legs) + sides_of(stretches)
 }
 
 fn sides_of(stretches: [Stretch]) -> List<List<Int>> {
@@ -117,9 +106,7 @@ fn without_repeats(runs: [List<Int>]) -> List<List<Int>> {
     }
   }
 
-  distinct = Set.of(runs).keys()
-  prove every run in runs { distinct.has(run) }
-  distinct
+  Set.of(runs).keys()
 }
 
 fn legs_on(lanes: [Lane]) -> List<Int> {
@@ -243,26 +230,6 @@ pub proof fn handover_was_made(lanes: [Lane], stretches: [Stretch], before: [Int
   require lanes.any(lane => lane.legs == before + after)
   claim before[before.size - 1] != after[0]
   claim stretches.any(stretch => are_neighbors(stretch.legs, before[before.size - 1], after[0]))
-}
-
-proof fn pooling_keeps_pairs(
-  lanes: [Lane],
-  sides: [List<Int>],
-  stretches: [Stretch],
-  a: Int,
-  b: Int,
-) {
-  require are_the_lanes(lanes, stretches)
-  require has_both_or_neither(sides, a, b)
-    == every stretch in stretches { stretch.entered == 0 or share_short_sides(stretch, a, b) }
-
-  claim has_both_or_neither(lanes.map(lane => lane.legs) + sides, a, b)
-    == never_apart(stretches, a, b)
-
-  prove (every lane in lanes { lane.legs.has(a) == lane.legs.has(b) })
-    == every stretch in stretches {
-      stretch.entered == 0 or stretch.legs.has(a) == stretch.legs.has(b)
-    }
 }
 
 proof fn in_one_group_at_most(groups: [List<Int>], leg: Int) {

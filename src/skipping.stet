@@ -30,7 +30,6 @@ pub proof fn route_is_the_same(fewer: Journey, full: Journey, kept: [Int]) {
 
   spec believed = full.without_disputed()
   spec all = range_list(0, full.stops.size)
-  prove only_skips(believed, believed, all)
 
   // Each comes out as the full route.
   restores_the_skipped(fewer.without_disputed(), believed, kept)

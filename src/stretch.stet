@@ -74,7 +74,9 @@ pub fn stretches_on(trip: Journey) -> List<Stretch> {
   var stretches = List<Stretch>(), legs = List<Int>(), recounts = List<Recount>()
   var entered = trip.sent
   for at, stop in trip.stops {
+    // This is why `legs` can tell whether a stop is a later scan in a row.
     invariant legs.last() == trip.stops[..at].last()?.leg
+
     invariant entered == trip.sent or any j in 0..at { trip.stops[j].counted == entered }
     invariant stretches.sum(each => each.entered - each.left) == trip.sent - entered
     invariant stretches.size == cuts_in(trip.stops[..at]).size
@@ -82,18 +84,12 @@ pub fn stretches_on(trip: Journey) -> List<Stretch> {
     invariant stretches.map(each => each.entered) + [entered]
       == [trip.sent] + cuts_in(trip.stops[..at])
     invariant legs == visits_after_cuts(trip.stops[..at], stretches.size)
-    invariant every i, stretch in stretches {
-      stretch.legs == visits_after_cuts(trip.stops[..at], i)
-    }
-
     invariant recounts.map(each => (each.visit, each.units))
       == recounts_after_cuts(trip.stops[..at], stretches.size)
     invariant every i, stretch in stretches {
       stretch.recounts.map(each => (each.visit, each.units))
         == recounts_after_cuts(trip.stops[..at], i)
     }
-
-    invariant every i in 1..legs.size { passes_uncounted(trip.stops, legs[i - 1], legs[i]) }
 
     if stop.counted is some(units) {
       if legs.last() == stop.leg and units > 0 {
@@ -194,7 +190,6 @@ pub proof fn judging_adds_no_recount(trip: Journey) {
   claim if trip.as_judged() returns judged { has_no_recount(judged.stops) }
 
   spec believed = trip.without_disputed()
-  prove has_no_recount(believed.stops)
   plan = trip.plan else return
   places = plans.places_of(believed.scans(), plan) else return
   no_recount_before(plan.size, believed, plan, places)
