@@ -8,8 +8,8 @@ import ./together
 // A count that a leg made partway through its own visit, which is at this position in `legs`.
 pub data Recount { visit: Size, units: Units }
 
-// The whole visits between one count and the next, with the leg of each. There are none if the
-// first leg counted, or if no custody was recorded.
+// The whole visits between one cut and the next, with the leg of each. A cut is any count that
+// isn't a recount. There are no visits if the first leg counted, or if no custody was recorded.
 pub data Stretch { legs: List<Int>, entered: Units, left: Units, recounts: List<Recount> = [] }
   where every i in 1..legs.size { legs[i - 1] != legs[i] },
     every recount in recounts { recount.visit < legs.size }
